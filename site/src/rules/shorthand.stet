@@ -1,0 +1,104 @@
+// The shorthand in which an observer compares the variable, V, with the stars on a chart.
+import ./magnitudes { Steps }
+
+pub data Bracket { first: Text, before: Steps, after: Steps, second: Text } where before + after > 0
+
+pub type Tenths = Int where -99 <= it <= 99
+
+pub type Comparison =
+  | between(Bracket)                     // A 2 V 3 B
+  | offset(label: Text, tenths: Tenths)  // A+2, B-1 or V = C
+  | fainter_than(label: Text)            // <E
+
+// The comparison stars that it rests on.
+pub fn Comparison.labels(self) -> List<Text> {
+  match self {
+    :between(bracket) => [bracket.first, bracket.second]
+    :offset(label, _) | :fainter_than(label) => [label]
+  }
+}
+
+pub fn Comparison.text(self) -> Text {
+  match self {
+    :between(it) => "{it.first} {it.before} V {it.after} {it.second}"
+    :offset(label, 0) => "V = {label}"
+    :offset(label, tenths) => if tenths > 0 { "{label}+{tenths}" } else { "{label}{tenths}" }
+    :fainter_than(label) => "<{label}"
+  }
+}
+
+// What's wrong with a line, in a sentence for the person who has to mend it.
+pub data Mistake { message: Text }
+
+pub fn mistake(message: Str) -> Mistake { Mistake { message } }
+
+type Kind = letter | digit | sign | gap
+
+table kind_of(char: Char) -> Kind {
+  ' ' or '\t' or '(' or ')' => :gap
+  '0'..='9'                 => :digit
+  'a'..='z' or 'A'..='Z'    => :letter
+  'Α'..='ω'                 => :letter
+  else                      => :sign
+}
+
+// Letters and digits part by themselves, so A2V3B, A(2)V(3)B and A 2 V 3 B are all the same.
+fn tokens(text: Str) -> List<Text> {
+  var found = List<Text>(), previous = Kind.gap
+  for char in text.chars {
+    kind = kind_of(char)
+    if kind != :gap {
+      if kind != previous or kind == :sign { found.push("") }
+      found[found.size - 1].push_char(char)
+    }
+
+    previous = kind
+  }
+
+  found
+}
+
+// A label is all letters or all digits, and V is kept for the variable.
+pub fn is_label(text: Str) -> Bool {
+  is_all = text.chars.all(char => kind_of(char) == :letter)
+    or text.chars.all(char => kind_of(char) == :digit)
+  is_all and text is not ("" | "V" | "v")
+}
+
+fn read_steps(text: Str) -> Steps {
+  count = text.parse_digits(10) else fail mistake("“{text}” should be a number of steps.")
+  Steps.of(count) else fail mistake("A note can have at most 99 steps on each side.")
+}
+
+fn read_bracket(first: Str, before: Steps, after: Steps, second: Str) -> Bracket {
+  if before + after == 0 { fail mistake("One side of V needs at least one step.") }
+  if first == second { fail mistake("V has to lie between two different stars.") }
+  Bracket { first, before, after, second }
+}
+
+pub fn read_comparison(text: Str) -> Comparison {
+  parts = tokens(text)
+  comparison: Comparison = match parts {
+    [first, before, "V" | "v", after, second] =>
+      :between(read_bracket(first, read_steps(before), read_steps(after), second))
+    ["=", label] | ["V" | "v", "=", label] => :offset(label, 0)
+    [label, "+", steps] => :offset(label, read_steps(steps))
+    [label, "-", steps] => :offset(label, -read_steps(steps))
+    ["<" | "[", label] | ["V" | "v", "<", label] | ["fainter", "than", label] =>
+      :fainter_than(label)
+    else => fail mistake(advice(text))
+  }
+
+  if not comparison.labels().all(label => is_label(label)) { fail mistake(advice(text)) }
+  comparison
+}
+
+fn advice(text: Str) -> Str {
+  if text.has('>') {
+    "“Brighter than” gives no magnitude. For a star too faint to see, write <E."
+  } else if text.has(',') or text.has(';') {
+    "Put each estimate on a line of its own, with its time."
+  } else {
+    "Write the estimate like A 2 V 3 B, V = C, B+2 or <E."
+  }
+}
