@@ -1,5 +1,6 @@
 // The shorthand in which an observer compares the variable, V, with the stars on a chart.
 import ./magnitudes { Steps }
+import ./mistakes { mistake }
 
 pub data Bracket { first: Text, before: Steps, after: Steps, second: Text } where before + after > 0
 
@@ -26,11 +27,6 @@ pub fn Comparison.text(self) -> Text {
     :fainter_than(label) => "<{label}"
   }
 }
-
-// What's wrong with a line, in a sentence for the person who has to mend it.
-pub data Mistake { message: Text }
-
-pub fn mistake(message: Str) -> Mistake { Mistake { message } }
 
 type Kind = letter | digit | sign | gap
 

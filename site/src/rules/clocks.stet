@@ -1,0 +1,41 @@
+// From the time on an observer's clock to Universal Time.
+import tzdata
+import zone { LocalTime, Zone }
+import ./mistakes { mistake }
+
+// In the night when the clocks go back, an hour's times come round twice.
+pub type Pass = first | second
+
+// Reads the "+5:30" of "UT+5:30", in minutes.
+fn read_offset(text: Str) -> Int? {
+  if text.is_empty() { return 0 }
+  (hours, minutes) = (text.strip_prefix("+") else (try text.strip_prefix("-"))).cut(':')
+  hour = try hours.parse_digits(10)
+  minute = try (minutes else "0").parse_digits(10)
+  if hour > 14 or minute >= 60 { return none }
+  if text.starts_with("-") { -(hour * 60 + minute) } else { hour * 60 + minute }
+}
+
+// Reads UT, UT+1, UTC-3:30 or a place such as Europe/London. It refuses names such as CET and EST,
+// since they don't say whether the observer changed to summer time.
+pub fn read_clock(name: Str) -> Zone? {
+  if name.has('/') { return tzdata.load(name) }
+  plain = name.replace(" ", "").upper_ascii()
+  offset =
+    plain.strip_prefix("UTC") else plain.strip_prefix("GMT") else (try plain.strip_prefix("UT"))
+  Zone.from_changes(zone.Offset { seconds: (try read_offset(offset)) * 60, name }, [])
+}
+
+// A time that could be two moments, or none, is refused and never guessed at.
+pub fn moment_of(wall: LocalTime, clock: Zone, pass: Pass?) -> Moment {
+  match clock.to_moment(wall) {
+    :unique(moment) => moment
+    :ambiguous(earlier, later) => {
+      which = pass else fail mistake(
+        "The clocks went back, so this time came twice. Write “first” or “second” after it."
+      )
+      if which == :first { earlier } else { later }
+    }
+    :skipped(..) => fail mistake("The clocks went forward that night, and skipped this time.")
+  }
+}

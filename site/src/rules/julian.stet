@@ -1,0 +1,15 @@
+// Julian dates count days from noon, in Universal Time. Four places is about nine seconds.
+import ./magnitudes { nearest }
+
+pub type JulianDate = Decimal(4)
+
+const unix_epoch: JulianDate = 2_440_587.5
+const ms_per_unit = 8_640
+
+pub fn julian_date(moment: Moment) -> JulianDate {
+  // The almanacs define it by noon on 1 January 2000, which is 2,451,545 exactly.
+  spec ms_since_2000 = moment.ms() - 946_728_000_000
+  claim ((result.units - 2_451_545 * 10_000) * 8_640 - ms_since_2000).abs() <= 8_640 / 2
+
+  unix_epoch + JulianDate.units(nearest(moment.ms(), ms_per_unit))
+}

@@ -1,0 +1,4 @@
+// What's wrong with something that was written, in a sentence for the person who has to mend it.
+pub data Mistake { message: Text }
+
+pub fn mistake(message: Str) -> Mistake { Mistake { message } }
