@@ -2,3 +2,6 @@
 pub data Mistake { message: Text }
 
 pub fn mistake(message: Str) -> Mistake { Mistake { message } }
+
+// A mistake, and the line that it's on. Lines count from 1.
+pub data Problem { line: Int, message: Text }

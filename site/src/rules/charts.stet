@@ -1,0 +1,109 @@
+// A chart lists the comparison stars around one variable. A revision is written beside the old
+// magnitude, as in "B 6.4 -> 6.55", so that the page can show what it changes.
+import ./lines { line_at, split_heading, split_remark, with_line }
+import ./magnitudes { Magnitude, read_magnitude }
+import ./mistakes { Problem, mistake }
+import ./shorthand { is_label }
+
+// Every chart has its own A and B, so a comparison star is known by its chart too.
+pub data StarId { chart: Text, label: Text }
+
+pub data ChartStar { id: StarId, key line: Int, charted: Magnitude, revised: Magnitude? }
+
+pub fn ChartStar.current(self) -> Magnitude { @revised else @charted }
+
+pub type Catalog = Map<StarId, Magnitude>
+
+pub data Charts { stars: List<ChartStar> = [], problems: List<Problem> = [] }
+
+pub fn Charts.as_charted(self) -> Catalog { Map.of(@stars, star => (star.id, star.charted)) }
+pub fn Charts.as_revised(self) -> Catalog { Map.of(@stars, star => (star.id, star.current())) }
+
+const how_to_write = "Write a label and its magnitude, like B 6.4 or B 6.4 -> 6.55."
+
+fn magnitude_in(text: Str) -> Magnitude {
+  read_magnitude(text.trim())
+    else fail mistake("Write a magnitude with its point and up to two decimals, like 6.4.")
+}
+
+fn read_star(chart: Str, content: Str, line: Int) -> ChartStar {
+  spaced = content.replace("=", " ").replace(",", " ").replace("→", "->")
+  (label, some(magnitudes)) = spaced.cut(' ') else fail mistake(how_to_write)
+  if not is_label(label) {
+    fail mistake("A label is all letters or all digits, and can't be V.")
+  }
+
+  (charted, revised) = magnitudes.cut_text("->")
+  ChartStar {
+    id: StarId { chart, label },
+    line,
+    charted: magnitude_in(charted),
+    revised: if revised is some(text) { magnitude_in(text) } else { none },
+  }
+}
+
+fn Charts.read_line(edit self, edit chart: Text, content: Str, line: Int) {
+  (heading, rest) = split_heading(content)
+  if heading is "chart" | "star" {
+    chart = rest
+    if chart.is_empty() {
+      fail mistake("Name the chart's variable, like “chart R Leo”.")
+    }
+
+    return
+  }
+
+  // This may be a misspelled heading, and the stars under it mustn't join the chart above.
+  if not content.bytes.any(byte => byte.is_digit()) and content.has(' ') {
+    chart = ""
+    fail mistake(how_to_write)
+  }
+
+  if chart.is_empty() { fail mistake("Put a line such as “chart R Leo” above this.") }
+  star = read_star(chart, content, line)
+  if @stars.first_where(other => other.id == star.id) is some(first) {
+    fail mistake("{star.id.label} is already on this chart, so line {first.line} is used.")
+  }
+
+  @stars.push(star)
+}
+
+pub fn read_charts(text: Str) -> Charts {
+  var charts = Charts {}, chart = ""
+  for index, written in text.split('\n').list() {
+    (content, _) = split_remark(written)
+    if content.is_empty() { continue }
+    charts.read_line(edit chart, content, index + 1) catch e {
+      charts.problems.push(Problem { line: index + 1, message: e.message })
+    }
+  }
+
+  charts
+}
+
+// Writes a star's line again, and keeps its remark.
+fn with_star(text: Str, star: ChartStar) -> Text {
+  (_, remark) = split_remark(line_at(text, star.line))
+  var line = "{star.id.label} {star.charted}"
+  if star.revised is some(revised) and revised != star.charted { line.add(" -> {revised}") }
+  if not remark.is_empty() { line.add("  # {remark}") }
+  with_line(text, star.line, line)
+}
+
+// With none, the star goes back to its charted magnitude.
+pub fn with_revision(text: Str, id: StarId, revised: Magnitude?) -> Text {
+  star = read_charts(text).stars.first_where(it => it.id == id) else return text
+  with_star(text, ChartStar { ..star, revised })
+}
+
+// Makes each revised magnitude the charted one, so that the next revision is compared with it.
+pub fn with_revisions_settled(text: Str) -> Text {
+  var settled = Text(text)
+  for star in read_charts(text).stars {
+    if star.revised is some(charted) {
+      settled = with_star(settled, ChartStar { ..star, charted, revised: none })
+    }
+  }
+
+  settled
+}

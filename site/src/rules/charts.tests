@@ -1,0 +1,46 @@
+fn listed(text: Str) -> List<Text> {
+  read_charts(text).stars.map(it => "{it.id.chart} {it.id.label} {it.charted} {it.current()}")
+}
+
+fn lines_refused(text: Str) -> List<Int> { read_charts(text).problems.map(it => it.line) }
+
+const two_charts = "chart R Leo\nA 5.6\nB 6.4 -> 6.55 # Tycho\n\nchart  R CrB\nB 7.2"
+const r_leo_a = StarId { chart: "R Leo", label: "A" }
+const r_leo_b = StarId { chart: "R Leo", label: "B" }
+
+expect listed(two_charts) == ["R Leo A 5.60 5.60", "R Leo B 6.40 6.55", "R CrB B 7.20 7.20"]
+expect read_charts(two_charts).as_charted().get(r_leo_b) == 6.4
+expect read_charts(two_charts).as_revised().get(r_leo_b) == 6.55
+
+test "a chart can be pasted from a spreadsheet or a letter" {
+  line = each("A\t-1.4\r", "A,-1.4", "A = −1.4", "\u{a0}A -1.4")
+  expect listed("Chart: Mira\n{line}") == ["Mira A -1.40 -1.40"]
+}
+
+expect lines_refused("A 5.6") == [1]
+expect lines_refused("chart\nA 5.6") == [1, 2]
+expect lines_refused("chart Mira\nA\nB 64\nV 6.4\nC 6.4 ->\nD 6,4\nE 7.0") == [2, 3, 4, 5, 6]
+expect listed("chart Mira\nA 5.6\nA 5.9") == ["Mira A 5.60 5.60"]
+expect lines_refused("chart Mira\nA 5.6\nA 5.9") == [3]
+
+test "the stars under a misspelled heading don't join the chart above" {
+  heading = each("chrt R Leo", "chrt Algol", "R Leo")
+  expect listed("chart Mira\nA 5.6\n{heading}\nB 6.4") == ["Mira A 5.60 5.60"]
+}
+
+test "a revision rewrites one line, and keeps its remark" {
+  expect with_revision(two_charts, r_leo_a, 5.7) == two_charts.replace("A 5.6", "A 5.60 -> 5.70")
+  undone = two_charts.replace("B 6.4 -> 6.55 #", "B 6.40  #")
+  expect with_revision(two_charts, r_leo_b, each(none, 6.4)) == undone
+}
+
+expect listed(with_revisions_settled(two_charts))[1] == "R Leo B 6.55 6.55"
+
+test "a revision changes one star in the catalog" (units: u8) {
+  star = read_charts(two_charts).stars[each(0..3)]
+  var expected = read_charts(two_charts).as_revised()
+  expected[star.id] = Magnitude.units(units)
+  revised = read_charts(with_revision(two_charts, star.id, Magnitude.units(units)))
+  expect revised.as_revised() == expected
+  expect revised.as_charted() == read_charts(two_charts).as_charted()
+}

@@ -1,0 +1,35 @@
+// Notes and charts are both kept as the text that was pasted, and are read a line at a time.
+import unicode
+
+// Text from a word processor or a spreadsheet has other spaces and dashes than a keyboard's.
+fn plain(char: Char) -> Char {
+  match char {
+    '\t' | '\u{a0}' | '\u{3000}' | '\u{feff}' => ' '
+    '−' | '–' => '-'
+    else => char
+  }
+}
+
+// Splits a line at its #, and returns what's before that with single spaces, and the remark.
+pub fn split_remark(line: Str) -> (Text, Text) {
+  (content, remark) = line.cut('#')
+  var tidied = ""
+  for char in content.chars { tidied.push_char(plain(char)) }
+  (tidied.words().list().join(" "), Text(unicode.trim(remark else "")))
+}
+
+// Splits "Star: R Leo" into "star" and "R Leo".
+pub fn split_heading(content: Str) -> (Text, Text) {
+  (first, rest) = content.cut(' ')
+  ((first.strip_suffix(":") else first).lower_ascii(), Text(rest else ""))
+}
+
+pub fn line_at(text: Str, number: Int) -> Text {
+  Text(text.split('\n').list().get(number - 1) else "")
+}
+
+pub fn with_line(text: Str, number: Int, replacement: Str) -> Text {
+  var lines = text.split('\n').list()
+  lines[number - 1] = replacement
+  lines.join("\n")
+}
