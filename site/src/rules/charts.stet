@@ -1,18 +1,18 @@
 // A chart lists the comparison stars around one variable. A revision is written beside the old
 // magnitude, as in "B 6.4 -> 6.55", so that the page can show what it changes.
 import ./lines { line_at, split_heading, split_remark, with_line }
-import ./magnitudes { Magnitude, read_magnitude }
+import ./magnitudes { Charted, read_magnitude }
 import ./mistakes { Problem, mistake }
 import ./shorthand { is_label }
 
 // Every chart has its own A and B, so a comparison star is known by its chart too.
 pub data StarId { chart: Text, label: Text }
 
-pub data ChartStar { id: StarId, key line: Int, charted: Magnitude, revised: Magnitude? }
+pub data ChartStar { id: StarId, key line: Int, charted: Charted, revised: Charted? }
 
-pub fn ChartStar.current(self) -> Magnitude { @revised else @charted }
+pub fn ChartStar.current(self) -> Charted { @revised else @charted }
 
-pub type Catalog = Map<StarId, Magnitude>
+pub type Catalog = Map<StarId, Charted>
 
 pub data Charts { stars: List<ChartStar> = [], problems: List<Problem> = [] }
 
@@ -21,7 +21,7 @@ pub fn Charts.as_revised(self) -> Catalog { Map.of(@stars, star => (star.id, sta
 
 const how_to_write = "Write a label and its magnitude, like B 6.4 or B 6.4 -> 6.55."
 
-fn magnitude_in(text: Str) -> Magnitude {
+fn magnitude_in(text: Str) -> Charted {
   read_magnitude(text.trim())
     else fail mistake("Write a magnitude with its point and up to two decimals, like 6.4.")
 }
@@ -91,7 +91,7 @@ fn with_star(text: Str, star: ChartStar) -> Text {
 }
 
 // With none, the star goes back to its charted magnitude.
-pub fn with_revision(text: Str, id: StarId, revised: Magnitude?) -> Text {
+pub fn with_revision(text: Str, id: StarId, revised: Charted?) -> Text {
   star = read_charts(text).stars.first_where(it => it.id == id) else return text
   with_star(text, ChartStar { ..star, revised })
 }

@@ -36,11 +36,11 @@ test "a revision rewrites one line, and keeps its remark" {
 
 expect listed(with_revisions_settled(two_charts))[1] == "R Leo B 6.55 6.55"
 
-test "a revision changes one star in the catalog" (units: u8) {
+test "a revision changes one star in the catalog" (magnitude: Charted) {
   star = read_charts(two_charts).stars[each(0..3)]
   var expected = read_charts(two_charts).as_revised()
-  expected[star.id] = Magnitude.units(units)
-  revised = read_charts(with_revision(two_charts, star.id, Magnitude.units(units)))
+  expected[star.id] = magnitude
+  revised = read_charts(with_revision(two_charts, star.id, magnitude))
   expect revised.as_revised() == expected
   expect revised.as_charted() == read_charts(two_charts).as_charted()
 }

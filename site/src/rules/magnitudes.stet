@@ -3,6 +3,10 @@
 
 pub type Magnitude = Decimal(2)
 
+// The bounds are the Sun and the faintest star ever seen, so a label such as 64, for 6.4, is
+// refused.
+pub type Charted = Magnitude where -27 <= it <= 35, "Enter a magnitude such as 6.45."
+
 // How far the variable looked from a comparison star.
 pub type Steps = Int where 0 <= it <= 99
 
@@ -52,9 +56,4 @@ pub fn mean(magnitudes: [Magnitude]) -> Magnitude {
   Magnitude.units(nearest(magnitudes.sum(each => each.units), magnitudes.size))
 }
 
-// Reads a magnitude from a chart. The bounds are the Sun and the faintest star ever seen, so a
-// label such as 64, for 6.4, is refused.
-pub fn read_magnitude(text: Str) -> Magnitude? {
-  magnitude = try Magnitude.read(text)
-  if -27 <= magnitude <= 35 { magnitude } else { none }
-}
+pub fn read_magnitude(text: Str) -> Charted? { Charted.of(try Magnitude.read(text)) }

@@ -1,0 +1,98 @@
+// Turns notes and a catalog of comparison stars into the rows of the submission table.
+import ./charts { Catalog, StarId }
+import ./magnitudes { Charted, Magnitude, Reading, interpolate, mean, nearest }
+import ./notes { Note }
+import ./sittings { Sitting, sittings_of }
+
+pub fn uses(note: Note, id: StarId) -> Bool {
+  note.star == id.chart and note.comparison.labels().has(id.label)
+}
+
+pub fn is_charted(note: Note, catalog: Catalog) -> Bool {
+  note.comparison.labels().all(label => catalog.has(StarId { chart: note.star, label }))
+}
+
+pub fn magnitude_of(label: Str, note: Note, catalog: Catalog) -> Charted {
+  catalog.get(StarId { chart: note.star, label }) else panic("only charted notes are reduced")
+}
+
+pub fn reading_of(note: Note, catalog: Catalog) -> Reading {
+  claim (result is :fainter_than(_)) == note.is_limit()
+
+  match note.comparison {
+    :between(it) => {
+      first = magnitude_of(it.first, note, catalog)
+      :measured(interpolate(first, it.before, it.after, magnitude_of(it.second, note, catalog)))
+    }
+    :offset(label, tenths) =>
+      :measured(magnitude_of(label, note, catalog) + Magnitude.units(tenths * 10))
+    :fainter_than(label) => :fainter_than(magnitude_of(label, note, catalog))
+  }
+}
+
+pub data Row { sitting: Sitting, moment: Moment, reading: Reading }
+
+pub fn Row.star(self) -> Str { @sitting.notes[0].star }
+pub fn Row.observer(self) -> Str { @sitting.notes[0].observer }
+pub fn Row.is_limit(self) -> Bool { @reading is :fainter_than(_) }
+pub fn Row.has_line(self, line: Int) -> Bool { @sitting.notes.any(note => note.line == line) }
+pub fn Row.uses(self, id: StarId) -> Bool { @sitting.notes.any(note => uses(note, id)) }
+
+// The line of its first note, by which a row is known.
+pub fn Row.line(self) -> Int { @sitting.notes[0].line }
+
+fn mean_moment(notes: [Note]) -> Moment {
+  Moment.checked_from_ms(nearest(notes.sum(note => note.timing.moment.ms()), notes.size))
+    else panic("a mean of moments is a moment")
+}
+
+pub spec fn total(sitting: Sitting, catalog: Catalog) -> Int {
+  sitting.notes.sum(note => reading_of(note, catalog).magnitude().units)
+}
+
+pub fn row_of(sitting: Sitting, catalog: Catalog) -> Row {
+  claim identical(result.sitting, sitting)
+
+  // A limit comes out as a limit, at its comparison star's own magnitude.
+  claim every note in sitting.notes {
+    if note.comparison is :fainter_than(label) {
+      result.reading == :fainter_than(catalog.get(StarId { chart: note.star, label }) else 0)
+    }
+  }
+
+  // A measurement is the mean of its notes, and not one of those is a limit.
+  claim if result.reading is :measured(magnitude) {
+    magnitude.units
+        == (2 * total(sitting, catalog) + sitting.notes.size).floor_div(2 * sitting.notes.size)
+      and sitting.notes.all(note => not note.is_limit())
+  }
+
+  claim result.is_limit() == sitting.notes.any(note => note.is_limit())
+
+  reading: Reading = if sitting.notes[0].is_limit() {
+    reading_of(sitting.notes[0], catalog)
+  } else {
+    :measured(mean(sitting.notes.map(note => reading_of(note, catalog).magnitude())))
+  }
+
+  Row { sitting, moment: mean_moment(sitting.notes), reading }
+}
+
+pub fn is_usable(note: Note, catalog: Catalog) -> Bool {
+  not note.is_set_aside and is_charted(note, catalog)
+}
+
+pub fn rows_of(notes: [Note], catalog: Catalog, window: Duration) -> List<Row> {
+  require window >= 0s
+
+  // No note is lost, and none is counted twice.
+  claim is_permutation(
+    result.flat_map(row => row.sitting.notes),
+    notes.filter(note => is_usable(note, catalog)),
+  )
+
+  sittings = sittings_of(notes.filter(note => is_usable(note, catalog)), window)
+  rows = sittings.map(sitting => row_of(sitting, catalog))
+  proof flat_map_same(rows, row => row.sitting.notes, sittings, sitting => sitting.notes)
+  rows
+}

@@ -1,0 +1,52 @@
+// Decides which notes were made together. It never sees a chart, so no revision can regroup them.
+import ./notes { Note }
+
+// The notes that go into one row of the table.
+pub type Sitting { pub readonly notes: List<Note> }
+  claim @notes.size >= 1
+  claim every note in @notes {
+    note.observer == @notes[0].observer and note.star == @notes[0].star
+  }
+  // A limit always sits alone, so there's nothing that it could be averaged with.
+  claim every note in @notes { not note.is_limit() or @notes.size == 1 }
+
+pub fn Sitting.new(note: Note) -> Sitting { Sitting { notes: [note] } }
+
+// The window runs from a sitting's first note, so a long series can't chain into one point.
+fn is_together(first: Note, note: Note, window: Duration) -> Bool {
+  if first.is_limit() or note.is_limit() { return false }
+  first.observer == note.observer
+    and first.star == note.star
+    and 0s <= note.timing.moment - first.timing.moment <= window
+}
+
+spec fn fits(sitting: Sitting, window: Duration) -> Bool {
+  start = sitting.notes[0].timing.moment
+  every note in sitting.notes { 0s <= note.timing.moment - start <= window }
+}
+
+pub fn sittings_of(notes: [Note], window: Duration) -> List<Sitting> {
+  require window >= 0s
+  claim is_permutation(result.flat_map(sitting => sitting.notes), notes)
+  claim every sitting in result { fits(sitting, window) }
+  claim every sitting in result {
+    every note in sitting.notes { notes.has(note) }
+  }
+
+  // Limits go last, so that they can't come between two estimates that were made together.
+  ordered = notes.sorted_by(it => (it.is_limit(), it.star[..], it.observer[..], it.timing.moment))
+  var sittings = List<Sitting>()
+  for at, note in ordered {
+    invariant identical(sittings.flat_map(sitting => sitting.notes), ordered[..at])
+
+    if sittings.last() is some(last) and is_together(last.notes[0], note, window) {
+      var joined = sittings.pop() else panic("there's a last sitting")
+      joined.notes.push(note)
+      sittings.push(joined)
+    } else {
+      sittings.push(Sitting(note))
+    }
+  }
+
+  sittings
+}
