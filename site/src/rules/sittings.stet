@@ -25,6 +25,23 @@ spec fn fits(sitting: Sitting, window: Duration) -> Bool {
   every note in sitting.notes { 0s <= note.timing.moment - start <= window }
 }
 
+spec fn are_apart(sittings: [Sitting], window: Duration) -> Bool {
+  every later in 0..sittings.size {
+    every earlier in 0..later {
+      (a, b) = (sittings[earlier].notes[0], sittings[later].notes[0])
+      a.is_limit()
+        or b.is_limit()
+        or a.star != b.star
+        or a.observer != b.observer
+        or b.timing.moment - a.timing.moment > window
+    }
+  }
+}
+
+spec fn place(note: Note) -> (Bool, Str, Str, Moment) {
+  (note.is_limit(), note.star, note.observer, note.timing.moment)
+}
+
 pub fn sittings_of(notes: [Note], window: Duration) -> List<Sitting> {
   require window >= 0s
   claim is_permutation(result.flat_map(sitting => sitting.notes), notes)
@@ -33,11 +50,22 @@ pub fn sittings_of(notes: [Note], window: Duration) -> List<Sitting> {
     every note in sitting.notes { notes.has(note) }
   }
 
+  // Estimates that were made together are combined: no sitting could have joined an earlier one.
+  claim are_apart(result, window)
+
   // Limits go last, so that they can't come between two estimates that were made together.
   ordered = notes.sorted_by(it => (it.is_limit(), it.star[..], it.observer[..], it.timing.moment))
   var sittings = List<Sitting>()
   for at, note in ordered {
     invariant identical(sittings.flat_map(sitting => sitting.notes), ordered[..at])
+    invariant are_apart(sittings, window)
+    invariant every i in 0..sittings.size {
+      place(sittings[i].notes[0]) <= place(sittings[sittings.size - 1].notes[0])
+    }
+
+    invariant if sittings.size > 0 {
+      at > 0 and place(sittings[sittings.size - 1].notes[0]) <= place(ordered[at - 1])
+    }
 
     if sittings.last() is some(last) and is_together(last.notes[0], note, window) {
       var joined = sittings.pop() else panic("there's a last sitting")
