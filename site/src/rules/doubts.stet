@@ -1,0 +1,86 @@
+// Finds the rows that deserve a second look. A doubt is only advice, and never changes a row.
+import ./charts { Catalog }
+import ./magnitudes { Magnitude, mean }
+import ./rows { Row, magnitude_of, reading_of }
+
+pub type Doubt =
+  | too_bright(by: Magnitude)
+  | too_faint(by: Magnitude)
+  | should_have_been_seen(by: Magnitude)
+  | scattered(spread: Magnitude)
+  | out_of_order(first: Text, second: Text)
+
+pub fn Doubt.text(self) -> Text {
+  match self {
+    :too_bright(by) => "{by} brighter than the nights around it."
+    :too_faint(by) => "{by} fainter than the nights around it."
+    :should_have_been_seen(by) => "Not seen, though the nights around it are {by} above this limit."
+    :scattered(spread) => "Its estimates disagree by {spread}."
+    :out_of_order(first, second) => "{first} is written as the brighter star, but {second} is."
+  }
+}
+
+// A row is compared with this many measurements on each side, if they're within reach.
+const neighbors_each_side = 3
+const reach = 24h * 20
+
+fn median(rows: [Row]) -> Magnitude? {
+  if rows.is_empty() { return none }
+  sorted = rows.map(row => row.reading.magnitude()).sorted()
+  mean([sorted[(sorted.size - 1) / 2], sorted[sorted.size / 2]])
+}
+
+// A star that's rising or fading fast lies between its two sides, so only a row that's beyond both
+// is a stray. Where there's just one side to go by, it gets twice the room.
+fn stray(row: Row, before: [Row], after: [Row], tolerance: Magnitude) -> Doubt? {
+  if before.size + after.size < neighbors_each_side { return none }
+  sides = [median(before), median(after)].filter_map(side => side)
+  room = if sides.size == 2 { tolerance } else { tolerance * 2 }
+  brighter_by = (try sides.min()) - row.reading.magnitude()
+  fainter_by = row.reading.magnitude() - (try sides.max())
+
+  if row.is_limit() {
+    if fainter_by > room { return :should_have_been_seen(fainter_by) }
+  } else if fainter_by > room {
+    return :too_faint(fainter_by)
+  } else if brighter_by > room {
+    return :too_bright(brighter_by)
+  }
+
+  none
+}
+
+fn own_doubts(row: Row, catalog: Catalog, tolerance: Magnitude) -> List<Doubt> {
+  var doubts = List<Doubt>()
+  magnitudes = row.sitting.notes.map(note => reading_of(note, catalog).magnitude()).sorted()
+  spread = magnitudes[magnitudes.size - 1] - magnitudes[0]
+  if spread > tolerance { doubts.push(:scattered(spread)) }
+
+  for note in row.sitting.notes {
+    :between(it) = note.comparison else continue
+    doubt = Doubt.out_of_order(it.first, it.second)
+    is_reversed = magnitude_of(it.first, note, catalog) > magnitude_of(it.second, note, catalog)
+    if is_reversed and not doubts.has(doubt) { doubts.push(doubt) }
+  }
+
+  doubts
+}
+
+// Takes one variable's rows in order of time, and returns the doubts about each.
+pub fn doubts_about(rows: [Row], catalog: Catalog, tolerance: Magnitude) -> List<List<Doubt>> {
+  measured = rows.filter(row => not row.is_limit())
+  var all = List<List<Doubt>>(), passed = 0
+  for row in rows {
+    before = measured[max(0, passed - neighbors_each_side)..passed]
+    if not row.is_limit() { passed += 1 }
+    after = measured[passed..min(measured.size, passed + neighbors_each_side)]
+    near_before = before[before.partition_point(other => row.moment - other.moment > reach)..]
+    near_after = after[..after.partition_point(other => other.moment - row.moment <= reach)]
+
+    var doubts = own_doubts(row, catalog, tolerance)
+    if stray(row, near_before, near_after, tolerance) is some(doubt) { doubts.push(doubt) }
+    all.push(doubts)
+  }
+
+  all
+}

@@ -1,0 +1,45 @@
+import time
+import ./charts { read_charts }
+import ./notes { read_logbook }
+import ./rows { rows_of }
+
+const preamble = "observer ABC\nclock UT\ndates evening\nstar Mira\n"
+
+// Takes one night's estimates in each text, a day apart, and returns the doubts by night.
+fn doubted(nights: [Str], days_apart: Int = 1) -> List<(Int, Doubt)> {
+  var text = Text(preamble)
+  for at, night in nights {
+    date = time.Date.from_day_number(20_000 + at * days_apart)
+    for estimate in night.split(',') { text.add("{date} 21:00 {estimate}\n") }
+  }
+
+  catalog = read_charts("chart Mira\nA 6.0\nB 7.0\nC 8.0\nD 9.0").as_revised()
+  table = rows_of(read_logbook(text).notes, catalog, 15m).sorted_by(row => row.moment)
+  var found = List<(Int, Doubt)>()
+  for at, doubts in doubts_about(table, catalog, 0.5) {
+    for doubt in doubts { found.push((at, doubt)) }
+  }
+
+  found
+}
+
+expect doubted([]) == [] and doubted(["=A", "=D", "=A"]) == []
+expect doubted(["=B", "=B", "=B", "B+6", "=B", "=B", "=B"]) == [(3, :too_faint(0.6))]
+expect doubted(["=B", "=B", "=B", "B-6", "=B", "=B", "=B"]) == [(3, :too_bright(0.6))]
+expect doubted(["=B", "=B", "=B", "B+5", "=B", "=B", "=B"]) == []
+
+// A steep fade is the star's own doing.
+expect doubted(["=A", "=A", "=A", "=B", "=D", "=D", "=D"]) == []
+
+// The newest point has neighbors on one side only, and those more than 20 days off don't count.
+expect doubted(["=B", "=B", "=B", "B+9"]) == []
+expect doubted(["=B", "=B", "=B", "=B", "=D"]) == [(4, :too_faint(2.0))]
+expect doubted(["=B", "=B", "=B", "=D", "=B", "=B", "=B"], days_apart: 21) == []
+
+// A shallow limit says little, but it isn't wrong, and it's nobody's neighbor.
+expect doubted(["=C", "<A", "<A", "=C", "<A", "<A", "=C", "=C"]) == []
+expect doubted(["=A", "=A", "<C", "=A", "=A"]) == [(2, :should_have_been_seen(2.0))]
+
+expect doubted(["=A,A+5"]) == []
+expect doubted(["=A,A+6"]) == [(0, :scattered(0.6))]
+expect doubted(["B1V1A,B1V1A"]) == [(0, :out_of_order("B", "A"))]
