@@ -5,3 +5,18 @@ pub fn mistake(message: Str) -> Mistake { Mistake { message } }
 
 // A mistake, and the line that it's on. Lines count from 1.
 pub data Problem { line: Int, message: Text }
+
+pub data ProblemGroup { message: Text, first_line: Int, count: Int = 0 }
+
+// One missing heading gives the same problem on every line below it, so those are listed once.
+pub fn grouped(problems: [Problem]) -> List<ProblemGroup> {
+  var groups = Map<Text, ProblemGroup>()
+  for it in problems {
+    groups.get_or_insert(it.message, ProblemGroup {
+      message: it.message,
+      first_line: it.line,
+    }).count += 1
+  }
+
+  groups.values()
+}

@@ -1,0 +1,22 @@
+// The notebook, which is saved in the browser, and what it reduces to.
+import storage
+import ./rules/reduction { reduce }
+import ./sample/sample { sample }
+
+live store = storage.slot("notebook", sample)
+
+pub live current = @store.value
+pub live reduced = reduce(@current)
+
+pub table Sheet | label: Str {
+  notes         | "Notes"
+  charts        | "Charts"
+}
+
+pub fn text_of(sheet: Sheet) -> Text {
+  if sheet == :notes { @current.notes } else { @current.charts }
+}
+
+pub fn type_into(sheet: Sheet, text: Str) {
+  @store.change(it => if sheet == :notes { it.notes = text } else { it.charts = text })
+}

@@ -1,0 +1,27 @@
+.desk {
+  display: grid;
+  grid-template: auto minmax(0, 1fr) / minmax(0, 1fr);
+  height: 80dvh;
+  background: var(--paper);
+}
+
+.desk :global([role="tablist"]) { margin: 0; padding-inline: 1rem; }
+.sheet { display: grid; grid-template: minmax(0, 1fr) auto / minmax(0, 1fr); margin: 0; padding: 0; }
+
+/* The editor fills the pane, like a page of the notebook. */
+.desk :global(.viewer-frame) { height: 100%; border: 0; border-radius: 0; background: none; outline: 0; }
+.desk :global(.code-field) { --code-min-height: 100%; --code-max-height: 100%; height: 100%; }
+
+.problems {
+  max-height: 11rem;
+  margin: 0;
+  padding: 0.25rem 0;
+  overflow: auto;
+  border-top: 1px solid var(--border);
+  background: var(--destructive-soft);
+  list-style: none;
+}
+
+.problems li { margin: 0; }
+.problems button { display: flex; gap: 0.5rem; width: 100%; padding: 0.35rem 1rem; text-align: start; }
+.problems :global(svg) { flex: none; margin-top: 0.2em; color: var(--destructive); }

@@ -1,0 +1,48 @@
+// The submission table.
+import browser
+import icons { Icon }
+import extra/data_table { DataTable, column }
+import ../rules/submission { Entry, csv_text, entries_of }
+import ../state
+
+live entries = entries_of(state.reduced)
+
+pub view SubmissionTable() {
+  live columns = [
+    column("star", "Star", filter: true),
+    column("julian_date", "Julian date"),
+    column("universal_time", "Universal Time"),
+    column("sorts_as", "Magnitude", also_shows: ["magnitude"]),
+    column("observer", "Observer", filter: true),
+    column("comparisons", "Notes", sortable: false, cell_class: "wrap", also_shows: ["remarks"]),
+  ]
+  live table = data_table.table(@entries, entry => "{entry.line}", @columns)
+
+  <section class="submission" aria-labelledby="submission-title">
+    <header class="row">
+      <h2 id="submission-title">"Submission table"</h2>
+      <button
+        class="primary end"
+        disabled={@entries.is_empty()}
+        on.click={download(@entries, "submission.csv")}
+      >
+        <Icon name={icons.download}/>"Download {@entries.size.with_noun("row", "rows")}"
+      </button>
+    </header>
+    <DataTable
+      table={@table}
+      label="Submission"
+      empty="Each note that can be reduced will be listed here."
+    >
+      view cell(entry, field) {
+        match field {
+          "julian_date" => "{entry.julian_date}"
+          "sorts_as" => <strong class="magnitude">"{entry.magnitude}"</strong>
+          else => "{@table.cell_text(entry, field)}"
+        }
+      }
+    </DataTable>
+  </section>
+}
+
+fn download(listed: [Entry], name: Str) { Files.download(File([csv_text(listed)], name)) }
