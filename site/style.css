@@ -7,6 +7,8 @@
   --font-size: 14px;
   --night: #0d1330;
   --starlight: #ffd98a;
+  --doubt: light-dark(#c2334d, #ff7d92);
+  --revision: light-dark(#0a7480, #5fe0ee);
   --paper: light-dark(#fbf7ec, #191a22);
 }
 

@@ -1,6 +1,7 @@
 import icons { Icon }
 import extra/panes { Pane, Panes }
 import ./views/desk { Desk }
+import ./views/sky { Sky }
 import ./views/table { SubmissionTable }
 
 const wide_window = "(min-width: 60rem)"
@@ -42,6 +43,7 @@ view Page() {
 
 view Results() {
   <div class="results">
+    <Sky/>
     <SubmissionTable/>
   </div>
 }

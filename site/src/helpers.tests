@@ -30,3 +30,23 @@ pub fn open_with(notes: Str = small_log, charts: Str = small_charts) -> BrowserT
 pub fn table_rows(tab: BrowserTab) -> List<Text> { tab.texts(css(".submission tbody tr")) }
 
 pub fn magnitudes(tab: BrowserTab) -> Text { tab.texts(css(".submission .magnitude")).join(" ") }
+
+// The middle of each match, in the light curve's own pixels.
+pub fn places(tab: BrowserTab, selector: Str) -> List<(F64, F64)> {
+  drawing = tab.bounding_box(css(".drawing"))
+  tab.bounding_boxes(css(selector)).map(box => {
+    (box.x + box.width / 2.0 - drawing.x, box.y + box.height / 2.0 - drawing.y)
+  })
+}
+
+pub fn click_dot(tab: BrowserTab, index: Int) {
+  (x, y) = places(tab, ".dot")[index]
+  tab.point_at(css(".drawing"), x + 3.0, y - 3.0)
+  tab.pointer_down()
+  tab.pointer_up()
+}
+
+// The small log's curve runs from magnitude 5.5, at 28 pixels, to 8.0, at 292.
+pub fn drawn_magnitudes(tab: BrowserTab, selector: Str) -> Text {
+  places(tab, selector).map(place => (5.5 + (place.1 - 28.0) / 264.0 * 2.5).to_fixed(2)).join(" ")
+}

@@ -16,6 +16,10 @@ pub fn Point.is_set_aside(self) -> Bool { @row.sitting.notes[0].is_set_aside }
 // One variable's points in order of time. Those that are set aside are drawn, but never submitted.
 pub data Curve { key star: Text, points: List<Point>, set_aside: List<Point> }
 
+pub fn Curve.observers(self) -> List<Text> {
+  Set.of(@points.map(it => Text(it.row.observer()))).keys().sorted()
+}
+
 pub fn Curve.point_at(self, line: Int) -> Point? {
   @points.first_where(it => it.row.has_line(line))
     else (try @set_aside.first_where(it => it.row.has_line(line)))

@@ -21,7 +21,7 @@ star Chi Cyg
 2023-08-15 22:35 C 2 V 1 D
 2023-08-24 22:35 D 2 V 3 E  # haze
 2023-09-05 21:50 E 2 V 3 F
-           21:54 D 4 V 1 E
+           21:54 E 1 V 4 F
 2023-09-17 19:30 C 3 V 2 D  # hurried
 2023-10-05 22:00 F 4 V 1 G
            22:04 F 3 V 1 G

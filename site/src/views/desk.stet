@@ -2,10 +2,9 @@
 import icons { Icon }
 import extra/code_view { CodeField, Mark }
 import widgets/tabs
+import ../attention
 import ../rules/mistakes { Problem, grouped }
 import ../state { Sheet }
-
-var open_sheet = Sheet.notes
 
 fn problems_in(sheet: Sheet) -> List<Problem> {
   if sheet == :notes { state.reduced.problems } else { state.reduced.charts.problems }
@@ -17,8 +16,8 @@ pub view Desk() {
       id="sheets"
       aria-label="Notebook"
       items={Sheet.all}
-      selected={@open_sheet}
-      on.select={@open_sheet = value}
+      selected={attention.open_sheet}
+      on.select={attention.open(value)}
     >
       view label(sheet) {
         count = problems_in(sheet).size
@@ -27,8 +26,8 @@ pub view Desk() {
       }
     </tabs.Tabs>
     <tabs.Panel id="sheets" class="sheet">
-      <Editor key={@open_sheet.name} sheet={@open_sheet}/>
-      <Problems sheet={@open_sheet}/>
+      <Editor key={attention.open_sheet.name} sheet={attention.open_sheet}/>
+      <Problems sheet={attention.open_sheet}/>
     </tabs.Panel>
   </section>
 }

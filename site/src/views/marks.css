@@ -1,0 +1,17 @@
+text { fill: #a3add1; dominant-baseline: middle; font-variant-numeric: tabular-nums; }
+.axes line { stroke: #ffffff0f; }
+.magnitude-tick { text-anchor: end; }
+.date-tick { text-anchor: middle; }
+
+.level line { stroke: #ffffff26; stroke-dasharray: 2 4; }
+.level text { font-weight: 700; }
+.level.revised line { stroke: var(--revision); opacity: 0.7; }
+.level.revised text { fill: var(--revision); }
+
+.dot { fill: currentColor; }
+.limit { fill: none; stroke: currentColor; stroke-width: 1.25; stroke-linejoin: round; }
+.doubt { fill: none; stroke: var(--doubt); stroke-width: 1.5; }
+
+.reticle, .halo { fill: none; stroke: white; stroke-width: 1.5; }
+.callout { fill: white; stroke: var(--night); stroke-width: 5; stroke-linejoin: round; paint-order: stroke; font-size: 12px; }
+.callout.on-right { text-anchor: end; }

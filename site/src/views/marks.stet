@@ -1,0 +1,71 @@
+// The parts of the light curve's picture.
+import ../rules/plot { Frame, left, top }
+import ../rules/reduction { Point }
+import ../rules/submission { universal_text }
+import ../state
+
+const colors: List<Literal> = ["#ffd98a", "#8ecbff", "#8fe6b9", "#d3b0ff", "#f4f1ea", "#ffab70"]
+
+// An observer has the same color on every curve, while there are colors to go round.
+live observers = Set.of(state.reduced.curves.flat_map(it => it.observers())).keys().sorted()
+
+pub fn observer_color(observer: Str) -> Literal {
+  colors[(@observers.find_where(it => it == observer) else 0) % colors.size]
+}
+
+pub view Axes(frame: Frame, star: Str) {
+  <g class="axes">
+    for tick in frame.magnitude_ticks() {
+      <text class="magnitude-tick" x={left - 10.0} y={tick.at}>{tick.label}</text>
+    }
+    for tick in frame.calendar_ticks() {
+      <line x1={tick.at} x2={tick.at} y1={top} y2={frame.bottom()}/>
+      <text class="date-tick" x={tick.at} y={frame.bottom() + 16.0}>{tick.label}</text>
+    }
+    <text class="magnitude-tick" x={left - 10.0} y={top - 15.0}>"JD"</text>
+    for tick in frame.julian_ticks() if tick.at > left + 24.0 {
+      <text class="date-tick" x={tick.at} y={top - 15.0}>{tick.label}</text>
+    }
+  </g>
+  for it in state.reduced.charts.stars if it.id.chart == star and frame.shows(it.current()) {
+    y = frame.y(it.current())
+    <g class="level" class.revised={it.revised is not none}>
+      <line x1={left} x2={frame.right()} y1={y} y2={y}/>
+      <text x={frame.right() + 10.0} y={y}>{it.id.label}</text>
+    </g>
+  }
+}
+
+pub view Marks(frame: Frame, points: [Point]) {
+  for at, point in points key at {
+    (x, y) = (frame.x(point.row.moment), frame.y(point.row.reading.magnitude()))
+    <g class="mark" style.color={observer_color(point.row.observer())}>
+      if not point.doubts.is_empty() { <circle class="doubt" cx={x} cy={y} r="8"/> }
+      if point.row.is_limit() {
+        <path class="limit" d="M {x} {y} h 4.5 l -4.5 7.5 l -4.5 -7.5 z"/>
+      } else {
+        <circle class="dot" cx={x} cy={y} r="3"/>
+      }
+    </g>
+  }
+}
+
+pub view Callout(frame: Frame, point: Point, is_chosen: Bool) {
+  row = point.row
+  (x, y) = (frame.x(row.moment), frame.y(row.reading.magnitude()))
+  is_on_right = x > frame.width / 2.0
+
+  if is_chosen {
+    <path class="reticle" d="M {x} {y} m 0 -18 v 8 m 0 20 v 8 m -18 -18 h 8 m 20 0 h 8"/>
+  } else {
+    <circle class="halo" cx={x} cy={y} r="6.5"/>
+    <text
+      class="callout"
+      class.on-right={is_on_right}
+      x={if is_on_right { x - 12.0 } else { x + 12.0 }}
+      y={y - 10.0}
+    >
+      "{row.reading.text()} · {universal_text(row.moment)} UT · {row.observer()}"
+    </text>
+  }
+}
