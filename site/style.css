@@ -7,6 +7,7 @@
   --font-size: 14px;
   --night: #0d1330;
   --starlight: #ffd98a;
+  --highlight: light-dark(#ffe7a8, #4a3f1c);
   --doubt: light-dark(#c2334d, #ff7d92);
   --revision: light-dark(#0a7480, #5fe0ee);
   --paper: light-dark(#fbf7ec, #191a22);
@@ -34,3 +35,7 @@ h2 { margin: 0; font-size: 1.2rem; }
 .side-by-side .desk { height: 100%; }
 
 .submission { display: grid; grid-template-columns: minmax(0, 1fr); gap: 0.75rem; }
+
+.bench { display: flex; flex-wrap: wrap; gap: 1rem; }
+.panel { min-width: 0; padding: 0.85rem 1rem; border: 1px solid var(--border); border-radius: 0.75rem; background: var(--card); }
+.inspector { flex: 3 1 26rem; }

@@ -1,5 +1,8 @@
 import icons { Icon }
 import extra/panes { Pane, Panes }
+import ./attention
+import ./views/checks { Checks }
+import ./views/working { Working }
 import ./views/desk { Desk }
 import ./views/sky { Sky }
 import ./views/table { SubmissionTable }
@@ -44,6 +47,11 @@ view Page() {
 view Results() {
   <div class="results">
     <Sky/>
+    <div class="bench">
+      <section class="panel inspector" aria-label="Working" tabindex="-1">
+        if attention.point is some(point) { <Working point={point}/> } else { <Checks/> }
+      </section>
+    </div>
     <SubmissionTable/>
   </div>
 }

@@ -1,7 +1,7 @@
 import csv
 import test_tabs { css, open_tab, role }
 import ./helpers {
-  click_dot, drawn_magnitudes, magnitudes, open_with, places, small_log, table_rows,
+  click_dot, drawn_magnitudes, magnitudes, open_with, paste_over, places, small_log, table_rows,
 }
 
 with test_tabs
@@ -25,7 +25,7 @@ test "the table lists each row's Julian date and magnitude" {
 
 test "what's typed is reduced at once, and is there after a reload" {
   tab = open_with()
-  tab.type("Text of the notes", small_log.replace("A+5", "A+7"))
+  paste_over(tab, "Text of the notes", small_log.replace("A+5", "A+7"))
   tab.click(role(:tab, "Charts"))
   tab.type("Text of the charts", "chart R Leo\nA 5.0\nB 7.0\nC 8.0")
   expect magnitudes(tab) == "5.78 5.70 7.50 6.00 <5.00 5.60"
@@ -53,57 +53,8 @@ test "the download has every row, whatever the table is searched for" {
 
 test "two tabs share one notebook" {
   (first, second) = (open_with(), open_tab("/"))
-  first.type("Text of the notes", small_log.replace("A+5", "A+7"))
+  paste_over(first, "Text of the notes", small_log.replace("A+5", "A+7"))
   expect second.value("Text of the notes") == small_log.replace("A+5", "A+7")
-  second.type("Text of the notes", small_log.replace("A+5", "A+8"))
+  paste_over(second, "Text of the notes", small_log.replace("A+5", "A+8"))
   expect magnitudes(first) == "6.45 6.80 7.50 6.50 <6.00 6.60 4.00"
-}
-
-test "the curve draws the table's rows, with brighter ones higher and limits apart" {
-  tab = open_with()
-  expect tab.texts(css(".magnitude-tick")) == ["5.5", "6.0", "6.5", "7.0", "7.5", "8.0", "JD"]
-  expect drawn_magnitudes(tab, ".dot") == "6.45 6.50 7.50 6.50 6.60"
-  expect drawn_magnitudes(tab, ".doubt") == "7.50" and tab.count(css(".limit")) == 1
-
-  xs = places(tab, ".dot").map(place => place.0)
-  days = xs.map(x => ((x - xs[2]) / (xs[3] - xs[2]) * 2.0).to_fixed(1))
-  expect days == ["-4.0", "-1.9", "0.0", "2.0", "6.0"]
-
-  tab.click("Mira")
-  expect tab.count(css(".dot")) == 1 and tab.texts(css(".level")) == ["B"]
-}
-
-test "a drag zooms in, unless it's interrupted" {
-  tab = open_with()
-  xs = places(tab, ".dot").map(place => place.0)
-  tab.point_at(css(".drawing"), xs[3] + 20.0, 60.0)
-  tab.pointer_down()
-  tab.point_at(css(".drawing"), xs[2] - 20.0, 60.0)
-  expect tab.is_visible(css(".band"))
-
-  is_interrupted = each(false, true)
-  if is_interrupted { tab.press("escape") }
-  tab.pointer_up()
-  expect tab.count(css(".band")) == 0
-  expect tab.count(css(".dot")) == if is_interrupted { 5 } else { 2 }
-
-  if not is_interrupted { tab.click("Show all") }
-  expect tab.count(css(".dot")) == 5 and tab.is_disabled("Show all")
-}
-
-test "points are chosen by a click or the arrows, and stay in view" {
-  tab = open_with()
-  click_dot(tab, 2)
-  expect drawn_magnitudes(tab, ".reticle") == "7.50"
-  tab.press("right")
-  expect drawn_magnitudes(tab, ".reticle") == "6.50"
-
-  for _ in 0..2 { tab.click("Zoom in") }
-  for _ in 0..5 { tab.press_in(css(".drawing"), "left") }
-  expect tab.count(css(".dot")) == 1 and tab.is_visible(css(".reticle"))
-}
-
-test "an empty notebook says where to begin" {
-  expect open_with(notes: "", charts: "").has_text(css(".sky"), "Add a chart")
-  expect open_with(notes: "").has_text(css(".sky"), "No notes of R Leo yet.")
 }

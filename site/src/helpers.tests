@@ -50,3 +50,8 @@ pub fn click_dot(tab: BrowserTab, index: Int) {
 pub fn drawn_magnitudes(tab: BrowserTab, selector: Str) -> Text {
   places(tab, selector).map(place => (5.5 + (place.1 - 28.0) / 264.0 * 2.5).to_fixed(2)).join(" ")
 }
+
+pub fn paste_over(tab: BrowserTab, field: Str, text: Str) {
+  tab.press_in(field, "ctrl+a")
+  tab.paste(field, text)
+}

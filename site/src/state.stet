@@ -1,5 +1,6 @@
 // The notebook, which is saved in the browser, and what it reduces to.
 import storage
+import ./rules/notes { with_note_set_aside }
 import ./rules/reduction { reduce }
 import ./sample/sample { sample }
 
@@ -7,6 +8,7 @@ live store = storage.slot("notebook", sample)
 
 pub live current = @store.value
 pub live reduced = reduce(@current)
+pub live catalog = @reduced.charts.as_revised()
 
 pub table Sheet | label: Str {
   notes         | "Notes"
@@ -19,4 +21,8 @@ pub fn text_of(sheet: Sheet) -> Text {
 
 pub fn type_into(sheet: Sheet, text: Str) {
   @store.change(it => if sheet == :notes { it.notes = text } else { it.charts = text })
+}
+
+pub fn set_aside(line: Int, is_set_aside: Bool) {
+  @store.change(it => it.notes = with_note_set_aside(it.notes, line, is_set_aside))
 }

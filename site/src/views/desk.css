@@ -25,3 +25,9 @@
 .problems li { margin: 0; }
 .problems button { display: flex; gap: 0.5rem; width: 100%; padding: 0.35rem 1rem; text-align: start; }
 .problems :global(svg) { flex: none; margin-top: 0.2em; color: var(--destructive); }
+
+/* A band lies under the chosen line. */
+.sheet :global(.code-layers > code) {
+  background: linear-gradient(var(--highlight) 0 0) 0 calc((var(--chosen-line) - 1) * 1lh) / 100% 1lh no-repeat;
+  background-origin: content-box;
+}

@@ -1,4 +1,5 @@
 // The notes and the charts, as text to paste into and mend.
+import browser
 import icons { Icon }
 import extra/code_view { CodeField, Mark }
 import widgets/tabs
@@ -11,6 +12,12 @@ fn problems_in(sheet: Sheet) -> List<Problem> {
 }
 
 pub view Desk() {
+  live chosen_line = if attention.open_sheet == :notes and attention.point is not none {
+    attention.line else -1
+  } else {
+    -1
+  }
+
   <section class="desk" aria-label="Notebook">
     <tabs.Tabs
       id="sheets"
@@ -25,7 +32,7 @@ pub view Desk() {
         if count > 0 { " " <span class="badge danger">"{count} to mend"</span> }
       }
     </tabs.Tabs>
-    <tabs.Panel id="sheets" class="sheet">
+    <tabs.Panel id="sheets" class="sheet" style.--chosen-line={@chosen_line}>
       <Editor key={attention.open_sheet.name} sheet={attention.open_sheet}/>
       <Problems sheet={attention.open_sheet}/>
     </tabs.Panel>
@@ -43,12 +50,28 @@ view Editor(sheet: Sheet) {
     @draft = @saved
   }
 
+  task show_chosen_line {
+    restart on attention.reveals
+
+    await next_draw()
+    if sheet == :notes and attention.line is some(line) { scroll_to_line(line) }
+  }
+
+  fn notice_caret() {
+    if sheet == :notes { follow_caret() }
+  }
+
   <CodeField
     id="editor"
     aria-label="Text of the {sheet.name}"
     value={edit @draft}
     marks={whole_lines(@saved, problems_in(sheet).map(it => it.line))}
-    on.input={state.type_into(sheet, @draft)}
+    on.input={
+      state.type_into(sheet, @draft)
+      notice_caret()
+    }
+    on.pointerup={notice_caret()}
+    on.keyup={notice_caret()}
   />
 }
 
@@ -61,7 +84,27 @@ fn whole_lines(text: Str, numbers: [Int]) -> List<Mark> {
   })
 }
 
-fn edit_line(sheet: Sheet, line: Int) {
+// Scrolls the editor, unless the line is in sight already. It leaves the focus where it is, so that
+// the arrow keys can go on stepping along the curve.
+fn scroll_to_line(line: Int) {
+  box = document.query_selector(".code-field") else return
+  row = box.query_selector(".code-line") else return
+  line_height = row.get_bounding_client_rect().height
+  (y, room) = (F64(line) * line_height, box.get_bounding_client_rect().height)
+  if not (2.0 * line_height < y - box.scroll_top < room - 2.0 * line_height) {
+    box.scroll_top = y - room / 2.0
+  }
+}
+
+fn follow_caret() {
+  field = document.get_element_by_id("editor")?.as<HTMLTextAreaElement>() else return
+  attention.follow_line(
+    String.slice(field.value, 0, field.selection_start).bytes.count(it => it == '\n') + 1
+  )
+}
+
+pub fn edit_line(sheet: Sheet, line: Int) {
+  if sheet == :notes { attention.reveal_line(line) } else { attention.open(sheet) }
   all = state.text_of(sheet).split('\n').list()
   Window.focus("editor")
   Window.place_caret("editor", all[..line].join("\n"))

@@ -10,6 +10,7 @@ text { fill: #a3add1; dominant-baseline: middle; font-variant-numeric: tabular-n
 
 .dot { fill: currentColor; }
 .limit { fill: none; stroke: currentColor; stroke-width: 1.25; stroke-linejoin: round; }
+.cross { stroke: #a3add1; stroke-width: 1.5; }
 .doubt { fill: none; stroke: var(--doubt); stroke-width: 1.5; }
 
 .reticle, .halo { fill: none; stroke: white; stroke-width: 1.5; }

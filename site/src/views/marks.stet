@@ -41,7 +41,9 @@ pub view Marks(frame: Frame, points: [Point]) {
     (x, y) = (frame.x(point.row.moment), frame.y(point.row.reading.magnitude()))
     <g class="mark" style.color={observer_color(point.row.observer())}>
       if not point.doubts.is_empty() { <circle class="doubt" cx={x} cy={y} r="8"/> }
-      if point.row.is_limit() {
+      if point.is_set_aside() {
+        <path class="cross" d="M {x} {y} m -3.5 -3.5 l 7 7 m 0 -7 l -7 7"/>
+      } else if point.row.is_limit() {
         <path class="limit" d="M {x} {y} h 4.5 l -4.5 7.5 l -4.5 -7.5 z"/>
       } else {
         <circle class="dot" cx={x} cy={y} r="3"/>

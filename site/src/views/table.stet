@@ -2,6 +2,7 @@
 import browser
 import icons { Icon }
 import extra/data_table { DataTable, column }
+import ../attention
 import ../rules/submission { Entry, csv_text, entries_of }
 import ../state
 
@@ -36,13 +37,24 @@ pub view SubmissionTable() {
     >
       view cell(entry, field) {
         match field {
-          "julian_date" => "{entry.julian_date}"
+          "julian_date" => <button
+            class="link row-link"
+            aria-current={attention.point?.row.line() == entry.line}
+            on.click={show(entry)}
+          >
+            "{entry.julian_date}"
+          </button>
           "sorts_as" => <strong class="magnitude">"{entry.magnitude}"</strong>
           else => "{@table.cell_text(entry, field)}"
         }
       }
     </DataTable>
   </section>
+}
+
+fn show(entry: Entry) {
+  attention.reveal_line(entry.line)
+  Window.scroll_into_view("light-curve")
 }
 
 fn download(listed: [Entry], name: Str) { Files.download(File([csv_text(listed)], name)) }

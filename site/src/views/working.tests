@@ -1,0 +1,69 @@
+import test_tabs { css, in_row, open_tab, role, wait }
+import ../helpers { click_dot, drawn_magnitudes, magnitudes, open_with, small_log }
+
+with test_tabs
+
+test "a mean shows the working for each of its notes" {
+  tab = open_with()
+  click_dot(tab, 0)
+  expect tab.texts(css(".inspector h2")) == ["6.45 at JD 2460371.3785, by ABC"]
+  expect tab.is_visible("The mean of 2 estimates that were made together.")
+  expect tab.texts(css(".arithmetic")) == ["6.00 + 2/5 × 1.00 = 6.40", "6.00 + 1/4 × 2.00 = 6.50"]
+  expect tab.texts(css(".ruler text"))[..6].join(" ") == "A 6.00 B 7.00 V 6.40"
+  expect tab.attribute(css("article:first-of-type .variable circle"), "cx") == "92"
+
+  click_dot(tab, 1)
+  expect tab.texts(css(".time-steps li")).join(", ")
+    == "01:00 on the night of 3 Mar, 4 Mar 2024 01:00 UT+1, 4 Mar 2024 00:00 UT, JD 2460373.5000"
+}
+
+test "a stray leads to its note, which can be set aside and put back" {
+  tab = open_with()
+  expect tab.texts(css(".checks li"))
+    == ["R Leo 7.50 0.95 fainter than the nights around it. Line 8 · ABC · 5 Mar 2024 21:00 UT"]
+  tab.click(css(".checks button"))
+  tab.click("Set aside")
+  expect tab.value("Text of the notes").contains("\nx 2024-03-05 22:00 B 1 V 1 C  # haze\n")
+  expect magnitudes(tab) == "6.45 6.50 6.50 <6.00 6.60 4.00"
+  expect drawn_magnitudes(tab, ".cross") == "7.50"
+
+  tab.click("Put back")
+  expect magnitudes(tab) == "6.45 6.50 7.50 6.50 <6.00 6.60 4.00"
+  tab.click("Close the working")
+  expect tab.is_visible("1 point to check")
+}
+
+test "setting one note of a mean aside leaves the other" {
+  tab = open_with()
+  click_dot(tab, 0)
+  tab.click(in_row("A 1 V 3 C", "Set aside"))
+  expect magnitudes(tab).starts_with("6.40 6.50") and tab.is_visible("Put back")
+}
+
+test "a stray can be mended in place, and the curve follows the caret" {
+  tab = open_with(notes: small_log.replace(" # haze", ""))
+  tab.click(role(:tab, "Charts"))
+  click_dot(tab, 2)
+  tab.click("Edit line 8")
+  for key in ["backspace", "A"] { tab.press(key) }
+  expect tab.texts(css(".arithmetic")) == ["7.00 − 1/2 × 1.00 = 6.50"]
+  expect tab.is_visible("B is written as the brighter star, but A is.")
+
+  for _ in 0..4 { tab.press("down") }
+  expect tab.is_visible("As bright as B, which is 4.00")
+  expect tab.texts(css(".stars [aria-pressed=true]")) == ["Mira"]
+}
+
+test "a row of the table leads to its point" {
+  tab = open_with()
+  tab.click("2460379.3750")
+  expect tab.is_visible("A limit, which is never averaged.")
+  expect drawn_magnitudes(tab, ".reticle") == "6.00"
+}
+
+test "the notebook scrolls to a note that's far down" {
+  tab = open_tab("/")
+  tab.click(css(".checks button", showing: "Line 257"))
+  wait(100ms)
+  expect 100.0 < tab.bounding_box(css(".code-line[data-line='257']")).y < 700.0
+}
