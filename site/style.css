@@ -39,3 +39,6 @@ h2 { margin: 0; font-size: 1.2rem; }
 .bench { display: flex; flex-wrap: wrap; gap: 1rem; }
 .panel { min-width: 0; padding: 0.85rem 1rem; border: 1px solid var(--border); border-radius: 0.75rem; background: var(--card); }
 .inspector { flex: 3 1 26rem; }
+.comparison-stars { flex: 1 1 16rem; }
+
+.revision { padding: 0.5rem 0.5rem 0.5rem 1rem; border-left: 3px solid var(--revision); border-radius: var(--radius); background: var(--muted); }

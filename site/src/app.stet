@@ -4,6 +4,7 @@ import ./attention
 import ./views/checks { Checks }
 import ./views/working { Working }
 import ./views/desk { Desk }
+import ./views/sequence { Sequence }
 import ./views/sky { Sky }
 import ./views/table { SubmissionTable }
 
@@ -51,6 +52,11 @@ view Results() {
       <section class="panel inspector" aria-label="Working" tabindex="-1">
         if attention.point is some(point) { <Working point={point}/> } else { <Checks/> }
       </section>
+      if attention.curve is some(curve) {
+        <section class="panel comparison-stars" aria-label="Comparison stars">
+          <Sequence curve={curve}/>
+        </section>
+      }
     </div>
     <SubmissionTable/>
   </div>

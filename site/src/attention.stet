@@ -1,4 +1,5 @@
 // What the person is looking at: a variable, a line of the notes, and the point that it became.
+import ./rules/charts { StarId }
 import ./rules/reduction { Curve, Point }
 import ./state { Sheet }
 
@@ -10,6 +11,9 @@ pub var open_sheet = Sheet.notes
 // This goes up whenever the editor should scroll to the line, even if that's the same line again.
 pub var reveals = 0
 
+// The comparison star whose points stand out on the curve.
+pub var spotlight: StarId? = none
+
 pub live curve: Curve? = curve_named(@chosen_star)
 pub live point: Point? = if @line is some(number) { @curve?.point_at(number) } else { none }
 
@@ -20,8 +24,11 @@ fn curve_named(star: Str?) -> Curve? {
 
 pub fn choose_star(star: Str) {
   @chosen_star = star
+  @spotlight = none
   @line = none
 }
+
+pub fn shine_on(id: StarId?) { @spotlight = id }
 
 pub fn open(sheet: Sheet) { @open_sheet = sheet }
 

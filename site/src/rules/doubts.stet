@@ -12,9 +12,9 @@ pub type Doubt =
 
 pub fn Doubt.text(self) -> Text {
   match self {
-    :too_bright(by) => "{by} brighter than the nights around it."
-    :too_faint(by) => "{by} fainter than the nights around it."
-    :should_have_been_seen(by) => "Not seen, though the nights around it are {by} above this limit."
+    :too_bright(by) => "Brighter than the nights around it, by {by}."
+    :too_faint(by) => "Fainter than the nights around it, by {by}."
+    :should_have_been_seen(by) => "Not seen, though nearby nights are {by} brighter."
     :scattered(spread) => "Its estimates disagree by {spread}."
     :out_of_order(first, second) => "{first} is written as the brighter star, but {second} is."
   }

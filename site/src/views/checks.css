@@ -1,6 +1,6 @@
-.checks { max-height: 12rem; margin: 0.4rem -0.5rem; padding: 0; overflow: auto; list-style: none; }
+.checks { max-height: 16rem; margin: 0.4rem -0.5rem; padding: 0; overflow: auto; list-style: none; }
 .checks li { margin: 0; }
-.checks button { display: grid; width: 100%; padding: 0.3rem 0.5rem; border-radius: var(--radius); text-align: start; }
+.checks button { display: grid; justify-content: start; gap: 0; width: 100%; padding: 0.3rem 0.5rem; border-radius: var(--radius); text-align: start; }
 .checks button:hover { background: var(--secondary); }
 .checks strong { color: var(--doubt); }
 

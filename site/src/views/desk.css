@@ -23,7 +23,7 @@
 }
 
 .problems li { margin: 0; }
-.problems button { display: flex; gap: 0.5rem; width: 100%; padding: 0.35rem 1rem; text-align: start; }
+.problems button { display: flex; align-items: start; justify-content: start; gap: 0.5rem; width: 100%; padding: 0.35rem 1rem; text-align: start; }
 .problems :global(svg) { flex: none; margin-top: 0.2em; color: var(--destructive); }
 
 /* A band lies under the chosen line. */

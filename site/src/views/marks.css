@@ -8,6 +8,10 @@ text { fill: #a3add1; dominant-baseline: middle; font-variant-numeric: tabular-n
 .level.revised line { stroke: var(--revision); opacity: 0.7; }
 .level.revised text { fill: var(--revision); }
 
+.mark { transition: opacity 150ms; }
+.dimmed { opacity: 0.18; }
+.trail, .former { stroke: var(--revision); }
+.trail { opacity: 0.6; }
 .dot { fill: currentColor; }
 .limit { fill: none; stroke: currentColor; stroke-width: 1.25; stroke-linejoin: round; }
 .cross { stroke: #a3add1; stroke-width: 1.5; }

@@ -1,4 +1,5 @@
 // The parts of the light curve's picture.
+import ../attention
 import ../rules/plot { Frame, left, top }
 import ../rules/reduction { Point }
 import ../rules/submission { universal_text }
@@ -39,7 +40,13 @@ pub view Axes(frame: Frame, star: Str) {
 pub view Marks(frame: Frame, points: [Point]) {
   for at, point in points key at {
     (x, y) = (frame.x(point.row.moment), frame.y(point.row.reading.magnitude()))
-    <g class="mark" style.color={observer_color(point.row.observer())}>
+    is_dimmed =
+      attention.spotlight is some(id) and id.chart == point.row.star() and not point.row.uses(id)
+    <g class="mark" class.dimmed={is_dimmed} style.color={observer_color(point.row.observer())}>
+      if point.was is some(was) {
+        <path class="trail" d="M {x} {frame.y(was.magnitude())} V {y}"/>
+        <path class="former" d="M {x} {frame.y(was.magnitude())} m -3 0 h 6"/>
+      }
       if not point.doubts.is_empty() { <circle class="doubt" cx={x} cy={y} r="8"/> }
       if point.is_set_aside() {
         <path class="cross" d="M {x} {y} m -3.5 -3.5 l 7 7 m 0 -7 l -7 7"/>

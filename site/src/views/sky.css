@@ -32,6 +32,7 @@ header { display: flex; flex-wrap: wrap; align-items: baseline; gap: 0.25rem 1.5
 
 .key li { margin: 0; }
 .swatch { margin-right: 0.3em; }
+.moved { color: var(--revision); }
 .doubted { color: var(--doubt); }
 
 .blank { display: grid; place-items: center; height: 18rem; margin: 0; padding: 2rem; color: var(--muted-foreground); text-align: center; }

@@ -26,6 +26,9 @@ pub view Sky() {
             </li>
           }
           <li><span class="swatch">"▽"</span>"fainter than"</li>
+          if curve.points.any(it => it.was is not none) {
+            <li><span class="swatch moved">"⊤"</span>"before revision"</li>
+          }
           <li><span class="swatch doubted">"◯"</span>"to check"</li>
         </ul>
       </header>

@@ -14,6 +14,8 @@ pub view SubmissionTable() {
     column("julian_date", "Julian date"),
     column("universal_time", "Universal Time"),
     column("sorts_as", "Magnitude", also_shows: ["magnitude"]),
+    column("was", "Was", sortable: false),
+    column("kind", "Kind", filter: true),
     column("observer", "Observer", filter: true),
     column("comparisons", "Notes", sortable: false, cell_class: "wrap", also_shows: ["remarks"]),
   ]
@@ -30,6 +32,7 @@ pub view SubmissionTable() {
         <Icon name={icons.download}/>"Download {@entries.size.with_noun("row", "rows")}"
       </button>
     </header>
+    if state.reduced.charts.stars.any(it => it.revised is not none) { <Revision/> }
     <DataTable
       table={@table}
       label="Submission"
@@ -50,6 +53,31 @@ pub view SubmissionTable() {
       }
     </DataTable>
   </section>
+}
+
+view Revision() {
+  live changed = @entries.filter(it => not it.was.is_empty())
+  live revised = state.reduced.charts.stars.count(it => it.revised is not none)
+
+  <div class="revision row">
+    <span>
+      "Revising {@revised.with_noun("comparison star", "comparison stars")} changed {@changed.size} of the {@entries.size.with_noun("row", "rows")}."
+    </span>
+    <button
+      class="small end"
+      disabled={@changed.is_empty()}
+      on.click={download(@changed, "revised.csv")}
+    >
+      "Download only those"
+    </button>
+    <button
+      class="small"
+      title="Makes the revised magnitudes the charts' own, and stops comparing with the old ones"
+      on.click={state.settle_revisions()}
+    >
+      "Accept revisions"
+    </button>
+  </div>
 }
 
 fn show(entry: Entry) {

@@ -20,7 +20,7 @@ test "a mean shows the working for each of its notes" {
 test "a stray leads to its note, which can be set aside and put back" {
   tab = open_with()
   expect tab.texts(css(".checks li"))
-    == ["R Leo 7.50 0.95 fainter than the nights around it. Line 8 · ABC · 5 Mar 2024 21:00 UT"]
+    == ["R Leo 7.50 Fainter than the nights around it, by 0.95. Line 8 · ABC · 5 Mar 2024 21:00 UT"]
   tab.click(css(".checks button"))
   tab.click("Set aside")
   expect tab.value("Text of the notes").contains("\nx 2024-03-05 22:00 B 1 V 1 C  # haze\n")

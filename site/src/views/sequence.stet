@@ -1,0 +1,57 @@
+// The comparison stars of the variable that's showing, each with a field to revise it in.
+import icons { Icon }
+import ../attention
+import ../rules/charts { ChartStar }
+import ../rules/magnitudes { Charted }
+import ../rules/reduction { Curve }
+import ../state
+
+pub view Sequence(curve: Curve) {
+  live stars = state.reduced.charts.stars.filter(it => it.id.chart == curve.star)
+  live changed = curve.points.count(it => it.was is not none)
+
+  <h2>"Comparison stars"</h2>
+  <p class="outcome" role="status">
+    if @stars.all(it => it.revised is none) {
+      "Revise one, and the rows that used it are redone."
+    } else {
+      "Revised: {@changed} of {curve.points.size.with_noun("row", "rows")} changed."
+    }
+  </p>
+  <ul class="sequence">
+    for star in @stars key star.id {
+      <StarField star={star} rows={curve.points.count(it => it.row.uses(star.id))}/>
+    }
+  </ul>
+}
+
+view StarField(star: ChartStar, rows: Size) {
+  label = star.id.label
+  live magnitude: Charted? = star.current()
+
+  <li
+    class.revised={star.revised is not none}
+    on.pointerenter={attention.shine_on(star.id)}
+    on.pointerleave={attention.shine_on(none)}
+    on.focusin={attention.shine_on(star.id)}
+    on.focusout={attention.shine_on(none)}
+  >
+    <strong>{label}</strong>
+    <input
+      inputmode="decimal"
+      aria-label="Magnitude of {label}"
+      value={@magnitude}
+      on.change={state.revise(star.id, value)}
+    />
+    <small class="muted">{rows.with_noun("row", "rows")}</small>
+    if star.revised is not none {
+      <button
+        class="ghost small"
+        aria-label="Put {label} back to {star.charted}"
+        on.click={state.revise(star.id, none)}
+      >
+        <Icon name={icons.rotate_ccw}/>"{star.charted}"
+      </button>
+    }
+  </li>
+}

@@ -1,0 +1,61 @@
+import csv
+import test_tabs { BrowserTab, css, role }
+import ../helpers { drawn_magnitudes, magnitudes, open_with, small_charts, table_rows }
+
+with test_tabs
+
+const unrevised = "6.45 6.50 7.50 6.50 <6.00 6.60 4.00"
+
+fn revise(tab: BrowserTab, label: Str, magnitude: Str) {
+  tab.type("Magnitude of {label}", magnitude)
+  tab.press("enter")
+}
+
+test "revising a star redoes the rows that used it, and shows where they were" {
+  tab = open_with()
+  expect tab.texts(css(".sequence small")) == ["5 rows", "3 rows", "2 rows"]
+  revise(tab, "B", "7.4")
+  expect magnitudes(tab) == "6.53 6.50 7.70 6.70 <6.00 6.60 4.00"
+  expect table_rows(tab)[2].contains("7.70 7.50")
+  expect drawn_magnitudes(tab, ".dot") == "6.53 6.50 7.70 6.70 6.60"
+  expect drawn_magnitudes(tab, ".former") == "6.45 7.50 6.50"
+  expect drawn_magnitudes(tab, ".level.revised line") == "7.40"
+  expect drawn_magnitudes(tab, ".dimmed .dot") == "6.50 6.60"
+  expect tab.is_visible("Revised: 3 of 6 rows changed.")
+  expect tab.is_visible("Revising 1 comparison star changed 3 of the 7 rows.")
+
+  tab.click("Download only those")
+  written = csv.rows(tab.downloads()[0].text(), ',').map(cells => "{cells[3]} {cells[4]}")
+  expect written == ["Magnitude Was", "6.53 6.45", "7.70 7.50", "6.70 6.50"]
+}
+
+test "a revision is taken back by its button, by a blank or by the old magnitude" {
+  tab = open_with()
+  revise(tab, "A", "6.2")
+  expect magnitudes(tab) == "6.59 6.70 7.50 6.60 <6.20 6.80 4.00"
+  match each(0..3) {
+    0 => tab.click("Put A back to 6.00")
+    1 => revise(tab, "A", "")
+    else => revise(tab, "A", "6")
+  }
+
+  expect magnitudes(tab) == unrevised and tab.count(css(".former")) == 0
+  expect tab.value("Magnitude of A").to_float() == 6.0
+}
+
+test "a magnitude that can't be one revises nothing" {
+  tab = open_with()
+  revise(tab, "B", each("74", "7.x"))
+  tab.click("Mira")
+  expect magnitudes(tab) == unrevised and tab.value("Magnitude of B") == "4.00"
+}
+
+test "accepting a revision keeps the new magnitudes, and writes them into the chart" {
+  tab = open_with()
+  tab.click(role(:tab, "Charts"))
+  revise(tab, "C", "8.2")
+  expect tab.value("Text of the charts") == small_charts.replace("C 8.0", "C 8.00 -> 8.20")
+  tab.click("Accept revisions")
+  expect tab.value("Text of the charts") == small_charts.replace("C 8.0", "C 8.20")
+  expect magnitudes(tab).starts_with("6.48 6.50 7.60") and tab.count(css(".former")) == 0
+}
