@@ -1,5 +1,8 @@
 import icons { Icon }
 import extra/panes { Pane, Panes }
+import widgets/dialog
+import widgets/toasts
+import ./views/toolbar { Toolbar }
 import ./attention
 import ./views/checks { Checks }
 import ./views/working { Working }
@@ -29,6 +32,7 @@ view Page() {
     <header class="masthead dark">
       <h1><Icon name={icons.sparkles}/>"Star Notebook Reducer"</h1>
       <p class="tagline">"From " <code>"A 2 V 3 B"</code> " to magnitudes and Julian dates"</p>
+      <Toolbar/>
     </header>
     <main>
       if @is_wide {
@@ -42,6 +46,8 @@ view Page() {
         <Desk/>
       }
     </main>
+    <dialog.ConfirmDialog/>
+    <toasts.ToastList/>
   </div>
 }
 

@@ -1,16 +1,25 @@
 // The notebook, which is saved in the browser, and what it reduces to.
 import storage
+import extra/undo
 import ./rules/charts { StarId, with_revision, with_revisions_settled }
 import ./rules/magnitudes { Charted }
+import ./rules/notebook { Notebook }
 import ./rules/notes { with_note_set_aside }
 import ./rules/reduction { reduce }
 import ./sample/sample { sample }
 
-live store = storage.slot("notebook", sample)
+// Typing with no longer a pause than this is undone as one step.
+const typing_pause = 2s
+
+live store = storage.slot("notebook", sample, on.outside_change: forget_history())
+var history = undo.History<Notebook>.new(max_steps: 100)
+var typing: (Sheet, Moment)? = none
 
 pub live current = @store.value
 pub live reduced = reduce(@current)
 pub live catalog = @reduced.charts.as_revised()
+pub live can_undo = @history.can_undo()
+pub live can_redo = @history.can_redo()
 
 pub table Sheet | label: Str {
   notes         | "Notes"
@@ -21,18 +30,60 @@ pub fn text_of(sheet: Sheet) -> Text {
   if sheet == :notes { @current.notes } else { @current.charts }
 }
 
+// Every change comes through here, as one step for Undo.
+pub fn replace_with(next: Notebook) {
+  if next == @current { return }
+  @history.record(@current)
+  @typing = none
+  @store.set(next)
+}
+
 pub fn type_into(sheet: Sheet, text: Str) {
-  @store.change(it => if sheet == :notes { it.notes = text } else { it.charts = text })
+  next = if sheet == :notes {
+    Notebook { ..@current, notes: text }
+  } else {
+    Notebook { ..@current, charts: text }
+  }
+
+  now = Clock.now()
+  if @typing is some((typed_in, at)) and typed_in == sheet and now - at < typing_pause {
+    @store.set(next)
+  } else {
+    replace_with(next)
+  }
+
+  @typing = (sheet, now)
 }
 
 pub fn set_aside(line: Int, is_set_aside: Bool) {
-  @store.change(it => it.notes = with_note_set_aside(it.notes, line, is_set_aside))
+  replace_with(Notebook {
+    ..@current,
+    notes: with_note_set_aside(@current.notes, line, is_set_aside),
+  })
 }
 
 pub fn revise(id: StarId, magnitude: Charted?) {
-  @store.change(it => it.charts = with_revision(it.charts, id, magnitude))
+  replace_with(Notebook { ..@current, charts: with_revision(@current.charts, id, magnitude) })
 }
 
 pub fn settle_revisions() {
-  @store.change(it => it.charts = with_revisions_settled(it.charts))
+  replace_with(Notebook { ..@current, charts: with_revisions_settled(@current.charts) })
+}
+
+pub fn undo_step() {
+  var earlier = copy @current
+  if @history.undo(edit earlier) { @store.set(earlier) }
+  @typing = none
+}
+
+pub fn redo_step() {
+  var later = copy @current
+  if @history.redo(edit later) { @store.set(later) }
+  @typing = none
+}
+
+// Undo would otherwise erase what another tab has done.
+fn forget_history() {
+  @history.clear()
+  @typing = none
 }

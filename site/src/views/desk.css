@@ -12,6 +12,8 @@
 .desk :global(.viewer-frame) { height: 100%; border: 0; border-radius: 0; background: none; outline: 0; }
 .desk :global(.code-field) { --code-min-height: 100%; --code-max-height: 100%; height: 100%; }
 
+.desk :global(textarea::placeholder) { color: var(--muted-foreground); -webkit-text-fill-color: currentColor; }
+
 .problems {
   max-height: 11rem;
   margin: 0;

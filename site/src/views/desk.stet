@@ -7,6 +7,25 @@ import ../attention
 import ../rules/mistakes { Problem, grouped }
 import ../state { Sheet }
 
+const notes_example = """
+  # Paste or type notes, like these.
+  observer ABC
+  clock Europe/London
+  dates evening
+  star R Leo
+
+  2024-03-09
+  21:40 A 2 V 3 B
+  00:30 <B
+  """
+
+const charts_example = """
+  # Paste or type charts, like this.
+  chart R Leo
+  A 5.6
+  B 6.4
+  """
+
 fn problems_in(sheet: Sheet) -> List<Problem> {
   if sheet == :notes { state.reduced.problems } else { state.reduced.charts.problems }
 }
@@ -64,6 +83,7 @@ view Editor(sheet: Sheet) {
   <CodeField
     id="editor"
     aria-label="Text of the {sheet.name}"
+    placeholder={if sheet == :notes { notes_example } else { charts_example }}
     value={edit @draft}
     marks={whole_lines(@saved, problems_in(sheet).map(it => it.line))}
     on.input={

@@ -1,0 +1,71 @@
+import test_tabs { BrowserTab, css, open_tab, role, wait }
+import ../helpers { click_dot, magnitudes, open_with, paste_over, small_log }
+
+with test_tabs
+
+const as_opened = "6.45 6.50 7.50 6.50 <6.00 6.60 4.00"
+
+fn start_new(tab: BrowserTab, which: Str) {
+  tab.click("New")
+  tab.click(role(:menuitem, which))
+}
+
+test "Undo takes back a burst of typing, and then the step before it" {
+  tab = open_with()
+  click_dot(tab, 2)
+  tab.click("Set aside")
+  crossed = tab.value("Text of the notes")
+  tab.press_in("Text of the notes", "ctrl+end")
+  for key in ["+", "backspace", "backspace", "Z"] { tab.press(key) }
+  expect tab.is_visible(role(:tab, "Notes 1 to mend"))
+
+  tab.click("Undo")
+  expect tab.value("Text of the notes") == crossed
+  tab.click("Undo")
+  expect magnitudes(tab) == as_opened and tab.is_disabled("Undo")
+  tab.click("Redo")
+  expect tab.value("Text of the notes") == crossed
+}
+
+test "Undo can't erase another tab's work" {
+  (first, second) = (open_with(), open_tab("/"))
+  paste_over(first, "Text of the notes", small_log.replace("A+5", "A+7"))
+  expect first.is_enabled("Undo")
+  paste_over(second, "Text of the notes", small_log.replace("A+5", "A+8"))
+  expect first.is_disabled("Undo")
+}
+
+test "someone's own notebook is only replaced if they say so" {
+  tab = open_with()
+  start_new(tab, "Empty notebook")
+  tab.click("Cancel")
+  expect magnitudes(tab) == as_opened
+
+  start_new(tab, "Empty notebook")
+  tab.click("Replace")
+  expect tab.value("Text of the notes") == ""
+  start_new(tab, "Sample notebook")
+  expect tab.is_visible("Download 268 rows")
+}
+
+test "a saved notebook opens in another browser, and any other file is refused" {
+  first = open_with()
+  first.click("Save")
+  second = open_tab("/", browser: "laptop")
+  second.add_file("saved.json", "application/json", first.downloads()[0].body)
+  second.add_file("other.json", "application/json", `{"notes": 3}`)
+
+  second.type(css("input[type=file]"), "other.json")
+  expect second.has_text(css(".toast"), "That isn't a notebook")
+  expect second.is_visible("Download 268 rows")
+  second.type(css("input[type=file]"), "saved.json")
+  expect magnitudes(second) == as_opened
+}
+
+test "the page goes on working when the browser can't save" {
+  tab = open_with()
+  tab.set_storage_full(true)
+  paste_over(tab, "Text of the notes", small_log.replace("A+5", "A+7 # a longer line"))
+  wait(1s)
+  expect magnitudes(tab).starts_with("6.45 6.70") and tab.screen().contains("be saved")
+}
