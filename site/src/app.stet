@@ -7,8 +7,10 @@ import ./attention
 import ./views/checks { Checks }
 import ./views/working { Working }
 import ./views/desk { Desk }
+import ./views/guide { Guide }
 import ./views/sequence { Sequence }
 import ./views/sky { Sky }
+import ./views/stages { Stages }
 import ./views/table { SubmissionTable }
 
 const wide_window = "(min-width: 60rem)"
@@ -46,6 +48,7 @@ view Page() {
         <Desk/>
       }
     </main>
+    if toolbar.is_guide_open { <Guide on.close={toolbar.close_guide()}/> }
     <dialog.ConfirmDialog/>
     <toasts.ToastList/>
   </div>
@@ -53,6 +56,7 @@ view Page() {
 
 view Results() {
   <div class="results">
+    <Stages/>
     <Sky/>
     <div class="bench">
       <section class="panel inspector" aria-label="Working" tabindex="-1">

@@ -39,6 +39,7 @@ test "notes with no headings are left out, and the page says what to add" {
   expect tab.texts(css(".problems li")) == [
     "Line 2 and 1 more Say whose notes these are, with a line such as “observer ABC” above them.",
   ]
+  expect tab.has_text(css(".submission"), "2 lines of the notes and charts couldn't be used")
   tab.click(css(".problems button"))
   expect tab.is_focused("Text of the notes")
 }

@@ -7,6 +7,7 @@ import ../rules/submission { Entry, csv_text, entries_of }
 import ../state
 
 live entries = entries_of(state.reduced)
+live unread = state.reduced.problems.size + state.reduced.charts.problems.size
 
 pub view SubmissionTable() {
   live columns = [
@@ -32,6 +33,11 @@ pub view SubmissionTable() {
         <Icon name={icons.download}/>"Download {@entries.size.with_noun("row", "rows")}"
       </button>
     </header>
+    if @unread > 0 {
+      <p class="alert warning">
+        "{@unread.with_noun("line", "lines")} of the notes and charts couldn't be used, so the table may be incomplete."
+      </p>
+    }
     if state.reduced.charts.stars.any(it => it.revised is not none) { <Revision/> }
     <DataTable
       table={@table}

@@ -11,6 +11,10 @@ import ../rules/notebook { Notebook }
 import ../sample/sample { sample }
 import ../state
 
+pub var is_guide_open = false
+
+pub fn close_guide() { @is_guide_open = false }
+
 const blank = Notebook { notes: "", charts: "" }
 
 fn start_over_with(next: Notebook) {
@@ -89,5 +93,6 @@ pub view Toolbar() {
     >
       "Save"
     </button>
+    <button class="ghost" on.click={@is_guide_open = true}>"Guide"</button>
   </div>
 }

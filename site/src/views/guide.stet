@@ -1,0 +1,59 @@
+// How to write notes and charts.
+import icons { Icon }
+import widgets/dialog
+
+// The examples are in the order that a notebook would have them, and a test reads them as one.
+pub const heading_examples: List<(Str, Str)> = [
+  ("observer ABC", "Whose notes follow. Each observer needs the next three lines."),
+  (
+    "clock Europe/London",
+    "The clock that they read. A place follows summer time. UT and UT-5 don't.",
+  ),
+  (
+    "dates evening",
+    "One date for the whole night, so a time before noon is on the next day. Otherwise write “dates calendar”.",
+  ),
+  ("star R Leo", "The variable, spelled as on its chart."),
+  (
+    "2024-03-09",
+    "The date, which can also begin a note's line. 9 Mar 2024 works too, and 2024-03-09/10 always means a whole night.",
+  ),
+]
+
+pub const note_examples: List<(Str, Str)> = [
+  ("21:40 A 2 V 3 B", "Two fifths of the way from A to B. So are A2V3B and A(2)V(3)B."),
+  ("22:10 V = B", "As bright as B."),
+  ("23:00 A+2 # haze", "Two tenths of a magnitude fainter than A. A remark follows #."),
+  ("25:30 <B", "Fainter than B. It stays a limit. 25:30 is 01:30 the next morning."),
+  ("23:15 R CrB: A-1", "Another variable, for this line only."),
+  ("x 23:30 V = A", "Set aside. It's drawn as a cross, and isn't submitted."),
+]
+
+pub const chart_examples: List<(Str, Str)> = [
+  ("chart R Leo", "The variable whose comparison stars follow."),
+  ("A 5.6", "A label, of letters or of digits, and its magnitude."),
+  ("B 6.4 -> 6.55", "A revision. The page uses the new magnitude, and shows what that changed."),
+]
+
+pub view Guide(on.close) {
+  <dialog.Dialog class="guide" aria-label="How to write notes" on.close={on.close()}>
+    <header>
+      <h2>"How to write notes"</h2>
+      <button class="icon ghost" aria-label="Close the guide" on.click={on.close()}>
+        <Icon name={icons.x}/>
+      </button>
+    </header>
+    <Examples title="Above the notes" examples={heading_examples}/>
+    <Examples title="One estimate to a line" examples={note_examples}/>
+    <Examples title="Under Charts" examples={chart_examples}/>
+  </dialog.Dialog>
+}
+
+view Examples(title: Str, examples: [(Str, Str)]) {
+  <h3>{title}</h3>
+  <dl>
+    for at, example in examples key at {
+      <div><dt><code>{example.0}</code></dt><dd>{example.1}</dd></div>
+    }
+  </dl>
+}

@@ -1,0 +1,14 @@
+import test_tabs
+import ../helpers { magnitudes, open_with }
+
+test "the guide's own examples make a notebook with nothing to mend" with test_tabs {
+  notes = (heading_examples + note_examples).map(it => it.0).join("\n")
+  charts = chart_examples.map(it => it.0).join("\n") + "\nchart R CrB\nA 6.0"
+  tab = open_with(notes: notes, charts: charts)
+  expect magnitudes(tab) == "5.98 6.55 5.80 <6.55 5.90" and not tab.screen().contains("to mend")
+
+  tab.click("Guide")
+  expect tab.is_visible("One estimate to a line")
+  tab.press("escape")
+  expect not tab.is_visible("One estimate to a line")
+}

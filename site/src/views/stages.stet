@@ -1,0 +1,53 @@
+// What went into each stage and came out of it, with the two settings that a coordinator may
+// change.
+import ../rules/notebook { Notebook, Tolerance, WindowMinutes }
+import ../state
+
+live notes_used = state.reduced.total(it => it.row.sitting.notes.size)
+live limits = state.reduced.count(it => it.row.is_limit())
+live rows = state.reduced.count(_ => true)
+live doubted = state.reduced.count(it => not it.doubts.is_empty())
+
+pub view Stages() {
+  live window: WindowMinutes = state.current.window_minutes
+  live tolerance: Tolerance = state.current.tolerance
+
+  <ol class="stages" aria-label="Stages">
+    <li>
+      <p>"Dated " <strong>{state.reduced.dated.with_noun("note", "notes")}</strong></p>
+      <small>"{state.reduced.dated - @notes_used} set aside or uncharted"</small>
+    </li>
+    <li>
+      <p>
+        "Found " <strong>{(@notes_used - @limits).with_noun("magnitude", "magnitudes")}</strong>
+      </p>
+      <small>"and {@limits.with_noun("limit", "limits")}"</small>
+    </li>
+    <li>
+      <p>"Combined to " <strong>{@rows.with_noun("row", "rows")}</strong></p>
+      <small>
+        "within "
+        <input
+          inputmode="numeric"
+          aria-label="Minutes within which estimates are combined"
+          value={@window}
+          on.change={state.replace_with(Notebook { ..state.current, window_minutes: value })}
+        />
+        " minutes"
+      </small>
+    </li>
+    <li>
+      <p>"Flagged " <strong>"{@doubted} to check"</strong></p>
+      <small>
+        "off by over "
+        <input
+          inputmode="decimal"
+          aria-label="Magnitudes by which a point may stray"
+          value={@tolerance}
+          on.change={state.replace_with(Notebook { ..state.current, tolerance: value })}
+        />
+        " mag"
+      </small>
+    </li>
+  </ol>
+}

@@ -1,0 +1,31 @@
+import test_tabs { css }
+import ../helpers { magnitudes, open_with, small_log }
+
+with test_tabs
+
+const window_field = "Minutes within which estimates are combined"
+
+test "the stages account for every note" {
+  tab = open_with(notes: "{small_log}\nx 23:10 =A\n23:20 =Z\n23:90 =A")
+  expect tab.texts(css(".stages strong")) == ["10 notes", "7 magnitudes", "7 rows", "1 to check"]
+  expect tab.texts(css(".stages small"))[..2] == ["2 set aside or uncharted", "and 1 limit"]
+}
+
+test "a narrower window parts a mean, and one that can't be is refused" {
+  tab = open_with()
+  tab.type(window_field, "9")
+  tab.press("enter")
+  expect magnitudes(tab).starts_with("6.40 6.50 6.50 7.50")
+  tab.type(window_field, "-1")
+  tab.press("enter")
+  tab.reload()
+  expect tab.value(window_field) == "9"
+}
+
+test "a wider tolerance clears a stray, and changes no row" {
+  tab = open_with()
+  tab.type("Magnitudes by which a point may stray", "1")
+  tab.press("enter")
+  expect tab.is_visible("Nothing looks out of place") and tab.count(css(".doubt")) == 0
+  expect magnitudes(tab) == "6.45 6.50 7.50 6.50 <6.00 6.60 4.00"
+}
