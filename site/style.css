@@ -10,7 +10,7 @@
   --highlight: light-dark(#ffe7a8, #4a3f1c);
   --doubt: light-dark(#c2334d, #ff7d92);
   --revision: light-dark(#0a7480, #5fe0ee);
-  --paper: light-dark(#fbf7ec, #191a22);
+  --paper: light-dark(#fbf7ec, #1f2029);
 }
 
 h2 { margin: 0; font-size: 1.2rem; }
@@ -32,8 +32,8 @@ h2 { margin: 0; font-size: 1.2rem; }
 .results { display: grid; grid-template-columns: minmax(0, 1fr); gap: 1rem; padding: 1rem 1.25rem 2rem; }
 
 .side-by-side { display: grid; grid-template-rows: auto minmax(0, 1fr); height: 100dvh; }
-.side-by-side .desk { height: 100%; }
 
+#submission-title { scroll-margin-top: 1.25rem; }
 .submission { display: grid; grid-template-columns: minmax(0, 1fr); gap: 0.75rem; }
 
 .bench { display: flex; flex-wrap: wrap; gap: 1rem; }

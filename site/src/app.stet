@@ -40,12 +40,11 @@ view Page() {
       if @is_wide {
         <Panes panes={layout}>
           view pane(index) {
-            if index == 0 { <Desk/> } else { <Results/> }
+            if index == 0 { <Desk/> } else { <Results has_desk={false}/> }
           }
         </Panes>
       } else {
-        <Results/>
-        <Desk/>
+        <Results has_desk={true}/>
       }
     </main>
     if toolbar.is_guide_open { <Guide on.close={toolbar.close_guide()}/> }
@@ -54,7 +53,8 @@ view Page() {
   </div>
 }
 
-view Results() {
+// In a narrow window there's one column, with the notebook between the curve and the long table.
+view Results(has_desk: Bool) {
   <div class="results">
     <Stages/>
     <Sky/>
@@ -68,6 +68,7 @@ view Results() {
         </section>
       }
     </div>
+    if has_desk { <Desk/> }
     <SubmissionTable/>
   </div>
 }

@@ -59,3 +59,18 @@ test "two tabs share one notebook" {
   paste_over(second, "Text of the notes", small_log.replace("A+5", "A+8"))
   expect magnitudes(first) == "6.45 6.80 7.50 6.50 <6.00 6.60 4.00"
 }
+
+test "on a phone the page fits, and a point still leads to its note" {
+  tab = open_with()
+  tab.resize(360, 740)
+  tab.click(css(".checks button"))
+  expect not tab.overflows_horizontally(css("html"))
+  tab.click("Edit line 8")
+  expect tab.is_focused("Text of the notes")
+  expect tab.bounding_box(css(".code-line[data-line='8']")).y < 740.0
+}
+
+test "nothing that someone does at random breaks the page" {
+  set_time_limit(120s)
+  open_with().run_random_steps(60)
+}

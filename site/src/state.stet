@@ -13,7 +13,7 @@ const typing_pause = 2s
 
 live store = storage.slot("notebook", sample, on.outside_change: forget_history())
 var history = undo.History<Notebook>.new(max_steps: 100)
-var typing: (Sheet, Moment)? = none
+var typing: (Text, Moment)? = none
 
 pub live current = @store.value
 pub live reduced = reduce(@current)
@@ -38,21 +38,24 @@ pub fn replace_with(next: Notebook) {
   @store.set(next)
 }
 
-pub fn type_into(sheet: Sheet, text: Str) {
-  next = if sheet == :notes {
-    Notebook { ..@current, notes: text }
-  } else {
-    Notebook { ..@current, charts: text }
-  }
-
+// A change that's made a key at a time, in the field of this name.
+pub fn type_in(field: Str, next: Notebook) {
+  if next == @current { return }
   now = Clock.now()
-  if @typing is some((typed_in, at)) and typed_in == sheet and now - at < typing_pause {
+  if @typing is some((typed_in, at)) and typed_in == field and now - at < typing_pause {
     @store.set(next)
   } else {
     replace_with(next)
   }
 
-  @typing = (sheet, now)
+  @typing = (Text(field), now)
+}
+
+pub fn type_text(sheet: Sheet, text: Str) {
+  match sheet {
+    :notes => type_in(sheet.name, Notebook { ..@current, notes: text })
+    :charts => type_in(sheet.name, Notebook { ..@current, charts: text })
+  }
 }
 
 pub fn set_aside(line: Int, is_set_aside: Bool) {
@@ -62,8 +65,13 @@ pub fn set_aside(line: Int, is_set_aside: Bool) {
   })
 }
 
-pub fn revise(id: StarId, magnitude: Charted?) {
-  replace_with(Notebook { ..@current, charts: with_revision(@current.charts, id, magnitude) })
+pub fn revise(id: StarId, magnitude: Charted) {
+  revised = with_revision(@current.charts, id, magnitude)
+  type_in("{id.chart} {id.label}", Notebook { ..@current, charts: revised })
+}
+
+pub fn take_back_revision(id: StarId) {
+  replace_with(Notebook { ..@current, charts: with_revision(@current.charts, id, none) })
 }
 
 pub fn settle_revisions() {

@@ -11,6 +11,12 @@ live doubted =
   state.reduced.curves.flat_map(curve => curve.points.filter(it => not it.doubts.is_empty()))
 
 pub view Checks() {
+  <div class="primer">
+    <Ruler bracket={example} first={6.0} second={7.0}/>
+    <small class="muted">
+      <code>"A 2 V 3 B"</code> " puts the variable two fifths of the way from star A to star B."
+    </small>
+  </div>
   <h2>
     if @doubted.is_empty() {
       "Nothing looks out of place"
@@ -33,10 +39,4 @@ pub view Checks() {
       </li>
     }
   </ul>
-  <div class="primer">
-    <Ruler bracket={example} first={6.0} second={7.0}/>
-    <small class="muted">
-      <code>"A 2 V 3 B"</code> " puts the variable two fifths of the way from star A to star B."
-    </small>
-  </div>
 }

@@ -1,9 +1,11 @@
 .desk {
   display: grid;
   grid-template: auto minmax(0, 1fr) / minmax(0, 1fr);
-  height: 80dvh;
+  height: 100%;
   background: var(--paper);
 }
+
+:global(.results) .desk { height: 70dvh; overflow: hidden; border: 1px solid var(--border); border-radius: 0.75rem; }
 
 .desk :global([role="tablist"]) { margin: 0; padding-inline: 1rem; }
 .sheet { display: grid; grid-template: minmax(0, 1fr) auto / minmax(0, 1fr); margin: 0; padding: 0; }

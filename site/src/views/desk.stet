@@ -87,7 +87,7 @@ view Editor(sheet: Sheet) {
     value={edit @draft}
     marks={whole_lines(@saved, problems_in(sheet).map(it => it.line))}
     on.input={
-      state.type_into(sheet, @draft)
+      state.type_text(sheet, @draft)
       notice_caret()
     }
     on.pointerup={notice_caret()}

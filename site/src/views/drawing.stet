@@ -98,10 +98,13 @@ pub view Drawing(curve: Curve) {
     </svg>
   </div>
   <footer>
-    <small>"Choose a point to see its note. Drag sideways to zoom."</small>
+    <small class="wide-only">"Choose a point to see its note. Drag sideways to zoom."</small>
     <button class="small ghost" on.click={zoom_in()}><Icon name={icons.zoom_in}/>"Zoom in"</button>
     <button class="small ghost" disabled={@zoomed is none} on.click={@zoomed = none}>
       "Show all"
+    </button>
+    <button class="small ghost" on.click={Window.scroll_to("submission-title")}>
+      <Icon name={icons.arrow_down}/>"Table"
     </button>
   </footer>
 }

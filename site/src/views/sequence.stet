@@ -13,7 +13,7 @@ pub view Sequence(curve: Curve) {
   <h2>"Comparison stars"</h2>
   <p class="outcome" role="status">
     if @stars.all(it => it.revised is none) {
-      "Revise one, and the rows that used it are redone."
+      "Revise one to redo its rows."
     } else {
       "Revised: {@changed} of {curve.points.size.with_noun("row", "rows")} changed."
     }
@@ -27,7 +27,13 @@ pub view Sequence(curve: Curve) {
 
 view StarField(star: ChartStar, rows: Size) {
   label = star.id.label
-  live magnitude: Charted? = star.current()
+  var magnitude: Charted = star.current()
+
+  task follow_chart {
+    restart on star.current()
+
+    @magnitude = star.current()
+  }
 
   <li
     class.revised={star.revised is not none}
@@ -40,15 +46,15 @@ view StarField(star: ChartStar, rows: Size) {
     <input
       inputmode="decimal"
       aria-label="Magnitude of {label}"
-      value={@magnitude}
-      on.change={state.revise(star.id, value)}
+      value={edit @magnitude}
+      on.input={state.revise(star.id, @magnitude)}
     />
     <small class="muted">{rows.with_noun("row", "rows")}</small>
     if star.revised is not none {
       <button
         class="ghost small"
         aria-label="Put {label} back to {star.charted}"
-        on.click={state.revise(star.id, none)}
+        on.click={state.take_back_revision(star.id)}
       >
         <Icon name={icons.rotate_ccw}/>"{star.charted}"
       </button>

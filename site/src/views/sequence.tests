@@ -29,13 +29,13 @@ test "revising a star redoes the rows that used it, and shows where they were" {
   expect written == ["Magnitude Was", "6.53 6.45", "7.70 7.50", "6.70 6.50"]
 }
 
-test "a revision is taken back by its button, by a blank or by the old magnitude" {
+test "a revision is taken back by its button, by Undo or by the old magnitude" {
   tab = open_with()
   revise(tab, "A", "6.2")
   expect magnitudes(tab) == "6.59 6.70 7.50 6.60 <6.20 6.80 4.00"
   match each(0..3) {
     0 => tab.click("Put A back to 6.00")
-    1 => revise(tab, "A", "")
+    1 => tab.click("Undo")
     else => revise(tab, "A", "6")
   }
 
@@ -45,7 +45,7 @@ test "a revision is taken back by its button, by a blank or by the old magnitude
 
 test "a magnitude that can't be one revises nothing" {
   tab = open_with()
-  revise(tab, "B", each("74", "7.x"))
+  revise(tab, "B", each("54", "8.x", ""))
   tab.click("Mira")
   expect magnitudes(tab) == unrevised and tab.value("Magnitude of B") == "4.00"
 }
@@ -58,4 +58,13 @@ test "accepting a revision keeps the new magnitudes, and writes them into the ch
   tab.click("Accept revisions")
   expect tab.value("Text of the charts") == small_charts.replace("C 8.0", "C 8.20")
   expect magnitudes(tab).starts_with("6.48 6.50 7.60") and tab.count(css(".former")) == 0
+}
+
+// Were it made on leaving the field, the revision's notice would push the table from under a click.
+test "a revision is made as it's typed" {
+  tab = open_with()
+  tab.type("Magnitude of B", "7.4")
+  expect magnitudes(tab).starts_with("6.53")
+  tab.click("Magnitude")
+  expect magnitudes(tab) == "4.00 <6.00 6.50 6.53 6.60 6.70 7.70"
 }

@@ -1,6 +1,6 @@
 .stages { display: flex; flex-wrap: wrap; gap: 0.5rem 0; margin: 0; padding: 0; list-style: none; counter-reset: stage; }
 
-li { position: relative; flex: 1 1 11rem; margin: 0; padding-left: 2.1rem; counter-increment: stage; }
+li { position: relative; flex: 1 1 10.5rem; margin: 0; padding-left: 2.1rem; counter-increment: stage; }
 
 li::before {
   position: absolute;
@@ -17,6 +17,12 @@ li::before {
 }
 
 p { margin: 0; }
+
+@media (width < 30rem) {
+  li { padding-left: 0; }
+  li::before { content: none; }
+}
+
 small { display: block; color: var(--muted-foreground); line-height: 1.5rem; }
 
 input {

@@ -9,8 +9,15 @@ live rows = state.reduced.count(_ => true)
 live doubted = state.reduced.count(it => not it.doubts.is_empty())
 
 pub view Stages() {
-  live window: WindowMinutes = state.current.window_minutes
-  live tolerance: Tolerance = state.current.tolerance
+  var window: WindowMinutes = state.current.window_minutes
+  var tolerance: Tolerance = state.current.tolerance
+
+  task follow_notebook {
+    restart on state.current.window_minutes, state.current.tolerance
+
+    @window = state.current.window_minutes
+    @tolerance = state.current.tolerance
+  }
 
   <ol class="stages" aria-label="Stages">
     <li>
@@ -30,8 +37,8 @@ pub view Stages() {
         <input
           inputmode="numeric"
           aria-label="Minutes within which estimates are combined"
-          value={@window}
-          on.change={state.replace_with(Notebook { ..state.current, window_minutes: value })}
+          value={edit @window}
+          on.input={state.type_in("window", Notebook { ..state.current, window_minutes: @window })}
         />
         " minutes"
       </small>
@@ -43,8 +50,8 @@ pub view Stages() {
         <input
           inputmode="decimal"
           aria-label="Magnitudes by which a point may stray"
-          value={@tolerance}
-          on.change={state.replace_with(Notebook { ..state.current, tolerance: value })}
+          value={edit @tolerance}
+          on.input={state.type_in("tolerance", Notebook { ..state.current, tolerance: @tolerance })}
         />
         " mag"
       </small>
