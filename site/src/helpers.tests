@@ -31,11 +31,13 @@ pub fn table_rows(tab: BrowserTab) -> List<Text> { tab.texts(css(".submission tb
 
 pub fn magnitudes(tab: BrowserTab) -> Text { tab.texts(css(".submission .magnitude")).join(" ") }
 
-// The middle of each match, in the light curve's own pixels.
+// Where each of a path's marks begins, in the light curve's own pixels.
 pub fn places(tab: BrowserTab, selector: Str) -> List<(F64, F64)> {
-  drawing = tab.bounding_box(css(".drawing"))
-  tab.bounding_boxes(css(selector)).map(box => {
-    (box.x + box.width / 2.0 - drawing.x, box.y + box.height / 2.0 - drawing.y)
+  if tab.count(css(selector)) == 0 { return [] }
+  path = tab.attribute(css(selector), "d") else panic("that isn't a path")
+  path.split('M').list()[1..].map(mark => {
+    numbers = mark.words().list()[..2].map(it => it.to_float() else panic("that isn't a place"))
+    (numbers[0], numbers[1])
   })
 }
 

@@ -3,19 +3,19 @@ text { fill: #a3add1; dominant-baseline: middle; font-variant-numeric: tabular-n
 .magnitude-tick { text-anchor: end; }
 .date-tick { text-anchor: middle; }
 
-.level line { stroke: #ffffff26; stroke-dasharray: 2 4; }
+.level path { stroke: #ffffff26; stroke-dasharray: 2 4; }
 .level text { font-weight: 700; }
-.level.revised line { stroke: var(--revision); opacity: 0.7; }
+.level.revised path { stroke: var(--revision); opacity: 0.7; }
 .level.revised text { fill: var(--revision); }
 
-.mark { transition: opacity 150ms; }
+.mark { fill: none; }
 .dimmed { opacity: 0.18; }
 .trail, .former { stroke: var(--revision); }
-.trail { opacity: 0.6; }
-.dot { fill: currentColor; }
-.limit { fill: none; stroke: currentColor; stroke-width: 1.25; stroke-linejoin: round; }
+.trail { stroke-opacity: 0.6; }
+.dot { stroke: currentColor; stroke-width: 6; stroke-linecap: round; }
+.limit { stroke: currentColor; stroke-width: 1.25; stroke-linejoin: round; }
 .cross { stroke: #a3add1; stroke-width: 1.5; }
-.doubt { fill: none; stroke: var(--doubt); stroke-width: 1.5; }
+.doubt { stroke: var(--doubt); stroke-width: 1.5; }
 
 .reticle, .halo { fill: none; stroke: white; stroke-width: 1.5; }
 .callout { fill: white; stroke: var(--night); stroke-width: 5; stroke-linejoin: round; paint-order: stroke; font-size: 12px; }

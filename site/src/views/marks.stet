@@ -1,5 +1,6 @@
 // The parts of the light curve's picture.
 import ../attention
+import ../rules/layers { layers_of }
 import ../rules/plot { Frame, left, top }
 import ../rules/reduction { Point }
 import ../rules/submission { universal_text }
@@ -31,31 +32,20 @@ pub view Axes(frame: Frame, star: Str) {
   for it in state.reduced.charts.stars if it.id.chart == star and frame.shows(it.current()) {
     y = frame.y(it.current())
     <g class="level" class.revised={it.revised is not none}>
-      <line x1={left} x2={frame.right()} y1={y} y2={y}/>
+      <path d="M{left} {y} H{frame.right()}"/>
       <text x={frame.right() + 10.0} y={y}>{it.id.label}</text>
     </g>
   }
 }
 
 pub view Marks(frame: Frame, points: [Point]) {
-  for at, point in points key at {
-    (x, y) = (frame.x(point.row.moment), frame.y(point.row.reading.magnitude()))
-    is_dimmed =
-      attention.spotlight is some(id) and id.chart == point.row.star() and not point.row.uses(id)
-    <g class="mark" class.dimmed={is_dimmed} style.color={observer_color(point.row.observer())}>
-      if point.was is some(was) {
-        <path class="trail" d="M {x} {frame.y(was.magnitude())} V {y}"/>
-        <path class="former" d="M {x} {frame.y(was.magnitude())} m -3 0 h 6"/>
-      }
-      if not point.doubts.is_empty() { <circle class="doubt" cx={x} cy={y} r="8"/> }
-      if point.is_set_aside() {
-        <path class="cross" d="M {x} {y} m -3.5 -3.5 l 7 7 m 0 -7 l -7 7"/>
-      } else if point.row.is_limit() {
-        <path class="limit" d="M {x} {y} h 4.5 l -4.5 7.5 l -4.5 -7.5 z"/>
-      } else {
-        <circle class="dot" cx={x} cy={y} r="3"/>
-      }
-    </g>
+  for layer in layers_of(points, frame, attention.spotlight) {
+    <path
+      class="mark {layer.look.shape.name}"
+      class.dimmed={layer.look.is_dimmed}
+      style.color={observer_color(layer.look.observer)}
+      d={layer.path}
+    />
   }
 }
 

@@ -17,10 +17,10 @@ test "revising a star redoes the rows that used it, and shows where they were" {
   revise(tab, "B", "7.4")
   expect magnitudes(tab) == "6.53 6.50 7.70 6.70 <6.00 6.60 4.00"
   expect table_rows(tab)[2].contains("7.70 7.50")
-  expect drawn_magnitudes(tab, ".dot") == "6.53 6.50 7.70 6.70 6.60"
+  expect drawn_magnitudes(tab, ".dot:not(.dimmed)") == "6.53 7.70 6.70"
   expect drawn_magnitudes(tab, ".former") == "6.45 7.50 6.50"
-  expect drawn_magnitudes(tab, ".level.revised line") == "7.40"
-  expect drawn_magnitudes(tab, ".dimmed .dot") == "6.50 6.60"
+  expect drawn_magnitudes(tab, ".level.revised path") == "7.40"
+  expect drawn_magnitudes(tab, ".dimmed.dot") == "6.50 6.60"
   expect tab.is_visible("Revised: 3 of 6 rows changed.")
   expect tab.is_visible("Revising 1 comparison star changed 3 of the 7 rows.")
 

@@ -7,14 +7,14 @@ test "the curve draws the table's rows, with brighter ones higher and limits apa
   tab = open_with()
   expect tab.texts(css(".magnitude-tick")) == ["5.5", "6.0", "6.5", "7.0", "7.5", "8.0", "JD"]
   expect drawn_magnitudes(tab, ".dot") == "6.45 6.50 7.50 6.50 6.60"
-  expect drawn_magnitudes(tab, ".doubt") == "7.50" and tab.count(css(".limit")) == 1
+  expect drawn_magnitudes(tab, ".doubt") == "7.50" and drawn_magnitudes(tab, ".limit") == "6.00"
 
   xs = places(tab, ".dot").map(place => place.0)
   days = xs.map(x => ((x - xs[2]) / (xs[3] - xs[2]) * 2.0).to_fixed(1))
   expect days == ["-4.0", "-1.9", "0.0", "2.0", "6.0"]
 
   tab.click("Mira")
-  expect tab.count(css(".dot")) == 1 and tab.texts(css(".level")) == ["B"]
+  expect places(tab, ".dot").size == 1 and tab.texts(css(".level")) == ["B"]
 }
 
 test "a drag zooms in, unless it's interrupted" {
@@ -29,10 +29,10 @@ test "a drag zooms in, unless it's interrupted" {
   if is_interrupted { tab.press("escape") }
   tab.pointer_up()
   expect tab.count(css(".band")) == 0
-  expect tab.count(css(".dot")) == if is_interrupted { 5 } else { 2 }
+  expect places(tab, ".dot").size == if is_interrupted { 5 } else { 2 }
 
   if not is_interrupted { tab.click("Show all") }
-  expect tab.count(css(".dot")) == 5 and tab.is_disabled("Show all")
+  expect places(tab, ".dot").size == 5 and tab.is_disabled("Show all")
 }
 
 test "points are chosen by a click or the arrows, and stay in view" {
@@ -44,7 +44,7 @@ test "points are chosen by a click or the arrows, and stay in view" {
 
   for _ in 0..2 { tab.click("Zoom in") }
   for _ in 0..5 { tab.press_in(css(".drawing"), "left") }
-  expect tab.count(css(".dot")) == 1 and tab.is_visible(css(".reticle"))
+  expect places(tab, ".dot").size == 1 and tab.is_visible(css(".reticle"))
 }
 
 test "an empty notebook says where to begin" {
