@@ -1,5 +1,6 @@
 import csv
-import test_tabs { css, open_tab, role }
+import test_tabs { css, open_tab, role, wait }
+import time
 import ./helpers {
   click_dot, drawn_magnitudes, magnitudes, open_with, paste_over, places, small_log, table_rows,
 }
@@ -73,4 +74,21 @@ test "on a phone the page fits, and a point still leads to its note" {
 test "nothing that someone does at random breaks the page" {
   set_time_limit(120s)
   open_with().run_random_steps(60)
+}
+
+test "years of notes are reduced, and catch up when the typing pauses" {
+  set_time_limit(120s)
+  var notes = "observer ABC\nclock Europe/London\ndates evening\nstar R Leo"
+  for night in 0..5000 {
+    notes.add("\n{time.Date.from_day_number(10_000 + night)} 22:00 A 2 V 3 B")
+  }
+
+  tab = open_with(notes: notes)
+  expect tab.is_visible("Download 5,000 rows")
+
+  tab.press_in("Text of the notes", "ctrl+end")
+  tab.press("Z")
+  expect tab.is_visible("Download 5,000 rows")
+  if each(true, false) { wait(1s) } else { tab.focus("Guide") }
+  expect tab.is_visible("Download 4,999 rows")
 }

@@ -11,12 +11,19 @@ import ./sample/sample { sample }
 // Typing with no longer a pause than this is undone as one step.
 const typing_pause = 2s
 
+// Past this many bytes of notes, about a thousand lines, reducing at each key would slow the typing.
+const long_notes = 30_000
+
 live store = storage.slot("notebook", sample, on.outside_change: forget_history())
 var history = undo.History<Notebook>.new(max_steps: 100)
 var typing: (Text, Moment)? = none
 
+// The notebook whose results stay on the page while someone types in a long one.
+var held: Notebook? = none
+
 pub live current = @store.value
-pub live reduced = reduce(@current)
+live shown = @held else @current
+pub live reduced = reduce(@shown)
 pub live catalog = @reduced.charts.as_revised()
 pub live can_undo = @history.can_undo()
 pub live can_redo = @history.can_redo()
@@ -51,7 +58,19 @@ pub fn type_in(field: Str, next: Notebook) {
   @typing = (Text(field), now)
 }
 
+action hold_results() {
+  restart if running
+
+  if @held is none { @held = @current }
+  await sleep(400ms)
+  catch_up()
+}
+
+// The results refer to notes by line, so they have to be up to date before anyone acts on them.
+pub fn catch_up() { @held = none }
+
 pub fn type_text(sheet: Sheet, text: Str) {
+  if @current.notes.size > long_notes { hold_results() }
   match sheet {
     :notes => type_in(sheet.name, Notebook { ..@current, notes: text })
     :charts => type_in(sheet.name, Notebook { ..@current, charts: text })

@@ -91,6 +91,7 @@ view Editor(sheet: Sheet) {
       notice_caret()
     }
     on.pointerup={notice_caret()}
+    on.blur={state.catch_up()}
     on.keyup={notice_caret()}
   />
 }
