@@ -92,3 +92,12 @@ test "years of notes are reduced, and catch up when the typing pauses" {
   if each(true, false) { wait(1s) } else { tab.focus("Guide") }
   expect tab.is_visible("Download 4,999 rows")
 }
+
+test "the editor's own keys, Enter and Tab, are saved like any others" {
+  tab = open_with()
+  tab.press_in("Text of the notes", "ctrl+end")
+  tab.press("enter")
+  tab.press("tab")
+  tab.reload()
+  expect tab.value("Text of the notes") == "{small_log}\n  "
+}

@@ -11,7 +11,8 @@ import ./sample/sample { sample }
 // Typing with no longer a pause than this is undone as one step.
 const typing_pause = 2s
 
-// Past this many bytes of notes, about a thousand lines, reducing at each key would slow the typing.
+// Past this many bytes of notes, about a thousand lines, reducing at each key would slow the
+// typing.
 const long_notes = 30_000
 
 live store = storage.slot("notebook", sample, on.outside_change: forget_history())

@@ -9,6 +9,8 @@ pub type Doubt =
   | should_have_been_seen(by: Magnitude)
   | scattered(spread: Magnitude)
   | out_of_order(first: Text, second: Text)
+  | in_daytime(line: Int)
+  | repeated(line: Int, original: Int)
 
 pub fn Doubt.text(self) -> Text {
   match self {
@@ -17,6 +19,8 @@ pub fn Doubt.text(self) -> Text {
     :should_have_been_seen(by) => "Not seen, though nearby nights are {by} brighter."
     :scattered(spread) => "Its estimates disagree by {spread}."
     :out_of_order(first, second) => "{first} is written as the brighter star, but {second} is."
+    :in_daytime(line) => "Line {line} falls in the daytime. Was it written on a 12-hour clock?"
+    :repeated(line, original) => "Line {line} repeats line {original}. Was it pasted twice?"
   }
 }
 
@@ -57,6 +61,10 @@ fn own_doubts(row: Row, catalog: Catalog, tolerance: Magnitude) -> List<Doubt> {
   if spread > tolerance { doubts.push(:scattered(spread)) }
 
   for note in row.sitting.notes {
+    if note.timing.keeping == :evening and note.timing.wall.time.hour is 8..=13 {
+      doubts.push(:in_daytime(note.line))
+    }
+
     :between(it) = note.comparison else continue
     doubt = Doubt.out_of_order(it.first, it.second)
     is_reversed = magnitude_of(it.first, note, catalog) > magnitude_of(it.second, note, catalog)
@@ -66,10 +74,26 @@ fn own_doubts(row: Row, catalog: Catalog, tolerance: Magnitude) -> List<Doubt> {
   doubts
 }
 
+// The line on which each observer first wrote each estimate for each moment.
+type Originals = Map<(Text, Moment, Text), Int>
+
+fn repeats(row: Row, edit originals: Originals) -> List<Doubt> {
+  var doubts = List<Doubt>()
+  for note in row.sitting.notes {
+    original = originals.get_or_insert(
+      (note.observer, note.timing.moment, note.comparison.text()),
+      note.line,
+    )
+    if original != note.line { doubts.push(:repeated(note.line, original)) }
+  }
+
+  doubts
+}
+
 // Takes one variable's rows in order of time, and returns the doubts about each.
 pub fn doubts_about(rows: [Row], catalog: Catalog, tolerance: Magnitude) -> List<List<Doubt>> {
   measured = rows.filter(row => not row.is_limit())
-  var all = List<List<Doubt>>(), passed = 0
+  var all = List<List<Doubt>>(), passed = 0, originals = Originals()
   for row in rows {
     before = measured[max(0, passed - neighbors_each_side)..passed]
     if not row.is_limit() { passed += 1 }
@@ -77,7 +101,7 @@ pub fn doubts_about(rows: [Row], catalog: Catalog, tolerance: Magnitude) -> List
     near_before = before[before.partition_point(other => row.moment - other.moment > reach)..]
     near_after = after[..after.partition_point(other => other.moment - row.moment <= reach)]
 
-    var doubts = own_doubts(row, catalog, tolerance)
+    var doubts = own_doubts(row, catalog, tolerance) + repeats(row, edit originals)
     if stray(row, near_before, near_after, tolerance) is some(doubt) { doubts.push(doubt) }
     all.push(doubts)
   }

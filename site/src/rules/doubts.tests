@@ -6,11 +6,11 @@ import ./rows { rows_of }
 const preamble = "observer ABC\nclock UT\ndates evening\nstar Mira\n"
 
 // Takes one night's estimates in each text, a day apart, and returns the doubts by night.
-fn doubted(nights: [Str], days_apart: Int = 1) -> List<(Int, Doubt)> {
+fn doubted(nights: [Str], days_apart: Int = 1, at_time: Str = "21:00") -> List<(Int, Doubt)> {
   var text = Text(preamble)
   for at, night in nights {
     date = time.Date.from_day_number(20_000 + at * days_apart)
-    for estimate in night.split(',') { text.add("{date} 21:00 {estimate}\n") }
+    for estimate in night.split(',') { text.add("{date} {at_time} {estimate}\n") }
   }
 
   catalog = read_charts("chart Mira\nA 6.0\nB 7.0\nC 8.0\nD 9.0").as_revised()
@@ -42,4 +42,8 @@ expect doubted(["=A", "=A", "<C", "=A", "=A"]) == [(2, :should_have_been_seen(2.
 
 expect doubted(["=A,A+5"]) == []
 expect doubted(["=A,A+6"]) == [(0, :scattered(0.6))]
-expect doubted(["B1V1A,B1V1A"]) == [(0, :out_of_order("B", "A"))]
+expect doubted(["B1V1A,B2V2A"]) == [(0, :out_of_order("B", "A"))]
+
+expect doubted([each("=A,=A", "<A,<A")]).map(it => it.1) == [:repeated(6, 5)]
+expect doubted(["=A"], at_time: "9:40") == [(0, :in_daytime(5))]
+expect doubted(["=A"], at_time: each("07:59", "14:00")) == []

@@ -112,6 +112,11 @@ pub fn read_logbook(text: Str) -> Logbook {
 
     if found is some(note) {
       logbook.notes.push(Note { ..note, remark, is_set_aside: crossed is not none })
+    } else if crossed is not none {
+      logbook.problems.push(Problem {
+        line: index + 1,
+        message: "An x only sets aside the note on its own line.",
+      })
     }
   }
 

@@ -69,3 +69,6 @@ test "any line that starts with a time is a note or a problem" (rest: Text) {
   logbook = read_logbook("{preamble}2024-03-09\n21:40 {rest.replace("\n", " ")}")
   expect logbook.notes.size + logbook.problems.size == 1
 }
+
+// Someone may hope that this sets a whole night aside.
+expect lines_refused("{preamble}x 2024-03-09\n21:40 =A") == [5]
