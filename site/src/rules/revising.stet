@@ -32,12 +32,6 @@ proof fn a_total_is_unchanged(sitting: Sitting, before: Catalog, after: Catalog,
     prove every note in sitting.notes { reading_of(note, after) == reading_of(note, before) } by {
       an_estimate_is_unchanged(note, before, after, revised)
     }
-
-    proof sum_same(
-      sitting.notes,
-      note => reading_of(note, after).magnitude().units,
-      note => reading_of(note, before).magnitude().units,
-    )
   }
 }
 
