@@ -29,16 +29,24 @@ h2 { margin: 0; font-size: 1.2rem; }
 .masthead h1 svg { color: var(--starlight); }
 .tagline { margin: 0; color: var(--muted-foreground); }
 
-.results { display: grid; grid-template-columns: minmax(0, 1fr); gap: 1rem; padding: 1rem 1.25rem 2rem; }
+.results {
+  display: grid;
+  grid-template-columns: minmax(0, 1fr);
+  gap: 1rem;
+  padding: 1rem 1.25rem 2rem;
+}
 
 .side-by-side { display: grid; grid-template-rows: auto minmax(0, 1fr); height: 100dvh; }
 
-#submission-title { scroll-margin-top: 1.25rem; }
-.submission { display: grid; grid-template-columns: minmax(0, 1fr); gap: 0.75rem; }
-
 .bench { display: flex; flex-wrap: wrap; gap: 1rem; }
-.panel { min-width: 0; padding: 0.85rem 1rem; border: 1px solid var(--border); border-radius: 0.75rem; background: var(--card); }
+
+.panel {
+  min-width: 0;
+  padding: 0.85rem 1rem;
+  border: 1px solid var(--border);
+  border-radius: 0.75rem;
+  background: var(--card);
+}
+
 .inspector { flex: 3 1 26rem; }
 .comparison-stars { flex: 1 1 16rem; }
-
-.revision { padding: 0.5rem 0.5rem 0.5rem 1rem; border-left: 3px solid var(--revision); border-radius: var(--radius); background: var(--muted); }

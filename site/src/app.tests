@@ -14,7 +14,7 @@ test "the first visit shows the sample, which has nothing to mend" {
 
 test "the table lists each row's Julian date and magnitude" {
   expect table_rows(open_with()) == [
-    "R Leo 2460371.3785 2024-03-01 21:05 6.45 Mean ABC A 2 V 3 B / A 1 V 3 C",
+    "R Leo 2460371.3785 2024-03-01 21:05 6.45 Mean ABC A 2 V 3 B A 1 V 3 C",
     "R Leo 2460373.5000 2024-03-04 00:00 6.50 Estimate ABC A+5",
     "R Leo 2460375.3750 2024-03-05 21:00 7.50 Estimate ABC B 1 V 1 C",
     "R Leo 2460377.3750 2024-03-07 21:00 6.50 Estimate ABC A 1 V 1 B",
@@ -22,6 +22,10 @@ test "the table lists each row's Julian date and magnitude" {
     "R Leo 2460381.3750 2024-03-11 21:00 6.60 Estimate ABC A+6",
     "Mira 2460381.4167 2024-03-11 22:00 4.00 Estimate ABC V = B",
   ]
+}
+
+test "a row that should be checked is flagged in the table too" {
+  expect open_with().texts(css(".magnitude:has(.flag)")) == ["7.50"]
 }
 
 test "what's typed is reduced at once, and is there after a reload" {

@@ -18,5 +18,14 @@ text { fill: #a3add1; dominant-baseline: middle; font-variant-numeric: tabular-n
 .doubt { stroke: var(--doubt); stroke-width: 1.5; }
 
 .reticle, .halo { fill: none; stroke: white; stroke-width: 1.5; }
-.callout { fill: white; stroke: var(--night); stroke-width: 5; stroke-linejoin: round; paint-order: stroke; font-size: 12px; }
+
+.callout {
+  fill: white;
+  stroke: var(--night);
+  stroke-width: 5;
+  stroke-linejoin: round;
+  paint-order: stroke;
+  font-size: 12px;
+}
+
 .callout.on-right { text-anchor: end; }

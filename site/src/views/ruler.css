@@ -5,4 +5,10 @@ circle { fill: currentColor; }
 .variable { color: var(--primary-text); font-weight: 700; }
 
 /* Where V is close to a comparison star, its text covers that star's. */
-text { fill: currentColor; stroke: var(--card); stroke-width: 6; paint-order: stroke; text-anchor: middle; }
+text {
+  fill: currentColor;
+  stroke: var(--card);
+  stroke-width: 6;
+  paint-order: stroke;
+  text-anchor: middle;
+}

@@ -13,6 +13,14 @@ li {
 }
 
 li:hover, li:focus-within { background: var(--muted); }
-input { min-height: 0; height: 1.7rem; padding-block: 0; text-align: right; font-variant-numeric: tabular-nums; }
+
+input {
+  min-height: 0;
+  height: 1.7rem;
+  padding-block: 0;
+  text-align: right;
+  font-variant-numeric: tabular-nums;
+}
+
 .revised strong, .revised input { color: var(--revision); font-weight: 700; }
 .revised input { border-color: var(--revision); }

@@ -4,7 +4,13 @@
   color: var(--foreground);
 }
 
-header { display: flex; flex-wrap: wrap; align-items: baseline; gap: 0.25rem 1.5rem; padding: 0.7rem 1rem 0.2rem; }
+header {
+  display: flex;
+  flex-wrap: wrap;
+  align-items: baseline;
+  gap: 0.25rem 1.5rem;
+  padding: 0.7rem 1rem 0.2rem;
+}
 
 .stars { display: flex; flex-wrap: wrap; gap: 0 1.25rem; }
 
@@ -17,7 +23,12 @@ header { display: flex; flex-wrap: wrap; align-items: baseline; gap: 0.25rem 1.5
 }
 
 .stars button:hover { color: var(--foreground); }
-.stars button[aria-pressed="true"] { border-color: var(--starlight); background: none; color: var(--foreground); }
+
+.stars button[aria-pressed="true"] {
+  border-color: var(--starlight);
+  background: none;
+  color: var(--foreground);
+}
 
 .key {
   display: flex;
@@ -35,4 +46,12 @@ header { display: flex; flex-wrap: wrap; align-items: baseline; gap: 0.25rem 1.5
 .moved { color: var(--revision); }
 .doubted { color: var(--doubt); }
 
-.blank { display: grid; place-items: center; height: 18rem; margin: 0; padding: 2rem; color: var(--muted-foreground); text-align: center; }
+.blank {
+  display: grid;
+  place-items: center;
+  height: 18rem;
+  margin: 0;
+  padding: 2rem;
+  color: var(--muted-foreground);
+  text-align: center;
+}

@@ -1,6 +1,20 @@
-.stages { display: flex; flex-wrap: wrap; gap: 0.5rem 0; margin: 0; padding: 0; list-style: none; counter-reset: stage; }
+.stages {
+  display: flex;
+  flex-wrap: wrap;
+  gap: 0.5rem 0;
+  margin: 0;
+  padding: 0;
+  list-style: none;
+  counter-reset: stage;
+}
 
-li { position: relative; flex: 1 1 10.5rem; margin: 0; padding-left: 2.1rem; counter-increment: stage; }
+li {
+  position: relative;
+  flex: 1 1 10.5rem;
+  margin: 0;
+  padding-left: 2.1rem;
+  counter-increment: stage;
+}
 
 li::before {
   position: absolute;

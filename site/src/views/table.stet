@@ -18,7 +18,8 @@ pub view SubmissionTable() {
     column("was", "Was", sortable: false),
     column("kind", "Kind", filter: true),
     column("observer", "Observer", filter: true),
-    column("comparisons", "Notes", sortable: false, cell_class: "wrap", also_shows: ["remarks"]),
+    column("comparisons", "Notes", sortable: false),
+    column("remarks", "Remarks", sortable: false, hidden: true, cell_class: "wrap"),
   ]
   live table = data_table.table(@entries, entry => "{entry.line}", @columns)
 
@@ -53,12 +54,26 @@ pub view SubmissionTable() {
           >
             "{entry.julian_date}"
           </button>
-          "sorts_as" => <strong class="magnitude">"{entry.magnitude}"</strong>
+          "sorts_as" => <Magnitude entry={entry}/>
+          "comparisons" => <div>
+            for at, it in entry.comparisons.split_text(" / ").list() key at { <div>{it}</div> }
+          </div>
           else => "{@table.cell_text(entry, field)}"
         }
       }
     </DataTable>
   </section>
+}
+
+view Magnitude(entry: Entry) {
+  <strong class="magnitude">
+    if entry.is_doubted {
+      <span class="flag" role="img" aria-label="To check" title="To check">
+        <Icon name={icons.circle_alert}/>
+      </span>
+    }
+    "{entry.magnitude}"
+  </strong>
 }
 
 view Revision() {
