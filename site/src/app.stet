@@ -2,16 +2,16 @@ import icons { Icon }
 import extra/panes { Pane, Panes }
 import widgets/dialog
 import widgets/toasts
-import ./views/toolbar { Toolbar }
 import ./attention
 import ./views/checks { Checks }
-import ./views/working { Working }
 import ./views/desk { Desk }
 import ./views/guide { Guide }
 import ./views/sequence { Sequence }
 import ./views/sky { Sky }
 import ./views/stages { Stages }
 import ./views/table { SubmissionTable }
+import ./views/toolbar { Toolbar }
+import ./views/working { Working }
 
 const wide_window = "(min-width: 60rem)"
 

@@ -105,3 +105,10 @@ test "the editor's own keys, Enter and Tab, are saved like any others" {
   tab.reload()
   expect tab.value("Text of the notes") == "{small_log}\n  "
 }
+
+test "a problem far down the charts leads to its line" {
+  tab = open_with(charts: "chart R Leo\nA 6.0{"\n".repeat(200)}B 64")
+  tab.click(role(:tab, "Charts 1 to mend"))
+  tab.click(css(".problems button"))
+  expect 0.0 < tab.bounding_box(css(".code-line[data-line='202']")).y < 800.0
+}

@@ -51,3 +51,12 @@ test "an empty notebook says where to begin" {
   expect open_with(notes: "", charts: "").has_text(css(".sky"), "Add a chart")
   expect open_with(notes: "").has_text(css(".sky"), "No notes of R Leo yet.")
 }
+
+test "the pointer names the point that it's near, and the key names the observers" {
+  tab = open_with()
+  (x, y) = places(tab, ".limit")[0]
+  tab.point_at(css(".drawing"), x, y + 5.0)
+  expect tab.texts(css(".callout")) == ["<6.00 · 2024-03-09 21:00 UT · ABC"]
+  tab.point_at(css(".drawing"), x, y + 40.0)
+  expect tab.count(css(".callout")) == 0 and tab.texts(css(".key li"))[0] == "●ABC"
+}

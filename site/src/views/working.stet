@@ -7,7 +7,7 @@ import ../rules/notes { Note }
 import ../rules/reduction { Point }
 import ../rules/rows { magnitude_of }
 import ../state
-import ./desk { edit_line }
+import ./editor { edit_line }
 import ./ruler { Ruler }
 
 pub view Working(point: Point) {
