@@ -4,7 +4,17 @@ import ./magnitudes { Charted, Magnitude, Reading, interpolate, mean, nearest }
 import ./notes { Note }
 import ./sittings { Sitting, sittings_of }
 
+// Whether the note is written against this comparison star.
+pub spec fn names(note: Note, id: StarId) -> Bool {
+  id.chart == note.star and match note.comparison {
+    :between(it) => id.label == it.first or id.label == it.second
+    :offset(label, _) | :fainter_than(label) => id.label == label
+  }
+}
+
 pub fn uses(note: Note, id: StarId) -> Bool {
+  claim result == names(note, id)
+
   note.star == id.chart and note.comparison.labels().has(id.label)
 }
 
@@ -79,6 +89,9 @@ pub fn row_of(sitting: Sitting, catalog: Catalog) -> Row {
 }
 
 pub fn is_usable(note: Note, catalog: Catalog) -> Bool {
+  claim result
+    == (not note.is_set_aside and every id: StarId { not names(note, id) or catalog.has(id) })
+
   not note.is_set_aside and is_charted(note, catalog)
 }
 
