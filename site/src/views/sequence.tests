@@ -68,3 +68,13 @@ test "a revision is made as it's typed" {
   tab.click("Magnitude")
   expect magnitudes(tab) == "4.00 <6.00 6.50 6.53 6.60 6.70 7.70"
 }
+
+test "the working uses the revised star, and a trail joins the point to where it was" {
+  tab = open_with(charts: small_charts.replace("C 8.0", "C 8.0 -> 8.4"))
+  tab.click("2460375.3750")
+  expect tab.texts(css(".arithmetic")) == ["7.00 + 1/2 × 1.40 = 7.70"]
+  expect tab.is_visible("A single estimate. It was 7.50 before the revision.")
+
+  // Magnitude 7.50 is 239.2 pixels down, and 7.70 is 260.3.
+  expect (tab.attribute(css(".trail"), "d") else "").ends_with(" 239.2 V260.3 ")
+}

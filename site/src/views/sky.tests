@@ -60,3 +60,24 @@ test "the pointer names the point that it's near, and the key names the observer
   tab.point_at(css(".drawing"), x, y + 40.0)
   expect tab.count(css(".callout")) == 0 and tab.texts(css(".key li"))[0] == "●ABC"
 }
+
+test "each axis has its labels at their own dates" {
+  tab = open_with()
+  xs = places(tab, ".dot").map(place => place.0)
+  x_of_fourth = tab.attribute(css(".date-tick", text: "4 Mar 2024"), "x")?.to_float() else 0.0
+  x_of_day = tab.attribute(css(".date-tick", text: "2460374"), "x")?.to_float() else 0.0
+
+  // The second dot is at midnight on 4 March, which is JD 2460373.5, and the next two are two days
+  // apart.
+  expect (x_of_fourth - xs[1]).abs() < 0.5
+  expect (x_of_day - xs[1] - (xs[3] - xs[2]) / 4.0).abs() < 0.5
+}
+
+test "a touch that's interrupted leaves no zoom half made" {
+  tab = open_with()
+  tab.finger_down(css(".drawing"), 200.0, 60.0)
+  tab.finger_move(css(".drawing"), 400.0, 60.0)
+  expect tab.is_visible(css(".band"))
+  tab.cancel_touch()
+  expect tab.count(css(".band")) == 0 and tab.is_disabled("Show all")
+}

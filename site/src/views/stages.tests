@@ -29,3 +29,10 @@ test "a wider tolerance clears a stray, and changes no row" {
   expect tab.is_visible("Nothing looks out of place") and tab.count(css(".doubt")) == 0
   expect magnitudes(tab) == "6.45 6.50 7.50 6.50 <6.00 6.60 4.00"
 }
+
+test "Undo puts a setting back, in its field too" {
+  tab = open_with()
+  tab.type(window_field, "9")
+  tab.click("Undo")
+  expect tab.value(window_field) == "15" and magnitudes(tab).starts_with("6.45")
+}
