@@ -36,6 +36,42 @@ test "a revision rewrites one line, and keeps its remark" {
 
 expect listed(with_revisions_settled(two_charts))[1] == "R Leo B 6.55 6.55"
 
+test "accepting settles every revised star, on every chart" {
+  text = "chart R Leo\nA 5.6 -> 5.7\nB 6.4 -> 6.55 # Tycho\nC 7.0\nchart Mira\nA 3.0 -> 2.9"
+  expect with_revisions_settled(text)
+    == "chart R Leo\nA 5.70\nB 6.55  # Tycho\nC 7.0\nchart Mira\nA 2.90"
+}
+
+type Place = Int where 0 <= it < 3
+type Step = revise(Place, Charted) | take_back(Place) | accept
+
+test "any run of revisions leaves the charts as a plain list would be" (steps: List<Step>) {
+  ids = [r_leo_a, r_leo_b, StarId { chart: "R CrB", label: "B" }]
+  var text = Text(two_charts)
+  var charted: List<Charted> = [5.6, 6.4, 7.2], current: List<Charted> = [5.6, 6.55, 7.2]
+  for step in steps {
+    match step {
+      :revise(at, magnitude) => {
+        text = with_revision(text, ids[at], magnitude)
+        current[at] = magnitude
+      }
+      :take_back(at) => {
+        text = with_revision(text, ids[at], none)
+        current[at] = charted[at]
+      }
+      :accept => {
+        text = with_revisions_settled(text)
+        charted = current
+      }
+    }
+
+    charts = read_charts(text)
+    expect charts.stars.map(it => it.id) == ids and charts.problems.is_empty()
+    expect charts.as_charted().values() == charted and charts.as_revised().values() == current
+    expect line_at(text, 3).ends_with("# Tycho")
+  }
+}
+
 test "a revision changes one star in the catalog" (magnitude: Charted) {
   star = read_charts(two_charts).stars[each(0..3)]
   var expected = read_charts(two_charts).as_revised()

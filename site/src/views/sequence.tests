@@ -60,6 +60,23 @@ test "accepting a revision keeps the new magnitudes, and writes them into the ch
   expect magnitudes(tab).starts_with("6.48 6.50 7.60") and tab.count(css(".former")) == 0
 }
 
+test "two revised stars are downloaded with the limit that they moved, and accepted together" {
+  tab = open_with()
+  revise(tab, "A", "6.2")
+  revise(tab, "C", "8.2")
+  revised = "6.61 6.70 7.60 6.60 <6.20 6.80 4.00"
+  expect magnitudes(tab) == revised
+  expect tab.is_visible("Revising 2 comparison stars changed 6 of the 7 rows.")
+
+  tab.click("Download only those")
+  written = csv.rows(tab.downloads()[0].text(), ',').map(cells => "{cells[3]} {cells[4]}")
+  expect written[1..]
+    == ["6.61 6.45", "6.70 6.50", "7.60 7.50", "6.60 6.50", "<6.20 <6.00", "6.80 6.60"]
+
+  tab.click("Accept revisions")
+  expect magnitudes(tab) == revised and not tab.is_visible("Accept revisions")
+}
+
 // Were it made on leaving the field, the revision's notice would push the table from under a click.
 test "a revision is made as it's typed" {
   tab = open_with()

@@ -1,0 +1,45 @@
+const preamble = "observer ABC\nclock UT\ndates evening\nstar Mira\n"
+
+fn curve(log: Str, stars: Str) -> Curve {
+  reduce(Notebook { notes: preamble + log, charts: "chart Mira\n{stars}" }).curves[0]
+}
+
+fn doubts(log: Str, stars: Str) -> List<Doubt> {
+  curve(log, stars).points.flat_map(it => it.doubts)
+}
+
+test "a revised limit says what it was, and is still a limit" {
+  points = curve("2024-03-09 21:00 <A\n22:00 <B", "A 6.0\nB 7.0 -> 7.4").points
+  expect points.map(it => it.row.reading) == [:fainter_than(6.0), :fainter_than(7.4)]
+  expect points.map(it => it.was) == [none, some(:fainter_than(7.0))]
+}
+
+test "a row whose revisions cancel out hasn't changed" {
+  point = curve("2024-03-09 21:00 A1V1B", "A 6.0 -> 5.8\nB 7.0 -> 7.2").points[0]
+  expect point.row.reading == :measured(6.5) and point.was is none
+}
+
+test "a note that's set aside is drawn with the revised magnitudes" {
+  crossed = curve("x 2024-03-09 21:00 A1V1B\nx 22:00 <B", "A 6.0\nB 7.0 -> 7.4").set_aside
+  expect crossed.map(it => it.row.reading) == [:measured(6.7), :fainter_than(7.4)]
+}
+
+test "a revision can put two stars out of order, or back in order" {
+  log = "2024-03-09 21:00 A1V1B"
+  expect doubts(log, "A 6.0\nB 6.2 -> 5.9") == [:out_of_order("A", "B")]
+  expect doubts(log, "A 6.0\nB 5.9 -> 6.2") == []
+}
+
+test "a revision can make estimates disagree, or agree" {
+  log = "2024-03-09 21:00 =A\n21:05 =B"
+  expect doubts(log, "A 6.0\nB 6.2 -> 6.8") == [:scattered(0.8)]
+  expect doubts(log, "A 6.0\nB 6.8 -> 6.2") == []
+}
+
+test "a revision can make a stray, or mend one" {
+  log = List
+    .filled_by(5, day => "2024-03-1{day} 21:00 ={if day == 2 { "B" } else { "A" }}")
+    .join("\n")
+  expect doubts(log, "A 6.0\nB 6.2 -> 6.8") == [:too_faint(0.8)]
+  expect doubts(log, "A 6.0\nB 6.8 -> 6.2") == []
+}
