@@ -2,7 +2,7 @@
 // Nothing has a default, since a wrong guess would move a note by hours or by a day.
 import zone { Zone }
 import ./clocks { read_clock }
-import ./mistakes { mistake }
+import ./mistakes { below_unread_line, mistake }
 import ./nights { Keeping, WrittenDate }
 
 pub type Heading = observer | clock | dates | star
@@ -18,9 +18,16 @@ pub data Context {
   habits: Map<Text, Habits> = Map(),
   star: Text? = none,
   date: WrittenDate? = none,
+  // The last line that couldn't be read, and that may have been any heading.
+  unread_line: Int? = none,
 }
 
-pub const no_observer = "Say whose notes these are, with a line such as “observer ABC” above them."
+const no_observer = "Say whose notes these are, with a line such as “observer ABC” above them."
+
+pub fn Context.known_observer(self) -> Text {
+  if @observer is some(name) { return name }
+  fail if @unread_line is some(line) { below_unread_line(line) } else { mistake(no_observer) }
+}
 
 // Whether the word is about one slip of the fingers away from the heading.
 pub fn Heading.resembles(self, word: Str) -> Bool {
@@ -29,14 +36,23 @@ pub fn Heading.resembles(self, word: Str) -> Bool {
     and word.bytes.count(letter => not @name.has(letter)) <= 1
 }
 
-// After a heading that can't be read, the notes must not go on using the one before it.
-pub fn Context.forget(edit self, heading: Heading) {
+// After a heading that can't be read, the notes must not go on using the one before it. A clock or
+// a way of dating with no known observer above it could be anyone's.
+fn Context.forget(edit self, heading: Heading) {
   match heading {
     :observer => self = Context { habits: replace(edit @habits, Map()) }
     :star => @star = none
-    :clock => if @observer is some(name) { @habits.get_or_insert(name, Habits {}).clock = none }
-    :dates => if @observer is some(name) { @habits.get_or_insert(name, Habits {}).keeping = none }
+    :clock | :dates => for name, edit habits in @habits {
+      if @observer is some(current) and name != current { continue }
+      if heading == :clock { habits.clock = none } else { habits.keeping = none }
+    }
   }
+}
+
+// Nothing tells a mistyped heading from a stray remark, or says which heading it was meant to be.
+pub fn Context.forget_every_heading(edit self, unread_line: Int) {
+  for heading in [Heading.clock, :dates, :star, :observer] { @forget(heading) }
+  @unread_line = unread_line
 }
 
 pub fn Context.read_heading(edit self, heading: Heading, value: Str) {
@@ -47,7 +63,7 @@ pub fn Context.read_heading(edit self, heading: Heading, value: Str) {
     return
   }
 
-  edit habits = @habits.get_or_insert(@observer else fail mistake(no_observer), Habits {})
+  edit habits = @habits.get_or_insert(@known_observer(), Habits {})
   match heading {
     :clock => habits.clock = clock_named(value)
     :dates => habits.keeping = keeping_named(value)

@@ -3,6 +3,10 @@ pub data Mistake { message: Text }
 
 pub fn mistake(message: Str) -> Mistake { Mistake { message } }
 
+pub fn below_unread_line(line: Int) -> Mistake {
+  mistake("Line {line} may be a mistyped heading, so this is left out until that's mended.")
+}
+
 // A mistake, and the line that it's on. Lines count from 1.
 pub data Problem { line: Int, message: Text }
 

@@ -44,6 +44,18 @@ pub fn time_text(written: WrittenTime) -> Text {
   "{(written / 60).zero_pad(2)}:{(written % 60).zero_pad(2)}"
 }
 
+// Whether the word is meant as a time, though perhaps a wrong one such as 21:70 or 9:40pm. A date
+// with a colon in it isn't.
+pub fn is_meant_as_time(word: Str) -> Bool {
+  (hours, some(rest)) = word.cut(':') else return false
+  minutes = rest.first_bytes(2)
+  hours.size <= 2
+    and hours.parse_digits(10) is not none
+    and minutes.size == 2
+    and minutes.parse_digits(10) is not none
+    and rest[2..].bytes.all(it => it is 'a'..='z' | 'A'..='Z')
+}
+
 pub fn read_time(word: Str) -> WrittenTime? {
   (hours, some(minutes)) = word.cut(':') else return none
   if hours.size > 2 or minutes.size != 2 { return none }
@@ -59,6 +71,13 @@ fn read_month(word: Str) -> Int? {
   name = word.lower_ascii()
   if name.size < 3 { return none }
   (try time.month_names.find_where(month => month.lower_ascii().starts_with(name))) + 1
+}
+
+// Whether the word has only what dates and times are made of, as 10.3.2024, 21.40 and Mar do.
+pub fn is_made_of_figures(word: Str) -> Bool {
+  word.split('-').list().all(part => {
+    part.bytes.all(it => it is '0'..='9' | '/' | '.' | ',' | ':') or read_month(part) is not none
+  })
 }
 
 fn date_of(year: Str, month: Int, days: Str) -> WrittenDate? {

@@ -1,10 +1,13 @@
 // Reads observers' logs. Each line is a heading, a date, a note or a problem, and none is skipped.
 import zone { LocalTime }
 import ./clocks { Pass, moment_of }
-import ./headings { Context, Habits, Heading, no_observer }
+import ./headings { Context, Habits, Heading }
 import ./lines { line_at, split_heading, split_remark, with_line }
 import ./mistakes { Problem, mistake }
-import ./nights { Keeping, LogDate, WrittenTime, read_date, read_time, wall_time }
+import ./nights {
+  Keeping, LogDate, WrittenTime, is_made_of_figures, is_meant_as_time, read_date, read_time,
+  wall_time,
+}
 import ./shorthand { Comparison, read_comparison }
 
 // Each step from the time that was written to the moment that it means, for the page to show.
@@ -54,7 +57,7 @@ fn timing_of(context: Context, habits: Habits, time: Str, pass: Pass?) -> Timing
 
 // The words are a time, perhaps "first" or "second", perhaps "R Leo:", and then the estimate.
 fn read_note(context: Context, words: [Str], line: Int) -> Note {
-  observer = context.observer else fail mistake(no_observer)
+  observer = context.known_observer()
   pass = Pass.from_name(words.get(1) else "")
   timing = timing_of(context, context.habits.get(observer) else Habits {}, words[0], pass)
 
@@ -69,25 +72,42 @@ fn read_note(context: Context, words: [Str], line: Int) -> Note {
   Note { line, observer, star, timing, comparison: read_comparison(after_colon else rest) }
 }
 
+// Whether words that can't be read were plainly meant as a date or a note, and so not as a heading.
+// They begin with figures, which are all there is, or have a time among them or an estimate after.
+fn is_date_or_note(words: [Str]) -> Bool {
+  figures = words[..words.find_where(word => not is_made_of_figures(word)) else words.size]
+  if not figures.any(word => word[0].is_digit()) { return false }
+  if figures.size == words.size or figures.any(is_meant_as_time) { return true }
+  _ = read_comparison(words[figures.size..].join(" ")) catch _ { return false }
+  true
+}
+
+fn advice(first_word: Str) -> Text {
+  meant = Heading.all.first_where(it => it.resembles(first_word)) else return not_understood
+  "Did you mean “{meant.name}”? For a remark, begin the line with #."
+}
+
 // Returns the line's note, if it has one. A date holds until the next, even on a note's own line.
+// A line that can't be read ends whatever it may have been meant to replace.
 fn read_line(edit context: Context, content: Str, line: Int) -> Note? {
   (first_word, value) = split_heading(content)
   if Heading.from_name(first_word) is some(heading) {
-    context.read_heading(heading, value)
+    context.read_heading(heading, value) catch e {
+      context.date = none  // It may have been “dates 2024-03-10”.
+      fail e
+    }
+
     return none
   }
 
-  if Heading.all.first_where(it => it.resembles(first_word)) is some(meant) {
-    context.forget(meant)
-    fail mistake("Did you mean “{meant.name}”? For a remark, begin the line with #.")
-  }
-
   words = content.words().list()
-  time_at = words.find_where(word => word[0].is_digit() and word.has(':')) else words.size
+  time_at = words.find_where(is_meant_as_time) else words.size
   if time_at > 0 {
-    // This line may be a mistyped date, so the notes below it mustn't keep the night before.
     context.date = read_date(words[..time_at].join(" "))
-    if context.date is none { fail mistake(not_understood) }
+    if context.date is none {
+      if not is_date_or_note(words) { context.forget_every_heading(line) }
+      fail mistake(advice(first_word))
+    }
   }
 
   if time_at == words.size { none } else { read_note(context, words[time_at..], line) }

@@ -1,4 +1,5 @@
 import zone
+import ./slips { slips_of }
 
 const preamble = "observer abc\nclock Europe/Paris\ndates evening\nstar R Leo\n"
 
@@ -49,6 +50,90 @@ test "notes under a mistyped date or heading don't take the one before it" {
   slip = each("2024-02-30", "Mar 10", "clock Paris", "dates night", "str Mira", "obsrver DEF")
   text = "{preamble}2024-03-09\n{slip}\n21:40 =A"
   expect listed(text) == [] and lines_refused(text) == [6, 7]
+}
+
+test "notes under a star's mistyped heading aren't the star's above" {
+  slip = each("star:Mira", "tsar Mira", "Mira", "30 Her", "3C 273", "X Cyg", "Mira 21:00 =A")
+  text = "{preamble}2024-03-09 21:40 =A\n{slip}\n2024-03-10 21:00 A2V3B"
+  expect listed(text) == ["ABC R Leo 2024-03-09 20:40"] and lines_refused(text) == [6, 7]
+  expect read_logbook(text).problems[1].message.starts_with("Line 6 may be a mistyped heading")
+}
+
+test "notes under an observer's mistyped heading aren't the observer's above" {
+  slip = each("observer:DEF", "bserver DEF", "0bserver: DEF", "DEF", "Stan Walker")
+  expect listed("{preamble}{slip}\nclock UT\ndates evening\nstar Mira\n2024-03-10 21:00 =A") == []
+}
+
+test "a mistyped clock or way of dating isn't forgotten when the observer comes back" {
+  slip = each("lock UT", "UT+5", "clock:UT", "sates calendar", "calendar")
+  expect listed("{preamble}{slip}\nobserver ABC\nstar Mira\n2024-03-10 01:00 =A") == []
+}
+
+test "an observer whose name was mistyped doesn't go back to an old clock" {
+  slip = each("bserver ABC", "observer")
+  text = "{preamble}observer DEF\n{slip}\n{each("clock UT", "dates calendar")}\n"
+  expect listed("{text}observer ABC\nstar Mira\n2024-03-10 01:00 =A") == []
+}
+
+test "a mistyped date isn't taken for a time, or for a heading" {
+  slip = each("2024-03-10:", "2024:03:10", "10:03:24", "2024-03-1021:00 =A", "dates 2024-03-10/11")
+  text = "{preamble}2024-03-09/10\n{slip}\n21:40 =A"
+  expect listed(text) == [] and lines_refused(text) == [6, 7]
+}
+
+test "a mistyped date or time costs only the rest of its night" {
+  slip = each("2024-02-30", "Mar 10", "10.3.2024", "2024-02-30 21:00 R CrB: <E", "21.40 A 2 V 3 B")
+  text = "{preamble}2024-03-09\n{slip}\n22:00 =A\n2024-03-11 21:40 =A"
+  expect listed(text) == ["ABC R Leo 2024-03-11 20:40"] and lines_refused(text) == [6, 7]
+}
+
+test "after a line that can't be read, another observer's log is read as usual" {
+  text = "{preamble}observer DEF\nclouded out\nobserver ABC\nstar Mira\n2024-03-10 21:40 =A"
+  expect listed(text) == ["ABC Mira 2024-03-10 20:40"] and lines_refused(text) == [6]
+}
+
+// Each heading and date here changes the notes below it, so none can be passed over unnoticed.
+const two_logs = """
+  observer ABC
+  clock UT+1
+  dates evening
+  star R Leo
+  2024-03-09
+  01:00 =A
+  star Mira
+  9 Apr 2024 02:00 =A
+  clock UT-5
+  dates calendar
+  observer DEF
+  clock UT
+  dates evening
+  star Z Cam
+  2024-05-09/10
+  03:00 =A
+  2024-05-19/20
+  03:30 =A
+  observer ABC
+  star T Cep
+  2024-06-09 04:00 =A
+  observer DEF
+  clock UT+9
+  observer ABC
+  observer DEF
+  star Mira
+  2024-07-09 05:00 =A
+  """
+
+test "no slip that's listed as a problem gives a note another observer, star or time" {
+  number = each(1..=27)
+  meant = read_logbook(two_logs)
+  expect meant.notes.size == 6 and meant.problems.is_empty()
+  misleading = slips_of(line_at(two_logs, number)).filter(slip => {
+    logbook = read_logbook(with_line(two_logs, number, slip))
+    logbook.problems.any(it => it.line == number)
+      and logbook.notes.any(it => not meant.notes.has(it))
+  })
+
+  expect misleading == []
 }
 
 test "one bad note doesn't spoil the night" {
