@@ -2,7 +2,7 @@
 // magnitude, as in "B 6.4 -> 6.55", so that the page can show what it changes.
 import ./lines { line_at, split_heading, split_remark, with_line }
 import ./magnitudes { Charted, read_magnitude }
-import ./mistakes { Problem, mistake }
+import ./mistakes { Problem, below_unread_line, mistake }
 import ./shorthand { is_label }
 
 // Every chart has its own A and B, so a comparison star is known by its chart too.
@@ -26,9 +26,12 @@ fn magnitude_in(text: Str) -> Charted {
     else fail mistake("Write a magnitude with its point and up to two decimals, like 6.4.")
 }
 
+fn spaced(content: Str) -> Text {
+  content.replace("=", " ").replace(",", " ").replace("→", "->")
+}
+
 fn read_star(chart: Str, content: Str, line: Int) -> ChartStar {
-  spaced = content.replace("=", " ").replace(",", " ").replace("→", "->")
-  (label, some(magnitudes)) = spaced.cut(' ') else fail mistake(how_to_write)
+  (label, some(magnitudes)) = spaced(content).cut(' ') else fail mistake(how_to_write)
   if not is_label(label) {
     fail mistake("A label is all letters or all digits, and can't be V.")
   }
@@ -42,25 +45,44 @@ fn read_star(chart: Str, content: Str, line: Int) -> ChartStar {
   }
 }
 
-fn Charts.read_line(edit self, edit chart: Text, content: Str, line: Int) {
-  (heading, rest) = split_heading(content)
-  if heading is "chart" | "star" {
-    chart = rest
-    if chart.is_empty() {
+// Whether the line is plainly meant as a comparison star, and so not as a heading. It has a number
+// with a point after its label, as in "B 6.456", or one letter and only short numbers, as in "B
+// 64".
+fn is_meant_as_star(content: Str) -> Bool {
+  words = spaced(content).replace("->", " ").words().list().map(word => Text(word))
+  label = words.first() else return false
+  if words.get(1) is some(word) and word.has('.') and word.to_float() is not none { return true }
+  label.char_count() == 1 and words[1..].all(it => it.size <= 3 and it.to_int() is not none)
+}
+
+// What the lines so far have said about whose stars follow.
+type Heading = missing | chart(name: Text) | unread(line: Int)
+
+fn Charts.read_line(edit self, edit heading: Heading, content: Str, line: Int) {
+  (first_word, name) = split_heading(content)
+  if first_word is "chart" | "star" {
+    heading = if name.is_empty() { :unread(line) } else { :chart(name) }
+    if name.is_empty() {
       fail mistake("Name the chart's variable, like “chart R Leo”.")
     }
 
     return
   }
 
-  // This may be a misspelled heading, and the stars under it mustn't join the chart above.
-  if not content.bytes.any(byte => byte.is_digit()) and content.has(' ') {
-    chart = ""
-    fail mistake(how_to_write)
+  chart = match heading {
+    :chart(it) => it
+    :unread(at) => fail below_unread_line(at)
+    :missing => fail mistake("Put a line such as “chart R Leo” above this.")
   }
 
-  if chart.is_empty() { fail mistake("Put a line such as “chart R Leo” above this.") }
-  star = read_star(chart, content, line)
+  star = read_star(chart, content, line) catch e {
+    if is_meant_as_star(content) { fail e }
+
+    // This may be a mistyped heading, and the stars under it mustn't join the chart above.
+    heading = :unread(line)
+    fail mistake("This isn't a heading like “chart R Leo”, or a star like B 6.4 or B 6.4 -> 6.55.")
+  }
+
   if @stars.first_where(other => other.id == star.id) is some(first) {
     fail mistake("{star.id.label} is already on this chart, so line {first.line} is used.")
   }
@@ -69,11 +91,11 @@ fn Charts.read_line(edit self, edit chart: Text, content: Str, line: Int) {
 }
 
 pub fn read_charts(text: Str) -> Charts {
-  var charts = Charts {}, chart = ""
+  var charts = Charts {}, heading = Heading.missing
   for index, written in text.split('\n').list() {
     (content, _) = split_remark(written)
     if content.is_empty() { continue }
-    charts.read_line(edit chart, content, index + 1) catch e {
+    charts.read_line(edit heading, content, index + 1) catch e {
       charts.problems.push(Problem { line: index + 1, message: e.message })
     }
   }

@@ -1,3 +1,5 @@
+import ./slips { slips_of }
+
 fn listed(text: Str) -> List<Text> {
   read_charts(text).stars.map(it => "{it.id.chart} {it.id.label} {it.charted} {it.current()}")
 }
@@ -26,6 +28,40 @@ expect lines_refused("chart Mira\nA 5.6\nA 5.9") == [3]
 test "the stars under a misspelled heading don't join the chart above" {
   heading = each("chrt R Leo", "chrt Algol", "R Leo")
   expect listed("chart Mira\nA 5.6\n{heading}\nB 6.4") == ["Mira A 5.60 5.60"]
+}
+
+test "a chart ends at any line that may be another's heading" {
+  heading = each(
+    "chrt V1500 Cyg",
+    "Mira",
+    "chart:Mira",
+    "chart=Mira",
+    "V1500 Cyg",
+    "V 1500",
+    "30 Her",
+    "3C 273",
+    "HD 12345",
+    "SN 1987A",
+    "RX J0527.8",
+  )
+  text = "chart R Leo\nA 5.6\n{heading}\nD 12.0\nchart Z Cam\nA 10.0"
+  expect listed(text) == ["R Leo A 5.60 5.60", "Z Cam A 10.00 10.00"]
+  expect lines_refused(text) == [3, 4]
+  expect read_charts(text).problems[1].message.starts_with("Line 3 may be a mistyped heading")
+}
+
+test "one bad star doesn't spoil the chart" {
+  slip = each("B", "B 64", "B 6,4", "B 6.456", "B 6.4 Tycho", "B1 6.4", "64 6.4->", "A 5.7")
+  text = "chart Mira\nA 5.6\n{slip}\nD 12.0"
+  expect listed(text) == ["Mira A 5.60 5.60", "Mira D 12.00 12.00"] and lines_refused(text) == [3]
+}
+
+test "no slip in a heading puts its stars on the chart above" {
+  misleading = slips_of("chart {each("Mira", "V1500 Cyg", "30 Her", "3C 273")}").filter(slip => {
+    read_charts("chart R Leo\nA 5.6\n{slip}\nD 12.0").stars.count(it => it.id.chart == "R Leo") != 1
+  })
+
+  expect misleading == []
 }
 
 test "a revision rewrites one line, and keeps its remark" {
