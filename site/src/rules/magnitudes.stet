@@ -14,6 +14,8 @@ pub type Steps = Int where 0 <= it <= 99
 pub type Reading = measured(Magnitude) | fainter_than(Magnitude)
 
 pub fn Reading.magnitude(self) -> Magnitude {
+  claim self == :measured(result) or self == :fainter_than(result)
+
   match self {
     :measured(magnitude) | :fainter_than(magnitude) => magnitude
   }
@@ -35,10 +37,18 @@ pub fn nearest(total: Int, count: Int) -> Int {
   (2 * total + count).floor_div(2 * count)
 }
 
+// The point that's `part` out of `whole` of the way between two others. A half rounds fainter.
+pub spec fn part_way(from: Int, to: Int, part: Int, whole: Int) -> Int {
+  require whole > 0
+
+  from + (2 * (to - from) * part + whole).floor_div(2 * whole)
+}
+
 // The magnitude that is `before` steps from `first` and `after` steps from `second`.
 pub fn interpolate(first: Magnitude, before: Steps, after: Steps, second: Magnitude) -> Magnitude {
   require before + after > 0
   spec steps = before + after
+  claim result.units == part_way(first.units, second.units, before, steps)
   claim 2 * ((result.units - first.units) * steps - (second.units - first.units) * before).abs()
     <= steps
 

@@ -1,6 +1,6 @@
 // Turns notes and a catalog of comparison stars into the rows of the submission table.
 import ./charts { Catalog, StarId }
-import ./magnitudes { Charted, Magnitude, Reading, interpolate, mean, nearest }
+import ./magnitudes { Charted, Magnitude, Reading, interpolate, mean, nearest, part_way }
 import ./notes { Note }
 import ./sittings { Sitting, sittings_of }
 
@@ -19,6 +19,8 @@ pub fn uses(note: Note, id: StarId) -> Bool {
 }
 
 pub fn is_charted(note: Note, catalog: Catalog) -> Bool {
+  claim result == every id: StarId { not names(note, id) or catalog.has(id) }
+
   note.comparison.labels().all(label => catalog.has(StarId { chart: note.star, label }))
 }
 
@@ -26,8 +28,27 @@ pub fn magnitude_of(label: Str, note: Note, catalog: Catalog) -> Charted {
   catalog.get(StarId { chart: note.star, label }) else panic("only charted notes are reduced")
 }
 
+// The magnitude of the star with this label on the note's own chart, in hundredths.
+spec fn level(label: Str, note: Note, catalog: Catalog) -> Int {
+  (catalog.get(StarId { chart: note.star, label }) else 0).units
+}
+
+// What the shorthand means, in hundredths. A 2 V 3 B is two fifths of the way from A to B, and a
+// half rounds fainter.
+pub spec fn meaning(note: Note, catalog: Catalog) -> Int {
+  match note.comparison {
+    :between(it) => {
+      (from, to) = (level(it.first, note, catalog), level(it.second, note, catalog))
+      part_way(from, to, it.before, it.before + it.after)
+    }
+    :offset(label, tenths) => level(label, note, catalog) + 10 * tenths
+    :fainter_than(label) => level(label, note, catalog)
+  }
+}
+
 pub fn reading_of(note: Note, catalog: Catalog) -> Reading {
-  claim (result is :fainter_than(_)) == note.is_limit()
+  claim (result is :fainter_than(_)) == (note.comparison is :fainter_than(_))
+  claim result.magnitude().units == meaning(note, catalog)
 
   match note.comparison {
     :between(it) => {
@@ -56,12 +77,21 @@ fn mean_moment(notes: [Note]) -> Moment {
     else panic("a mean of moments is a moment")
 }
 
+// To the nearest whole number, with a half rounded up.
+spec fn mean_of(sum: Int, count: Int) -> Int {
+  require count > 0
+
+  (2 * sum + count).floor_div(2 * count)
+}
+
 pub spec fn total(sitting: Sitting, catalog: Catalog) -> Int {
-  sitting.notes.sum(note => reading_of(note, catalog).magnitude().units)
+  sitting.notes.sum(note => meaning(note, catalog))
 }
 
 pub fn row_of(sitting: Sitting, catalog: Catalog) -> Row {
   claim identical(result.sitting, sitting)
+  claim result.moment.ms()
+    == mean_of(sitting.notes.sum(note => note.timing.moment.ms()), sitting.notes.size)
 
   // A limit comes out as a limit, at its comparison star's own magnitude.
   claim every note in sitting.notes {
@@ -72,8 +102,7 @@ pub fn row_of(sitting: Sitting, catalog: Catalog) -> Row {
 
   // A measurement is the mean of its notes, and not one of those is a limit.
   claim if result.reading is :measured(magnitude) {
-    magnitude.units
-        == (2 * total(sitting, catalog) + sitting.notes.size).floor_div(2 * sitting.notes.size)
+    magnitude.units == mean_of(total(sitting, catalog), sitting.notes.size)
       and sitting.notes.all(note => not note.is_limit())
   }
 
