@@ -26,8 +26,27 @@ pub fn read_clock(name: Str) -> Zone? {
   Zone.from_changes(zone.Offset { seconds: (try read_offset(offset)) * 60, name }, [])
 }
 
+// The years for which the library's time zones have claims.
+pub spec fn is_covered(wall: LocalTime) -> Bool { 0 < wall.date.year < 9999 }
+
+// Whether the clock reads `wall` at that moment.
+pub spec fn shows(clock: Zone, moment: Moment, wall: LocalTime) -> Bool {
+  moment.micros() + 1_000_000 * clock.offset_at(moment).seconds == wall.date.at(wall.time).micros()
+}
+
 // A time that could be two moments, or none, is refused and never guessed at.
 pub fn moment_of(wall: LocalTime, clock: Zone, pass: Pass?) -> Moment {
+  claim if succeeds and is_covered(wall) { shows(clock, result, wall) }
+
+  // It's the only moment when the clock read that, or else the first or the last, as was written.
+  claim if succeeds and is_covered(wall) {
+    every other: Moment {
+      if other != result and shows(clock, other, wall) {
+        if other > result { pass == :first } else { pass == :second }
+      }
+    }
+  }
+
   match clock.to_moment(wall) {
     :unique(moment) => moment
     :ambiguous(earlier, later) => {

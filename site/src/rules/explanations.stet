@@ -4,8 +4,9 @@ import ./charts { Catalog }
 import ./julian { julian_date }
 import ./magnitudes { Magnitude }
 import ./nights { is_next_day, time_text }
-import ./notes { Note, Timing }
+import ./notes { Note }
 import ./rows { magnitude_of, reading_of }
+import ./timing { Timing }
 
 pub fn day_and_time(moment: Moment) -> Text { zone.format("%-d %b %Y %H:%M", moment) }
 

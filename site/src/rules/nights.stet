@@ -19,7 +19,7 @@ pub fn is_next_day(written: WrittenTime, keeping: Keeping) -> Bool {
 }
 
 // How long it is from the midnight that begins `date` until `wall`.
-spec fn minutes_into(date: Date, wall: LocalTime) -> Int {
+pub spec fn minutes_into(date: Date, wall: LocalTime) -> Int {
   (wall.date.day_number() - date.day_number()) * 1440 + wall.time.hour * 60 + wall.time.minute
 }
 

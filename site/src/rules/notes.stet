@@ -1,24 +1,11 @@
 // Reads observers' logs. Each line is a heading, a date, a note or a problem, and none is skipped.
-import zone { LocalTime }
-import ./clocks { Pass, moment_of }
+import ./clocks { Pass, is_covered, shows }
 import ./headings { Context, Habits, Heading }
 import ./lines { line_at, split_heading, split_remark, with_line }
 import ./mistakes { Problem, mistake }
-import ./nights {
-  Keeping, LogDate, WrittenTime, is_made_of_figures, is_meant_as_time, read_date, read_time,
-  wall_time,
-}
+import ./nights { Keeping, is_made_of_figures, is_meant_as_time, read_date, read_time }
 import ./shorthand { Comparison, read_comparison }
-
-// Each step from the time that was written to the moment that it means, for the page to show.
-pub data Timing {
-  date: LogDate,
-  written: WrittenTime,
-  keeping: Keeping,
-  clock: Text,
-  wall: LocalTime,
-  moment: Moment,
-}
+import ./timing { Timing }
 
 pub data Note {
   key line: Int,
@@ -50,13 +37,25 @@ fn timing_of(context: Context, habits: Habits, time: Str, pass: Pass?) -> Timing
     habits.keeping else fail mistake(no_keeping)
   }
 
-  wall = wall_time(night.date, written, keeping)
-  moment = moment_of(wall, clock.zone, pass)
-  Timing { date: night.date, written, keeping, clock: clock.name, wall, moment }
+  Timing(night.date, written, keeping, clock, pass)
 }
 
 // The words are a time, perhaps "first" or "second", perhaps "R Leo:", and then the estimate.
 fn read_note(context: Context, words: [Str], line: Int) -> Note {
+  claim if succeeds { result.line == line and result.observer == context.observer }
+  claim if succeeds { result.timing.written == read_time(words[0]) }
+
+  // It's dated by the night above it, and by its own observer's clock and way of dating.
+  claim if succeeds {
+    context.date is some(night)
+      and context.habits.get(result.observer) is some(habits)
+      and habits.clock is some(clock)
+      and result.timing.date == night.date
+      and result.timing.keeping == (if night.is_double { some(:evening) } else { habits.keeping })
+      and (not is_covered(result.timing.wall)
+        or shows(clock.zone, result.timing.moment, result.timing.wall))
+  }
+
   observer = context.known_observer()
   pass = Pass.from_name(words.get(1) else "")
   timing = timing_of(context, context.habits.get(observer) else Habits {}, words[0], pass)
