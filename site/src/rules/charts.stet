@@ -14,10 +14,30 @@ pub fn ChartStar.current(self) -> Charted { @revised else @charted }
 
 pub type Catalog = Map<StarId, Charted>
 
-pub data Charts { stars: List<ChartStar> = [], problems: List<Problem> = [] }
+pub type Charts {
+  pub readonly stars: List<ChartStar> = [],
+  pub readonly problems: List<Problem> = [],
+}
+  // No star has two magnitudes.
+  claim @stars.all_distinct(star => star.id)
 
-pub fn Charts.as_charted(self) -> Catalog { Map.of(@stars, star => (star.id, star.charted)) }
-pub fn Charts.as_revised(self) -> Catalog { Map.of(@stars, star => (star.id, star.current())) }
+pub spec fn Charts.lists(self, id: StarId) -> Bool {
+  any star in @stars { star.id == id }
+}
+
+pub fn Charts.as_charted(self) -> Catalog {
+  claim every id: StarId { result.has(id) == @lists(id) }
+  claim every star in @stars { result.get(star.id) == star.charted }
+
+  Map.of(@stars, star => (star.id, star.charted))
+}
+
+pub fn Charts.as_revised(self) -> Catalog {
+  claim every id: StarId { result.has(id) == @lists(id) }
+  claim every star in @stars { result.get(star.id) == (star.revised else star.charted) }
+
+  Map.of(@stars, star => (star.id, star.current()))
+}
 
 const how_to_write = "Write a label and its magnitude, like B 6.4 or B 6.4 -> 6.55."
 
