@@ -48,8 +48,7 @@ fn uncharted(note: Note, charts: Charts, catalog: Catalog) -> Problem {
 
 fn curve_of(star: Str, notes: [Note], charts: Charts, notebook: Notebook) -> Curve {
   (charted, catalog) = (charts.as_charted(), charts.as_revised())
-  var table = rows_of(notes, catalog, 1m * notebook.window_minutes)
-  table.sort_by(row => (row.moment, row.line()))
+  table = rows_of(notes, catalog, 1m * notebook.window_minutes)
 
   var points = List<Point>()
   for at, doubts in doubts_about(table, catalog, notebook.tolerance) {

@@ -1,8 +1,10 @@
 // The proof that revising comparison stars changes only the estimates that used them.
 import ./charts { Catalog, StarId }
 import ./notes { Note }
-import ./rows { is_charted, is_usable, meaning, names, reading_of, rows_of, total }
-import ./sittings { Sitting, sittings_of }
+import ./rows {
+  is_charted, is_usable, meaning, names, reading_of, rows_of, sittings_in_order, total,
+}
+import ./sittings { Sitting }
 
 // Any number of their magnitudes may differ.
 pub spec fn list_the_same_stars(before: Catalog, after: Catalog) -> Bool {
@@ -51,7 +53,7 @@ pub proof fn the_other_rows_are_unchanged(
 
   proof filter_same(notes, note => is_usable(note, before), note => is_usable(note, after))
 
-  sittings = sittings_of(notes.filter(note => is_usable(note, before)), window)
+  sittings = sittings_in_order(notes.filter(note => is_usable(note, before)), window)
   prove every sitting in sittings {
     total(sitting, after) == total(sitting, before)
       or any note in sitting.notes { not is_untouched(note, before, after) }

@@ -1,8 +1,9 @@
 // Turns notes and a catalog of comparison stars into the rows of the submission table.
 import ./charts { Catalog, StarId }
+import ./lemmas { parts_reordered }
 import ./magnitudes { Charted, Magnitude, Reading, interpolate, mean, nearest, part_way }
 import ./notes { Note }
-import ./sittings { Sitting, sittings_of }
+import ./sittings { Sitting, could_not_join, fits, sittings_of }
 
 // Whether the note is written against this comparison star.
 pub spec fn names(note: Note, id: StarId) -> Bool {
@@ -88,10 +89,26 @@ pub spec fn total(sitting: Sitting, catalog: Catalog) -> Int {
   sitting.notes.sum(note => meaning(note, catalog))
 }
 
+// A limit is one note's, at its comparison star's own magnitude. A measurement is the mean of its
+// notes, and not one of those is a limit.
+pub spec fn reads_as(sitting: Sitting, catalog: Catalog, reading: Reading) -> Bool {
+  notes = sitting.notes
+  match reading {
+    :fainter_than(limit) =>
+      notes.size == 1 and notes[0].is_limit() and limit.units == meaning(notes[0], catalog)
+    :measured(magnitude) => notes.all(note => not note.is_limit())
+      and magnitude.units == mean_of(total(sitting, catalog), notes.size)
+  }
+}
+
+// In milliseconds.
+pub spec fn mean_time(sitting: Sitting) -> Int {
+  mean_of(sitting.notes.sum(note => note.timing.moment.ms()), sitting.notes.size)
+}
+
 pub fn row_of(sitting: Sitting, catalog: Catalog) -> Row {
   claim identical(result.sitting, sitting)
-  claim result.moment.ms()
-    == mean_of(sitting.notes.sum(note => note.timing.moment.ms()), sitting.notes.size)
+  claim result.moment.ms() == mean_time(sitting) and reads_as(sitting, catalog, result.reading)
 
   // A limit comes out as a limit, at its comparison star's own magnitude.
   claim every note in sitting.notes {
@@ -124,6 +141,23 @@ pub fn is_usable(note: Note, catalog: Catalog) -> Bool {
   not note.is_set_aside and is_charted(note, catalog)
 }
 
+// The order doesn't depend on a chart, so no revision can change it.
+pub fn sittings_in_order(notes: [Note], window: Duration) -> List<Sitting> {
+  require window >= 0s
+  claim is_permutation(result, sittings_of(notes, window))
+  claim is_permutation(result.flat_map(sitting => sitting.notes), notes)
+  claim every i in 1..result.size { mean_time(result[i - 1]) <= mean_time(result[i]) }
+  claim every i, a in result {
+    every j, b in result { i == j or could_not_join(a, b, window) }
+  }
+
+  var sittings = sittings_of(notes, window)
+  spec unsorted = sittings
+  sittings.sort_by(it => (mean_moment(it.notes), it.notes[0].line))
+  proof parts_reordered(sittings, unsorted, sitting => sitting.notes)
+  sittings
+}
+
 pub fn rows_of(notes: [Note], catalog: Catalog, window: Duration) -> List<Row> {
   require window >= 0s
 
@@ -133,7 +167,18 @@ pub fn rows_of(notes: [Note], catalog: Catalog, window: Duration) -> List<Row> {
     notes.filter(note => is_usable(note, catalog)),
   )
 
-  sittings = sittings_of(notes.filter(note => is_usable(note, catalog)), window)
+  claim every row in result {
+    fits(row.sitting, window)
+      and row.moment.ms() == mean_time(row.sitting)
+      and reads_as(row.sitting, catalog, row.reading)
+  }
+
+  claim every i in 1..result.size { result[i - 1].moment.ms() <= result[i].moment.ms() }
+  claim every i, a in result {
+    every j, b in result { i == j or could_not_join(a.sitting, b.sitting, window) }
+  }
+
+  sittings = sittings_in_order(notes.filter(note => is_usable(note, catalog)), window)
   rows = sittings.map(sitting => row_of(sitting, catalog))
   proof flat_map_same(rows, row => row.sitting.notes, sittings, sitting => sitting.notes)
   rows

@@ -9,7 +9,6 @@ const preamble = "observer DEF\nclock UT\ndates evening\nobserver ABC\nclock UT\
 
 fn reduced(log: Str, chart_text: Str = two_charts) -> List<Row> {
   rows_of(read_logbook(preamble + log).notes, read_charts(chart_text).as_revised(), 15m)
-    .sorted_by(row => row.moment)
 }
 
 fn listed(log: Str, chart_text: Str = two_charts) -> List<Text> {
@@ -34,7 +33,7 @@ expect listed("20:50 <C\n21:00 =A\n21:01 <C\n21:10 =B")
 
 expect listed("21:00 <B\n21:00 <C") == ["21:00 <7.00", "21:00 <8.00"]
 
-expect listed("21:00 =A\n21:02 Mira: =A\n21:04 =B") == ["21:02 3.00", "21:02 6.50"]
+expect listed("21:00 =A\n21:02 Mira: =A\n21:04 =B") == ["21:02 6.50", "21:02 3.00"]
 expect listed("21:00 =A\nobserver DEF\n2024-03-09 21:01 R Leo: =B") == ["21:00 6.00", "21:01 7.00"]
 expect listed("21:00 =A\nx 21:01 =C\n21:02 =Z\n21:03 Algol: =A") == ["21:00 6.00"]
 

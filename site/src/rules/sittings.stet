@@ -20,7 +20,7 @@ fn is_together(first: Note, note: Note, window: Duration) -> Bool {
     and 0s <= note.timing.moment - first.timing.moment <= window
 }
 
-spec fn fits(sitting: Sitting, window: Duration) -> Bool {
+pub spec fn fits(sitting: Sitting, window: Duration) -> Bool {
   start = sitting.notes[0].timing.moment
   every note in sitting.notes { 0s <= note.timing.moment - start <= window }
 }
@@ -36,6 +36,17 @@ spec fn are_apart(sittings: [Sitting], window: Duration) -> Bool {
         or b.timing.moment - a.timing.moment > window
     }
   }
+}
+
+// The same for two sittings, whichever of them comes first.
+pub spec fn could_not_join(one: Sitting, other: Sitting, window: Duration) -> Bool {
+  (a, b) = (one.notes[0], other.notes[0])
+  a.is_limit()
+    or b.is_limit()
+    or a.star != b.star
+    or a.observer != b.observer
+    or b.timing.moment - a.timing.moment > window
+    or a.timing.moment - b.timing.moment > window
 }
 
 spec fn place(note: Note) -> (Bool, Str, Str, Moment) {
