@@ -25,6 +25,14 @@ pub spec fn Charts.lists(self, id: StarId) -> Bool {
   any star in @stars { star.id == id }
 }
 
+// The variables that have a chart, in the order that they were written.
+pub fn Charts.variables(self) -> List<Text> {
+  claim result.all_distinct(name => name)
+  claim every star in @stars { result.has(star.id.chart) }
+
+  Set.of(@stars.map(star => star.id.chart)).keys()
+}
+
 pub fn Charts.as_charted(self) -> Catalog {
   claim every id: StarId { result.has(id) == @lists(id) }
   claim every star in @stars { result.get(star.id) == star.charted }

@@ -3,10 +3,12 @@ import ./charts { Catalog, Charts, StarId, read_charts }
 import ./doubts { Doubt, doubts_about }
 import ./magnitudes { Reading }
 import ./mistakes { Problem }
-import ./notebook { Notebook }
-import ./notes { Note, read_logbook }
-import ./rows { Row, is_charted, row_of, rows_of }
-import ./sittings { Sitting }
+import ./notebook { Notebook, Tolerance }
+import ./notes { Logbook, Note, read_logbook }
+import ./rows { Row, comes_before, is_charted, is_usable, mean_time, reads_as, row_of, rows_of }
+import ./sittings { Sitting, fits }
+
+part proofs/reduction
 
 // A row, with what it read before the charts' revisions if that was different.
 pub data Point { row: Row, was: Reading? = none, doubts: List<Doubt> = [] }
@@ -27,6 +29,13 @@ pub fn Curve.point_at(self, line: Int) -> Point? {
 
 pub data Reduction { charts: Charts, dated: Size, problems: List<Problem>, curves: List<Curve> }
 
+// The points of the submission, star by star.
+pub spec fn points_in(curves: [Curve]) -> [Point] { curves.flat_map(curve => curve.points) }
+
+pub spec fn notes_in(points: [Point]) -> [Note] {
+  points.flat_map(point => point.row.sitting.notes)
+}
+
 // Adds up a number over every row of the submission.
 pub fn Reduction.total(self, of: fn(Point) -> Int) -> Int { @curves.sum(it => it.points.sum(of)) }
 
@@ -35,6 +44,8 @@ pub fn Reduction.count(self, is_counted: fn(Point) -> Bool) -> Int {
 }
 
 fn uncharted(note: Note, charts: Charts, catalog: Catalog) -> Problem {
+  claim result.line == note.line
+
   missing =
     note.comparison.labels().filter(label => not catalog.has(StarId { chart: note.star, label }))
   message = if charts.stars.any(star => star.id.chart == note.star) {
@@ -46,42 +57,142 @@ fn uncharted(note: Note, charts: Charts, catalog: Catalog) -> Problem {
   Problem { line: note.line, message }
 }
 
-fn curve_of(star: Str, notes: [Note], charts: Charts, notebook: Notebook) -> Curve {
-  (charted, catalog) = (charts.as_charted(), charts.as_revised())
-  table = rows_of(notes, catalog, 1m * notebook.window_minutes)
-
-  var points = List<Point>()
-  for at, doubts in doubts_about(table, catalog, notebook.tolerance) {
-    was = row_of(table[at].sitting, charted).reading
-    points.push(Point {
-      row: table[at],
-      was: if was == table[at].reading { none } else { was },
-      doubts,
-    })
-  }
-
-  crossed = notes.filter(note => note.is_set_aside and is_charted(note, catalog))
-  Curve {
-    star,
-    points,
-    set_aside: crossed.map(note => Point { row: row_of(Sitting(note), catalog) }),
+// A line that's in no row, and that nobody set aside, is listed as a problem.
+spec fn lists_what_is_left_out(problems: [Problem], logbook: Logbook, catalog: Catalog) -> Bool {
+  (every problem in logbook.problems { problems.has(problem) }) and every note in logbook.notes {
+    note.is_set_aside
+      or is_usable(note, catalog)
+      or any problem in problems { problem.line == note.line }
   }
 }
 
-// There's a curve for each chart, in the charts' order, even if it has no notes yet.
-pub fn reduce(notebook: Notebook) -> Reduction {
-  (logbook, charts) = (read_logbook(notebook.notes), read_charts(notebook.charts))
+fn problems_of(logbook: Logbook, charts: Charts) -> List<Problem> {
+  claim lists_what_is_left_out(result, logbook, charts.as_revised())
+
   catalog = charts.as_revised()
-  var by_star = Map.of(charts.stars, star => (star.id.chart, List<Note>()))
   var problems = logbook.problems
   for note in logbook.notes {
-    if edit by_star.get(note.star) is some(listed) { listed.push(note) }
     if not note.is_set_aside and not is_charted(note, catalog) {
       problems.push(uncharted(note, charts, catalog))
     }
   }
 
-  problems.sort_by(problem => problem.line)
-  curves = by_star.map((star, notes) => curve_of(star, notes, charts, notebook))
+  problems.sorted_by(problem => problem.line)
+}
+
+// The row reads as the revised stars make it, and `was` is there just if the charted ones differ.
+pub spec fn is_reduced(point: Point, charted: Catalog, revised: Catalog) -> Bool {
+  row = point.row
+  row.moment.ms() == mean_time(row.sitting)
+    and reads_as(row.sitting, revised, row.reading)
+    and reads_as(row.sitting, charted, point.was else row.reading)
+    and point.was != row.reading
+}
+
+// The curve is made of these notes, and of no others.
+pub spec fn is_curve_of(
+  curve: Curve,
+  notes: [Note],
+  charted: Catalog,
+  revised: Catalog,
+  window: Duration,
+) -> Bool {
+  points = curve.points
+  is_permutation(notes_in(points), notes.filter(note => is_usable(note, revised)))
+    and every point in points {
+      is_reduced(point, charted, revised) and fits(point.row.sitting, window)
+    }
+    and every i, a in points {
+      every j, b in points { j <= i or comes_before(a.row.sitting, b.row.sitting, window) }
+    }
+    and every point in curve.set_aside {
+      point.is_set_aside() and reads_as(point.row.sitting, revised, point.row.reading)
+    }
+}
+
+// Each note that can be reduced is in exactly one row, on the curve of its own variable.
+pub spec fn are_curves_of(
+  curves: [Curve],
+  notes: [Note],
+  charted: Catalog,
+  revised: Catalog,
+  window: Duration,
+) -> Bool {
+  is_permutation(notes_in(points_in(curves)), notes.filter(note => is_usable(note, revised)))
+    and curves.all_distinct(curve => curve.star)
+    and every curve in curves {
+      is_curve_of(curve, notes.filter(note => note.star == curve.star), charted, revised, window)
+    }
+}
+
+fn point_of(row: Row, charted: Catalog, doubts: List<Doubt>) -> Point {
+  was = row_of(row.sitting, charted).reading
+  Point { row, was: if was == row.reading { none } else { was }, doubts }
+}
+
+fn curve_of(
+  star: Str,
+  notes: [Note],
+  charted: Catalog,
+  revised: Catalog,
+  window: Duration,
+  tolerance: Tolerance,
+) -> Curve {
+  require window >= 0s
+  claim result.star == star
+  claim is_curve_of(result, notes, charted, revised, window)
+
+  table = rows_of(notes, revised, window)
+  doubts = doubts_about(table, revised, tolerance)
+  points = List.filled_by(table.size, at => point_of(table[at], charted, doubts[at]))
+  proof flat_map_same(points, point => point.row.sitting.notes, table, row => row.sitting.notes)
+
+  crossed = notes.filter(note => note.is_set_aside and is_charted(note, revised))
+  Curve {
+    star,
+    points,
+    set_aside: crossed.map(note => Point { row: row_of(Sitting(note), revised) }),
+  }
+}
+
+// There's a curve for each chart, in the charts' order, even if it has no notes yet.
+pub fn curves_of(
+  notes: [Note],
+  charts: Charts,
+  window: Duration,
+  tolerance: Tolerance,
+) -> List<Curve> {
+  require window >= 0s
+  claim result.map(curve => curve.star) == charts.variables()
+  claim are_curves_of(result, notes, charts.as_charted(), charts.as_revised(), window)
+
+  (charted, revised) = (charts.as_charted(), charts.as_revised())
+  by_star = notes.group_by(note => note.star)
+  variables = charts.variables()
+  curves = variables.map(
+    star => curve_of(star, by_star.get(star) else [], charted, revised, window, tolerance)
+  )
+  prove every i, curve in curves { curve.star == variables[i] }
+  proof the_curves_share_out_the_notes(curves, notes, revised)
+  curves
+}
+
+pub fn reduce(notebook: Notebook) -> Reduction {
+  spec log = read_logbook(notebook.notes)
+  spec written = read_charts(notebook.charts)
+  claim identical(result.charts, written)
+  claim are_curves_of(
+    result.curves,
+    log.notes,
+    written.as_charted(),
+    written.as_revised(),
+    1m * notebook.window_minutes,
+  )
+
+  claim lists_what_is_left_out(result.problems, log, written.as_revised())
+
+  (logbook, charts) = (read_logbook(notebook.notes), read_charts(notebook.charts))
+  problems = problems_of(logbook, charts)
+  curves = curves_of(logbook.notes, charts, 1m * notebook.window_minutes, notebook.tolerance)
   Reduction { charts, dated: logbook.notes.size, problems, curves }
 }

@@ -74,6 +74,9 @@ pub fn Row.uses(self, id: StarId) -> Bool { @sitting.notes.any(note => uses(note
 pub fn Row.line(self) -> Int { @sitting.notes[0].line }
 
 fn mean_moment(notes: [Note]) -> Moment {
+  require notes.size > 0
+  claim result.ms() == mean_of(notes.sum(note => note.timing.moment.ms()), notes.size)
+
   Moment.checked_from_ms(nearest(notes.sum(note => note.timing.moment.ms()), notes.size))
     else panic("a mean of moments is a moment")
 }
@@ -141,19 +144,27 @@ pub fn is_usable(note: Note, catalog: Catalog) -> Bool {
   not note.is_set_aside and is_charted(note, catalog)
 }
 
+// Two rows are in order of time, and aren't estimates that should have been combined.
+pub spec fn comes_before(earlier: Sitting, later: Sitting, window: Duration) -> Bool {
+  mean_time(earlier) <= mean_time(later) and could_not_join(earlier, later, window)
+}
+
 // The order doesn't depend on a chart, so no revision can change it.
 pub fn sittings_in_order(notes: [Note], window: Duration) -> List<Sitting> {
   require window >= 0s
   claim is_permutation(result, sittings_of(notes, window))
   claim is_permutation(result.flat_map(sitting => sitting.notes), notes)
-  claim every i in 1..result.size { mean_time(result[i - 1]) <= mean_time(result[i]) }
   claim every i, a in result {
-    every j, b in result { i == j or could_not_join(a, b, window) }
+    every j, b in result { j <= i or comes_before(a, b, window) }
   }
 
   var sittings = sittings_of(notes, window)
   spec unsorted = sittings
   sittings.sort_by(it => (mean_moment(it.notes), it.notes[0].line))
+  prove every j in 0..sittings.size {
+    every i in 0..j { mean_time(sittings[i]) <= mean_time(sittings[j]) }
+  }
+
   proof parts_reordered(sittings, unsorted, sitting => sitting.notes)
   sittings
 }
@@ -173,9 +184,8 @@ pub fn rows_of(notes: [Note], catalog: Catalog, window: Duration) -> List<Row> {
       and reads_as(row.sitting, catalog, row.reading)
   }
 
-  claim every i in 1..result.size { result[i - 1].moment.ms() <= result[i].moment.ms() }
   claim every i, a in result {
-    every j, b in result { i == j or could_not_join(a.sitting, b.sitting, window) }
+    every j, b in result { j <= i or comes_before(a.sitting, b.sitting, window) }
   }
 
   sittings = sittings_in_order(notes.filter(note => is_usable(note, catalog)), window)
