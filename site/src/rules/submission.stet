@@ -2,9 +2,9 @@
 import csv
 import fields
 import zone
-import ./julian { JulianDate, julian_date }
-import ./magnitudes { Magnitude }
-import ./reduction { Point, Reduction }
+import ./julian { JulianDate, is_julian_date_of, julian_date }
+import ./magnitudes { Magnitude, Reading }
+import ./reduction { Point, Reduction, points_in }
 
 pub type Kind = estimate | mean | limit
 
@@ -29,7 +29,30 @@ pub Entry is fields.Fields
 
 pub fn universal_text(moment: Moment) -> Text { zone.format("%F %H:%M", moment) }
 
+// Only a limit is written with a <.
+pub spec fn spells(text: Str, reading: Reading) -> Bool {
+  match reading {
+    :measured(magnitude) => text == "{magnitude}"
+    :fainter_than(limit) => text == "<{limit}"
+  }
+}
+
+// The entry gives the point's own figures.
+pub spec fn describes(entry: Entry, point: Point) -> Bool {
+  (row, first) = (point.row, point.row.sitting.notes[0])
+  (entry.star, entry.observer, entry.line) == (first.star, first.observer, first.line)
+    and is_julian_date_of(entry.julian_date, row.moment)
+    and spells(entry.magnitude, row.reading)
+    and entry.sorts_as == row.reading.magnitude()
+    and (if point.was is some(was) { spells(entry.was, was) } else { entry.was.is_empty() })
+    and entry.was.is_empty() == (point.was is none)
+    and (entry.kind == :limit) == (row.reading is :fainter_than(_))
+    and entry.estimates == row.sitting.notes.size
+}
+
 fn entry_of(point: Point) -> Entry {
+  claim describes(result, point)
+
   row = point.row
   notes = row.sitting.notes
   Entry {
@@ -50,7 +73,16 @@ fn entry_of(point: Point) -> Entry {
 }
 
 pub fn entries_of(reduced: Reduction) -> List<Entry> {
+  spec points = points_in(reduced.curves)
+  claim result.size == points.size
+  claim every i, entry in result { describes(entry, points[i]) }
+
   reduced.curves.flat_map(curve => curve.points.map(entry_of))
+}
+
+// The entries that a revision changed.
+pub fn changed_among(entries: [Entry]) -> List<Entry> {
+  entries.filter(it => not it.was.is_empty())
 }
 
 pub fn csv_text(entries: [Entry]) -> Text {

@@ -3,7 +3,7 @@ import browser
 import icons { Icon }
 import extra/data_table { DataTable, column }
 import ../attention
-import ../rules/submission { Entry, csv_text, entries_of }
+import ../rules/submission { Entry, changed_among, csv_text, entries_of }
 import ../state
 
 live entries = entries_of(state.reduced)
@@ -77,7 +77,7 @@ view Magnitude(entry: Entry) {
 }
 
 view Revision() {
-  live changed = @entries.filter(it => not it.was.is_empty())
+  live changed = changed_among(@entries)
   live revised = state.reduced.charts.stars.count(it => it.revised is not none)
 
   <div class="revision row">
