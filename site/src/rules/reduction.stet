@@ -120,6 +120,7 @@ pub spec fn are_curves_of(
 ) -> Bool {
   is_permutation(notes_in(points_in(curves)), notes.filter(note => is_usable(note, revised)))
     and curves.all_distinct(curve => curve.star)
+    and every point in points_in(curves) { is_reduced(point, charted, revised) }
     and every curve in curves {
       is_curve_of(curve, notes.filter(note => note.star == curve.star), charted, revised, window)
     }

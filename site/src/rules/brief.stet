@@ -1,0 +1,86 @@
+// The brief's three rules, for the table that the page shows and downloads. Each holds for any
+// notebook, whatever its text is read as.
+import ./charts { Catalog, StarId }
+import ./julian { is_julian_date_of }
+import ./notebook { Notebook }
+import ./reduction { Curve, Point, are_curves_of, is_curve_of, is_reduced, points_in, reduce }
+import ./revising { a_total_is_unchanged, is_untouched, list_the_same_stars }
+import ./rows { Row, is_usable, mean_time, reads_as }
+import ./submission { Entry, describes, entries_of, spells }
+
+part proofs/brief
+
+// A fainter-than note is an entry of its own, which is written as a limit at its comparison star's
+// magnitude. No other note is in a limit's entry.
+spec fn keeps_limits(entry: Entry, row: Row, catalog: Catalog) -> Bool {
+  every note in row.sitting.notes {
+    if note.comparison is :fainter_than(label) {
+      limit = catalog.get(StarId { chart: note.star, label }) else 0
+      row.sitting.notes.size == 1
+        and entry.kind == :limit
+        and spells(entry.magnitude, :fainter_than(limit))
+    } else {
+      entry.kind != :limit
+    }
+  }
+}
+
+pub proof fn a_limit_stays_a_limit(notebook: Notebook) {
+  claim if reduce(notebook) returns reduced {
+    if entries_of(reduced) returns entries {
+      every at, point in points_in(reduced.curves) {
+        keeps_limits(entries[at], point.row, reduced.charts.as_revised())
+      }
+    }
+  }
+}
+
+// The entry is dated by the mean of its notes' moments. In a log that's kept by evening, the clock
+// at each of those read the written time, on the next date if that was before noon.
+spec fn keeps_nights(entry: Entry, row: Row) -> Bool {
+  is_julian_date_of(entry.julian_date, row.moment)
+    and row.moment.ms() == mean_time(row.sitting)
+    and every note in row.sitting.notes {
+      it = note.timing
+      if it.keeping == :evening and it.written < 24 * 60 {
+        it.wall.time.hour * 60 + it.wall.time.minute == it.written
+          and it.wall.date.day_number() == it.date.day_number() + Int(it.written < 12 * 60)
+      }
+    }
+}
+
+pub proof fn a_time_after_midnight_is_on_the_next_date(notebook: Notebook) {
+  claim if reduce(notebook) returns reduced {
+    if entries_of(reduced) returns entries {
+      every at, point in points_in(reduced.curves) { keeps_nights(entries[at], point.row) }
+    }
+  }
+}
+
+spec fn used_a_revised_star(row: Row, before: Catalog, after: Catalog) -> Bool {
+  any note in row.sitting.notes { not is_untouched(note, before, after) }
+}
+
+pub proof fn only_rows_that_used_a_revised_star_are_marked(notebook: Notebook) {
+  claim if reduce(notebook) returns reduced {
+    if entries_of(reduced) returns entries {
+      every at, point in points_in(reduced.curves) {
+        entries[at].was.is_empty()
+          or used_a_revised_star(
+            point.row,
+            reduced.charts.as_charted(),
+            reduced.charts.as_revised(),
+          )
+      }
+    }
+  }
+
+  if reduce(notebook) returns reduced {
+    (before, after) = (reduced.charts.as_charted(), reduced.charts.as_revised())
+    prove every point in points_in(reduced.curves) {
+      point.was is none or used_a_revised_star(point.row, before, after)
+    } by {
+      one_reading(point.row, before, point.was else point.row.reading, after, point.row.reading)
+    }
+  }
+}
