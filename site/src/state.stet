@@ -25,7 +25,7 @@ var held: Notebook? = none
 pub live current = @store.value
 live shown = @held else @current
 pub live reduced = reduce(@shown)
-pub live catalog = @reduced.charts.as_revised()
+pub live catalog = @reduced.revised
 pub live can_undo = @history.can_undo()
 pub live can_redo = @history.can_redo()
 

@@ -3,7 +3,10 @@
 import ./charts { Catalog, StarId }
 import ./julian { is_julian_date_of }
 import ./notebook { Notebook }
-import ./reduction { Curve, Point, are_curves_of, is_curve_of, is_reduced, points_in, reduce }
+import ./notes { Note, read_logbook }
+import ./reduction {
+  Curve, Point, Reduction, are_curves_of, is_curve_of, is_reduced, points_in, reduce,
+}
 import ./revising { a_total_is_unchanged, is_untouched, list_the_same_stars }
 import ./rows { Row, is_usable, mean_time, reads_as }
 import ./submission { Entry, describes, entries_of, spells }
@@ -29,7 +32,7 @@ pub proof fn a_limit_stays_a_limit(notebook: Notebook) {
   claim if reduce(notebook) returns reduced {
     if entries_of(reduced) returns entries {
       every at, point in points_in(reduced.curves) {
-        keeps_limits(entries[at], point.row, reduced.charts.as_revised())
+        keeps_limits(entries[at], point.row, reduced.revised)
       }
     }
   }
@@ -66,21 +69,52 @@ pub proof fn only_rows_that_used_a_revised_star_are_marked(notebook: Notebook) {
     if entries_of(reduced) returns entries {
       every at, point in points_in(reduced.curves) {
         entries[at].was.is_empty()
-          or used_a_revised_star(
-            point.row,
-            reduced.charts.as_charted(),
-            reduced.charts.as_revised(),
-          )
+          or used_a_revised_star(point.row, reduced.charted, reduced.revised)
       }
     }
   }
 
   if reduce(notebook) returns reduced {
-    (before, after) = (reduced.charts.as_charted(), reduced.charts.as_revised())
+    (before, after) = (reduced.charted, reduced.revised)
     prove every point in points_in(reduced.curves) {
       point.was is none or used_a_revised_star(point.row, before, after)
     } by {
       one_reading(point.row, before, point.was else point.row.reading, after, point.row.reading)
+    }
+  }
+}
+
+// The two entries are of the same notes at the same time, and have the same magnitude too unless
+// one of those notes used a revised star.
+spec fn is_redone(was: Entry, now: Entry, row: Row, before: Catalog, after: Catalog) -> Bool {
+  (now.star, now.observer, now.line, now.estimates)
+      == (was.star, was.observer, was.line, was.estimates)
+    and now.julian_date == was.julian_date
+    and (now.magnitude == was.magnitude or used_a_revised_star(row, before, after))
+}
+
+// Give any of the charts' stars any other magnitudes. The table keeps its rows and their order.
+pub proof fn revising_changes_only_rows_that_used_it(notebook: Notebook, charts: Text) {
+  claim if reduce(notebook) returns before {
+    if reduce(Notebook { ..notebook, charts }) returns after {
+      if before.charts.stars.map(it => it.id) == after.charts.stars.map(it => it.id) {
+        if entries_of(before) returns was {
+          if entries_of(after) returns now {
+            now.size == was.size and every at, point in points_in(before.curves) {
+              is_redone(was[at], now[at], point.row, before.revised, after.revised)
+            }
+          }
+        }
+      }
+    }
+  }
+
+  if reduce(notebook) returns before {
+    if reduce(Notebook { ..notebook, charts }) returns after {
+      if before.charts.stars.map(it => it.id) == after.charts.stars.map(it => it.id) {
+        same_stars(before, after)
+        same_rows(before, after, read_logbook(notebook.notes).notes, 1m * notebook.window_minutes)
+      }
     }
   }
 }

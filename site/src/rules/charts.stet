@@ -25,6 +25,17 @@ pub spec fn Charts.lists(self, id: StarId) -> Bool {
   any star in @stars { star.id == id }
 }
 
+// The two catalogs have the charts' stars and no others, before their revisions and after.
+pub spec fn Charts.are_listed_in(self, charted: Catalog, revised: Catalog) -> Bool {
+  (every id: StarId {
+    charted.has(id) == @lists(id) and revised.has(id) == @lists(id)
+  })
+    and every star in @stars {
+      charted.get(star.id) == star.charted
+        and revised.get(star.id) == (star.revised else star.charted)
+    }
+}
+
 // The variables that have a chart, in the order that they were written.
 pub fn Charts.variables(self) -> List<Text> {
   claim result.all_distinct(name => name)

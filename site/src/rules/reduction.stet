@@ -5,7 +5,9 @@ import ./magnitudes { Reading }
 import ./mistakes { Problem }
 import ./notebook { Notebook, Tolerance }
 import ./notes { Logbook, Note, read_logbook }
-import ./rows { Row, comes_before, is_charted, is_usable, mean_time, reads_as, row_of, rows_of }
+import ./rows {
+  Row, comes_before, is_charted, is_usable, mean_time, reads_as, row_of, rows_of, sittings_in_order,
+}
 import ./sittings { Sitting, fits }
 
 part proofs/reduction
@@ -27,7 +29,14 @@ pub fn Curve.point_at(self, line: Int) -> Point? {
     else (try @set_aside.first_where(it => it.row.has_line(line)))
 }
 
-pub data Reduction { charts: Charts, dated: Size, problems: List<Problem>, curves: List<Curve> }
+pub data Reduction {
+  charts: Charts,
+  charted: Catalog,
+  revised: Catalog,
+  dated: Size,
+  problems: List<Problem>,
+  curves: List<Curve>,
+}
 
 // The points of the submission, star by star.
 pub spec fn points_in(curves: [Curve]) -> [Point] { curves.flat_map(curve => curve.points) }
@@ -66,10 +75,9 @@ spec fn lists_what_is_left_out(problems: [Problem], logbook: Logbook, catalog: C
   }
 }
 
-fn problems_of(logbook: Logbook, charts: Charts) -> List<Problem> {
-  claim lists_what_is_left_out(result, logbook, charts.as_revised())
+fn problems_of(logbook: Logbook, charts: Charts, catalog: Catalog) -> List<Problem> {
+  claim lists_what_is_left_out(result, logbook, catalog)
 
-  catalog = charts.as_revised()
   var problems = logbook.problems
   for note in logbook.notes {
     if not note.is_set_aside and not is_charted(note, catalog) {
@@ -89,6 +97,15 @@ pub spec fn is_reduced(point: Point, charted: Catalog, revised: Catalog) -> Bool
     and point.was != row.reading
 }
 
+// There's one point for each charted note that's set aside.
+spec fn are_crossed_points(points: [Point], notes: [Note], revised: Catalog) -> Bool {
+  crossed = notes.filter(note => note.is_set_aside and is_charted(note, revised))
+  points.size == crossed.size and every i, point in points {
+    point.row.sitting.notes == [crossed[i]]
+      and reads_as(point.row.sitting, revised, point.row.reading)
+  }
+}
+
 // The curve is made of these notes, and of no others.
 pub spec fn is_curve_of(
   curve: Curve,
@@ -97,17 +114,20 @@ pub spec fn is_curve_of(
   revised: Catalog,
   window: Duration,
 ) -> Bool {
+  opaque
+
   points = curve.points
-  is_permutation(notes_in(points), notes.filter(note => is_usable(note, revised)))
+  usable = notes.filter(note => is_usable(note, revised))
+  is_permutation(notes_in(points), usable)
+    and window >= 0s
+    and identical(points.map(point => point.row.sitting), sittings_in_order(usable, window))
     and every point in points {
       is_reduced(point, charted, revised) and fits(point.row.sitting, window)
     }
     and every i, a in points {
       every j, b in points { j <= i or comes_before(a.row.sitting, b.row.sitting, window) }
     }
-    and every point in curve.set_aside {
-      point.is_set_aside() and reads_as(point.row.sitting, revised, point.row.reading)
-    }
+    and are_crossed_points(curve.set_aside, notes, revised)
 }
 
 // Each note that can be reduced is in exactly one row, on the curve of its own variable.
@@ -118,6 +138,8 @@ pub spec fn are_curves_of(
   revised: Catalog,
   window: Duration,
 ) -> Bool {
+  opaque
+
   is_permutation(notes_in(points_in(curves)), notes.filter(note => is_usable(note, revised)))
     and curves.all_distinct(curve => curve.star)
     and every point in points_in(curves) { is_reduced(point, charted, revised) }
@@ -129,6 +151,21 @@ pub spec fn are_curves_of(
 fn point_of(row: Row, charted: Catalog, doubts: List<Doubt>) -> Point {
   was = row_of(row.sitting, charted).reading
   Point { row, was: if was == row.reading { none } else { was }, doubts }
+}
+
+fn crossed_points(notes: [Note], revised: Catalog) -> List<Point> {
+  claim are_crossed_points(result, notes, revised)
+
+  var points = List<Point>()
+  for at, note in notes {
+    invariant are_crossed_points(points, notes[..at], revised)
+
+    if note.is_set_aside and is_charted(note, revised) {
+      points.push(Point { row: row_of(Sitting(note), revised) })
+    }
+  }
+
+  points
 }
 
 fn curve_of(
@@ -147,53 +184,60 @@ fn curve_of(
   doubts = doubts_about(table, revised, tolerance)
   points = List.filled_by(table.size, at => point_of(table[at], charted, doubts[at]))
   proof flat_map_same(points, point => point.row.sitting.notes, table, row => row.sitting.notes)
-
-  crossed = notes.filter(note => note.is_set_aside and is_charted(note, revised))
-  Curve {
-    star,
-    points,
-    set_aside: crossed.map(note => Point { row: row_of(Sitting(note), revised) }),
-  }
+  Curve { star, points, set_aside: crossed_points(notes, revised) }
 }
 
-// There's a curve for each chart, in the charts' order, even if it has no notes yet.
-pub fn curves_of(
+fn curves_of(
   notes: [Note],
-  charts: Charts,
+  variables: [Text],
+  charted: Catalog,
+  revised: Catalog,
   window: Duration,
   tolerance: Tolerance,
 ) -> List<Curve> {
   require window >= 0s
-  claim result.map(curve => curve.star) == charts.variables()
-  claim are_curves_of(result, notes, charts.as_charted(), charts.as_revised(), window)
+  proved require variables.all_distinct(name => name)
+  proved require every id, _ in revised { variables.has(id.chart) }
+  claim result.map(curve => curve.star) == variables
+  claim are_curves_of(result, notes, charted, revised, window)
 
-  (charted, revised) = (charts.as_charted(), charts.as_revised())
   by_star = notes.group_by(note => note.star)
-  variables = charts.variables()
-  curves = variables.map(
-    star => curve_of(star, by_star.get(star) else [], charted, revised, window, tolerance)
-  )
-  prove every i, curve in curves { curve.star == variables[i] }
+  var curves = List<Curve>()
+  for at, star in variables {
+    invariant curves.size == at and every i, curve in curves { curve.star == variables[i] }
+    invariant every curve in curves {
+      is_curve_of(curve, notes.filter(note => note.star == curve.star), charted, revised, window)
+    }
+
+    own = by_star.get(star) else []
+    prove identical(own, notes.filter(note => note.star == star))
+    curves.push(curve_of(star, own, charted, revised, window, tolerance))
+  }
+
   proof the_curves_share_out_the_notes(curves, notes, revised)
   curves
 }
 
+// There's a curve for each chart, in the charts' order, even if it has no notes yet.
 pub fn reduce(notebook: Notebook) -> Reduction {
   spec log = read_logbook(notebook.notes)
-  spec written = read_charts(notebook.charts)
-  claim identical(result.charts, written)
-  claim are_curves_of(
-    result.curves,
-    log.notes,
-    written.as_charted(),
-    written.as_revised(),
-    1m * notebook.window_minutes,
-  )
-
-  claim lists_what_is_left_out(result.problems, log, written.as_revised())
+  spec window = 1m * notebook.window_minutes
+  claim identical(result.charts, read_charts(notebook.charts))
+  claim result.charts.are_listed_in(result.charted, result.revised)
+  claim result.curves.map(curve => curve.star) == result.charts.variables()
+  claim are_curves_of(result.curves, log.notes, result.charted, result.revised, window)
+  claim lists_what_is_left_out(result.problems, log, result.revised)
 
   (logbook, charts) = (read_logbook(notebook.notes), read_charts(notebook.charts))
-  problems = problems_of(logbook, charts)
-  curves = curves_of(logbook.notes, charts, 1m * notebook.window_minutes, notebook.tolerance)
-  Reduction { charts, dated: logbook.notes.size, problems, curves }
+  (charted, revised) = (charts.as_charted(), charts.as_revised())
+  problems = problems_of(logbook, charts, revised)
+  curves = curves_of(
+    logbook.notes,
+    charts.variables(),
+    charted,
+    revised,
+    1m * notebook.window_minutes,
+    notebook.tolerance,
+  )
+  Reduction { charts, charted, revised, dated: logbook.notes.size, problems, curves }
 }

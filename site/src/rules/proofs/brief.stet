@@ -2,10 +2,100 @@
 part of brief
 
 import ../magnitudes { Reading }
+import ../sittings { Sitting }
 
 proof fn one_reading(row: Row, before: Catalog, was: Reading, after: Catalog, now: Reading) {
   require reads_as(row.sitting, before, was) and reads_as(row.sitting, after, now)
   claim was == now or used_a_revised_star(row, before, after)
 
   a_total_is_unchanged(row.sitting, before, after)
+}
+
+proof fn same_stars(before: Reduction, after: Reduction) {
+  require before.charts.stars.map(it => it.id) == after.charts.stars.map(it => it.id)
+  require before.charts.are_listed_in(before.charted, before.revised)
+  require after.charts.are_listed_in(after.charted, after.revised)
+  claim list_the_same_stars(before.revised, after.revised)
+  claim before.charts.variables() == after.charts.variables()
+
+  (was, now) = (before.charts.stars, after.charts.stars)
+  prove every i in 0..was.size { was[i].id == now[i].id }
+  prove identical(was.map(star => star.id.chart), now.map(star => star.id.chart))
+}
+
+spec fn sittings_in(points: [Point]) -> [Sitting] { points.map(point => point.row.sitting) }
+
+proof fn sittings_by_curve(curves: [Curve]) {
+  claim identical(
+    sittings_in(points_in(curves)),
+    curves.flat_map(curve => sittings_in(curve.points)),
+  )
+}
+
+proof fn same_sittings(
+  before: Reduction,
+  after: Reduction,
+  was: Curve,
+  now: Curve,
+  notes: [Note],
+  window: Duration,
+) {
+  require list_the_same_stars(before.revised, after.revised)
+  require is_curve_of(was, notes, before.charted, before.revised, window)
+  require is_curve_of(now, notes, after.charted, after.revised, window)
+  claim identical(sittings_in(was.points), sittings_in(now.points))
+
+  filter_same(
+    notes,
+    note => is_usable(note, before.revised),
+    note => is_usable(note, after.revised),
+  )
+}
+
+proof fn same_rows(before: Reduction, after: Reduction, notes: [Note], window: Duration) {
+  require list_the_same_stars(before.revised, after.revised)
+  require before.curves.map(curve => curve.star) == after.curves.map(curve => curve.star)
+  require are_curves_of(before.curves, notes, before.charted, before.revised, window)
+  require are_curves_of(after.curves, notes, after.charted, after.revised, window)
+
+  spec was = points_in(before.curves)
+  spec now = points_in(after.curves)
+  claim now.size == was.size and every at in 0..was.size {
+    identical(now[at].row.sitting, was[at].row.sitting)
+      and now[at].row.moment.ms() == was[at].row.moment.ms()
+      and (now[at].row.reading == was[at].row.reading
+        or used_a_revised_star(was[at].row, before.revised, after.revised))
+  }
+
+  (earlier, later) = (before.curves, after.curves)
+  prove every i in 0..earlier.size {
+    identical(sittings_in(earlier[i].points), sittings_in(later[i].points))
+  } by {
+    prove earlier[i].star == later[i].star
+    own = notes.filter(note => note.star == earlier[i].star)
+    same_sittings(before, after, earlier[i], later[i], own, window)
+  }
+
+  flat_map_same(
+    earlier,
+    curve => sittings_in(curve.points),
+    later,
+    curve => sittings_in(curve.points),
+  )
+  sittings_by_curve(earlier)
+  sittings_by_curve(later)
+  prove identical(sittings_in(was), sittings_in(now))
+  prove every at in 0..was.size { identical(now[at].row.sitting, was[at].row.sitting) }
+  prove every at in 0..was.size {
+    now[at].row.reading == was[at].row.reading
+      or used_a_revised_star(was[at].row, before.revised, after.revised)
+  } by {
+    one_reading(
+      was[at].row,
+      before.revised,
+      was[at].row.reading,
+      after.revised,
+      now[at].row.reading,
+    )
+  }
 }
