@@ -1,0 +1,150 @@
+// Compares the download with a slow model, from the notebook's text to the CSV's cells. The model
+// shares no code with the stages, so it covers the reading that the proofs take as given.
+import csv
+import ./submission { changed_among, csv_text }
+
+type Label = Int where 0 <= it < 3
+type Few = Int where 1 <= it <= 4
+type Hundredths = Int where 500 <= it <= 900
+
+// Times are drawn near one of these, so that notes often fall together, or on each side of it.
+table Around | minutes: Int {
+  noon       | 12 * 60
+  midnight   | 24 * 60
+}
+
+type Nearby = Int where -20 <= it <= 20
+
+table Observer | clock: Str | minutes_ahead: Int | is_by_evening: Bool {
+  ann          | "UT+5:30"  | 330                | true
+  bob          | "UT-8"     | -480               | false
+}
+
+type Estimate = between(Label, Few, Few) | fainter(Label, Few) | brighter(Label, Few) | limit(Label)
+
+data Jotting {
+  observer: Observer,
+  is_mira: Bool,
+  is_second_night: Bool,
+  around: Around,
+  nearby: Nearby,
+  estimate: Estimate,
+  is_set_aside: Bool,
+}
+
+data Level { charted: Hundredths, revised: Hundredths? }
+
+const labels = ["A", "B", "C"]
+
+fn Jotting.star(self) -> Str {
+  if @is_mira { "Mira" } else { "R Leo" }
+}
+
+fn Jotting.written(self) -> Int { (@around.minutes + @nearby) % 1440 }
+
+// Minutes since 00:00 UT on 28 February 2024, which was JD 2460368.5.
+fn Jotting.minute(self) -> Int {
+  days = Int(@is_second_night) + Int(@observer.is_by_evening and @written() < 720)
+  days * 1440 + @written() - @observer.minutes_ahead
+}
+
+fn Jotting.text(self) -> Text {
+  estimate = match @estimate {
+    :between(at, before, after) => "{labels[at]} {before} V {after} {labels[(at + 1) % 3]}"
+    :fainter(at, tenths) => "{labels[at]}+{tenths}"
+    :brighter(at, tenths) => "{labels[at]}-{tenths}"
+    :limit(at) => "<{labels[at]}"
+  }
+
+  time = "{@written() / 60}:{(@written() % 60).zero_pad(2)}"
+  date = if @is_second_night { "2024-02-29" } else { "2024-02-28" }
+  "observer {@observer.name}\nstar {@star()}\n{date}\n{if @is_set_aside { "x " } else { "" }}{time} {estimate}\n"
+}
+
+fn decimal(hundredths: Int) -> Text { "{hundredths / 100}.{(hundredths % 100).zero_pad(2)}" }
+
+// The first three levels are R Leo's, and the rest are Mira's.
+fn notebook_of(jottings: [Jotting], levels: [Level]) -> Notebook {
+  var notes = "", charts = ""
+  for it in Observer.all {
+    keeping = if it.is_by_evening { "evening" } else { "calendar" }
+    notes.add("observer {it.name}\nclock {it.clock}\ndates {keeping}\n")
+  }
+
+  for it in jottings { notes.add(it.text()) }
+  for at, level in levels {
+    if at % 3 == 0 {
+      charts.add(if at == 0 { "\nchart R Leo" } else { "\nchart Mira" })
+    }
+
+    charts.add("\n{labels[at % 3]} {decimal(level.charted)}")
+    if level.revised is some(revised) { charts.add(" -> {decimal(revised)}") }
+  }
+
+  Notebook { notes, charts }
+}
+
+fn rounded(total: Int, count: Int) -> Int {
+  (F64(total) / F64(count) + 0.5).floor().to_int() else panic("that's a number")
+}
+
+fn magnitude_text(group: [Jotting], levels: [Int]) -> Text {
+  chart = if group[0].is_mira { levels[3..] } else { levels[..3] }
+  if group[0].estimate is :limit(at) { return "<{decimal(chart[at])}" }
+  total = group.sum(it => match it.estimate {
+    :between(at, before, after) =>
+      rounded(chart[at] * after + chart[(at + 1) % 3] * before, before + after)
+    :fainter(at, tenths) => chart[at] + 10 * tenths
+    :brighter(at, tenths) => chart[at] - 10 * tenths
+    :limit(_) => panic("a limit is never in a group")
+  })
+
+  decimal(rounded(total, group.size))
+}
+
+fn slow_model(jottings: [Jotting], levels: [Level]) -> List<Text> {
+  var left = jottings.filter(it => not it.is_set_aside).sorted_by(it => it.minute())
+  var rows = List<Text>()
+  while not left.is_empty() {
+    first = left.remove(0)
+    var group: List<Jotting> = [first], others = List<Jotting>()
+    for it in left {
+      joins = (it.observer, it.is_mira) == (first.observer, first.is_mira)
+        and it.estimate is not :limit(_)
+        and first.estimate is not :limit(_)
+        and it.minute() - first.minute() <= 15
+      if joins { group.push(it) } else { others.push(it) }
+    }
+
+    left = others
+    day = 24_603_685_000 + rounded(group.sum(it => it.minute()) * 10_000, group.size * 1440)
+    was = magnitude_text(group, levels.map(it => it.charted))
+    now = magnitude_text(group, levels.map(it => it.revised else it.charted))
+    rows.push(
+      [
+        first.star(),
+        "{day / 10_000}.{(day % 10_000).zero_pad(4)}",
+        now,
+        if was == now { "" } else { was },
+        "{group.size}",
+        first.observer.name.upper_ascii(),
+      ].join("|")
+    )
+  }
+
+  rows
+}
+
+fn downloaded(entries: [Entry]) -> List<Text> {
+  csv.rows(csv_text(entries), ',')[1..].map(cells => (cells[..2] + cells[3..7]).join("|"))
+}
+
+test "both downloads match a slow model" (jottings: List<Jotting>, levels: [Level; 6]) {
+  reduced = reduce(notebook_of(jottings, levels))
+  expect reduced.problems.is_empty() and reduced.charts.problems.is_empty()
+
+  (entries, expected) = (entries_of(reduced), slow_model(jottings, levels))
+  expect downloaded(entries).sorted() == expected.sorted()
+  expect downloaded(changed_among(entries)).sorted()
+    == expected.filter(row => not row.contains("||")).sorted()
+}
