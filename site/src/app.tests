@@ -49,6 +49,22 @@ test "notes with no headings are left out, and the page says what to add" {
   expect tab.is_focused("Text of the notes")
 }
 
+test "what's under a mistyped heading stays out of the download, and the page says why" {
+  tab = open_with(
+    notes: "{small_log}\n2024-03-12 21:00 =D\ntsar Mira\n2024-03-13 21:00 =B",
+    charts: "chart Mira\nB 4.0\nchart R Leo\nA 6.0\nB 7.0\nC 8.0\nchrt V1500 Cyg\nD 12.0",
+  )
+  expect tab.texts(css(".problems li")) == [
+    "Line 13 The chart for R Leo has no star D.",
+    "Line 14 This isn't a date like 2024-03-09, or a note like 21:40 A 2 V 3 B.",
+    "Line 15 This is left out until line 14 is mended, since that may be a mistyped heading.",
+  ]
+  expect tab.has_text(css(".submission"), "5 lines of the notes and charts couldn't be used")
+  tab.click("Download 7 rows")
+  expect csv.rows(tab.downloads()[0].text(), ',').map(cells => cells[3]).join(" ")
+    == "Magnitude 4.00 6.45 6.50 7.50 6.50 <6.00 6.60"
+}
+
 test "the download has every row, whatever the table is searched for" {
   tab = open_with()
   tab.type("Search", "Mira")

@@ -19,6 +19,9 @@ test "a chart can be pasted from a spreadsheet or a letter" {
   expect listed("Chart: Mira\n{line}") == ["Mira A -1.40 -1.40"]
 }
 
+expect listed("chart R Leo\nA 5.6\nstar Mira\nA 3.0 → 3.1")
+  == ["R Leo A 5.60 5.60", "Mira A 3.00 3.10"]
+
 expect lines_refused("A 5.6") == [1]
 expect lines_refused("chart\nA 5.6") == [1, 2]
 expect lines_refused("chart Mira\nA\nB 64\nV 6.4\nC 6.4 ->\nD 6,4\nE 7.0") == [2, 3, 4, 5, 6]
@@ -47,7 +50,7 @@ test "a chart ends at any line that may be another's heading" {
   text = "chart R Leo\nA 5.6\n{heading}\nD 12.0\nchart Z Cam\nA 10.0"
   expect listed(text) == ["R Leo A 5.60 5.60", "Z Cam A 10.00 10.00"]
   expect lines_refused(text) == [3, 4]
-  expect read_charts(text).problems[1].message.starts_with("Line 3 may be a mistyped heading")
+  expect read_charts(text).problems[1].message.starts_with("This is left out until line 3 ")
 }
 
 test "one bad star doesn't spoil the chart" {

@@ -4,7 +4,7 @@ pub data Mistake { message: Text }
 pub fn mistake(message: Str) -> Mistake { Mistake { message } }
 
 pub fn below_unread_line(line: Int) -> Mistake {
-  mistake("Line {line} may be a mistyped heading, so this is left out until that's mended.")
+  mistake("This is left out until line {line} is mended, since that may be a mistyped heading.")
 }
 
 // A mistake, and the line that it's on. Lines count from 1.

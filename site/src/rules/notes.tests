@@ -56,7 +56,7 @@ test "notes under a star's mistyped heading aren't the star's above" {
   slip = each("star:Mira", "tsar Mira", "Mira", "30 Her", "3C 273", "X Cyg", "Mira 21:00 =A")
   text = "{preamble}2024-03-09 21:40 =A\n{slip}\n2024-03-10 21:00 A2V3B"
   expect listed(text) == ["ABC R Leo 2024-03-09 20:40"] and lines_refused(text) == [6, 7]
-  expect read_logbook(text).problems[1].message.starts_with("Line 6 may be a mistyped heading")
+  expect read_logbook(text).problems[1].message.starts_with("This is left out until line 6 ")
 }
 
 test "notes under an observer's mistyped heading aren't the observer's above" {
@@ -66,7 +66,9 @@ test "notes under an observer's mistyped heading aren't the observer's above" {
 
 test "a mistyped clock or way of dating isn't forgotten when the observer comes back" {
   slip = each("lock UT", "UT+5", "clock:UT", "sates calendar", "calendar")
-  expect listed("{preamble}{slip}\nobserver ABC\nstar Mira\n2024-03-10 01:00 =A") == []
+  restated = each("", "clock UT", "dates calendar")
+  text = "{preamble}{slip}\nobserver ABC\n{restated}\nstar Mira\n2024-03-10 01:00 =A"
+  expect listed(text) == []
 }
 
 test "an observer whose name was mistyped doesn't go back to an old clock" {
@@ -153,6 +155,13 @@ test "a note that's set aside still dates the ones below it, and can be put back
 test "any line that starts with a time is a note or a problem" (rest: Text) {
   logbook = read_logbook("{preamble}2024-03-09\n21:40 {rest.replace("\n", " ")}")
   expect logbook.notes.size + logbook.problems.size == 1
+}
+
+expect read_logbook("{preamble}2024-03-09\nX 21:40 =A").notes.map(it => it.is_set_aside) == [true]
+expect read_logbook("{preamble}str Mira").problems[0].message.starts_with("Did you mean “star”?")
+
+test "an observer doesn't take the star of the log above" {
+  expect listed("{preamble}observer DEF\nclock UT\ndates evening\n2024-03-09 21:40 =A") == []
 }
 
 // Someone may hope that this sets a whole night aside.

@@ -77,6 +77,14 @@ test "two revised stars are downloaded with the limit that they moved, and accep
   expect magnitudes(tab) == revised and not tab.is_visible("Accept revisions")
 }
 
+test "Undo takes back one star's revision at a time" {
+  tab = open_with()
+  revise(tab, "B", "7.4")
+  revise(tab, "A", "6.2")
+  tab.click("Undo")
+  expect magnitudes(tab) == "6.53 6.50 7.70 6.70 <6.00 6.60 4.00"
+}
+
 // Were it made on leaving the field, the revision's notice would push the table from under a click.
 test "a revision is made as it's typed" {
   tab = open_with()
