@@ -9,6 +9,7 @@ pub proof fn parts_reordered<T: Exact, U: Exact>(a: [T], b: [T], items: fn(T) ->
   require is_permutation(a, b)
   claim is_permutation(a.flat_map(items), b.flat_map(items))
 
+  // Each item's count is a sum over the parts, and a sum doesn't depend on their order.
   prove every item in a.flat_map(items) + b.flat_map(items) {
     a.flat_map(items).count_of(item) == b.flat_map(items).count_of(item)
   } by {

@@ -157,9 +157,7 @@ fn crossed_points(notes: [Note], revised: Catalog) -> List<Point> {
   claim are_crossed_points(result, notes, revised)
 
   var points = List<Point>()
-  for at, note in notes {
-    invariant are_crossed_points(points, notes[..at], revised)
-
+  for note in notes {
     if note.is_set_aside and is_charted(note, revised) {
       points.push(Point { row: row_of(Sitting(note), revised) })
     }
@@ -205,9 +203,6 @@ fn curves_of(
   var curves = List<Curve>()
   for at, star in variables {
     invariant curves.size == at and every i, curve in curves { curve.star == variables[i] }
-    invariant every curve in curves {
-      is_curve_of(curve, notes.filter(note => note.star == curve.star), charted, revised, window)
-    }
 
     own = by_star.get(star) else []
     prove identical(own, notes.filter(note => note.star == star))

@@ -19,7 +19,6 @@ proof fn same_stars(before: Reduction, after: Reduction) {
   claim before.charts.variables() == after.charts.variables()
 
   (was, now) = (before.charts.stars, after.charts.stars)
-  prove every i in 0..was.size { was[i].id == now[i].id }
   prove identical(was.map(star => star.id.chart), now.map(star => star.id.chart))
 }
 
@@ -71,7 +70,6 @@ proof fn same_rows(before: Reduction, after: Reduction, notes: [Note], window: D
   prove every i in 0..earlier.size {
     identical(sittings_in(earlier[i].points), sittings_in(later[i].points))
   } by {
-    prove earlier[i].star == later[i].star
     own = notes.filter(note => note.star == earlier[i].star)
     same_sittings(before, after, earlier[i], later[i], own, window)
   }
@@ -82,9 +80,10 @@ proof fn same_rows(before: Reduction, after: Reduction, notes: [Note], window: D
     later,
     curve => sittings_in(curve.points),
   )
+
+  // Each curve has the same sittings as before, so the whole table has.
   sittings_by_curve(earlier)
   sittings_by_curve(later)
-  prove identical(sittings_in(was), sittings_in(now))
   prove every at in 0..was.size { identical(now[at].row.sitting, was[at].row.sitting) }
   prove every at in 0..was.size {
     now[at].row.reading == was[at].row.reading

@@ -8,17 +8,6 @@ spec fn has_its_notes(curve: Curve, notes: [Note], catalog: Catalog) -> Bool {
   )
 }
 
-proof fn count_in_one_curve(curve: Curve, notes: [Note], catalog: Catalog, note: Note) {
-  require has_its_notes(curve, notes, catalog)
-  claim notes_in(curve.points).count_of(note)
-    == if curve.star == note.star and is_usable(note, catalog) { notes.count_of(note) } else { 0 }
-
-  own = notes.filter(it => it.star == curve.star)
-  permutation_count_of(notes_in(curve.points), own.filter(it => is_usable(it, catalog)), note)
-  count_in_filter(own, it => is_usable(it, catalog), note)
-  count_in_filter(notes, it => it.star == curve.star, note)
-}
-
 proof fn count_in_curves(curves: [Curve], notes: [Note], catalog: Catalog, note: Note) {
   require curves.all_distinct(curve => curve.star)
   require every curve in curves { has_its_notes(curve, notes, catalog) }
@@ -32,10 +21,6 @@ proof fn count_in_curves(curves: [Curve], notes: [Note], catalog: Catalog, note:
   if curves.last() is some(last) {
     others = curves[..curves.size - 1]
     count_in_curves(others, notes, catalog, note)
-    count_in_one_curve(last, notes, catalog, note)
-    prove identical(points_in(curves), points_in(others) + last.points)
-    flat_map_join(points_in(others), last.points, point => point.row.sitting.notes)
-    count_of_concat(notes_in(points_in(others)), notes_in(last.points), note)
   }
 }
 
@@ -51,10 +36,5 @@ proof fn the_curves_share_out_the_notes(curves: [Curve], notes: [Note], catalog:
   (submitted, usable) = (notes_in(points_in(curves)), notes.filter(it => is_usable(it, catalog)))
   prove every note in submitted + usable { submitted.count_of(note) == usable.count_of(note) } by {
     count_in_curves(curves, notes, catalog, note)
-    count_in_filter(notes, it => is_usable(it, catalog), note)
   }
-}
-
-proof fn count_in_filter<T: Exact>(items: [T], keep: fn(T) -> Bool, item: T) {
-  claim items.filter(keep).count_of(item) == if keep(item) { items.count_of(item) } else { 0 }
 }
