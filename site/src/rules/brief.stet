@@ -36,6 +36,16 @@ pub proof fn a_limit_stays_a_limit(notebook: Notebook) {
       }
     }
   }
+
+  if reduce(notebook) returns reduced {
+    if entries_of(reduced) returns entries {
+      prove every at, point in points_in(reduced.curves) {
+        keeps_limits(entries[at], point.row, reduced.revised)
+      } by {
+        limits_in_one_entry(entries[at], point, reduced.charted, reduced.revised)
+      }
+    }
+  }
 }
 
 // The entry is dated by the mean of its notes' moments. In a log that's kept by evening, the clock
@@ -58,6 +68,16 @@ pub proof fn a_time_after_midnight_is_on_the_next_date(notebook: Notebook) {
       every at, point in points_in(reduced.curves) { keeps_nights(entries[at], point.row) }
     }
   }
+
+  if reduce(notebook) returns reduced {
+    if entries_of(reduced) returns entries {
+      prove every at, point in points_in(reduced.curves) {
+        keeps_nights(entries[at], point.row)
+      } by {
+        nights_in_one_entry(entries[at], point, reduced.charted, reduced.revised)
+      }
+    }
+  }
 }
 
 spec fn used_a_revised_star(row: Row, before: Catalog, after: Catalog) -> Bool {
@@ -75,11 +95,13 @@ pub proof fn only_rows_that_used_a_revised_star_are_marked(notebook: Notebook) {
   }
 
   if reduce(notebook) returns reduced {
-    (before, after) = (reduced.charted, reduced.revised)
-    prove every point in points_in(reduced.curves) {
-      point.was is none or used_a_revised_star(point.row, before, after)
-    } by {
-      one_reading(point.row, before, point.was else point.row.reading, after, point.row.reading)
+    if entries_of(reduced) returns entries {
+      prove every at, point in points_in(reduced.curves) {
+        entries[at].was.is_empty()
+          or used_a_revised_star(point.row, reduced.charted, reduced.revised)
+      } by {
+        mark_on_one_entry(entries[at], point, reduced.charted, reduced.revised)
+      }
     }
   }
 }

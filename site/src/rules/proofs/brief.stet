@@ -4,6 +4,23 @@ part of brief
 import ../magnitudes { Reading }
 import ../sittings { Sitting }
 
+proof fn limits_in_one_entry(entry: Entry, point: Point, charted: Catalog, revised: Catalog) {
+  require describes(entry, point) and is_reduced(point, charted, revised)
+  claim keeps_limits(entry, point.row, revised)
+}
+
+proof fn nights_in_one_entry(entry: Entry, point: Point, charted: Catalog, revised: Catalog) {
+  require describes(entry, point) and is_reduced(point, charted, revised)
+  claim keeps_nights(entry, point.row)
+}
+
+proof fn mark_on_one_entry(entry: Entry, point: Point, charted: Catalog, revised: Catalog) {
+  require describes(entry, point) and is_reduced(point, charted, revised)
+  claim entry.was.is_empty() or used_a_revised_star(point.row, charted, revised)
+
+  one_reading(point.row, charted, point.was else point.row.reading, revised, point.row.reading)
+}
+
 proof fn one_reading(row: Row, before: Catalog, was: Reading, after: Catalog, now: Reading) {
   require reads_as(row.sitting, before, was) and reads_as(row.sitting, after, now)
   claim was == now or used_a_revised_star(row, before, after)
