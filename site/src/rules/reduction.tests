@@ -43,3 +43,8 @@ test "a revision can make a stray, or mend one" {
   expect doubts(log, "A 6.0\nB 6.2 -> 6.8") == [:too_faint(0.8)]
   expect doubts(log, "A 6.0\nB 6.8 -> 6.2") == []
 }
+
+test "a fainter-than note that's written with an open parenthesis stays out of the average" {
+  points = curve("2024-03-09 21:00 =A\n21:05 (B+2", "A 6.0\nB 7.0").points
+  expect points.map(it => it.row.reading) == [:measured(6.0)]
+}
