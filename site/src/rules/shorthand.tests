@@ -35,3 +35,15 @@ test "a comparison reads back as it was written" (before: Steps, after: Steps, t
 
   for comparison in comparisons { expect read_comparison(comparison.text()) == comparison }
 }
+
+test "no sign for fainter than gives a measurement" (before: Steps, after: Steps, tenths: Tenths) {
+  sign = each("<", "[", "(", "≤", "V <", "V [", "V (", "fainter than ")
+  label = each("A", "105")
+  for rest in [
+    "{label}", "={label}", Comparison.offset(label, tenths).text(), "{label}({tenths})",
+    "{label} {before} V {after} B", "{label}({before})V({after})B",
+  ] {
+    comparison = read_comparison("{sign}{rest}") catch _ { continue }
+    expect comparison == :fainter_than(label)
+  }
+}
