@@ -73,6 +73,11 @@ fn read_bracket(first: Str, before: Steps, after: Steps, second: Str) -> Bracket
 }
 
 pub fn read_comparison(text: Str) -> Comparison {
+  // Some observers write “fainter than” as a parenthesis that isn't closed, so it can't be dropped.
+  if text.bytes.count(it => it == '(') > text.bytes.count(it => it == ')') {
+    fail mistake(advice(text))
+  }
+
   parts = tokens(text)
   comparison: Comparison = match parts {
     [first, before, "V" | "v", after, second] =>
