@@ -119,3 +119,7 @@ test "a revision changes one star in the catalog" (magnitude: Charted) {
   expect revised.as_revised() == expected
   expect revised.as_charted() == read_charts(two_charts).as_charted()
 }
+
+test "a chart that's pasted onto the end of another's last line doesn't join it" {
+  expect listed("chart R Leo\nA 5.6\nB 6.4 -> 6.5chart Mira\nD 12.0") == ["R Leo A 5.60 5.60"]
+}

@@ -166,3 +166,12 @@ test "an observer doesn't take the star of the log above" {
 
 // Someone may hope that this sets a whole night aside.
 expect lines_refused("{preamble}x 2024-03-09\n21:40 =A") == [5]
+
+test "a log that's pasted onto the end of another's last line isn't the first observer's" {
+  text = "{preamble}2024-03-09 21:40 =A{preamble.replace("abc", "def")}2024-03-10 21:00 =B"
+  expect listed(text) == []
+}
+
+test "a night that's pasted onto the end of another's last line isn't given the night before" {
+  expect listed("{preamble}2024-03-09\n21:40 =A2024-03-10\n21:00 =B") == []
+}
