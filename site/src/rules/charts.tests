@@ -1,4 +1,4 @@
-import ./slips { slips_of }
+import ./slips { run_together, slips_of }
 
 fn listed(text: Str) -> List<Text> {
   read_charts(text).stars.map(it => "{it.id.chart} {it.id.label} {it.charted} {it.current()}")
@@ -65,6 +65,12 @@ test "no slip in a heading puts its stars on the chart above" {
   })
 
   expect misleading == []
+}
+
+test "no heading that's run on from a star's line puts its stars on the chart above" {
+  last = each("B 6.4", "B 6", "64 6.4", "B 6.4 -> 6.55", "B,6.4,", "B 6.4 Tycho", "B")
+  text = "chart R Leo\nA 5.6\n{last}\n{each("chart", "Chart:", "star")} Mira\nD 12.0"
+  expect listed(run_together(text, 3, each("", " "))) == ["R Leo A 5.60 5.60"]
 }
 
 test "a revision rewrites one line, and keeps its remark" {

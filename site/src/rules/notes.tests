@@ -1,5 +1,5 @@
 import zone
-import ./slips { slips_of }
+import ./slips { run_together, slips_of }
 
 const preamble = "observer abc\nclock Europe/Paris\ndates evening\nstar R Leo\n"
 
@@ -136,6 +136,16 @@ test "no slip that's listed as a problem gives a note another observer, star or 
   })
 
   expect misleading == []
+}
+
+test "no two lines that are run together, and listed as a problem, mislead the notes below" {
+  text =
+    each(Text(two_logs), two_logs.replace("observer ", "Observer: ").replace("star ", "STAR:\t"))
+  number = each(1..27)
+  logbook = read_logbook(run_together(text, number, each("", " ")))
+  if logbook.problems.any(it => it.line == number) {
+    expect logbook.notes.filter(it => not read_logbook(text).notes.has(it)).map(it => it.line) == []
+  }
 }
 
 test "one bad note doesn't spoil the night" {

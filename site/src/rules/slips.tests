@@ -1,3 +1,5 @@
+import ./lines { line_at, with_line }
+
 // Every way to mistype a line by one key, and the line with its first word left off.
 pub fn slips_of(line: Str) -> List<Text> {
   var slips: List<Text> = [Text(line.cut(' ').1 else "")]
@@ -12,4 +14,10 @@ pub fn slips_of(line: Str) -> List<Text> {
   }
 
   slips
+}
+
+// The text with a line run on from the one above. It leaves a blank, so the rest keep their numbers.
+pub fn run_together(text: Str, number: Int, gap: Str) -> Text {
+  joined = "{line_at(text, number)}{gap}{line_at(text, number + 1)}"
+  with_line(with_line(text, number, joined), number + 1, "")
 }
