@@ -1,6 +1,6 @@
 // A chart lists the comparison stars around one variable. A revision is written beside the old
 // magnitude, as in "B 6.4 -> 6.55", so that the page can show what it changes.
-import ./lines { line_at, split_heading, split_remark, with_line }
+import ./lines { line_at, runs_into_heading, split_heading, split_remark, with_line }
 import ./magnitudes { Charted, read_magnitude }
 import ./mistakes { Problem, below_unread_line, mistake }
 import ./shorthand { is_label }
@@ -58,6 +58,7 @@ pub fn Charts.as_revised(self) -> Catalog {
   Map.of(@stars, star => (star.id, star.current()))
 }
 
+const heading_words: List<Text> = ["chart", "star"]
 const how_to_write = "Write a label and its magnitude, like B 6.4 or B 6.4 -> 6.55."
 
 fn magnitude_in(text: Str) -> Charted {
@@ -86,8 +87,9 @@ fn read_star(chart: Str, content: Str, line: Int) -> ChartStar {
 
 // Whether the line is plainly meant as a comparison star, and so not as a heading. It has a number
 // with a point after its label, as in "B 6.456", or one letter and only short numbers, as in "B
-// 64".
+// 64". Either way, it doesn't run into a heading.
 fn is_meant_as_star(content: Str) -> Bool {
+  if heading_words.any(it => runs_into_heading(content, it)) { return false }
   words = spaced(content).replace("->", " ").words().list().map(word => Text(word))
   label = words.first() else return false
   if words.get(1) is some(word) and word.has('.') and word.to_float() is not none { return true }
@@ -99,7 +101,7 @@ type Heading = missing | chart(name: Text) | unread(line: Int)
 
 fn Charts.read_line(edit self, edit heading: Heading, content: Str, line: Int) {
   (first_word, name) = split_heading(content)
-  if first_word is "chart" | "star" {
+  if heading_words.has(first_word) {
     heading = if name.is_empty() { :unread(line) } else { :chart(name) }
     if name.is_empty() {
       fail mistake("Name the chart's variable, like “chart R Leo”.")

@@ -24,6 +24,12 @@ pub fn split_heading(content: Str) -> (Text, Text) {
   ((first.strip_suffix(":") else first).lower_ascii(), Text(rest else ""))
 }
 
+// Text that's pasted at the end of a line runs on from it, as in "21:40 <Bobserver DEF".
+pub fn runs_into_heading(content: Str, heading: Str) -> Bool {
+  rest = content.bytes[min(1, content.size)..].lower_ascii()
+  rest.contains("{heading} ") or rest.contains("{heading}: ")
+}
+
 pub fn line_at(text: Str, number: Int) -> Text {
   Text(text.split('\n').list().get(number - 1) else "")
 }

@@ -80,6 +80,17 @@ pub fn is_made_of_figures(word: Str) -> Bool {
   })
 }
 
+// Every date that can be read has four digits in a row, which few notes do.
+pub fn may_have_year(word: Str) -> Bool {
+  var digits = 0
+  for byte in word.bytes {
+    digits = if byte.is_digit() { digits + 1 } else { 0 }
+    if digits == 4 { return true }
+  }
+
+  false
+}
+
 fn date_of(year: Str, month: Int, days: Str) -> WrittenDate? {
   (day, morning) = days.cut('/')
   date = try LogDate.of(try Date.of(try year.parse_digits(10), month, try day.parse_digits(10)))

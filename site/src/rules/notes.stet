@@ -1,9 +1,11 @@
 // Reads observers' logs. Each line is a heading, a date, a note or a problem, and none is skipped.
 import ./clocks { Pass, is_covered, shows }
 import ./headings { Context, Habits, Heading }
-import ./lines { line_at, split_heading, split_remark, with_line }
+import ./lines { line_at, runs_into_heading, split_heading, split_remark, with_line }
 import ./mistakes { Problem, mistake }
-import ./nights { Keeping, is_made_of_figures, is_meant_as_time, read_date, read_time }
+import ./nights {
+  Keeping, is_made_of_figures, is_meant_as_time, may_have_year, read_date, read_time,
+}
 import ./shorthand { Comparison, read_comparison }
 import ./timing { Timing }
 
@@ -109,7 +111,12 @@ fn read_line(edit context: Context, content: Str, line: Int) -> Note? {
     }
   }
 
-  if time_at == words.size { none } else { read_note(context, words[time_at..], line) }
+  if time_at == words.size { return none }
+  read_note(context, words[time_at..], line) catch e {
+    // It may have run into the next night's date.
+    if words[time_at..].any(may_have_year) { context.date = none }
+    fail e
+  }
 }
 
 // A note is set aside by an x at the start of its line.
@@ -125,6 +132,10 @@ pub fn read_logbook(text: Str) -> Logbook {
     if content.is_empty() { continue }
     crossed = without_cross(content)
     found = read_line(edit context, crossed else content, index + 1) catch e {
+      if Heading.all.any(it => runs_into_heading(crossed else content, it.name)) {
+        context.forget_every_heading(index + 1)
+      }
+
       logbook.problems.push(Problem { line: index + 1, message: e.message })
       continue
     }
