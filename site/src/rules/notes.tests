@@ -185,3 +185,8 @@ test "a log that's pasted onto the end of another's last line isn't the first ob
 test "a night that's pasted onto the end of another's last line isn't given the night before" {
   expect listed("{preamble}2024-03-09\n21:40 =A2024-03-10\n21:00 =B") == []
 }
+
+test "notes under Mira's designation aren't the star's above" {
+  text = "{preamble}2024-03-09 21:40 =A\n0214-03\n2024-03-10 21:00 =B"
+  expect listed(text) == ["ABC R Leo 2024-03-09 20:40"]
+}
