@@ -59,6 +59,13 @@ test "notes under a star's mistyped heading aren't the star's above" {
   expect read_logbook(text).problems[1].message.starts_with("This is left out until line 6 ")
 }
 
+test "notes under any bare designation aren't the star's above" (ra: u16, declination: u16) {
+  degrees = each((declination % 90).zero_pad(2), (declination % 900).zero_pad(3))
+  name = "{(ra % 24).zero_pad(2)}{(ra / 24 % 60).zero_pad(2)}{each("", "-", "−", "+")}{degrees}"
+  line = "{name}{each("", ":", " 21:00 =A", " A2V3B")}"
+  expect listed("{preamble}2024-03-09\n{line}\n2024-03-10 21:00 =B") == []
+}
+
 test "notes under an observer's mistyped heading aren't the observer's above" {
   slip = each("observer:DEF", "bserver DEF", "0bserver: DEF", "DEF", "Stan Walker")
   expect listed("{preamble}{slip}\nclock UT\ndates evening\nstar Mira\n2024-03-10 21:00 =A") == []
