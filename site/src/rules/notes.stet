@@ -73,11 +73,20 @@ fn read_note(context: Context, words: [Str], line: Int) -> Note {
   Note { line, observer, star, timing, comparison: read_comparison(after_colon else rest) }
 }
 
+// Some variables are known by their place in the sky, such as 0214-03, 021403 or 2155-304.
+fn is_designation(word: Str) -> Bool {
+  (before, after) = (word.strip_suffix(":") else word).cut('-')
+  digits = "{before}{after else ""}"
+  (after is none or before.size == 4)
+    and digits.size is 6..=7
+    and digits.bytes.all(it => it.is_digit())
+}
+
 // Whether words that can't be read were plainly meant as a date or a note, and so not as a heading.
 // They begin with figures, which are all there is, or have a time among them or an estimate after.
 fn is_date_or_note(words: [Str]) -> Bool {
   figures = words[..words.find_where(word => not is_made_of_figures(word)) else words.size]
-  if not figures.any(word => word[0].is_digit()) { return false }
+  if not figures.any(word => word[0].is_digit()) or figures.any(is_designation) { return false }
   if figures.size == words.size or figures.any(is_meant_as_time) { return true }
   _ = read_comparison(words[figures.size..].join(" ")) catch _ { return false }
   true
