@@ -197,3 +197,10 @@ test "notes under Mira's designation aren't the star's above" {
   text = "{preamble}2024-03-09 21:40 =A\n0214-03\n2024-03-10 21:00 =B"
   expect listed(text) == ["ABC R Leo 2024-03-09 20:40"]
 }
+
+test "an observer's name is put in capitals in any alphabet, and is one observer in either case" {
+  (first, again) = each(("Müller", "MÜLLER"), ("Иванов", "ИВАНОВ"))
+  text = "{preamble.replace("abc", first)}2024-03-09 21:40 =A\n"
+    + "observer {again}\nstar Mira\n2024-03-10 21:40 =A"
+  expect listed(text) == ["{again} R Leo 2024-03-09 20:40", "{again} Mira 2024-03-10 20:40"]
+}
