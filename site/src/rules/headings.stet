@@ -1,5 +1,6 @@
 // The lines of a log that say whose notes follow, of which star, and how their times are kept.
 // Nothing has a default, since a wrong guess would move a note by hours or by a day.
+import unicode
 import zone { Zone }
 import ./clocks { read_clock }
 import ./mistakes { below_unread_line, mistake }
@@ -59,7 +60,7 @@ pub fn Context.read_heading(edit self, heading: Heading, value: Str) {
   @forget(heading)
   if value.is_empty() { fail mistake("Something has to follow “{heading.name}”.") }
   if heading == :observer {
-    @observer = value.upper_ascii()
+    @observer = unicode.upper(value)
     return
   }
 
