@@ -22,3 +22,5 @@ expect universal("2024-10-27T01:30", "Europe/London").starts_with("The clocks we
 expect universal("2024-03-31T01:30", "Europe/London").starts_with("The clocks went forward")
 
 expect read_clock(each("", "EST", "Europe/Atlantis", "UT+15", "UT+1:60", "UT1", "UT+")) is none
+
+expect read_clock("UT+5:3") is none
