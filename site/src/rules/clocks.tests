@@ -24,3 +24,10 @@ expect universal("2024-03-31T01:30", "Europe/London").starts_with("The clocks we
 expect read_clock(each("", "EST", "Europe/Atlantis", "UT+15", "UT+1:60", "UT1", "UT+")) is none
 
 expect read_clock("UT+5:3") is none
+
+test "an offset's minutes are two digits, as a time's are" {
+  (sign, hour, minute) = (each("+", "-"), each(0, 5, 14), each(0..60))
+  offset = read_offset("{sign}{hour}:{minute.zero_pad(2)}")
+  expect offset == (if sign == "-" { -1 } else { 1 }) * (hour * 60 + minute)
+  expect read_offset("{sign}{hour}:{each("{minute / 10}", minute.zero_pad(3))}") is none
+}
