@@ -10,6 +10,7 @@ pub type Pass = first | second
 fn read_offset(text: Str) -> Int? {
   if text.is_empty() { return 0 }
   (hours, minutes) = (text.strip_prefix("+") else (try text.strip_prefix("-"))).cut(':')
+  if minutes is some(digits) and digits.size != 2 { return none }
   hour = try hours.parse_digits(10)
   minute = try (minutes else "0").parse_digits(10)
   if hour > 14 or minute >= 60 { return none }
