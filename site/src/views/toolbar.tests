@@ -27,6 +27,14 @@ test "Undo takes back a burst of typing, and then the step before it" {
   expect tab.value("Text of the notes") == crossed
 }
 
+test "Undo brings back notes that were wiped out just after they were typed" {
+  tab = open_with(notes: "")
+  tab.focus("Text of the notes")
+  for key in ["a", "enter", "b", "ctrl+a", "z"] { tab.press(key) }
+  tab.click("Undo")
+  expect tab.value("Text of the notes") == "a\nb"
+}
+
 test "Undo can't erase another tab's work" {
   (first, second) = (open_with(), open_tab("/"))
   paste_over(first, "Text of the notes", small_log.replace("A+5", "A+7"))
