@@ -35,6 +35,28 @@ test "Undo brings back notes that were wiped out just after they were typed" {
   expect tab.value("Text of the notes") == "a\nb"
 }
 
+test "however a selection is lost, one Undo brings back the text as it was just before" {
+  set_time_limit(120s)
+  tab = open_with()
+  sheet = each("Notes", "Charts")
+  field = "Text of the {sheet.lower_ascii()}"
+  tab.click(role(:tab, sheet))
+  for selection in ["ctrl+a", "shift+home"] {
+    for loss in ["z", "backspace", "enter", "paste"] {
+      tab.press_in(field, "ctrl+end")
+      tab.paste(field, "\n# χ")
+      tab.press("!")
+      written = tab.value(field)
+
+      tab.press(selection)
+      if loss == "paste" { tab.paste(field, "# more\n".repeat(99)) } else { tab.press(loss) }
+      tab.press("y")
+      tab.click("Undo")
+      expect tab.value(field) == written
+    }
+  }
+}
+
 test "Undo can't erase another tab's work" {
   (first, second) = (open_with(), open_tab("/"))
   paste_over(first, "Text of the notes", small_log.replace("A+5", "A+7"))
