@@ -2,6 +2,7 @@
 import storage
 import extra/undo
 import ./rules/charts { StarId, with_revision, with_revisions_settled }
+import ./rules/lines { bytes_removed }
 import ./rules/magnitudes { Charted }
 import ./rules/notebook { Notebook }
 import ./rules/notes { with_note_set_aside }
@@ -72,6 +73,9 @@ pub fn catch_up() { @held = none }
 
 pub fn type_text(sheet: Sheet, text: Str) {
   if @current.notes.size > long_notes { hold_results() }
+
+  // Typing over a selection begins a new step, so that Undo can bring back what was just written.
+  if bytes_removed(text_of(sheet), text) > 1 { @typing = none }
   match sheet {
     :notes => type_in(sheet.name, Notebook { ..@current, notes: text })
     :charts => type_in(sheet.name, Notebook { ..@current, charts: text })

@@ -39,3 +39,15 @@ pub fn with_line(text: Str, number: Int, replacement: Str) -> Text {
   lines[number - 1] = replacement
   lines.join("\n")
 }
+
+// How much of the text an edit took out, whatever it put in its place.
+pub fn bytes_removed(before: Str, after: Str) -> Int {
+  shortest = min(before.size, after.size)
+  var start = 0, end = 0
+  while start < shortest and before[start] == after[start] { start += 1 }
+  while start + end < shortest and before[before.size - 1 - end] == after[after.size - 1 - end] {
+    end += 1
+  }
+
+  before.size - start - end
+}
