@@ -1,5 +1,5 @@
 import csv
-import test_tabs { BrowserTab, css, role }
+import test_tabs { BrowserTab, css, role, wait }
 import ../helpers { drawn_magnitudes, magnitudes, open_with, small_charts, table_rows }
 
 with test_tabs
@@ -58,6 +58,14 @@ test "accepting a revision keeps the new magnitudes, and writes them into the ch
   tab.click("Accept revisions")
   expect tab.value("Text of the charts") == small_charts.replace("C 8.0", "C 8.20")
   expect magnitudes(tab).starts_with("6.48 6.50 7.60") and tab.count(css(".former")) == 0
+}
+
+test "the keyboard too can find out what accepting a revision does" {
+  tab = open_with(charts: small_charts.replace("C 8.0", "C 8.0 -> 8.2"))
+  tab.press_in("Download only those", "tab")
+  wait(1s)
+  expect tab.is_focused("Accept revisions")
+  expect tab.screen().contains("stops comparing with the old ones")
 }
 
 test "two revised stars are downloaded with the limit that they moved, and accepted together" {
