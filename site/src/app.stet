@@ -2,6 +2,7 @@ import icons { Icon }
 import extra/panes { Pane, Panes }
 import widgets/dialog
 import widgets/toasts
+import widgets/tooltips
 import ./attention
 import ./views/checks { Checks }
 import ./views/desk { Desk }
@@ -50,6 +51,7 @@ view Page() {
     if toolbar.is_guide_open { <Guide on.close={toolbar.close_guide()}/> }
     <dialog.ConfirmDialog/>
     <toasts.ToastList/>
+    <tooltips.Tooltips/>
   </div>
 }
 

@@ -68,7 +68,7 @@ pub view SubmissionTable() {
 view Magnitude(entry: Entry) {
   <strong class="magnitude">
     if entry.is_doubted {
-      <span class="flag" role="img" aria-label="To check" title="To check">
+      <span class="flag" role="img" aria-label="To check" data-tip="To check">
         <Icon name={icons.circle_alert}/>
       </span>
     }
@@ -93,7 +93,7 @@ view Revision() {
     </button>
     <button
       class="small"
-      title="Makes the revised magnitudes the charts' own, and stops comparing with the old ones"
+      data-tip="Makes the revised magnitudes the charts' own, and stops comparing with the old ones"
       on.click={state.settle_revisions()}
     >
       "Accept revisions"

@@ -59,7 +59,7 @@ pub view Toolbar() {
     <button
       class="icon ghost"
       aria-label="Undo"
-      title="Undo"
+      data-tip="Undo"
       disabled={not state.can_undo}
       on.click={state.undo_step()}
     >
@@ -68,7 +68,7 @@ pub view Toolbar() {
     <button
       class="icon ghost"
       aria-label="Redo"
-      title="Redo"
+      data-tip="Redo"
       disabled={not state.can_redo}
       on.click={state.redo_step()}
     >
