@@ -35,17 +35,20 @@ pub spec fn shows(clock: Zone, moment: Moment, wall: LocalTime) -> Bool {
   moment.micros() + 1_000_000 * clock.offset_at(moment).seconds == wall.date.at(wall.time).micros()
 }
 
-// A time that could be two moments, or none, is refused and never guessed at.
-pub fn moment_of(wall: LocalTime, clock: Zone, pass: Pass?) -> Moment {
-  claim if succeeds and is_covered(wall) { shows(clock, result, wall) }
-
-  // It's the only moment when the clock read that, or else the first or the last, as was written.
-  claim if succeeds and is_covered(wall) {
-    every other: Moment {
-      if other != result and shows(clock, other, wall) {
-        if other > result { pass == :first } else { pass == :second }
-      }
+// It's the only moment when the clock read that, or else the first or the last, as was written.
+pub spec fn is_the_one_meant(clock: Zone, moment: Moment, wall: LocalTime, pass: Pass?) -> Bool {
+  shows(clock, moment, wall) and every other: Moment {
+    if other != moment and shows(clock, other, wall) {
+      if other > moment { pass == :first } else { pass == :second }
     }
+  }
+}
+
+// A time that could be two moments, or none, is refused and never guessed at. No other time is.
+pub fn moment_of(wall: LocalTime, clock: Zone, pass: Pass?) -> Moment {
+  claim if succeeds and is_covered(wall) { is_the_one_meant(clock, result, wall, pass) }
+  claim if fails and is_covered(wall) {
+    every moment: Moment { not is_the_one_meant(clock, moment, wall, pass) }
   }
 
   match clock.to_moment(wall) {

@@ -1,5 +1,5 @@
 // Reads observers' logs. Each line is a heading, a date, a note or a problem, and none is skipped.
-import ./clocks { Pass, is_covered, shows }
+import ./clocks { Pass, is_covered, is_the_one_meant }
 import ./headings { Context, Habits, Heading }
 import ./lines { line_at, runs_into_heading, split_heading, split_remark, with_line }
 import ./mistakes { Problem, mistake }
@@ -44,6 +44,7 @@ fn timing_of(context: Context, habits: Habits, time: Str, pass: Pass?) -> Timing
 
 // The words are a time, perhaps "first" or "second", perhaps "R Leo:", and then the estimate.
 fn read_note(context: Context, words: [Str], line: Int) -> Note {
+  spec written_pass = Pass.from_name(words.get(1) else "")
   claim if succeeds { result.line == line and result.observer == context.observer }
   claim if succeeds { result.timing.written == read_time(words[0]) }
 
@@ -55,7 +56,7 @@ fn read_note(context: Context, words: [Str], line: Int) -> Note {
       and result.timing.date == night.date
       and result.timing.keeping == (if night.is_double { some(:evening) } else { habits.keeping })
       and (not is_covered(result.timing.wall)
-        or shows(clock.zone, result.timing.moment, result.timing.wall))
+        or is_the_one_meant(clock.zone, result.timing.moment, result.timing.wall, written_pass))
   }
 
   observer = context.known_observer()

@@ -16,7 +16,7 @@ pub fn slips_of(line: Str) -> List<Text> {
   slips
 }
 
-// The text with a line run on from the one above. It leaves a blank, so the rest keep their numbers.
+// Joins a line to the next, and leaves a blank so that the rest keep their numbers.
 pub fn run_together(text: Str, number: Int, gap: Str) -> Text {
   joined = "{line_at(text, number)}{gap}{line_at(text, number + 1)}"
   with_line(with_line(text, number, joined), number + 1, "")

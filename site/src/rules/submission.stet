@@ -47,6 +47,7 @@ pub spec fn describes(entry: Entry, point: Point) -> Bool {
     and (if point.was is some(was) { spells(entry.was, was) } else { entry.was.is_empty() })
     and entry.was.is_empty() == (point.was is none)
     and (entry.kind == :limit) == (row.reading is :fainter_than(_))
+    and (entry.kind == :mean) == (row.reading is :measured(_) and row.sitting.notes.size > 1)
     and entry.estimates == row.sitting.notes.size
 }
 

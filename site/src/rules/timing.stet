@@ -1,6 +1,6 @@
 // Each step from the time that was written to the moment that it means, for the page to show.
 import zone { LocalTime }
-import ./clocks { Pass, is_covered, moment_of, shows }
+import ./clocks { Pass, is_covered, is_the_one_meant, moment_of }
 import ./headings { LogClock }
 import ./nights { Keeping, LogDate, WrittenTime, minutes_into, wall_time }
 
@@ -30,7 +30,9 @@ pub fn Timing.new(
     (result.date, result.written, result.keeping) == (date, written, keeping)
   }
 
-  claim if succeeds and is_covered(result.wall) { shows(clock.zone, result.moment, result.wall) }
+  claim if succeeds and is_covered(result.wall) {
+    is_the_one_meant(clock.zone, result.moment, result.wall, pass)
+  }
 
   wall = wall_time(date, written, keeping)
   Timing {
