@@ -1,3 +1,5 @@
+import ./submission { entries_of }
+
 const preamble = "observer ABC\nclock UT\ndates evening\nstar Mira\n"
 
 fn curve(log: Str, stars: Str) -> Curve {
@@ -47,4 +49,43 @@ test "a revision can make a stray, or mend one" {
 test "a fainter-than note that's written with an open parenthesis stays out of the average" {
   points = curve("2024-03-09 21:00 =A\n21:05 (B+2", "A 6.0\nB 7.0").points
   expect points.map(it => it.row.reading) == [:measured(6.0)]
+}
+
+const r_leo_log = "observer ABC\nclock UT\ndates evening\nstar R Leo"
+const two_charts = "chart R Leo\nA 6.0\nB 7.0\nchart Mira\nA 3.0\nB 4.0"
+
+// The headings are lines 1 to 4, so these lines count from 5.
+fn reduced(lines: [Str], headings: Str = r_leo_log) -> Reduction {
+  reduce(Notebook { notes: "{headings}\n{lines.join("\n")}", charts: two_charts })
+}
+
+fn Reduction.rows(self) -> List<Text> {
+  entries_of(self).map(it => "{it.observer} {it.star} {it.magnitude} {it.universal_time}")
+}
+
+fn Reduction.lines_listed(self) -> List<Int> { @problems.map(it => it.line) }
+
+test "a log that's pasted onto the end of a remark isn't credited to the observer above" {
+  rest = "clock Asia/Tokyo\ndates evening\nstar Mira\n2024-03-10\n21:00 =A"
+  pasted = reduced(["2024-03-09", "21:40 =A # hazeobserver DEF", rest])
+  expect pasted.rows() == ["ABC R Leo 6.00 2024-03-09 21:40"]
+  expect pasted.lines_listed() == [7, 8, 9, 11]
+  expect pasted.problems[0].message.starts_with("Put an “observer” line above this")
+  expect pasted.problems[3].message.starts_with("This is left out until line 7 ")
+
+  mended = reduced(["2024-03-09", "21:40 =A # haze", "observer DEF", rest])
+  expect mended.rows() == ["ABC R Leo 6.00 2024-03-09 21:40", "DEF Mira 3.00 2024-03-10 12:00"]
+  expect mended.lines_listed() == []
+}
+
+test "an observer changes their own clock under a new observer line" {
+  moved = reduced([
+    "2024-03-09 21:40 =A",
+    "observer ABC",
+    "clock UT+2",
+    "star R Leo",
+    "2024-03-10 21:00 =B",
+  ])
+  expect moved.rows() == ["ABC R Leo 6.00 2024-03-09 21:40", "ABC R Leo 7.00 2024-03-10 19:00"]
+  expect moved.lines_listed() == []
 }
