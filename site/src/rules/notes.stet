@@ -135,7 +135,25 @@ fn without_cross(content: Str) -> Str? {
   if first is "x" | "X" { rest } else { none }
 }
 
+spec fn is_observer_line(written: Str) -> Bool {
+  content = split_remark(written).0
+  Heading.from_name(split_heading(without_cross(content) else content).0) == :observer
+}
+
+// All the notes under one observer line are read with the same clock.
+spec fn keep_their_clocks(notes: [Note], lines: [Str]) -> Bool {
+  every above in notes {
+    every below in notes {
+      below.line <= above.line
+        or above.timing.clock == below.timing.clock
+        or any at, written in lines { above.line <= at < below.line and is_observer_line(written) }
+    }
+  }
+}
+
 pub fn read_logbook(text: Str) -> Logbook {
+  claim keep_their_clocks(result.notes, text.split('\n').list())
+
   var logbook = Logbook {}, context = Context {}
   for index, written in text.split('\n').list() {
     (content, remark) = split_remark(written)

@@ -204,3 +204,52 @@ test "an observer's name is put in capitals in any alphabet, and is one observer
     + "observer {again}\nstar Mira\n2024-03-10 21:40 =A"
   expect listed(text) == ["{again} R Leo 2024-03-09 20:40", "{again} Mira 2024-03-10 20:40"]
 }
+
+table Ending   | text: Str {
+  sound        | "21:40 =A"
+  set_aside    | "x 21:40 =A"
+  uncharted    | "21:40 Nova: =Z"
+  bad_estimate | "21:40 A 2 V"
+  no_estimate  | "21:40"
+  bad_time     | "21:70 =A"
+  short_time   | "21:4"
+  pointed_time | "21.40 Mira: =A"
+  no_colon     | "2140 =A"
+  no_time      | "2024-03-09 =A"
+  bad_date     | "2024-02-30 21:40 =A"
+}
+
+type Name = ann | bob | cy
+type Hours = Int where 0 <= it <= 2
+
+// A log of one note, which states its clock, its way of dating or both.
+data Paste { observer: Name, hours: Hours?, states_dates: Bool, ending: Ending, runs_on: Bool }
+
+test "however logs are pasted, a note is its own observer's, on their clock" (pastes: List<Paste>) {
+  var text = "", clocks = Map<Name, Text>(), meant = Map<Int, (Text, Text?)>()
+  for it in pastes {
+    text.add("observer {it.observer.name}\n")
+    if it.hours is some(hours) {
+      text.add("clock UT+{hours}\n")
+      clocks[it.observer] = "UT+{hours}"
+    }
+
+    if it.states_dates or it.hours is none { text.add("dates evening\n") }
+    text.add("star Mira\n2024-03-09/10\n{it.ending.text}")
+    meant[text.lines().size] = (it.observer.name.upper_ascii(), clocks.get(it.observer))
+    text.add(if it.runs_on { " # haze" } else { "\n" })
+  }
+
+  for note in read_logbook(text).notes {
+    expect meant.get(note.line) == some((note.observer, some(note.timing.clock)))
+  }
+}
+
+test "a clock or a way of dating under any note costs just what a mistyped heading does" {
+  above = "{preamble}observer DEF\nclock UT\ndates evening\nstar Mira\n2024-03-09\n"
+    + "{Ending.all[each(0..Ending.all.size)].text}\n{each("", "star Z Cam\n2024-03-10\n")}"
+  below = "\n{each("", "observer ABC", "observer DEF")}\nstar Mira\n2024-03-11 21:00 =A"
+  (stated, mistyped) =
+    ("{above}{each("clock UT", "Dates: evening")}{below}", "{above}clck UT{below}")
+  expect listed(stated) == listed(mistyped) and lines_refused(stated) == lines_refused(mistyped)
+}
