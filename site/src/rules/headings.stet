@@ -21,9 +21,14 @@ pub data Context {
   date: WrittenDate? = none,
   // The last line that couldn't be read, and that may have been any heading.
   unread_line: Int? = none,
+  // Whether a note, usable or not, has come since the last observer line.
+  is_below_note: Bool = false,
 }
 
 const no_observer = "Say whose notes these are, with a line such as “observer ABC” above them."
+
+const late_habit = "Put an “observer” line above this, even if it's the same observer, "
+  + "since the notes before it may be someone else's."
 
 pub fn Context.known_observer(self) -> Text {
   if @observer is some(name) { return name }
@@ -41,7 +46,10 @@ pub fn Heading.resembles(self, word: Str) -> Bool {
 // a way of dating with no known observer above it could be anyone's.
 fn Context.forget(edit self, heading: Heading) {
   match heading {
-    :observer => self = Context { habits: replace(edit @habits, Map()) }
+    :observer => self = Context {
+      habits: replace(edit @habits, Map()),
+      is_below_note: @is_below_note,
+    }
     :star => @star = none
     :clock | :dates => for name, edit habits in @habits {
       if @observer is some(current) and name != current { continue }
@@ -56,8 +64,15 @@ pub fn Context.forget_every_heading(edit self, unread_line: Int) {
   @unread_line = unread_line
 }
 
-pub fn Context.read_heading(edit self, heading: Heading, value: Str) {
+pub fn Context.read_heading(edit self, heading: Heading, value: Str, line: Int) {
+  // This may be the start of another log, whose observer line was lost in a remark.
+  if heading is :clock | :dates and @is_below_note {
+    @forget_every_heading(@unread_line else line)
+    fail mistake(late_habit)
+  }
+
   @forget(heading)
+  if heading == :observer { @is_below_note = false }
   if value.is_empty() { fail mistake("Something has to follow “{heading.name}”.") }
   if heading == :observer {
     @observer = unicode.upper(value)

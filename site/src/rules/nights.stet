@@ -56,6 +56,12 @@ pub fn is_meant_as_time(word: Str) -> Bool {
     and rest[2..].bytes.all(it => it is 'a'..='z' | 'A'..='Z')
 }
 
+// Whether the word is a time but for a slip, as 21:4 and 21.40 are.
+pub fn resembles_time(word: Str) -> Bool {
+  (hours, some(minutes)) = word.replace(".", ":").cut(':') else return false
+  hours.size <= 2 and hours.parse_digits(10) is not none and minutes.parse_digits(10) is not none
+}
+
 pub fn read_time(word: Str) -> WrittenTime? {
   (hours, some(minutes)) = word.cut(':') else return none
   if hours.size > 2 or minutes.size != 2 { return none }

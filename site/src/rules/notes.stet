@@ -5,6 +5,7 @@ import ./lines { line_at, runs_into_heading, split_heading, split_remark, with_l
 import ./mistakes { Problem, mistake }
 import ./nights {
   Keeping, is_made_of_figures, is_meant_as_time, may_have_year, read_date, read_time,
+  resembles_time,
 }
 import ./shorthand { Comparison, read_comparison }
 import ./timing { Timing }
@@ -83,14 +84,28 @@ fn is_designation(word: Str) -> Bool {
     and digits.bytes.all(it => it.is_digit())
 }
 
+fn leading_figures(words: [Str]) -> [Str] {
+  words[..words.find_where(word => not is_made_of_figures(word)) else words.size]
+}
+
+fn is_estimate(words: [Str]) -> Bool {
+  _ = read_comparison(words.join(" ")) catch _ { return false }
+  true
+}
+
+// Whether the words were meant as a note, even one that can't be used.
+fn is_meant_as_note(words: [Str]) -> Bool {
+  if words.any(is_meant_as_time) { return true }
+  figures = leading_figures(words)
+  figures.any(resembles_time) or is_estimate(words[figures.size..])
+}
+
 // Whether words that can't be read were plainly meant as a date or a note, and so not as a heading.
 // They begin with figures, which are all there is, or have a time among them or an estimate after.
 fn is_date_or_note(words: [Str]) -> Bool {
-  figures = words[..words.find_where(word => not is_made_of_figures(word)) else words.size]
+  figures = leading_figures(words)
   if not figures.any(word => word[0].is_digit()) or figures.any(is_designation) { return false }
-  if figures.size == words.size or figures.any(is_meant_as_time) { return true }
-  _ = read_comparison(words[figures.size..].join(" ")) catch _ { return false }
-  true
+  figures.size == words.size or figures.any(is_meant_as_time) or is_estimate(words[figures.size..])
 }
 
 fn advice(first_word: Str) -> Text {
@@ -103,7 +118,7 @@ fn advice(first_word: Str) -> Text {
 fn read_line(edit context: Context, content: Str, line: Int) -> Note? {
   (first_word, value) = split_heading(content)
   if Heading.from_name(first_word) is some(heading) {
-    context.read_heading(heading, value) catch e {
+    context.read_heading(heading, value, line) catch e {
       context.date = none  // It may have been “dates 2024-03-10”.
       fail e
     }
@@ -112,6 +127,7 @@ fn read_line(edit context: Context, content: Str, line: Int) -> Note? {
   }
 
   words = content.words().list()
+  context.is_below_note = context.is_below_note or is_meant_as_note(words)
   time_at = words.find_where(is_meant_as_time) else words.size
   if time_at > 0 {
     context.date = read_date(words[..time_at].join(" "))

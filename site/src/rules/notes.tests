@@ -111,6 +111,7 @@ const two_logs = """
   01:00 =A
   star Mira
   9 Apr 2024 02:00 =A
+  observer ABC
   clock UT-5
   dates calendar
   observer DEF
@@ -133,7 +134,7 @@ const two_logs = """
   """
 
 test "no slip that's listed as a problem gives a note another observer, star or time" {
-  number = each(1..=27)
+  number = each(1..=28)
   meant = read_logbook(two_logs)
   expect meant.notes.size == 6 and meant.problems.is_empty()
   misleading = slips_of(line_at(two_logs, number)).filter(slip => {
@@ -148,7 +149,7 @@ test "no slip that's listed as a problem gives a note another observer, star or 
 test "no two lines that are run together, and listed as a problem, mislead the notes below" {
   text =
     each(Text(two_logs), two_logs.replace("observer ", "Observer: ").replace("star ", "STAR:\t"))
-  number = each(1..27)
+  number = each(1..28)
   logbook = read_logbook(run_together(text, number, each("", " ")))
   if logbook.problems.any(it => it.line == number) {
     expect logbook.notes.filter(it => not read_logbook(text).notes.has(it)).map(it => it.line) == []
@@ -228,10 +229,11 @@ data Paste { observer: Name, hours: Hours?, states_dates: Bool, ending: Ending, 
 test "however logs are pasted, a note is its own observer's, on their clock" (pastes: List<Paste>) {
   var text = "", clocks = Map<Name, Text>(), meant = Map<Int, (Text, Text?)>()
   for it in pastes {
+    is_lost = text.ends_with("haze")
     text.add("observer {it.observer.name}\n")
     if it.hours is some(hours) {
       text.add("clock UT+{hours}\n")
-      clocks[it.observer] = "UT+{hours}"
+      if not is_lost { clocks[it.observer] = "UT+{hours}" }
     }
 
     if it.states_dates or it.hours is none { text.add("dates evening\n") }
@@ -252,4 +254,16 @@ test "a clock or a way of dating under any note costs just what a mistyped headi
   (stated, mistyped) =
     ("{above}{each("clock UT", "Dates: evening")}{below}", "{above}clck UT{below}")
   expect listed(stated) == listed(mistyped) and lines_refused(stated) == lines_refused(mistyped)
+}
+
+test "a clock or a way of dating can follow any line but a note" {
+  above = each("star Mira", "2024-03-09", "2024-02-30", "10.3.2024", "# 21:40 =A", "clock UT+3")
+  text = "{preamble}{above}\nclock UT\ndates calendar\nstar Mira\n2024-03-10 01:00 =A"
+  expect listed(text) == ["ABC Mira 2024-03-10 01:00"]
+}
+
+test "a clock that's refused leaves another observer with the one that they last stated" {
+  text = "{preamble}observer DEF\n21:40 =A # hazeobserver ABC\nclock UT\n"
+    + "observer ABC\nstar Mira\n2024-03-10 21:00 =A"
+  expect listed(text) == ["ABC Mira 2024-03-10 20:00"] and lines_refused(text) == [6, 7]
 }

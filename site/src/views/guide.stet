@@ -4,7 +4,10 @@ import widgets/dialog
 
 // The examples are in the order that a notebook would have them, and a test reads them as one.
 pub const heading_examples: List<(Str, Str)> = [
-  ("observer ABC", "Whose notes follow. Each observer needs the next three lines."),
+  (
+    "observer ABC",
+    "Whose notes follow. Each observer needs the next three lines. A clock or dates line is refused below a note, so to change your own, put another observer line above it.",
+  ),
   (
     "clock Europe/London",
     "The clock that they read. A place follows summer time. UT and UT-5 don't.",

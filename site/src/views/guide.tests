@@ -1,4 +1,4 @@
-import test_tabs
+import test_tabs { css }
 import ../helpers { magnitudes, open_with }
 
 test "the guide's own examples make a notebook with nothing to mend" with test_tabs {
@@ -9,6 +9,7 @@ test "the guide's own examples make a notebook with nothing to mend" with test_t
 
   tab.click("Guide")
   expect tab.is_visible("One estimate to a line")
+  expect tab.has_text(css("dialog"), "to change your own, put another observer line above it")
   tab.press("escape")
   expect not tab.is_visible("One estimate to a line")
 }
