@@ -129,3 +129,16 @@ test "a revision changes one star in the catalog" (magnitude: Charted) {
 test "a chart that's pasted onto the end of another's last line doesn't join it" {
   expect listed("chart R Leo\nA 5.6\nB 6.4 -> 6.5chart Mira\nD 12.0") == ["R Leo A 5.60 5.60"]
 }
+
+test "a whole number isn't a magnitude, and may be part of a variable's name" {
+  text = "chart R Leo\nA 6.0\n{each("M 31", "K 21")}\nB 3.0"
+  expect listed(text) == ["R Leo A 6.00 6.00"] and lines_refused(text) == [3, 4]
+  expect read_charts(text).problems[0].message.starts_with("A magnitude needs its point")
+}
+
+expect lines_refused("chart R Leo\nA 6.0\nK 12.0\nB 3.0") == []
+
+test "a revision needs its point too" {
+  text = "chart R Leo\nA 6.0\nK 12.0 -> 13\nB 3.0"
+  expect listed(text) == ["R Leo A 6.00 6.00", "R Leo B 3.00 3.00"] and lines_refused(text) == [3]
+}
