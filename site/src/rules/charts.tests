@@ -142,3 +142,20 @@ test "a revision needs its point too" {
   text = "chart R Leo\nA 6.0\nK 12.0 -> 13\nB 3.0"
   expect listed(text) == ["R Leo A 6.00 6.00", "R Leo B 3.00 3.00"] and lines_refused(text) == [3]
 }
+
+type Tenths = Int where -270 <= it <= 350
+
+fn with_point(tenths: Tenths) -> Text { (F64(tenths) / 10.0).to_fixed(1) }
+
+test "a star that loses any point is listed, and never read" (charted: Tenths, revised: Tenths?) {
+  var sound = "{each("K", "AB", "64", "χ")}{each(" ", "\t", " = ", ",")}{with_point(charted)}"
+  if revised is some(it) { sound.add("{each(" -> ", "→")}{with_point(it)}") }
+  expect lines_refused("chart R Leo\nA 6.0\n{sound}\nB 3.0") == []
+
+  // With no arrow, what's left may be a name, so the star below may be another chart's.
+  (first, last) = (sound.cut('.'), sound.cut_last('.'))
+  slip = each(first.0 + (first.1 else ""), last.0 + (last.1 else ""), sound.replace(".", ""))
+  text = "chart R Leo\nA 6.0\n{slip}\nB 3.0"
+  expect lines_refused(text) == if revised is none { [3, 4] } else { [3] }
+  expect read_charts(text).stars.map(it => it.line) == if revised is none { [2] } else { [2, 4] }
+}
