@@ -61,6 +61,9 @@ pub fn Charts.as_revised(self) -> Catalog {
 const heading_words: List<Text> = ["chart", "star"]
 const how_to_write = "Write a label and its magnitude, like B 6.4 or B 6.4 -> 6.55."
 
+const no_point =
+  "A magnitude needs its point, like B 6.0. If this is a name, put “chart” before it."
+
 fn magnitude_in(text: Str) -> Charted {
   read_magnitude(text.trim())
     else fail mistake("Write a magnitude with its point and up to two decimals, like 6.4.")
@@ -85,14 +88,25 @@ fn read_star(chart: Str, content: Str, line: Int) -> ChartStar {
   }
 }
 
+// A label and a whole number may be a star that has lost its point, or a name such as M 31.
+fn may_be_name(content: Str) -> Bool {
+  [label, number] = spaced(content).words().list() else return false
+  (is_label(label) or label.char_count() == 1) and number.to_int() is not none
+}
+
 // Whether the line is plainly meant as a comparison star, and so not as a heading. It has a number
-// with a point after its label, as in "B 6.456", or one letter and only short numbers, as in "B
-// 64". Either way, it doesn't run into a heading.
+// with a point after its label, as in "B 6.456", an arrow between numbers, as in "AB 6 -> 7", or
+// one letter and only short numbers, as in "B 6,4". It can't be a name, or run into a heading.
 fn is_meant_as_star(content: Str) -> Bool {
-  if heading_words.any(it => runs_into_heading(content, it)) { return false }
+  if may_be_name(content) or heading_words.any(it => runs_into_heading(content, it)) {
+    return false
+  }
+
   words = spaced(content).replace("->", " ").words().list().map(word => Text(word))
   label = words.first() else return false
   if words.get(1) is some(word) and word.has('.') and word.to_float() is not none { return true }
+  is_revision = words.size == 3 and spaced(content).contains("->")
+  if is_revision and words[1..].all(it => it.to_float() is not none) { return true }
   label.char_count() == 1 and words[1..].all(it => it.size <= 3 and it.to_int() is not none)
 }
 
@@ -121,6 +135,7 @@ fn Charts.read_line(edit self, edit heading: Heading, content: Str, line: Int) {
 
     // This may be a mistyped heading, and the stars under it mustn't join the chart above.
     heading = :unread(line)
+    if may_be_name(content) { fail mistake(no_point) }
     fail mistake("This isn't a heading like “chart R Leo”, or a star like B 6.4 or B 6.4 -> 6.55.")
   }
 

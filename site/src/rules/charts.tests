@@ -24,7 +24,7 @@ expect listed("chart R Leo\nA 5.6\nstar Mira\nA 3.0 → 3.1")
 
 expect lines_refused("A 5.6") == [1]
 expect lines_refused("chart\nA 5.6") == [1, 2]
-expect lines_refused("chart Mira\nA\nB 64\nV 6.4\nC 6.4 ->\nD 6,4\nE 7.0") == [2, 3, 4, 5, 6]
+expect lines_refused("chart Mira\nA\nB 64.0\nV 6.4\nC 6.4 ->\nD 6,4\nE 7.0") == [2, 3, 4, 5, 6]
 expect listed("chart Mira\nA 5.6\nA 5.9") == ["Mira A 5.60 5.60"]
 expect lines_refused("chart Mira\nA 5.6\nA 5.9") == [3]
 
@@ -41,6 +41,8 @@ test "a chart ends at any line that may be another's heading" {
     "chart=Mira",
     "V1500 Cyg",
     "V 1500",
+    "V 12",
+    "B 64",
     "30 Her",
     "3C 273",
     "HD 12345",
@@ -54,7 +56,7 @@ test "a chart ends at any line that may be another's heading" {
 }
 
 test "one bad star doesn't spoil the chart" {
-  slip = each("B", "B 64", "B 6,4", "B 6.456", "B 6.4 Tycho", "B1 6.4", "64 6.4->", "A 5.7")
+  slip = each("B", "B 64.0", "B 6,4", "B 6.456", "B 6.4 Tycho", "B1 6.4", "64 6.4->", "A 5.7")
   text = "chart Mira\nA 5.6\n{slip}\nD 12.0"
   expect listed(text) == ["Mira A 5.60 5.60", "Mira D 12.00 12.00"] and lines_refused(text) == [3]
 }

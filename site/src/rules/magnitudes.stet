@@ -66,4 +66,8 @@ pub fn mean(magnitudes: [Magnitude]) -> Magnitude {
   Magnitude.units(nearest(magnitudes.sum(each => each.units), magnitudes.size))
 }
 
-pub fn read_magnitude(text: Str) -> Charted? { Charted.of(try Magnitude.read(text)) }
+// It needs its point, since 21 may be a slip for 2.1.
+pub fn read_magnitude(text: Str) -> Charted? {
+  if not text.has('.') { return none }
+  Charted.of(try Magnitude.read(text))
+}

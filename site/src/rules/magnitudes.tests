@@ -14,4 +14,4 @@ expect Reading.fainter_than(11.0).text() == "<11.00"
 
 expect read_magnitude("6.4") == 6.4
 expect read_magnitude("-1.46") == -1.46
-expect read_magnitude(each("64", "6.425", "", "bright")) is none
+expect read_magnitude(each("64", "64.0", "21", "6.425", "", "bright")) is none

@@ -34,7 +34,7 @@ pub const note_examples: List<(Str, Str)> = [
 
 pub const chart_examples: List<(Str, Str)> = [
   ("chart R Leo", "The variable whose comparison stars follow."),
-  ("A 5.6", "A label, of letters or of digits, and its magnitude."),
+  ("A 5.6", "A label, of letters or of digits, and its magnitude, which needs its point."),
   ("B 6.4 -> 6.55", "A revision. The page uses the new magnitude, and shows what that changed."),
 ]
 

@@ -111,3 +111,11 @@ test "the working uses the revised star, and a trail joins the point to where it
   // Magnitude 7.50 is 239.2 pixels down, and 7.70 is 260.3.
   expect (tab.attribute(css(".trail"), "d") else "").ends_with(" 239.2 V260.3 ")
 }
+
+test "a field takes a whole number, and writes it into the chart with its point" {
+  tab = open_with()
+  tab.click(role(:tab, "Charts"))
+  revise(tab, "C", "9")
+  expect tab.value("Text of the charts") == small_charts.replace("C 8.0", "C 8.00 -> 9.00")
+  expect magnitudes(tab) == "6.58 6.50 8.00 6.50 <6.00 6.60 4.00"
+}
