@@ -1,6 +1,6 @@
 import json
-import test_tabs { css, open_tab }
-import ../helpers { click_dot, small_charts }
+import test_tabs { css, open_tab, role }
+import ../helpers { click_dot, open_with, small_charts }
 import ../rules/notebook { Notebook }
 
 with test_tabs
@@ -16,4 +16,29 @@ test "Edit line finds its line in a file whose lines end with CRLF" {
   tab.click("Edit line 8")
   for key in ["#", "l", "o", "w"] { tab.press(key) }
   expect tab.value("Text of the notes") == notes.replace("=B", "=B#low")
+}
+
+// The field shows each kind of line end as \n.
+table LineEnd | written: Str | shown: Str {
+  lf          | "\n"         | "\n"
+  crlf        | "\r\n"       | "\n"
+  doubled     | "\r\r\n"     | "\n\n"
+}
+
+test "the caret goes to the end of the line named, however the lines end, in both sheets" {
+  set_time_limit(120s)
+  (even, odd) = each((LineEnd.crlf, LineEnd.crlf), (LineEnd.lf, LineEnd.doubled))
+  (sheet, named) = (each("Notes", "Charts"), each(0, 3, 4))
+  var written = "", expected = ""
+  for at in 0..5 {
+    (line, end) = (if at == named { "?" } else { "# χ 🌙" }, if at % 2 == 0 { even } else { odd })
+    written.add("{line}{if at < 4 { end.written } else { "" }}")
+    expected.add("{line.replace("?", "?z")}{if at < 4 { end.shown } else { "" }}")
+  }
+
+  tab = open_with(notes: written, charts: written)
+  tab.click(role(:tab, "{sheet} 1 to mend"))
+  tab.click(css(".problems button"))
+  tab.press("z")
+  expect tab.value("Text of the {sheet.lower_ascii()}") == expected
 }
