@@ -2,6 +2,7 @@
 import browser
 import extra/code_view { CodeField, Mark }
 import ../attention
+import ../rules/lines { field_text_through }
 import ../rules/mistakes { Problem }
 import ../state { Sheet }
 
@@ -92,7 +93,6 @@ fn follow_caret() {
 
 pub fn edit_line(sheet: Sheet, line: Int) {
   if sheet == :notes { attention.reveal_line(line) } else { scroll_to_line(line) }
-  all = state.text_of(sheet).split('\n').list()
   Window.focus("editor")
-  Window.place_caret("editor", all[..line].join("\n"))
+  Window.place_caret("editor", field_text_through(state.text_of(sheet), line))
 }
