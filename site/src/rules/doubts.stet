@@ -1,6 +1,7 @@
 // Finds the rows that deserve a second look. A doubt is only advice, and never changes a row.
 import ./charts { Catalog }
 import ./magnitudes { Magnitude, mean }
+import ./notes { Note }
 import ./rows { Row, magnitude_of, reading_of }
 
 pub type Doubt =
@@ -11,6 +12,7 @@ pub type Doubt =
   | out_of_order(first: Text, second: Text)
   | in_daytime(line: Int)
   | repeated(line: Int, original: Int)
+  | backward(line: Int, above: Int)
 
 pub fn Doubt.text(self) -> Text {
   match self {
@@ -21,6 +23,8 @@ pub fn Doubt.text(self) -> Text {
     :out_of_order(first, second) => "{first} is written as the brighter star, but {second} is."
     :in_daytime(line) => "Line {line} falls in the daytime. Was it written on a 12-hour clock?"
     :repeated(line, original) => "Line {line} repeats line {original}. Was it pasted twice?"
+    :backward(line, above) =>
+      "Line {line} is earlier than line {above}. Is a date missing, or is the log kept by evening?"
   }
 }
 
@@ -54,7 +58,30 @@ fn stray(row: Row, before: [Row], after: [Row], tolerance: Magnitude) -> Doubt? 
   none
 }
 
-fn own_doubts(row: Row, catalog: Catalog, tolerance: Magnitude) -> List<Doubt> {
+// From the line of each note whose time goes backward to the line of the note above it.
+pub type Backsteps = Map<Int, Int>
+
+// Takes all the notes in the order that they were written, since the one above may be of any star.
+pub fn backsteps_in(notes: [Note]) -> Backsteps {
+  kept = notes.filter(note => not note.is_set_aside)
+  var backsteps = Backsteps()
+  for at in 1..kept.size {
+    (above, note) = (kept[at - 1], kept[at])
+    is_one_night = note.timing.date == above.timing.date and note.heading_line == above.heading_line
+    if is_one_night and note.timing.moment < above.timing.moment {
+      backsteps[note.line] = above.line
+    }
+  }
+
+  backsteps
+}
+
+fn own_doubts(
+  row: Row,
+  catalog: Catalog,
+  tolerance: Magnitude,
+  backsteps: Backsteps,
+) -> List<Doubt> {
   var doubts = List<Doubt>()
   magnitudes = row.sitting.notes.map(note => reading_of(note, catalog).magnitude()).sorted()
   spread = magnitudes[magnitudes.size - 1] - magnitudes[0]
@@ -64,6 +91,8 @@ fn own_doubts(row: Row, catalog: Catalog, tolerance: Magnitude) -> List<Doubt> {
     if note.timing.keeping == :evening and note.timing.wall.time.hour is 8..=13 {
       doubts.push(:in_daytime(note.line))
     }
+
+    if backsteps.get(note.line) is some(above) { doubts.push(:backward(note.line, above)) }
 
     :between(it) = note.comparison else continue
     doubt = Doubt.out_of_order(it.first, it.second)
@@ -91,7 +120,12 @@ fn repeats(row: Row, edit originals: Originals) -> List<Doubt> {
 }
 
 // Takes one variable's rows in order of time, and returns the doubts about each.
-pub fn doubts_about(rows: [Row], catalog: Catalog, tolerance: Magnitude) -> List<List<Doubt>> {
+pub fn doubts_about(
+  rows: [Row],
+  catalog: Catalog,
+  tolerance: Magnitude,
+  backsteps: Backsteps,
+) -> List<List<Doubt>> {
   measured = rows.filter(row => not row.is_limit())
   var all = List<List<Doubt>>(), passed = 0, originals = Originals()
   for row in rows {
@@ -101,7 +135,7 @@ pub fn doubts_about(rows: [Row], catalog: Catalog, tolerance: Magnitude) -> List
     near_before = before[before.partition_point(other => row.moment - other.moment > reach)..]
     near_after = after[..after.partition_point(other => other.moment - row.moment <= reach)]
 
-    var doubts = own_doubts(row, catalog, tolerance) + repeats(row, edit originals)
+    var doubts = own_doubts(row, catalog, tolerance, backsteps) + repeats(row, edit originals)
     if stray(row, near_before, near_after, tolerance) is some(doubt) { doubts.push(doubt) }
     all.push(doubts)
   }

@@ -21,6 +21,7 @@ pub data Context {
   date: WrittenDate? = none,
   // The last line that couldn't be read, and that may have been any heading.
   unread_line: Int? = none,
+  heading_line: Int = 0,
   // Whether a note, usable or not, has come since the last observer line.
   is_below_note: Bool = false,
 }
@@ -72,6 +73,7 @@ pub fn Context.read_heading(edit self, heading: Heading, value: Str, line: Int) 
   }
 
   @forget(heading)
+  @heading_line = line
   if heading == :observer { @is_below_note = false }
   if value.is_empty() { fail mistake("Something has to follow “{heading.name}”.") }
   if heading == :observer {

@@ -12,6 +12,8 @@ import ./timing { Timing }
 
 pub data Note {
   key line: Int,
+  // The line of the last heading above it.
+  heading_line: Int,
   observer: Text,
   star: Text,
   timing: Timing,
@@ -72,7 +74,8 @@ fn read_note(context: Context, words: [Str], line: Int) -> Note {
     Text(before_colon.trim())
   }
 
-  Note { line, observer, star, timing, comparison: read_comparison(after_colon else rest) }
+  comparison = read_comparison(after_colon else rest)
+  Note { line, heading_line: context.heading_line, observer, star, timing, comparison }
 }
 
 // Some variables are known by their place in the sky, such as 0214-03, 021403 or 2155-304.

@@ -1,6 +1,6 @@
 // Runs a notebook through every stage, and keeps what the page needs to show the working.
 import ./charts { Catalog, Charts, StarId, read_charts }
-import ./doubts { Doubt, doubts_about }
+import ./doubts { Backsteps, Doubt, backsteps_in, doubts_about }
 import ./magnitudes { Reading }
 import ./mistakes { Problem }
 import ./notebook { Notebook, Tolerance }
@@ -173,13 +173,14 @@ fn curve_of(
   revised: Catalog,
   window: Duration,
   tolerance: Tolerance,
+  backsteps: Backsteps,
 ) -> Curve {
   require window >= 0s
   claim result.star == star
   claim is_curve_of(result, notes, charted, revised, window)
 
   table = rows_of(notes, revised, window)
-  doubts = doubts_about(table, revised, tolerance)
+  doubts = doubts_about(table, revised, tolerance, backsteps)
   points = List.filled_by(table.size, at => point_of(table[at], charted, doubts[at]))
   proof flat_map_same(points, point => point.row.sitting.notes, table, row => row.sitting.notes)
   Curve { star, points, set_aside: crossed_points(notes, revised) }
@@ -192,6 +193,7 @@ fn curves_of(
   revised: Catalog,
   window: Duration,
   tolerance: Tolerance,
+  backsteps: Backsteps,
 ) -> List<Curve> {
   require window >= 0s
   proved require variables.all_distinct(name => name)
@@ -206,7 +208,7 @@ fn curves_of(
 
     own = by_star.get(star) else []
     prove identical(own, notes.filter(note => note.star == star))
-    curves.push(curve_of(star, own, charted, revised, window, tolerance))
+    curves.push(curve_of(star, own, charted, revised, window, tolerance, backsteps))
   }
 
   proof the_curves_share_out_the_notes(curves, notes, revised)
@@ -233,6 +235,7 @@ pub fn reduce(notebook: Notebook) -> Reduction {
     revised,
     1m * notebook.window_minutes,
     notebook.tolerance,
+    backsteps_in(logbook.notes),
   )
   Reduction { charts, charted, revised, dated: logbook.notes.size, problems, curves }
 }

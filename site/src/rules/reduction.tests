@@ -89,3 +89,36 @@ test "an observer changes their own clock under a new observer line" {
   expect moved.rows() == ["ABC R Leo 6.00 2024-03-09 21:40", "ABC R Leo 7.00 2024-03-10 19:00"]
   expect moved.lines_listed() == []
 }
+
+fn Reduction.flags(self) -> List<List<Doubt>> {
+  @curves.flat_map(curve => curve.points.map(it => it.doubts))
+}
+
+const calendar_log = r_leo_log.replace("evening", "calendar")
+
+test "a time that goes backward flags its own row, and changes none" {
+  found = reduced(["2024-03-09", "23:50 =A", "00:05 =A"], headings: calendar_log)
+  expect found.rows() == ["ABC R Leo 6.00 2024-03-09 00:05", "ABC R Leo 6.00 2024-03-09 23:50"]
+  expect found.flags() == [[:backward(7, 6)], []]
+}
+
+test "a time doesn't go backward from above a heading, or from a note that's set aside" {
+  above = each("23:50 =A\nstar Mira", "23:50 =A\nstar R Leo", "x 23:50 =A")
+  found = reduced(["2024-03-09", above, "00:05 =A"], headings: calendar_log)
+  expect found.rows().any(it => it.ends_with("00:05")) and found.flags().all(it => it.is_empty())
+}
+
+expect reduced(["2024-03-09", "23:50 =A", "00:05 =A"]).flags() == [[]]
+
+test "a time can go backward from a note that's in no row, or past a line that can't be read" {
+  above = each("23:00 =Z\n", "23:00 Nova: =A\n", "23:00 =Z\n23:70 =A", "23:00 =Z\n9 Mar 2024")
+  expect reduced(["2024-03-09", above, "22:00 =A"]).flags() == [[:backward(8, 6)]]
+}
+
+test "it's the moment that goes backward, and not the clock" {
+  london = r_leo_log.replace("UT", "Europe/London")
+  expect reduced(["2024-10-26 01:50 first =A", "01:10 second =A"], headings: london).flags()
+    == [[], []]
+  expect reduced(["2024-10-26 01:10 second =A", "01:50 first =A"], headings: london).flags()
+    == [[:backward(6, 5)], []]
+}

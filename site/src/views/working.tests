@@ -67,3 +67,14 @@ test "the notebook scrolls to a note that's far down" {
   wait(100ms)
   expect 100.0 < tab.bounding_box(css(".code-line[data-line='257']")).y < 700.0
 }
+
+test "a time that goes backward is listed to check, with both lines" {
+  tab = open_with(
+    notes: "observer ABC\nclock UT\ndates calendar\nstar R Leo\n2024-03-09\n23:50 =A\n00:05 =B"
+  )
+  flag = "Line 7 is earlier than line 6. Is a date missing, or is the log kept by evening?"
+  expect tab.texts(css(".checks li")) == ["R Leo 7.00 {flag} Line 7 · ABC · 9 Mar 2024 00:05 UT"]
+  expect magnitudes(tab) == "7.00 6.00" and tab.texts(css(".magnitude:has(.flag)")) == ["7.00"]
+  tab.click(css(".checks button"))
+  expect tab.texts(css(".doubt-text")) == [flag]
+}
