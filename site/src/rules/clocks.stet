@@ -27,6 +27,8 @@ pub fn read_clock(name: Str) -> Zone? {
   Zone.from_changes(zone.Offset { seconds: (try read_offset(offset)) * 60, name }, [])
 }
 
+pub fn is_gmt(name: Str) -> Bool { name.replace(" ", "").upper_ascii().contains("GMT") }
+
 // The years for which the library's time zones have claims.
 pub spec fn is_covered(wall: LocalTime) -> Bool { 0 < wall.date.year < 9999 }
 

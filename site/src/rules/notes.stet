@@ -32,6 +32,9 @@ const no_clock = "Say which clock the observer used, with a line such as “cloc
 const no_keeping = "Say how the nights are dated, with “dates evening” or “dates calendar”."
 const no_star = "Name the variable, with a line such as “star R Leo” below the observer's."
 
+const old_gmt =
+  "Before 1925, astronomers' GMT began at noon. Write UT if the hours count from midnight."
+
 fn timing_of(context: Context, habits: Habits, time: Str, pass: Pass?) -> Timing {
   written = read_time(time) else fail mistake("Write the time on a 24-hour clock, like 21:40.")
   night = context.date else fail mistake(no_date)
@@ -172,6 +175,7 @@ spec fn keep_their_clocks(notes: [Note], lines: [Str]) -> Bool {
 
 pub fn read_logbook(text: Str) -> Logbook {
   claim keep_their_clocks(result.notes, text.split('\n').list())
+  claim every note in result.notes { not note.timing.is_old_gmt() }
 
   var logbook = Logbook {}, context = Context {}
   for index, written in text.split('\n').list() {
@@ -187,7 +191,10 @@ pub fn read_logbook(text: Str) -> Logbook {
       continue
     }
 
-    if found is some(note) {
+    if found is some(note) and note.timing.is_old_gmt() {
+      // The line itself was read, so it costs nothing below it.
+      logbook.problems.push(Problem { line: index + 1, message: old_gmt })
+    } else if found is some(note) {
       logbook.notes.push(Note { ..note, remark, is_set_aside: crossed is not none })
     } else if crossed is not none {
       logbook.problems.push(Problem {

@@ -267,3 +267,16 @@ test "a clock that's refused leaves another observer with the one that they last
     + "observer ABC\nstar Mira\n2024-03-10 21:00 =A"
   expect listed(text) == ["ABC Mira 2024-03-10 20:00"] and lines_refused(text) == [6, 7]
 }
+
+test "an old note is listed however GMT is written, and costs no other note" {
+  clock = each("GMT", "gmt", "GMT+1", "GMT - 5:30", "G M T", "Etc/GMT", "Etc/GMT+5")
+  first = each("23:00 =A", "x 23:00 =A", "23:00 V1500 Cyg: =A", "23:00 Pole star : =A")
+  text = "{preamble}clock {clock}\n{each("1924-12-31", "1924-12-31/01", "1890-01-01")}\n"
+    + "{first}\n01:00 =A\n1925-01-01 12:00 =A"
+  logbook = read_logbook(text)
+  expect logbook.problems.map(it => (it.line, it.message)) == [(7, old_gmt), (8, old_gmt)]
+  expect logbook.notes.map(it => it.line) == [9]
+}
+
+expect lines_refused("{preamble}clock {each("UTC", "UT+1", "Europe/London")}\n1924-12-31 23:00 =A")
+  == []

@@ -122,3 +122,13 @@ test "it's the moment that goes backward, and not the clock" {
   expect reduced(["2024-10-26 01:10 second =A", "01:50 first =A"], headings: london).flags()
     == [[:backward(6, 5)], []]
 }
+
+test "GMT is refused before 1925, and UT isn't" {
+  lines = ["1924-12-31 01:00 =A", "1925-01-01 21:00 =B"]
+  found = reduced(lines, headings: r_leo_log.replace("UT", "GMT"))
+  expect found.rows() == ["ABC R Leo 7.00 1925-01-01 21:00"] and found.lines_listed() == [5]
+  expect found.problems[0].message
+    == "Before 1925, astronomers' GMT began at noon. Write UT if the hours count from midnight."
+  expect reduced(lines).rows()
+    == ["ABC R Leo 6.00 1925-01-01 01:00", "ABC R Leo 7.00 1925-01-01 21:00"]
+}

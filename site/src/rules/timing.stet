@@ -1,6 +1,6 @@
 // Each step from the time that was written to the moment that it means, for the page to show.
 import zone { LocalTime }
-import ./clocks { Pass, is_covered, is_the_one_meant, moment_of }
+import ./clocks { Pass, is_covered, is_gmt, is_the_one_meant, moment_of }
 import ./headings { LogClock }
 import ./nights { Keeping, LogDate, WrittenTime, minutes_into, wall_time }
 
@@ -44,3 +44,6 @@ pub fn Timing.new(
     moment: moment_of(wall, clock.zone, pass),
   }
 }
+
+// Until 1925, astronomers' GMT began at noon, so such a time may be twelve hours out.
+pub fn Timing.is_old_gmt(self) -> Bool { @date.year < 1925 and is_gmt(@clock) }
