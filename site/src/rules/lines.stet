@@ -30,6 +30,14 @@ pub fn runs_into_heading(content: Str, heading: Str) -> Bool {
   rest.contains("{heading} ") or rest.contains("{heading}: ")
 }
 
+// It's in "star:Mira" and in "hazestar", but not in "starry".
+pub fn has_heading_word(content: Str, heading: Str) -> Bool {
+  content.lower_ascii()
+    .split_text(heading)
+    .list()[1..]
+    .any(after => after.bytes.first() is not some('a'..='z'))
+}
+
 pub fn line_at(text: Str, number: Int) -> Text {
   Text(text.split('\n').list().get(number - 1) else "")
 }

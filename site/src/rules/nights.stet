@@ -70,6 +70,15 @@ pub fn read_time(word: Str) -> WrittenTime? {
   WrittenTime.of((try hours.parse_digits(10)) * 60 + minute)
 }
 
+// Whether the text would be a time if it had a colon, as 21.00, 21h00 and 2100 would.
+pub fn lacks_only_its_colon(text: Str) -> Bool {
+  if text.size < 3 { return false }
+  before = text.first_bytes(text.size - 2)
+  ["", ".", ",", ";", "-", "h", " "].any(mark => {
+    read_time("{before.trim_suffix(mark)}:{text[before.size..]}") is not none
+  })
+}
+
 // A date such as 2024-03-09/10 names a whole night, however the rest of the log is kept.
 pub data WrittenDate { date: LogDate, is_double: Bool = false }
 
@@ -115,4 +124,17 @@ pub fn read_date(text: Str) -> WrittenDate? {
   } else {
     date_of(last, try read_month(month), first)
   }
+}
+
+// A date has at most three numbers, if 09/10 counts as one, and it ends where one of them does.
+pub fn begins_with_date(text: Str) -> Bool {
+  var numbers = 0
+  for at, byte in text.bytes {
+    if not byte.is_digit() or text.bytes.get(at + 1) is some('0'..='9' | '/') { continue }
+    if read_date(text[..at + 1]) is not none { return true }
+    numbers += 1
+    if numbers == 3 { break }
+  }
+
+  false
 }

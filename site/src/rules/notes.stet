@@ -1,11 +1,13 @@
 // Reads observers' logs. Each line is a heading, a date, a note or a problem, and none is skipped.
 import ./clocks { Pass, is_covered, is_the_one_meant }
 import ./headings { Context, Habits, Heading }
-import ./lines { line_at, runs_into_heading, split_heading, split_remark, with_line }
+import ./lines {
+  has_heading_word, line_at, runs_into_heading, split_heading, split_remark, with_line,
+}
 import ./mistakes { Problem, mistake }
 import ./nights {
-  Keeping, is_made_of_figures, is_meant_as_time, may_have_year, read_date, read_time,
-  resembles_time,
+  Keeping, begins_with_date, is_made_of_figures, is_meant_as_time, lacks_only_its_colon,
+  may_have_year, read_date, read_time, resembles_time,
 }
 import ./shorthand { Comparison, read_comparison }
 import ./timing { Timing }
@@ -48,7 +50,15 @@ fn timing_of(context: Context, habits: Habits, time: Str, pass: Pass?) -> Timing
   Timing(night.date, written, keeping, clock, pass)
 }
 
-// The words are a time, perhaps "first" or "second", perhaps "R Leo:", and then the estimate.
+// After a note's time come perhaps "first" or "second", perhaps "R Leo:", and then the estimate.
+fn star_and_estimate(words: [Str]) -> (Text?, Text) {
+  has_pass = Pass.from_name(words.first() else "") is not none
+  rest = words[Int(has_pass)..].join(" ")
+  (star, some(estimate)) = rest.cut(':') else return (none, rest)
+  (Text(star.trim()), Text(estimate))
+}
+
+// The words begin with the time.
 fn read_note(context: Context, words: [Str], line: Int) -> Note {
   spec written_pass = Pass.from_name(words.get(1) else "")
   claim if succeeds { result.line == line and result.observer == context.observer }
@@ -69,15 +79,9 @@ fn read_note(context: Context, words: [Str], line: Int) -> Note {
   pass = Pass.from_name(words.get(1) else "")
   timing = timing_of(context, context.habits.get(observer) else Habits {}, words[0], pass)
 
-  rest = words[if pass is none { 1 } else { 2 }..].join(" ")
-  (before_colon, after_colon) = rest.cut(':')
-  star = if after_colon is none {
-    context.star else fail mistake(no_star)
-  } else {
-    Text(before_colon.trim())
-  }
-
-  comparison = read_comparison(after_colon else rest)
+  (named, estimate) = star_and_estimate(words[1..])
+  star = named else context.star else fail mistake(no_star)
+  comparison = read_comparison(estimate)
   Note { line, heading_line: context.heading_line, observer, star, timing, comparison }
 }
 
@@ -94,16 +98,28 @@ fn leading_figures(words: [Str]) -> [Str] {
   words[..words.find_where(word => not is_made_of_figures(word)) else words.size]
 }
 
-fn is_estimate(words: [Str]) -> Bool {
-  _ = read_comparison(words.join(" ")) catch _ { return false }
+fn is_estimate(text: Str) -> Bool {
+  _ = read_comparison(text) catch _ { return false }
   true
+}
+
+// Whether the words would be a sound note if their time had a colon. It may be two words, as 21 00.
+fn is_note_without_colon(words: [Str]) -> Bool {
+  [1, 2].any(
+    size => size < words.size
+      and lacks_only_its_colon(words[..size].join(" "))
+      and is_estimate(star_and_estimate(words[size..]).1)
+  )
 }
 
 // Whether the words were meant as a note, even one that can't be used.
 fn is_meant_as_note(words: [Str]) -> Bool {
   if words.any(is_meant_as_time) { return true }
   figures = leading_figures(words)
-  figures.any(resembles_time) or is_estimate(words[figures.size..])
+  rest = words[figures.size..]
+  figures.any(resembles_time)
+    or is_estimate(star_and_estimate(rest).1)
+    or is_note_without_colon(rest)
 }
 
 // Whether words that can't be read were plainly meant as a date or a note, and so not as a heading.
@@ -111,7 +127,20 @@ fn is_meant_as_note(words: [Str]) -> Bool {
 fn is_date_or_note(words: [Str]) -> Bool {
   figures = leading_figures(words)
   if not figures.any(word => word[0].is_digit()) or figures.any(is_designation) { return false }
-  figures.size == words.size or figures.any(is_meant_as_time) or is_estimate(words[figures.size..])
+  figures.size == words.size
+    or figures.any(is_meant_as_time)
+    or is_estimate(words[figures.size..].join(" "))
+}
+
+// Whether a line that can't be read belongs to one night, as "2021-04-01 cloudy" does, and so costs
+// only the rest of that night.
+fn is_about_one_night(content: Str, words: [Str]) -> Bool {
+  if is_date_or_note(words) { return true }
+  if is_designation(words[0]) or Heading.all.any(it => has_heading_word(content, it.name)) {
+    return false
+  }
+
+  begins_with_date(content) or is_note_without_colon(words)
 }
 
 fn advice(first_word: Str) -> Text {
@@ -138,7 +167,7 @@ fn read_line(edit context: Context, content: Str, line: Int) -> Note? {
   if time_at > 0 {
     context.date = read_date(words[..time_at].join(" "))
     if context.date is none {
-      if not is_date_or_note(words) { context.forget_every_heading(line) }
+      if not is_about_one_night(content, words) { context.forget_every_heading(line) }
       fail mistake(advice(first_word))
     }
   }

@@ -215,6 +215,8 @@ table Ending   | text: Str {
   bad_time     | "21:70 =A"
   short_time   | "21:4"
   pointed_time | "21.40 Mira: =A"
+  french_time  | "2024-03-09 21h40 =A"
+  named_only   | "2024-03-09 Mira: =A"
   no_colon     | "2140 =A"
   no_time      | "2024-03-09 =A"
   bad_date     | "2024-02-30 21:40 =A"
@@ -257,7 +259,15 @@ test "a clock or a way of dating under any note costs just what a mistyped headi
 }
 
 test "a clock or a way of dating can follow any line but a note" {
-  above = each("star Mira", "2024-03-09", "2024-02-30", "10.3.2024", "# 21:40 =A", "clock UT+3")
+  above = each(
+    "star Mira",
+    "2024-03-09",
+    "2024-02-30",
+    "10.3.2024",
+    "2024-03-09 cloudy",
+    "# 21:40 =A",
+    "clock UT+3",
+  )
   text = "{preamble}{above}\nclock UT\ndates calendar\nstar Mira\n2024-03-10 01:00 =A"
   expect listed(text) == ["ABC Mira 2024-03-10 01:00"]
 }
@@ -280,3 +290,54 @@ test "an old note is listed however GMT is written, and costs no other note" {
 
 expect lines_refused("{preamble}clock {each("UTC", "UT+1", "Europe/London")}\n1924-12-31 23:00 =A")
   == []
+
+// Line 6 is the one given. Line 7 is the rest of its night, and line 8 is another night.
+fn refused_around(line: Str) -> List<Int> {
+  lines_refused("{preamble}2024-03-09 21:40 =A\n{line}\n22:00 =A\n2024-03-11 21:40 =A")
+}
+
+test "a line that begins with a whole date costs only the rest of its night" {
+  date = each("2024-03-10", "2024-03-10/11", "2024 Mar 10", "10 March 2024", "10/11-Mar-2024")
+  weather = each("cloudy", "no stars", "starry, 5°", "fog until 23:00", "Mira 21:00 =A", "☁")
+  expect refused_around("{each("", "x ")}{date}{each(" ", ": ", ",", "—")}{weather}") == [6, 7]
+}
+
+test "a note whose time lacks its colon costs only the rest of its night" {
+  time = "{each("9", "21", "25")}{each(".", "", ",", ";", "h", " ", "-")}05"
+  rest = each("Mira: A1V1B", "=A", "second R CrB: <E", "V1500 Cyg: B+2")
+  expect refused_around("{each("", "x ", "2024-03-10 ")}{time} {rest}") == [6, 7]
+}
+
+test "such a line still ends the log if it has a heading's word" {
+  word = each("observer", "Clock", "DATES", "star")
+  start = each("2024-03-10 ", "2024-03-10 haze", "2024-03-10")
+  expect refused_around("{start}{word}{each(" Mira", ": Mira", ":Mira", "=Mira", "")}") == [6, 7, 8]
+  expect refused_around("21.00 {word}{each(" Mira", "")}: =A") == [6, 7, 8]
+}
+
+test "so does a line with less than a whole date, or with more wrong than its colon" {
+  line = each(
+    "2024-02-30 cloudy",
+    "2024-03 cloudy",
+    "2024-03-101 cloudy",
+    "2024-03-10/12 cloudy",
+    "cloudy 2024-03-10",
+    "2024-03 30 Her",
+    "21.00 cloudy",
+    "21.70 Mira: =A",
+    "21.0 Mira: =A",
+    "21.00 Mira: A 2 V",
+    "3C48 =A",
+    "é1 Mira: =A",
+  )
+  expect refused_around(line) == [6, 7, 8]
+}
+
+expect refused_around(each("21:4", "21:4 =A")) == [6, 7]
+
+test "any line at all is read without a panic, and the note below it is used or listed" (
+  line: Text,
+) {
+  logbook = read_logbook("{preamble}2024-03-09\n{line.replace("\n", " ")}\n22:00 =A")
+  expect logbook.notes.count(it => it.line == 7) + logbook.problems.count(it => it.line == 7) == 1
+}

@@ -132,3 +132,14 @@ test "GMT is refused before 1925, and UT isn't" {
   expect reduced(lines).rows()
     == ["ABC R Leo 6.00 1925-01-01 01:00", "ABC R Leo 7.00 1925-01-01 21:00"]
 }
+
+test "a weather line costs the rest of its night, unless it has a heading's word" {
+  line = each("2024-03-10 cloudy", "21.00 Mira: A1V1B")
+  found = reduced(["2024-03-09 21:40 =A", line, "21:00 =A", "2024-03-11 21:00 =B"])
+  expect found.rows() == ["ABC R Leo 6.00 2024-03-09 21:40", "ABC R Leo 7.00 2024-03-11 21:00"]
+  expect found.lines_listed() == [6, 7]
+
+  ended =
+    reduced(["2024-03-09 21:40 =A", "2024-03-10 star Mira", "21:00 =A", "2024-03-11 21:00 =B"])
+  expect ended.rows() == ["ABC R Leo 6.00 2024-03-09 21:40"] and ended.lines_listed() == [6, 7, 8]
+}
