@@ -5,6 +5,7 @@ import widgets/toasts
 import widgets/tooltips
 import ./attention
 import ./views/checks { Checks }
+import ./views/damage { Damage }
 import ./views/desk { Desk }
 import ./views/guide { Guide }
 import ./views/sequence { Sequence }
@@ -58,6 +59,7 @@ view Page() {
 // In a narrow window there's one column, with the notebook between the curve and the long table.
 view Results(has_desk: Bool) {
   <div class="results">
+    <Damage/>
     <Stages/>
     <Sky/>
     <div class="bench">

@@ -16,7 +16,9 @@ const typing_pause = 2s
 // typing.
 const long_notes = 30_000
 
-live store = storage.slot("notebook", sample, on.outside_change: forget_history())
+pub const notebook_key = "notebook"
+
+live store = storage.slot(notebook_key, sample, on.outside_change: forget_history())
 var history = undo.History<Notebook>.new(max_steps: 100)
 var typing: (Text, Moment)? = none
 
@@ -27,6 +29,7 @@ pub live current = @store.value
 live shown = @held else @current
 pub live reduced = reduce(@shown)
 pub live catalog = @reduced.revised
+pub live is_unreadable = @store.is_unreadable
 pub live can_undo = @history.can_undo()
 pub live can_redo = @history.can_redo()
 
@@ -112,6 +115,13 @@ pub fn redo_step() {
   var later = copy @current
   if @history.redo(edit later) { @store.set(later) }
   @typing = none
+}
+
+// The slot won't save over a text that it can't read unless there's room to copy that.
+pub fn save_over_unreadable() {
+  showing = copy @current
+  _ = Storage.set(:local, notebook_key, none)
+  @store.set(showing)
 }
 
 // Undo would otherwise erase what another tab has done.
