@@ -24,7 +24,7 @@ pub fn Doubt.text(self) -> Text {
     :in_daytime(line) => "Line {line} falls in the daytime. Was it written on a 12-hour clock?"
     :repeated(line, original) => "Line {line} repeats line {original}. Was it pasted twice?"
     :backward(line, above) =>
-      "Line {line} is earlier than line {above}. Is a date missing, or is the log kept by evening?"
+      "Line {line} is earlier than line {above}. Was it made on a later date?"
   }
 }
 

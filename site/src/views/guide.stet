@@ -28,8 +28,8 @@ pub const note_examples: List<(Str, Str)> = [
   ("22:10 V = B", "As bright as B."),
   ("23:00 A+2 # haze", "Two tenths of a magnitude fainter than A. A remark follows #."),
   ("25:30 <B", "Fainter than B. It stays a limit. 25:30 is 01:30 the next morning."),
-  ("23:15 R CrB: A-1", "Another variable, for this line only."),
-  ("x 23:30 V = A", "Set aside. It's drawn as a cross, and isn't submitted."),
+  ("02:15 R CrB: A-1", "Another variable, for this line only."),
+  ("x 02:30 V = A", "Set aside. It's drawn as a cross, and isn't submitted."),
 ]
 
 pub const chart_examples: List<(Str, Str)> = [

@@ -6,6 +6,7 @@ test "the guide's own examples make a notebook with nothing to mend" with test_t
   charts = chart_examples.map(it => it.0).join("\n") + "\nchart R CrB\nA 6.0"
   tab = open_with(notes: notes, charts: charts)
   expect magnitudes(tab) == "5.98 6.55 5.80 <6.55 5.90" and not tab.screen().contains("to mend")
+  expect tab.is_visible("Nothing looks out of place")
 
   tab.click("Guide")
   expect tab.is_visible("One estimate to a line")

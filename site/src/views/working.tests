@@ -72,7 +72,7 @@ test "a time that goes backward is listed to check, with both lines" {
   tab = open_with(
     notes: "observer ABC\nclock UT\ndates calendar\nstar R Leo\n2024-03-09\n23:50 =A\n00:05 =B"
   )
-  flag = "Line 7 is earlier than line 6. Is a date missing, or is the log kept by evening?"
+  flag = "Line 7 is earlier than line 6. Was it made on a later date?"
   expect tab.texts(css(".checks li")) == ["R Leo 7.00 {flag} Line 7 · ABC · 9 Mar 2024 00:05 UT"]
   expect magnitudes(tab) == "7.00 6.00" and tab.texts(css(".magnitude:has(.flag)")) == ["7.00"]
   tab.click(css(".checks button"))
