@@ -17,7 +17,9 @@ task follow_notebook {
   look_again()
 }
 
-fn keys_of_copies() -> List<Text> { Storage.keys(:local).filter(it => it.starts_with(unread_key)) }
+fn keys_of_copies() -> List<Text> {
+  Storage.keys(:local).filter(it => it.starts_with(unread_key))
+}
 
 // The damaged text, while nothing has been saved over it.
 fn in_the_slot() -> Text? {

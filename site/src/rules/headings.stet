@@ -31,6 +31,14 @@ const no_observer = "Say whose notes these are, with a line such as “observer 
 const late_habit = "Put an “observer” line above this, even if it's the same observer, "
   + "since the notes before it may be someone else's."
 
+// The name of the clock that a note would be read with.
+pub spec fn Context.clock(self) -> Text? { (try (try @habits.get(try @observer)).clock).name }
+
+// Until the next observer line, a note is read with this clock or not at all.
+pub spec fn Context.is_bound_to(self, clock: Text?) -> Bool {
+  @is_below_note and (@clock() is none or @clock() == clock)
+}
+
 pub fn Context.known_observer(self) -> Text {
   if @observer is some(name) { return name }
   fail if @unread_line is some(line) { below_unread_line(line) } else { mistake(no_observer) }
@@ -61,11 +69,15 @@ fn Context.forget(edit self, heading: Heading) {
 
 // Nothing tells a mistyped heading from a stray remark, or says which heading it was meant to be.
 pub fn Context.forget_every_heading(edit self, unread_line: Int) {
+  claim @observer is none and @is_below_note == old @is_below_note
+
   for heading in [Heading.clock, :dates, :star, :observer] { @forget(heading) }
   @unread_line = unread_line
 }
 
 pub fn Context.read_heading(edit self, heading: Heading, value: Str, line: Int) {
+  claim if old @is_below_note and heading != :observer { @is_bound_to(old @clock()) }
+
   // This may be the start of another log, whose observer line was lost in a remark.
   if heading is :clock | :dates and @is_below_note {
     @forget_every_heading(@unread_line else line)

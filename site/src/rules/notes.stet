@@ -63,6 +63,7 @@ fn read_note(context: Context, words: [Str], line: Int) -> Note {
   spec written_pass = Pass.from_name(words.get(1) else "")
   claim if succeeds { result.line == line and result.observer == context.observer }
   claim if succeeds { result.timing.written == read_time(words[0]) }
+  claim if succeeds { context.clock() == result.timing.clock }
 
   // It's dated by the night above it, and by its own observer's clock and way of dating.
   claim if succeeds {
@@ -148,9 +149,24 @@ fn advice(first_word: Str) -> Text {
   "Did you mean “{meant.name}”? For a remark, begin the line with #."
 }
 
+spec fn heading_of(content: Str) -> Heading? { Heading.from_name(split_heading(content).0) }
+
+spec fn has_time(content: Str) -> Bool {
+  heading_of(content) is none and content.words().list().any(is_meant_as_time)
+}
+
 // Returns the line's note, if it has one. A date holds until the next, even on a note's own line.
 // A line that can't be read ends whatever it may have been meant to replace.
 fn read_line(edit context: Context, content: Str, line: Int) -> Note? {
+  claim if (old context).is_below_note and heading_of(content) != :observer {
+    context.is_bound_to((old context).clock())
+  }
+
+  claim if succeeds { (result is not none) == has_time(content) }
+  claim if succeeds and result is some(note) {
+    note.line == line and context.is_below_note and context.clock() == note.timing.clock
+  }
+
   (first_word, value) = split_heading(content)
   if Heading.from_name(first_word) is some(heading) {
     context.read_heading(heading, value, line) catch e {
@@ -186,10 +202,13 @@ fn without_cross(content: Str) -> Str? {
   if first is "x" | "X" { rest } else { none }
 }
 
-spec fn is_observer_line(written: Str) -> Bool {
+// For the claims: the line without its remark or its x.
+fn content_of(written: Str) -> Text {
   content = split_remark(written).0
-  Heading.from_name(split_heading(without_cross(content) else content).0) == :observer
+  Text(without_cross(content) else content)
 }
+
+spec fn is_observer_line(written: Str) -> Bool { heading_of(content_of(written)) == :observer }
 
 // All the notes under one observer line are read with the same clock.
 spec fn keep_their_clocks(notes: [Note], lines: [Str]) -> Bool {
@@ -202,12 +221,33 @@ spec fn keep_their_clocks(notes: [Note], lines: [Str]) -> Bool {
   }
 }
 
+// Each line with a time in it, unless it's a heading, is a note or is listed.
+spec fn skips_no_note(logbook: Logbook, lines: [Str]) -> Bool {
+  every at, written in lines {
+    not has_time(content_of(written))
+      or logbook.notes.any(it => it.line == at + 1)
+      or logbook.problems.any(it => it.line == at + 1)
+  }
+}
+
 pub fn read_logbook(text: Str) -> Logbook {
-  claim keep_their_clocks(result.notes, text.split('\n').list())
+  spec lines = text.split('\n').list()
+  claim keep_their_clocks(result.notes, lines)
+  claim skips_no_note(result, lines)
   claim every note in result.notes { not note.timing.is_old_gmt() }
 
   var logbook = Logbook {}, context = Context {}
+  spec var observer_at = -1  // The index of the last observer line.
   for index, written in text.split('\n').list() {
+    invariant keep_their_clocks(logbook.notes, lines) and skips_no_note(logbook, lines[..index])
+    invariant observer_at == -1
+      or (0 <= observer_at < index and is_observer_line(lines[observer_at]))
+    invariant every note in logbook.notes {
+      1 <= note.line <= index
+        and (note.line <= observer_at or context.is_bound_to(note.timing.clock))
+    }
+
+    spec observer_at = if is_observer_line(written) { index } else { observer_at }
     (content, remark) = split_remark(written)
     if content.is_empty() { continue }
     crossed = without_cross(content)
