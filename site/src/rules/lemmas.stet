@@ -14,7 +14,9 @@ pub proof fn parts_reordered<T: Exact, U: Exact>(a: [T], b: [T], items: fn(T) ->
     a.flat_map(items).count_of(item) == b.flat_map(items).count_of(item)
   } by {
     count_by_parts(a, items, item)
-    count_by_parts(b, items, item)
+    count_by_parts(b, items, item)  // Each side's count is the sum of its parts' counts.
+
+    // Those sums have the same terms, in another order.
     permutation_sum(a, b, part => items(part).count_of(item))
   }
 }
