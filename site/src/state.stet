@@ -94,7 +94,7 @@ pub fn set_aside(line: Int, is_set_aside: Bool) {
 
 pub fn revise(id: StarId, magnitude: Charted) {
   revised = with_revision(@current.charts, id, magnitude)
-  type_in("{id.chart} {id.label}", Notebook { ..@current, charts: revised })
+  type_in("{id.chart} {id.edition} {id.label}", Notebook { ..@current, charts: revised })
 }
 
 pub fn take_back_revision(id: StarId) {

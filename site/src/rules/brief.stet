@@ -18,7 +18,7 @@ part proofs/brief
 spec fn keeps_limits(entry: Entry, row: Row, catalog: Catalog) -> Bool {
   every note in row.sitting.notes {
     if note.comparison is :fainter_than(label) {
-      limit = catalog.get(StarId { chart: note.star, label }) else 0
+      limit = catalog.get(StarId { chart: note.star, edition: note.edition, label }) else 0
       row.sitting.notes.size == 1
         and entry.kind == :limit
         and spells(entry.magnitude, :fainter_than(limit))

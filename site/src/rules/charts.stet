@@ -1,12 +1,12 @@
-// A chart lists the comparison stars around one variable. A revision is written beside the old
-// magnitude, as in "B 6.4 -> 6.55", so that the page can show what it changes.
-import ./lines { line_at, runs_into_heading, split_heading, split_remark, with_line }
+// A chart lists the comparison stars around one variable, and may have several editions. A revision
+// is written beside the old magnitude, as in "B 6.4 -> 6.55", so the page can show what it changes.
+import ./lines { is_one_word, line_at, runs_into_heading, split_heading, split_remark, with_line }
 import ./magnitudes { Charted, read_magnitude }
-import ./mistakes { Problem, below_unread_line, mistake }
+import ./mistakes { Problem, below_unread_line, mistake, no_edition_name }
 import ./shorthand { is_label }
 
-// Every chart has its own A and B, so a comparison star is known by its chart too.
-pub data StarId { chart: Text, label: Text }
+// Every edition of every chart has its own A and B. An edition with no name is "".
+pub data StarId { chart: Text, edition: Text, label: Text }
 
 pub data ChartStar { id: StarId, key line: Int, charted: Charted, revised: Charted? }
 
@@ -14,9 +14,14 @@ pub fn ChartStar.current(self) -> Charted { @revised else @charted }
 
 pub type Catalog = Map<StarId, Charted>
 
+// The names of each variable's editions, in the order that they were begun. One that has no stars
+// counts too, since notes may have been made with it.
+pub type Editions = Map<Text, List<Text>>
+
 pub type Charts {
-  pub readonly stars: List<ChartStar> = [],
-  pub readonly problems: List<Problem> = [],
+  pub readonly stars: List<ChartStar>,
+  pub readonly editions: Editions,
+  pub readonly problems: List<Problem>,
 }
   // No star has two magnitudes.
   claim @stars.all_distinct(star => star.id)
@@ -44,6 +49,8 @@ pub fn Charts.variables(self) -> List<Text> {
   Set.of(@stars.map(star => star.id.chart)).keys()
 }
 
+pub fn Charts.editions_of(self, chart: Str) -> [Text] { @editions.get(chart) else [] }
+
 pub fn Charts.as_charted(self) -> Catalog {
   claim every id: StarId { result.has(id) == @lists(id) }
   claim every star in @stars { result.get(star.id) == star.charted }
@@ -58,7 +65,7 @@ pub fn Charts.as_revised(self) -> Catalog {
   Map.of(@stars, star => (star.id, star.current()))
 }
 
-const heading_words: List<Text> = ["chart", "star"]
+const heading_words: List<Text> = ["chart", "star", "edition"]
 const how_to_write = "Write a label and its magnitude, like B 6.4 or B 6.4 -> 6.55."
 
 const no_point =
@@ -73,15 +80,17 @@ fn spaced(content: Str) -> Text {
   content.replace("=", " ").replace(",", " ").replace("→", "->")
 }
 
-fn read_star(chart: Str, content: Str, line: Int) -> ChartStar {
+fn read_star(chart: Str, edition: Str, content: Str, line: Int) -> ChartStar {
   (label, some(magnitudes)) = spaced(content).cut(' ') else fail mistake(how_to_write)
-  if not is_label(label) {
+
+  // "edition=026.04" is a mistyped heading.
+  if not is_label(label) or label.lower_ascii() == "edition" {
     fail mistake("A label is all letters or all digits, and can't be V.")
   }
 
   (charted, revised) = magnitudes.cut_text("->")
   ChartStar {
-    id: StarId { chart, label },
+    id: StarId { chart, edition, label },
     line,
     charted: magnitude_in(charted),
     revised: if revised is some(text) { magnitude_in(text) } else { none },
@@ -94,6 +103,11 @@ fn may_be_name(content: Str) -> Bool {
   (is_label(label) or label.char_count() == 1) and number.to_int() is not none
 }
 
+// An edition's name may have a point, so "editon 2011.5" isn't plainly a star.
+fn resembles_edition(word: Str) -> Bool {
+  word.size is 6..=8 and word.lower_ascii().bytes.count(letter => not "edition".has(letter)) <= 1
+}
+
 // Whether the line is plainly meant as a comparison star, and so not as a heading. It has a number
 // with a point after its label, as in "B 6.456", an arrow between numbers, as in "AB 6 -> 7", or
 // one letter and only short numbers, as in "B 6,4". It can't be a name, or run into a heading.
@@ -104,59 +118,113 @@ fn is_meant_as_star(content: Str) -> Bool {
 
   words = spaced(content).replace("->", " ").words().list().map(word => Text(word))
   label = words.first() else return false
+  if resembles_edition(label) { return false }
   if words.get(1) is some(word) and word.has('.') and word.to_float() is not none { return true }
   is_revision = words.size == 3 and spaced(content).contains("->")
   if is_revision and words[1..].all(it => it.to_float() is not none) { return true }
   label.char_count() == 1 and words[1..].all(it => it.size <= 3 and it.to_int() is not none)
 }
 
-// What the lines so far have said about whose stars follow.
-type Heading = missing | chart(name: Text) | unread(line: Int)
-
-fn Charts.read_line(edit self, edit heading: Heading, content: Str, line: Int) {
-  (first_word, name) = split_heading(content)
-  if heading_words.has(first_word) {
-    heading = if name.is_empty() { :unread(line) } else { :chart(name) }
-    if name.is_empty() {
-      fail mistake("Name the chart's variable, like “chart R Leo”.")
-    }
-
-    return
+fn advice(content: Str) -> Str {
+  if resembles_edition(spaced(content).cut(' ').0) {
+    no_edition_name
+  } else if may_be_name(content) {
+    no_point
+  } else {
+    "This isn't a heading like “chart R Leo”, or a star like B 6.4 or B 6.4 -> 6.55."
   }
+}
 
-  chart = match heading {
-    :chart(it) => it
+// What the lines so far have said about whose stars follow.
+type Heading = missing | chart(name: Text, edition: Text) | unread(line: Int)
+
+// The lines that have been read. Whether a star can be used depends on those below it too.
+data Draft {
+  heading: Heading = :missing,
+  editions: Editions = Map(),
+  stars: Map<StarId, ChartStar> = Map(),
+}
+
+fn Heading.chart_and_edition(self) -> (Text, Text) {
+  match self {
+    :chart(name, edition) => (name, edition)
     :unread(at) => fail below_unread_line(at)
     :missing => fail mistake("Put a line such as “chart R Leo” above this.")
   }
+}
 
-  star = read_star(chart, content, line) catch e {
+fn Draft.begin_chart(edit self, name: Str, line: Int) {
+  if name.is_empty() {
+    @heading = :unread(line)
+    fail mistake("Name the chart's variable, like “chart R Leo”.")
+  }
+
+  @heading = :chart(name, "")
+}
+
+fn Draft.begin_edition(edit self, name: Str, line: Int) {
+  (chart, _) = @heading.chart_and_edition()
+  if not is_one_word(name) {
+    @heading = :unread(line)
+    fail mistake(no_edition_name)
+  }
+
+  @heading = :chart(chart, name)
+  edit names = @editions.get_or_insert(chart, [])
+  if not names.has(name) { names.push(name) }
+}
+
+fn Draft.add_star(edit self, content: Str, line: Int) {
+  (chart, edition) = @heading.chart_and_edition()
+  star = read_star(chart, edition, content, line) catch e {
     if is_meant_as_star(content) { fail e }
 
     // This may be a mistyped heading, and the stars under it mustn't join the chart above.
-    heading = :unread(line)
-    if may_be_name(content) { fail mistake(no_point) }
-    fail mistake("This isn't a heading like “chart R Leo”, or a star like B 6.4 or B 6.4 -> 6.55.")
+    @heading = :unread(line)
+    fail mistake(advice(content))
   }
 
-  if @stars.first_where(other => other.id == star.id) is some(first) {
+  if @stars.get(star.id) is some(first) {
     fail mistake("{star.id.label} is already on this chart, so line {first.line} is used.")
   }
 
-  @stars.push(star)
+  @stars[star.id] = star
 }
 
-pub fn read_charts(text: Str) -> Charts {
-  var charts = Charts {}, heading = Heading.missing
-  for index, written in text.split('\n').list() {
-    (content, _) = split_remark(written)
-    if content.is_empty() { continue }
-    charts.read_line(edit heading, content, index + 1) catch e {
-      charts.problems.push(Problem { line: index + 1, message: e.message })
+fn Draft.read_line(edit self, content: Str, line: Int) {
+  (first_word, name) = split_heading(content)
+  match first_word {
+    "chart" | "star" => @begin_chart(name, line)
+    "edition" => @begin_edition(name, line)
+    else => @add_star(content, line)
+  }
+}
+
+fn Draft.finish(self, unread: List<Problem>) -> Charts {
+  var stars = List<ChartStar>(), problems = unread
+  for id, star in @stars {
+    if id.edition.is_empty() and @editions.has(id.chart) {
+      message = "The chart for {id.chart} has editions, so put an “edition” line above this."
+      problems.push(Problem { line: star.line, message })
+    } else {
+      stars.push(ChartStar { ..star, id })
     }
   }
 
-  charts
+  Charts { stars, editions: @editions, problems: problems.sorted_by(it => it.line) }
+}
+
+pub fn read_charts(text: Str) -> Charts {
+  var draft = Draft {}, problems = List<Problem>()
+  for index, written in text.split('\n').list() {
+    (content, _) = split_remark(written)
+    if content.is_empty() { continue }
+    draft.read_line(content, index + 1) catch e {
+      problems.push(Problem { line: index + 1, message: e.message })
+    }
+  }
+
+  draft.finish(problems)
 }
 
 // Writes a star's line again, and keeps its remark.

@@ -7,8 +7,8 @@ fn listed(text: Str) -> List<Text> {
 fn lines_refused(text: Str) -> List<Int> { read_charts(text).problems.map(it => it.line) }
 
 const two_charts = "chart R Leo\nA 5.6\nB 6.4 -> 6.55 # Tycho\n\nchart  R CrB\nB 7.2"
-const r_leo_a = StarId { chart: "R Leo", label: "A" }
-const r_leo_b = StarId { chart: "R Leo", label: "B" }
+const r_leo_a = StarId { chart: "R Leo", edition: "", label: "A" }
+const r_leo_b = StarId { chart: "R Leo", edition: "", label: "B" }
 
 expect listed(two_charts) == ["R Leo A 5.60 5.60", "R Leo B 6.40 6.55", "R CrB B 7.20 7.20"]
 expect read_charts(two_charts).as_charted().get(r_leo_b) == 6.4
@@ -93,7 +93,7 @@ type Place = Int where 0 <= it < 3
 type Step = revise(Place, Charted) | take_back(Place) | accept
 
 test "any run of revisions leaves the charts as a plain list would be" (steps: List<Step>) {
-  ids = [r_leo_a, r_leo_b, StarId { chart: "R CrB", label: "B" }]
+  ids = [r_leo_a, r_leo_b, StarId { chart: "R CrB", edition: "", label: "B" }]
   var text = Text(two_charts)
   var charted: List<Charted> = [5.6, 6.4, 7.2], current: List<Charted> = [5.6, 6.55, 7.2]
   for step in steps {
@@ -161,3 +161,52 @@ test "a star that loses any point is listed, and never read" (charted: Tenths, r
   expect lines_refused(text) == if revised is none { [3, 4] } else { [3] }
   expect read_charts(text).stars.map(it => it.line) == if revised is none { [2] } else { [2, 4] }
 }
+
+fn by_edition(text: Str) -> List<Text> {
+  read_charts(text).stars.map(it => "{it.id.edition} {it.id.label} {it.charted} {it.current()}")
+}
+
+test "each edition has its own labels, and naming it again continues it" {
+  text = "chart R Leo\nedition 026.04\nA 6.0\nEdition: X2811b\nA 6.8\nedition x2811B\n"
+    + "chart Mira\nA 3.0\nchart R Leo\nedition 026.04\nB 7.0\nA 6.1"
+  expect by_edition(text)
+    == ["026.04 A 6.00 6.00", "X2811b A 6.80 6.80", " A 3.00 3.00", "026.04 B 7.00 7.00"]
+  expect read_charts(text).editions_of("R Leo") == ["026.04", "X2811b", "x2811B"]
+  expect read_charts(text).editions_of("Mira").is_empty() and lines_refused(text) == [12]
+}
+
+test "stars outside a variable's editions are listed, above them or below" {
+  text = "chart R Leo\nA 5.0\nedition 1972\nA 6.0\nB\nchart R Leo\nC 8.0"
+  expect by_edition(text) == ["1972 A 6.00 6.00"] and lines_refused(text) == [2, 5, 7]
+}
+
+test "an edition line that can't be read ends the chart, with its later editions" {
+  line = each(
+    "edition",
+    "edition 2011 b",
+    "editon 2011",
+    "editon 2011.5",
+    "edition=026.04",
+    "Edition,026.04",
+    "B 7.0edition 2011",
+    "B 7.0 edition 2011",
+  )
+  text = "chart R Leo\nedition 1972\nA 6.0\n{line}\nC 8.0\nedition 2020\nD 9.0\nchart Mira\nA 3.0"
+  expect by_edition(text) == ["1972 A 6.00 6.00", " A 3.00 3.00"]
+  expect lines_refused(text) == [4, 5, 6, 7]
+}
+
+expect lines_refused("edition 1972\nA 6.0\nchart R Leo\nA 6.0") == [1, 2]
+
+test "no slip in an edition line that's listed puts its stars on the edition above" {
+  misleading = slips_of("edition {each("2011", "026.04", "2011.5", "X2811b")}").filter(slip => {
+    charts = read_charts("chart R Leo\nedition 1972\nA 5.6\n{slip}\nD 12.0")
+    charts.problems.any(it => it.line == 4)
+      and charts.stars.count(it => it.id.edition == "1972") != 1
+  })
+
+  expect misleading == []
+}
+
+// The README warns of this one.
+expect by_edition("chart R Leo\nedition 1972\nediton 026.04") == ["1972 editon 26.04 26.04"]

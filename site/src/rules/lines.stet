@@ -24,6 +24,9 @@ pub fn split_heading(content: Str) -> (Text, Text) {
   ((first.strip_suffix(":") else first).lower_ascii(), Text(rest else ""))
 }
 
+// The text has single spaces, as split_remark leaves it.
+pub fn is_one_word(text: Str) -> Bool { not text.is_empty() and not text.has(' ') }
+
 // Text that's pasted at the end of a line runs on from it, as in "21:40 <Bobserver DEF".
 pub fn runs_into_heading(content: Str, heading: Str) -> Bool {
   rest = content.bytes[min(1, content.size)..].lower_ascii()

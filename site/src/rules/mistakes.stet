@@ -7,6 +7,8 @@ pub fn below_unread_line(line: Int) -> Mistake {
   mistake("This is left out until line {line} is mended, since that may be a mistyped heading.")
 }
 
+pub const no_edition_name = "Write “edition” and a name of one word, like “edition 1972”."
+
 // A mistake, and the line that it's on. Lines count from 1.
 pub data Problem { line: Int, message: Text }
 

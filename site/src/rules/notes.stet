@@ -18,6 +18,8 @@ pub data Note {
   heading_line: Int,
   observer: Text,
   star: Text,
+  // The edition of the variable's chart, or "" if none is named.
+  edition: Text = "",
   timing: Timing,
   comparison: Comparison,
   remark: Text = "",

@@ -1,6 +1,7 @@
 // Runs a notebook through every stage, and keeps what the page needs to show the working.
-import ./charts { Catalog, Charts, StarId, read_charts }
+import ./charts { Catalog, Charts, read_charts }
 import ./doubts { Backsteps, Doubt, backsteps_in, doubts_about }
+import ./editions { why_uncharted, with_only_editions }
 import ./magnitudes { Reading }
 import ./mistakes { Problem }
 import ./notebook { Notebook, Tolerance }
@@ -52,20 +53,6 @@ pub fn Reduction.count(self, is_counted: fn(Point) -> Bool) -> Int {
   @curves.sum(it => it.points.count(is_counted))
 }
 
-fn uncharted(note: Note, charts: Charts, catalog: Catalog) -> Problem {
-  claim result.line == note.line
-
-  missing =
-    note.comparison.labels().filter(label => not catalog.has(StarId { chart: note.star, label }))
-  message = if charts.stars.any(star => star.id.chart == note.star) {
-    "The chart for {note.star} has no star {missing.join(" or ")}."
-  } else {
-    "There's no chart for {note.star}. Add one under Charts, spelled the same way."
-  }
-
-  Problem { line: note.line, message }
-}
-
 // A line that's in no row, and that nobody set aside, is listed as a problem.
 spec fn lists_what_is_left_out(problems: [Problem], logbook: Logbook, catalog: Catalog) -> Bool {
   (every problem in logbook.problems { problems.has(problem) }) and every note in logbook.notes {
@@ -81,7 +68,7 @@ fn problems_of(logbook: Logbook, charts: Charts, catalog: Catalog) -> List<Probl
   var problems = logbook.problems
   for note in logbook.notes {
     if not note.is_set_aside and not is_charted(note, catalog) {
-      problems.push(uncharted(note, charts, catalog))
+      problems.push(Problem { line: note.line, message: why_uncharted(note, charts, catalog) })
     }
   }
 
@@ -217,7 +204,7 @@ fn curves_of(
 
 // There's a curve for each chart, in the charts' order, even if it has no notes yet.
 pub fn reduce(notebook: Notebook) -> Reduction {
-  spec log = read_logbook(notebook.notes)
+  spec log = with_only_editions(read_logbook(notebook.notes), read_charts(notebook.charts))
   spec window = 1m * notebook.window_minutes
   claim identical(result.charts, read_charts(notebook.charts))
   claim result.charts.are_listed_in(result.charted, result.revised)
@@ -225,7 +212,8 @@ pub fn reduce(notebook: Notebook) -> Reduction {
   claim are_curves_of(result.curves, log.notes, result.charted, result.revised, window)
   claim lists_what_is_left_out(result.problems, log, result.revised)
 
-  (logbook, charts) = (read_logbook(notebook.notes), read_charts(notebook.charts))
+  charts = read_charts(notebook.charts)
+  logbook = with_only_editions(read_logbook(notebook.notes), charts)
   (charted, revised) = (charts.as_charted(), charts.as_revised())
   problems = problems_of(logbook, charts, revised)
   curves = curves_of(

@@ -7,7 +7,7 @@ import ./sittings { Sitting, could_not_join, fits, sittings_of }
 
 // Whether the note is written against this comparison star.
 pub spec fn names(note: Note, id: StarId) -> Bool {
-  id.chart == note.star and match note.comparison {
+  id.chart == note.star and id.edition == note.edition and match note.comparison {
     :between(it) => id.label == it.first or id.label == it.second
     :offset(label, _) | :fainter_than(label) => id.label == label
   }
@@ -16,22 +16,26 @@ pub spec fn names(note: Note, id: StarId) -> Bool {
 pub fn uses(note: Note, id: StarId) -> Bool {
   claim result == names(note, id)
 
-  note.star == id.chart and note.comparison.labels().has(id.label)
+  note.star == id.chart and note.edition == id.edition and note.comparison.labels().has(id.label)
+}
+
+pub fn id_of(label: Str, note: Note) -> StarId {
+  StarId { chart: note.star, edition: note.edition, label }
 }
 
 pub fn is_charted(note: Note, catalog: Catalog) -> Bool {
   claim result == every id: StarId { not names(note, id) or catalog.has(id) }
 
-  note.comparison.labels().all(label => catalog.has(StarId { chart: note.star, label }))
+  note.comparison.labels().all(label => catalog.has(id_of(label, note)))
 }
 
 pub fn magnitude_of(label: Str, note: Note, catalog: Catalog) -> Charted {
-  catalog.get(StarId { chart: note.star, label }) else panic("only charted notes are reduced")
+  catalog.get(id_of(label, note)) else panic("only charted notes are reduced")
 }
 
-// The magnitude of the star with this label on the note's own chart, in hundredths.
+// The magnitude of the star with this label on the note's own edition of its chart, in hundredths.
 spec fn level(label: Str, note: Note, catalog: Catalog) -> Int {
-  (catalog.get(StarId { chart: note.star, label }) else 0).units
+  (catalog.get(StarId { chart: note.star, edition: note.edition, label }) else 0).units
 }
 
 // What the shorthand means, in hundredths. A 2 V 3 B is two fifths of the way from A to B, and a
@@ -116,7 +120,9 @@ pub fn row_of(sitting: Sitting, catalog: Catalog) -> Row {
   // A limit comes out as a limit, at its comparison star's own magnitude.
   claim every note in sitting.notes {
     if note.comparison is :fainter_than(label) {
-      result.reading == :fainter_than(catalog.get(StarId { chart: note.star, label }) else 0)
+      result.reading == :fainter_than(
+        catalog.get(StarId { chart: note.star, edition: note.edition, label }) else 0
+      )
     }
   }
 
