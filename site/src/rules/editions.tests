@@ -18,6 +18,12 @@ fn table_of(found: Reduction) -> Text {
     .join(", ")
 }
 
+fn notes_used(found: Reduction) -> List<Text> {
+  found.curves
+    .flat_map(curve => curve.points.flat_map(it => it.row.sitting.notes))
+    .map(it => "{it.line} {it.observer} {it.star} {it.edition}")
+}
+
 fn lines_listed(found: Reduction) -> List<Int> { found.problems.map(it => it.line) }
 
 test "a variable's only edition needn't be stated, whether or not it has a name" {
@@ -33,4 +39,84 @@ test "one of several editions isn't guessed, even if no other has the note's lab
   expect table_of(found) == "" and lines_listed(found) == [5]
   expect found.problems[0].message
     == "Say which edition the observer used, with “edition 1972” or “edition 2011” below “star R Leo”."
+}
+
+fn two_nights(first: Str, second: Str) -> Reduction {
+  reduced([first, "2024-03-09 21:00 A2V3B", second, "2024-03-10 21:00 A2V3B"])
+}
+
+test "each note is reduced on its own edition, and all are on one curve" {
+  found = two_nights("edition 1972", "edition 2011")
+  expect table_of(found) == "6.40, 7.20" and found.curves[0].points.size == 2
+  expect entries_of(found).map(it => "{it.julian_date}") == ["2460379.3750", "2460380.3750"]
+  expect notes_used(found) == ["6 ABC R Leo 1972", "8 ABC R Leo 2011"]
+  expect found.problems.is_empty() and found.charts.problems.is_empty()
+}
+
+test "an edition isn't taken from a line below" {
+  found = two_nights("# edition 1972", "edition 2011")
+  expect table_of(found) == "7.20" and lines_listed(found) == [6]
+  expect found.problems[0].message.contains("“edition 1972” or “edition 2011”")
+}
+
+test "a note is listed if its edition isn't charted" {
+  found = two_nights("edition 1972", "edition 1999")
+  expect table_of(found) == "6.40" and lines_listed(found) == [8]
+  expect found.problems[0].message.starts_with("The chart for R Leo has no edition 1999.")
+}
+
+test "a stated edition doesn't fall back on the only one" {
+  text = "chart R Leo\n{each("edition X2811b\n", "")}A 6.0"
+  found = reduced(["edition x2811b", "2024-03-09 21:00 =A"], chart_text: text)
+  expect table_of(found) == "" and lines_listed(found) == [6]
+}
+
+test "a label isn't borrowed from another edition" {
+  text = usual_charts.replace("B 7.8", "C 7.8")
+  found = reduced(["edition 1972", "2024-03-09 21:00 A1V1C"], chart_text: text)
+  expect found.problems.map(it => "{it.line} {it.message}")
+    == ["6 Edition 1972 of the chart for R Leo has no star C."]
+}
+
+test "an edition is remembered for its observer and variable, and nobody inherits it" {
+  found = reduced([
+    "edition 1972\n{headings.replace("ABC", "DEF")}",
+    "2024-03-09 21:00 =A\nedition 2011\n2024-03-10 21:00 =A",
+    "observer ABC\nstar Mira\n2024-03-11 21:00 =A\n22:00 R Leo: =A",
+  ])
+  expect table_of(found) == "6.80, 6.00, 3.00" and lines_listed(found) == [10]
+  expect notes_used(found) == ["12 DEF R Leo 2011", "16 ABC R Leo 1972", "15 ABC Mira "]
+}
+
+test "whatever ends a log ends its observer's editions" {
+  line = each(
+    "editon 2011",
+    "2024-03-10 edition 2011",
+    "edition",
+    "edition 2011 b",
+    "21:10 =Aedition 2011",
+    "clock UT",
+    "clouded out",
+  )
+  found = reduced(["edition 1972", "2024-03-09 21:00 =A", line, headings, "2024-03-10 21:00 =A"])
+  expect table_of(found) == "6.00" and lines_listed(found) == [7, 12]
+  expect entries_of(found)[0].universal_time == "2024-03-09 21:00"
+}
+
+test "an edition line keeps the date, and estimates combine across it" {
+  found = reduced(["edition 1972", "2024-03-09 21:00 =B", "edition 2011", "21:08 <B", "21:10 =A"])
+  expect table_of(found) == "6.90, <7.80" and found.problems.is_empty()
+  mean = entries_of(found)[0]
+  expect mean.estimates == 2 and "{mean.julian_date}" == "2460379.3785"
+}
+
+// Its second copy takes whichever edition was stated last.
+test "a note that's pasted twice is flagged, even on another edition" {
+  found = reduced(["edition 1972", "2024-03-09 21:00 <A", "edition 2011", "21:00 <A"])
+  expect found.curves[0].points.flat_map(it => it.doubts) == [:repeated(8, 6)]
+}
+
+test "a time doesn't go backward from above an edition line" {
+  found = reduced(["edition 1972", "2024-03-09 23:00 =A", "edition 2011", "21:00 =A"])
+  expect found.curves[0].points.map(it => it.doubts.size) == [0, 0]
 }

@@ -1,17 +1,23 @@
-// The lines of a log that say whose notes follow, of which star, and how their times are kept.
-// Nothing has a default, since a wrong guess would move a note by hours or by a day.
+// The lines of a log that say whose notes follow, of which star, on which edition of its chart, and
+// how their times are kept. Nothing has a default, since a wrong guess would move a note.
 import unicode
 import zone { Zone }
 import ./clocks { read_clock }
-import ./mistakes { below_unread_line, mistake }
+import ./lines { is_one_word }
+import ./mistakes { below_unread_line, mistake, no_edition_name }
 import ./nights { Keeping, WrittenDate }
 
-pub type Heading = observer | clock | dates | star
+pub type Heading = observer | clock | dates | star | edition
 
 pub data LogClock { name: Text, zone: Zone }
 
 // These are remembered for each observer, so one never inherits another's.
-pub data Habits { clock: LogClock? = none, keeping: Keeping? = none }
+pub data Habits {
+  clock: LogClock? = none,
+  keeping: Keeping? = none,
+  // The edition that they last stated for each variable.
+  editions: Map<Text, Text> = Map(),
+}
 
 // What the lines so far have said.
 pub data Context {
@@ -28,6 +34,8 @@ pub data Context {
 
 const no_observer = "Say whose notes these are, with a line such as “observer ABC” above them."
 
+const no_variable = "Put a line such as “star R Leo” above this, to say whose chart it is."
+
 const late_habit = "Put an “observer” line above this, even if it's the same observer, "
   + "since the notes before it may be someone else's."
 
@@ -37,6 +45,10 @@ pub spec fn Context.clock(self) -> Text? { (try (try @habits.get(try @observer))
 // Until the next observer line, a note is read with this clock or not at all.
 pub spec fn Context.is_bound_to(self, clock: Text?) -> Bool {
   @is_below_note and (@clock() is none or @clock() == clock)
+}
+
+pub fn Context.edition_of(self, observer: Str, star: Str) -> Text? {
+  Text(try (try @habits.get(observer)).editions.get(star))
 }
 
 pub fn Context.known_observer(self) -> Text {
@@ -51,8 +63,8 @@ pub fn Heading.resembles(self, word: Str) -> Bool {
     and word.bytes.count(letter => not @name.has(letter)) <= 1
 }
 
-// After a heading that can't be read, the notes must not go on using the one before it. A clock or
-// a way of dating with no known observer above it could be anyone's.
+// After a heading that can't be read, the notes must not go on using the one before it. A clock, a
+// way of dating or an edition with no known observer above it could be anyone's.
 fn Context.forget(edit self, heading: Heading) {
   match heading {
     :observer => self = Context {
@@ -60,9 +72,13 @@ fn Context.forget(edit self, heading: Heading) {
       is_below_note: @is_below_note,
     }
     :star => @star = none
-    :clock | :dates => for name, edit habits in @habits {
+    :clock | :dates | :edition => for name, edit habits in @habits {
       if @observer is some(current) and name != current { continue }
-      if heading == :clock { habits.clock = none } else { habits.keeping = none }
+      match heading {
+        :clock => habits.clock = none
+        :dates => habits.keeping = none
+        else => habits.editions = Map()
+      }
     }
   }
 }
@@ -71,8 +87,25 @@ fn Context.forget(edit self, heading: Heading) {
 pub fn Context.forget_every_heading(edit self, unread_line: Int) {
   claim @observer is none and @is_below_note == old @is_below_note
 
+  // A line may end a log for two reasons, and it's still only that observer's.
+  if @unread_line != unread_line { @forget(:edition) }
   for heading in [Heading.clock, :dates, :star, :observer] { @forget(heading) }
   @unread_line = unread_line
+}
+
+// Ends the log. If an earlier line has done so, that's still the one to mend.
+fn Context.refuse(edit self, line: Int) {
+  first = @unread_line else line
+  @forget_every_heading(line)
+  @unread_line = first
+}
+
+fn Context.read_edition(edit self, name: Str, line: Int) {
+  observer = @known_observer()
+  star = @star else fail mistake(no_variable)
+  if not is_one_word(name) { fail mistake(no_edition_name) }
+  @habits.get_or_insert(observer, Habits {}).editions[star] = name
+  @heading_line = line
 }
 
 pub fn Context.read_heading(edit self, heading: Heading, value: Str, line: Int) {
@@ -80,8 +113,17 @@ pub fn Context.read_heading(edit self, heading: Heading, value: Str, line: Int) 
 
   // This may be the start of another log, whose observer line was lost in a remark.
   if heading is :clock | :dates and @is_below_note {
-    @forget_every_heading(@unread_line else line)
+    @refuse(line)
     fail mistake(late_habit)
+  }
+
+  if heading == :edition {
+    @read_edition(value, line) catch e {
+      @refuse(line)
+      fail e
+    }
+
+    return
   }
 
   @forget(heading)

@@ -19,7 +19,7 @@ pub data Note {
   observer: Text,
   star: Text,
   // The edition of the variable's chart, or "" if none is named.
-  edition: Text = "",
+  edition: Text,
   timing: Timing,
   comparison: Comparison,
   remark: Text = "",
@@ -85,7 +85,8 @@ fn read_note(context: Context, words: [Str], line: Int) -> Note {
   (named, estimate) = star_and_estimate(words[1..])
   star = named else context.star else fail mistake(no_star)
   comparison = read_comparison(estimate)
-  Note { line, heading_line: context.heading_line, observer, star, timing, comparison }
+  edition = context.edition_of(observer, star) else ""
+  Note { line, heading_line: context.heading_line, observer, star, edition, timing, comparison }
 }
 
 // Some variables are known by their place in the sky, such as 0214-03, 021403 or 2155-304.

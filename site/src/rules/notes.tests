@@ -309,7 +309,7 @@ test "a note whose time lacks its colon costs only the rest of its night" {
 }
 
 test "such a line still ends the log if it has a heading's word" {
-  word = each("observer", "Clock", "DATES", "star")
+  word = each("observer", "Clock", "DATES", "star", "Edition")
   start = each("2024-03-10 ", "2024-03-10 haze", "2024-03-10")
   expect refused_around("{start}{word}{each(" Mira", ": Mira", ":Mira", "=Mira", "")}") == [6, 7, 8]
   expect refused_around("21.00 {word}{each(" Mira", "")}: =A") == [6, 7, 8]
@@ -340,4 +340,93 @@ test "any line at all is read without a panic, and the note below it is used or 
 ) {
   logbook = read_logbook("{preamble}2024-03-09\n{line.replace("\n", " ")}\n22:00 =A")
   expect logbook.notes.count(it => it.line == 7) + logbook.problems.count(it => it.line == 7) == 1
+}
+
+fn editions(text: Str) -> List<Text> { read_logbook(text).notes.map(it => it.edition) }
+
+test "an edition line with no variable above it ends the log" {
+  text = "{preamble}edition 1972\nobserver ABC\n2024-03-09 21:00 R Leo: =A\nedition 2011\n"
+    + "2024-03-10 21:00 R Leo: =A\n{preamble}2024-03-11 21:00 =A"
+  expect lines_refused(text) == [8, 9] and editions(text) == ["1972", ""]
+}
+
+test "an observer whose name was mistyped doesn't go back to an old edition" {
+  text = "{preamble}edition 1972\nobserver DEF\n{each("bserver ABC", "observer")}\nstar R Leo\n"
+    + "{each("edition", "editon")} 2011\n{preamble}2024-03-10 21:00 =A"
+  expect editions(text) == [""]
+}
+
+const changing_editions = """
+  observer ABC
+  clock UT
+  star Mira
+  edition 1
+  star R Leo
+  edition 1972
+  2024-03-09/10 21:00 =A
+  edition 026.04
+  22:00 =A
+  star Mira
+  edition X2811b
+  23:00 R Leo: =A
+  observer DEF
+  clock UT
+  star R Leo
+  edition 2011
+  2024-04-09/10 21:00 =A
+  observer ABC
+  clock UT
+  2024-05-09/10 21:00 R Leo: =A
+  22:00 Mira: =A
+  """
+
+test "no slip that's listed as a problem gives a note another edition" {
+  number = each(3, 4, 5, 6, 8, 10, 11, 13, 15, 16, 18)
+  meant = read_logbook(changing_editions).notes.map(it => (it.line, it.edition))
+  expect meant.map(it => it.1) == ["1972", "026.04", "026.04", "2011", "026.04", "X2811b"]
+  misleading = slips_of(line_at(changing_editions, number)).filter(slip => {
+    logbook = read_logbook(with_line(changing_editions, number, slip))
+    logbook.problems.any(it => it.line == number)
+      and logbook.notes.any(
+        it => not it.edition.is_empty() and not meant.has((it.line, it.edition))
+      )
+  })
+
+  // Figures alone are a mistyped date, which costs only the rest of its night. The README says so.
+  expect misleading == if number == 8 { ["026.04"] } else { [] }
+}
+
+type Variable = mira | algol
+type Printing = first | second | third
+
+table Stop   | text: Str {
+  prose      | "clouded out"
+  nameless   | "edition"
+  two_names  | "edition 2011 star Mira"
+  dated      | "2024-03-10 edition 2011"
+  run_on     | "21:00 =Aedition 2011"
+  late_clock | "21:70 =A\nclock UT"
+}
+
+type Deed = state(Variable, Printing) | jot(Variable) | stop(Stop)
+
+test "a note's edition is the one that someone would find by looking up its observer's logs" (
+  logs: List<(Name, Deed)>,
+) {
+  var text = "", expected = List<Text>()
+  for at, (observer, deed) in logs {
+    text.add("observer {observer.name}\nclock UT\nstar R Leo\n2024-03-09/10\n")
+    text.add(match deed {
+      :state(variable, printing) => "star {variable.name}\nedition {printing.name}\n"
+      :jot(variable) => "21:00 {variable.name}: =A\n"
+      :stop(it) => "{it.text}\n"
+    })
+
+    :jot(variable) = deed else continue
+    own = logs[..at].filter(it => it.0 == observer).map(it => it.1)
+    last = own.last_where(it => it is :stop(_) or (it is :state(other, _) and other == variable))
+    expected.push(if last is some(:state(_, printing)) { printing.name } else { "" })
+  }
+
+  expect editions(text) == expected
 }
