@@ -70,7 +70,7 @@ test "the download has every row, whatever the table is searched for" {
   tab.type("Search", "Mira")
   tab.click("Download 7 rows")
   lines = csv.rows(tab.downloads()[0].text(), ',').map(cells => cells.join(","))
-  expect lines.size == 8 and lines[5] == "R Leo,2460379.3750,2024-03-09 21:00,<6.00,,1,ABC,<A,"
+  expect lines.size == 8 and lines[5] == "R Leo,2460379.3750,2024-03-09 21:00,<6.00,,1,ABC,<A,,"
 }
 
 test "two tabs share one notebook" {

@@ -20,6 +20,22 @@ pub const small_log = """
 
 pub const small_charts = "chart R Leo\nA 6.0\nB 7.0\nC 8.0\nchart Mira\nB 4.0"
 
+pub const editions_log = """
+  observer ABC
+  clock UT
+  dates evening
+  star R Leo
+  edition 1972
+  2024-03-09 21:00 A2V3B
+  22:00 <B
+  23:00 =A
+  edition 2011
+  2024-03-10 21:00 A2V3B
+  """
+
+pub const editions_charts =
+  "chart R Leo\nedition 1972\nA 6.0\nB 7.0\nedition 2011\nA 6.8\nB 7.8\nchart Mira\nA 3.0\nB 4.0"
+
 pub fn open_with(notes: Str = small_log, charts: Str = small_charts) -> BrowserTab {
   tab = open_blank_tab()
   tab.store(:local, "notebook", json.encode(Notebook { notes, charts }))

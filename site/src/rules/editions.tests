@@ -86,6 +86,7 @@ test "an edition is remembered for its observer and variable, and nobody inherit
   ])
   expect table_of(found) == "6.80, 6.00, 3.00" and lines_listed(found) == [10]
   expect notes_used(found) == ["12 DEF R Leo 2011", "16 ABC R Leo 1972", "15 ABC Mira "]
+  expect entries_of(found).map(it => it.editions) == ["2011", "1972", ""]
 }
 
 test "whatever ends a log ends its observer's editions" {
@@ -108,6 +109,12 @@ test "an edition line keeps the date, and estimates combine across it" {
   expect table_of(found) == "6.90, <7.80" and found.problems.is_empty()
   mean = entries_of(found)[0]
   expect mean.estimates == 2 and "{mean.julian_date}" == "2460379.3785"
+  expect entries_of(found).map(it => it.editions) == ["1972 / 2011", "2011"]
+}
+
+test "a row names each of its editions once, in order of time" {
+  found = reduced(["edition 1972", "2024-03-09 21:05 =B", "edition 2011", "21:00 =A", "21:10 =A"])
+  expect entries_of(found).map(it => it.editions) == ["2011 / 1972"]
 }
 
 // Its second copy takes whichever edition was stated last.

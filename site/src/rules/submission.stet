@@ -21,6 +21,7 @@ pub data Entry {
   observer: Text,
   comparisons: Text,
   remarks: Text,
+  editions: Text,
   line: Int,
   is_doubted: Bool,
 }
@@ -68,6 +69,7 @@ fn entry_of(point: Point) -> Entry {
     observer: row.observer(),
     comparisons: notes.map(note => note.comparison.text()).join(" / "),
     remarks: notes.map(note => note.remark).filter(it => not it.is_empty()).join(" / "),
+    editions: Set.of(notes.map(note => note.edition)).keys().join(" / "),
     line: row.line(),
     is_doubted: not point.doubts.is_empty(),
   }
@@ -89,12 +91,12 @@ pub fn changed_among(entries: [Entry]) -> List<Entry> {
 pub fn csv_text(entries: [Entry]) -> Text {
   var writer = csv.Writer.for_people(',')
   writer.write_row([
-    "Star", "JD", "UT", "Magnitude", "Was", "Estimates", "Observer", "Notes", "Remarks",
+    "Star", "JD", "UT", "Magnitude", "Was", "Estimates", "Observer", "Notes", "Remarks", "Edition",
   ])
   for it in entries {
     writer.write_row([
       it.star, "{it.julian_date}", it.universal_time, it.magnitude, it.was, "{it.estimates}",
-      it.observer, it.comparisons, it.remarks,
+      it.observer, it.comparisons, it.remarks, it.editions,
     ])
   }
 

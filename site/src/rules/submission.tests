@@ -25,10 +25,10 @@ const example = Notebook {
 test "the download has each row once, star by star and in order of time" {
   written = csv.rows(csv_text(entries_of(reduce(example))), ',').map(cells => cells.join("|"))
   expect written == [
-    "Star|JD|UT|Magnitude|Was|Estimates|Observer|Notes|Remarks",
-    "R Leo|2460379.3646|2024-03-09 20:45|6.80|6.70|2|ABC|A 2 V 3 B / A 1 V 1 C|'=steady",
-    "R Leo|2460379.5000|2024-03-10 00:00|<8.00||1|ABC|<C|moon, low",
-    "Mira|2460379.3750|2024-03-09 21:00|-0.50||1|ABC|V = A|",
+    "Star|JD|UT|Magnitude|Was|Estimates|Observer|Notes|Remarks|Edition",
+    "R Leo|2460379.3646|2024-03-09 20:45|6.80|6.70|2|ABC|A 2 V 3 B / A 1 V 1 C|'=steady|",
+    "R Leo|2460379.5000|2024-03-10 00:00|<8.00||1|ABC|<C|moon, low|",
+    "Mira|2460379.3750|2024-03-09 21:00|-0.50||1|ABC|V = A||",
   ]
 }
 

@@ -19,6 +19,7 @@ pub view SubmissionTable() {
     column("kind", "Kind", filter: true),
     column("observer", "Observer", filter: true),
     column("comparisons", "Notes", sortable: false),
+    column("editions", "Edition", filter: true),
     column("remarks", "Remarks", sortable: false, hidden: true, cell_class: "wrap"),
   ]
   live table = data_table.table(@entries, entry => "{entry.line}", @columns)
