@@ -1,6 +1,8 @@
 // A chart lists the comparison stars around one variable, and may have several editions. A revision
 // is written beside the old magnitude, as in "B 6.4 -> 6.55", so the page can show what it changes.
-import ./lines { is_one_word, line_at, runs_into_heading, split_heading, split_remark, with_line }
+import ./lines {
+  has_heading_word, is_one_word, line_at, runs_into_heading, split_heading, split_remark, with_line,
+}
 import ./magnitudes { Charted, read_magnitude }
 import ./mistakes { Problem, below_unread_line, mistake, no_edition_name }
 import ./shorthand { is_label }
@@ -8,9 +10,19 @@ import ./shorthand { is_label }
 // Every edition of every chart has its own A and B. An edition with no name is "".
 pub data StarId { chart: Text, edition: Text, label: Text }
 
-pub data ChartStar { id: StarId, key line: Int, charted: Charted, revised: Charted? }
+// "B same as 2011 A", or as a revision, "B 7.0 -> same as 2011 A".
+pub data Link { to: StarId, is_revision: Bool }
+
+pub fn Link.text(self) -> Text { "same as {@to.edition} {@to.label}" }
+
+pub data ChartStar { id: StarId, key line: Int, charted: Charted, revised: Charted?, link: Link? }
 
 pub fn ChartStar.current(self) -> Charted { @revised else @charted }
+
+// Where the star's magnitude is written. All the labels of one star have the same source.
+pub fn ChartStar.source(self) -> StarId {
+  if @link is some(it) { it.to } else { @id }
+}
 
 pub type Catalog = Map<StarId, Charted>
 
@@ -51,6 +63,11 @@ pub fn Charts.variables(self) -> List<Text> {
 
 pub fn Charts.editions_of(self, chart: Str) -> [Text] { @editions.get(chart) else [] }
 
+// A star counts once, however many editions have it.
+pub fn Charts.count_revised(self) -> Size {
+  Set.of(@stars.filter(it => it.revised is not none).map(it => it.source())).size
+}
+
 pub fn Charts.as_charted(self) -> Catalog {
   claim every id: StarId { result.has(id) == @lists(id) }
   claim every star in @stars { result.get(star.id) == star.charted }
@@ -68,6 +85,8 @@ pub fn Charts.as_revised(self) -> Catalog {
 const heading_words: List<Text> = ["chart", "star", "edition"]
 const how_to_write = "Write a label and its magnitude, like B 6.4 or B 6.4 -> 6.55."
 
+const how_to_link = "Write a link like “B same as 2011 A” or “B 7.0 -> same as 2011 A”."
+
 const no_point =
   "A magnitude needs its point, like B 6.0. If this is a name, put “chart” before it."
 
@@ -80,21 +99,36 @@ fn spaced(content: Str) -> Text {
   content.replace("=", " ").replace(",", " ").replace("→", "->")
 }
 
-fn read_star(chart: Str, edition: Str, content: Str, line: Int) -> ChartStar {
-  (label, some(magnitudes)) = spaced(content).cut(' ') else fail mistake(how_to_write)
+// What a star's line says after its label.
+type Written = magnitudes(charted: Charted, revised: Charted?) | link(to: StarId, charted: Charted?)
+
+data StarLine { line: Int, written: Written }
+
+fn read_magnitudes(text: Str) -> Written {
+  (charted, revised) = text.cut_text("->")
+  :magnitudes(magnitude_in(charted), if revised is some(it) { magnitude_in(it) } else { none })
+}
+
+// Takes what's on each side of "same as". An edition's name is exact, and may have any sign in it.
+fn read_link(chart: Str, before: Str, after: Str) -> Written {
+  ["", edition, label] = after.split(' ').list() else fail mistake(how_to_link)
+  if not is_label(label) { fail mistake(how_to_link) }
+  to = StarId { chart, edition, label }
+  if before.is_blank() { return :link(to, none) }
+  :link(to, magnitude_in(before.trim().strip_suffix("->") else fail mistake(how_to_link)))
+}
+
+fn read_star(chart: Str, content: Str) -> (Text, Written) {
+  (start, named) = content.lower_ascii().cut_text("same as")
+  (label, some(rest)) = spaced(content[..start.size]).cut(' ') else fail mistake(how_to_write)
 
   // "edition=026.04" is a mistyped heading.
   if not is_label(label) or label.lower_ascii() == "edition" {
     fail mistake("A label is all letters or all digits, and can't be V.")
   }
 
-  (charted, revised) = magnitudes.cut_text("->")
-  ChartStar {
-    id: StarId { chart, edition, label },
-    line,
-    charted: magnitude_in(charted),
-    revised: if revised is some(text) { magnitude_in(text) } else { none },
-  }
+  after = named else return (Text(label), read_magnitudes(rest))
+  (Text(label), read_link(chart, rest, content[content.size - after.size..]))
 }
 
 // A label and a whole number may be a star that has lost its point, or a name such as M 31.
@@ -125,6 +159,11 @@ fn is_meant_as_star(content: Str) -> Bool {
   label.char_count() == 1 and words[1..].all(it => it.size <= 3 and it.to_int() is not none)
 }
 
+fn is_meant_as_link(content: Str) -> Bool {
+  content.lower_ascii().contains("same as")
+    and not heading_words.any(it => has_heading_word(content, it))
+}
+
 fn advice(content: Str) -> Str {
   if resembles_edition(spaced(content).cut(' ').0) {
     no_edition_name
@@ -142,7 +181,7 @@ type Heading = missing | chart(name: Text, edition: Text) | unread(line: Int)
 data Draft {
   heading: Heading = :missing,
   editions: Editions = Map(),
-  stars: Map<StarId, ChartStar> = Map(),
+  stars: Map<StarId, StarLine> = Map(),
 }
 
 fn Heading.chart_and_edition(self) -> (Text, Text) {
@@ -176,19 +215,25 @@ fn Draft.begin_edition(edit self, name: Str, line: Int) {
 
 fn Draft.add_star(edit self, content: Str, line: Int) {
   (chart, edition) = @heading.chart_and_edition()
-  star = read_star(chart, edition, content, line) catch e {
+  (label, written) = read_star(chart, content) catch e {
     if is_meant_as_star(content) { fail e }
+    if not edition.is_empty() and is_meant_as_link(content) { fail e }
 
     // This may be a mistyped heading, and the stars under it mustn't join the chart above.
     @heading = :unread(line)
     fail mistake(advice(content))
   }
 
-  if @stars.get(star.id) is some(first) {
-    fail mistake("{star.id.label} is already on this chart, so line {first.line} is used.")
+  id = StarId { chart, edition, label }
+  if @stars.get(id) is some(first) {
+    if first.written is :link(_, _) {
+      fail mistake("{label} is already linked, on line {first.line}.")
+    }
+
+    fail mistake("{label} is already on this chart, so line {first.line} is used.")
   }
 
-  @stars[star.id] = star
+  @stars[id] = StarLine { line, written }
 }
 
 fn Draft.read_line(edit self, content: Str, line: Int) {
@@ -200,15 +245,62 @@ fn Draft.read_line(edit self, content: Str, line: Int) {
   }
 }
 
-fn Draft.finish(self, unread: List<Problem>) -> Charts {
-  var stars = List<ChartStar>(), problems = unread
-  for id, star in @stars {
-    if id.edition.is_empty() and @editions.has(id.chart) {
-      message = "The chart for {id.chart} has editions, so put an “edition” line above this."
-      problems.push(Problem { line: star.line, message })
-    } else {
-      stars.push(ChartStar { ..star, id })
+// The label that each edition has linked to each star.
+type Linked = Map<(Text, StarId), Text>
+
+fn Draft.star_of(self, id: StarId, it: StarLine, linked: Linked) -> ChartStar {
+  if id.edition.is_empty() and @editions.has(id.chart) {
+    fail mistake("The chart for {id.chart} has editions, so put an “edition” line above this.")
+  }
+
+  match it.written {
+    :magnitudes(charted, revised) => ChartStar { id, line: it.line, charted, revised, link: none }
+    :link(to, own) => {
+      (charted, revised) = @magnitudes_for_link(id, to, linked)
+      ChartStar {
+        id,
+        line: it.line,
+        charted: own else charted,
+        revised: if own is none { revised } else { some(revised else charted) },
+        link: Link { to, is_revision: own is not none },
+      }
     }
+  }
+}
+
+fn Draft.magnitudes_for_link(
+  self,
+  from: StarId,
+  to: StarId,
+  linked: Linked,
+) -> (Charted, Charted?) {
+  if to.edition == from.edition {
+    fail mistake("A link has to name a star on another edition.")
+  }
+
+  named = @stars.get(to)
+    else fail mistake("The chart for {to.chart} has no star {to.label} on edition {to.edition}.")
+  :magnitudes(charted, revised) = named.written else fail mistake(
+    "{to.edition} {to.label} is itself linked. Name a star that has its own magnitude."
+  )
+
+  if linked.get((from.edition, to)) is some(first) {
+    fail mistake("{first} is already the same as {to.edition} {to.label}, on this edition.")
+  }
+
+  (charted, revised)
+}
+
+fn Draft.finish(self, unread: List<Problem>) -> Charts {
+  var stars = List<ChartStar>(), problems = unread, linked = Linked()
+  for id, it in @stars {
+    star = @star_of(id, it, linked) catch e {
+      problems.push(Problem { line: it.line, message: e.message })
+      continue
+    }
+
+    if star.link is some(link) { linked[(id.edition, link.to)] = id.label }
+    stars.push(star)
   }
 
   Charts { stars, editions: @editions, problems: problems.sorted_by(it => it.line) }
@@ -227,27 +319,40 @@ pub fn read_charts(text: Str) -> Charts {
   draft.finish(problems)
 }
 
-// Writes a star's line again, and keeps its remark.
-fn with_star(text: Str, star: ChartStar) -> Text {
+// Writes a star's line again, and keeps its label and its remark.
+fn with_star(text: Str, star: ChartStar, says: Str) -> Text {
   (_, remark) = split_remark(line_at(text, star.line))
-  var line = "{star.id.label} {star.charted}"
-  if star.revised is some(revised) and revised != star.charted { line.add(" -> {revised}") }
+  var line = "{star.id.label} {says}"
   if not remark.is_empty() { line.add("  # {remark}") }
   with_line(text, star.line, line)
 }
 
-// With none, the star goes back to its charted magnitude.
+// A linked star is revised on the line that it names. With none, the star goes back to its charted
+// magnitude, which undoes a link that was made as a revision.
 pub fn with_revision(text: Str, id: StarId, revised: Charted?) -> Text {
-  star = read_charts(text).stars.first_where(it => it.id == id) else return text
-  with_star(text, ChartStar { ..star, revised })
+  stars = read_charts(text).stars
+  chosen = stars.first_where(it => it.id == id) else return text
+  if revised is none and chosen.link is some(link) and link.is_revision {
+    return with_star(text, chosen, "{chosen.charted}")
+  }
+
+  star = stars.first_where(it => it.id == chosen.source()) else panic("a link names a charted star")
+  if revised is some(magnitude) and magnitude != star.charted {
+    with_star(text, star, "{star.charted} -> {magnitude}")
+  } else {
+    with_star(text, star, "{star.charted}")
+  }
 }
 
-// Makes each revised magnitude the charted one, so that the next revision is compared with it.
+// Makes each revised magnitude the charted one, so that the next revision is compared with it. A
+// link stays a link.
 pub fn with_revisions_settled(text: Str) -> Text {
   var settled = Text(text)
   for star in read_charts(text).stars {
-    if star.revised is some(charted) {
-      settled = with_star(settled, ChartStar { ..star, charted, revised: none })
+    if star.link is some(link) {
+      if link.is_revision { settled = with_star(settled, star, link.text()) }
+    } else if star.revised is some(magnitude) {
+      settled = with_star(settled, star, "{magnitude}")
     }
   }
 

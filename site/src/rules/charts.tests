@@ -210,3 +210,89 @@ test "no slip in an edition line that's listed puts its stars on the edition abo
 
 // The README warns of this one.
 expect by_edition("chart R Leo\nedition 1972\nediton 026.04") == ["1972 editon 26.04 26.04"]
+
+// The line given is line 4.
+fn linking(line: Str) -> Text {
+  "chart R Leo\nedition 1972\nA 6.0\n{line}\nC 8.0\nedition 2011\nA 6.8 -> 6.9\nchart Mira\nedition 9\nZ 3.0"
+}
+
+test "a linked star has both magnitudes of the star that it names" {
+  text = linking(each("B same as 2011 A", "B = Same As 2011 A", "B\tsame as\t2011\tA\r"))
+  expect by_edition(text)[1] == "1972 B 6.80 6.90" and lines_refused(text) == []
+  expect read_charts(text).count_revised() == 1
+}
+
+test "a link that's made as a revision keeps its own charted magnitude" {
+  text = linking(each("B 7.0 -> same as 2011 A", "B,7.0→same as 2011 A"))
+  expect by_edition(text)[1] == "1972 B 7.00 6.90" and lines_refused(text) == []
+}
+
+test "a link can name an edition above, whatever signs its name has" {
+  name = each("026.04", "a,b", "a=b", "1->2", "oldchart", "χ")
+  text = "chart R Leo\nedition {name}\nA 6.0\nedition new\nB 7.0 -> same as {name} A"
+  expect by_edition(with_revisions_settled(text))[1] == "new B 6.00 6.00"
+}
+
+test "a link that can't be used costs only its label" {
+  text = linking(
+    each(
+      "B same as 2011 Z",
+      "B same as 1999 A",
+      "B same as 1972 A",
+      "B same as 1972 B",
+      "B same as 9 Z",
+      "B 7.0 -> same as 2011 Z",
+      "B 7 -> same as 2011 A",
+      "B 7.0 same as 2011 A",
+      "B same as 2011",
+      "B same as",
+      "B same as2011 A",
+      "B same as 2011 A -> 7.0",
+      "V same as 2011 A",
+    )
+  )
+  expect by_edition(text).size == 4 and lines_refused(text) == [4]
+}
+
+expect lines_refused(linking("B same as 2011 Aedition 1980")) == [4, 5, 6, 7]
+expect lines_refused(linking("B same as 2011 A\nB 7.0")) == [5]
+expect lines_refused("chart R Leo\nB same as 2011 A\nC 8.0") == [2]
+
+// Where there are no editions, this ends the chart as it always has.
+expect lines_refused("chart R Leo\nB same as A\nC 8.0") == [2, 3]
+
+test "two editions can link to one star, but not to each other's links" {
+  link = each("B same as 2011 A", "B 7.0 -> same as 2011 A")
+  expect lines_refused(linking("{link}\nedition 1980\nD same as 2011 A\nE same as 1972 B")) == [7]
+}
+
+test "any run of revisions keeps linked labels together" (steps: List<Step>) {
+  var text = "chart R Leo\nedition 1\nA 6.8\nedition 2\nB same as 1 A\nedition 3\nC 7.0 -> same as 1 A # Tycho"
+  ids = read_charts(text).stars.map(it => it.id)
+  var charted: List<Charted> = [6.8, 6.8, 7.0], current: List<Charted> = [6.8, 6.8, 6.8]
+
+  // C's link can be taken back until it's accepted.
+  var is_linked = true, is_accepted = false
+  for step in steps {
+    if step == :take_back(2) and not is_accepted { is_linked = false }
+    match step {
+      :revise(at, _) | :take_back(at) => {
+        typed: Charted? = if step is :revise(_, magnitude) { magnitude } else { none }
+        text = with_revision(text, ids[at], typed)
+        for other in 0..3 {
+          if is_linked or (other == 2) == (at == 2) { current[other] = typed else charted[at] }
+        }
+      }
+      :accept => {
+        text = with_revisions_settled(text)
+        (charted, is_accepted) = (current, true)
+      }
+    }
+
+    charts = read_charts(text)
+    expect charts.stars.map(it => it.id) == ids and charts.problems.is_empty()
+    expect charts.as_charted().values() == charted and charts.as_revised().values() == current
+    expect line_at(text, 5) == "B same as 1 A" and line_at(text, 7).ends_with("# Tycho")
+    expect line_at(text, 7).contains("same as 1 A") == is_linked
+  }
+}

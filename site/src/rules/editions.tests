@@ -1,3 +1,5 @@
+import ./charts { with_revisions_settled }
+import ./lines { with_line }
 import ./notebook { Notebook }
 import ./reduction { Reduction, reduce }
 import ./submission { entries_of }
@@ -126,4 +128,48 @@ test "a note that's pasted twice is flagged, even on another edition" {
 test "a time doesn't go backward from above an edition line" {
   found = reduced(["edition 1972", "2024-03-09 23:00 =A", "edition 2011", "21:00 =A"])
   expect found.curves[0].points.map(it => it.doubts.size) == [0, 0]
+}
+
+fn four_notes(chart_text: Str) -> Reduction {
+  reduced(
+    [
+      "edition 1972\n2024-03-09 21:00 A2V3B\n22:00 <B\n23:00 =A",
+      "edition 2011\n2024-03-10 21:00 A2V3B",
+    ],
+    chart_text: chart_text,
+  )
+}
+
+fn chart_lines_listed(found: Reduction) -> List<Int> { found.charts.problems.map(it => it.line) }
+
+test "a link that's made as a revision redoes old notes, and is still a link once it's accepted" {
+  text = with_line(usual_charts, 4, "B 7.0 -> same as 2011 A")
+  expect table_of(four_notes(text)) == "6.32 was 6.40, <6.80 was <7.00, 6.00, 7.20"
+
+  accepted = with_revisions_settled(text)
+  expect accepted == with_line(usual_charts, 4, "B same as 2011 A")
+  expect table_of(four_notes(accepted)) == "6.32, <6.80, 6.00, 7.20"
+}
+
+test "a link to no star costs only the notes that use it" {
+  found = four_notes(with_line(usual_charts, 4, "B same as 2011 Z"))
+  expect chart_lines_listed(found) == [4] and lines_listed(found) == [6, 7]
+  expect table_of(found) == "6.00, 7.20"
+}
+
+test "two links that name each other are both listed" {
+  found =
+    four_notes(with_line(with_line(usual_charts, 4, "B same as 2011 A"), 6, "A same as 1972 B"))
+  expect chart_lines_listed(found) == [4, 6] and table_of(found) == "6.00"
+}
+
+test "an edition's second label for one star is listed" {
+  found =
+    four_notes(with_line(with_line(usual_charts, 3, "A same as 2011 A"), 4, "B same as 2011 A"))
+  expect chart_lines_listed(found) == [4] and table_of(found) == "6.80, 7.20"
+}
+
+test "stars whose edition line was made a remark aren't used" {
+  found = four_notes(with_line(usual_charts, 2, "# edition 1972"))
+  expect chart_lines_listed(found) == [3, 4] and table_of(found) == "7.20"
 }

@@ -79,7 +79,7 @@ view Magnitude(entry: Entry) {
 
 view Revision() {
   live changed = changed_among(@entries)
-  live revised = state.reduced.charts.stars.count(it => it.revised is not none)
+  live revised = state.reduced.charts.count_revised()
 
   <div class="revision row">
     <span>
