@@ -1,9 +1,12 @@
 // What the person is looking at: a variable, a line of the notes, and the point that it became.
-import ./rules/charts { StarId }
+import ./rules/charts { ChartStar, StarId }
 import ./rules/reduction { Curve, Point }
 import ./state { Sheet }
 
 var chosen_star: Text? = none
+
+// A variable, and an edition of its chart.
+var chosen_edition: (Text, Text)? = none
 
 pub var line: Int? = none
 pub var open_sheet = Sheet.notes
@@ -17,6 +20,16 @@ pub var spotlight: StarId? = none
 pub live curve: Curve? = curve_named(@chosen_star)
 pub live point: Point? = if @line is some(number) { @curve?.point_at(number) } else { none }
 
+live variable = @curve?.star else ""
+pub live editions: List<Text> = state.reduced.charts.editions_of(@variable)
+
+pub live edition: Text = @editions.first_where(it => @chosen_edition == some((@variable, it)))
+  else @editions.last()
+  else ""
+
+pub live comparison_stars: List<ChartStar> =
+  state.reduced.charts.stars.filter(it => it.id.chart == @variable and it.id.edition == @edition)
+
 fn curve_named(star: Str?) -> Curve? {
   curves = state.reduced.curves
   curves.first_where(it => it.star == star) else (try curves.first())
@@ -24,9 +37,14 @@ fn curve_named(star: Str?) -> Curve? {
 
 pub fn choose_star(star: Str) {
   @chosen_star = star
+  @chosen_edition = none
   @spotlight = none
   @line = none
 }
+
+pub fn choose_edition(name: Str) { @chosen_edition = (@variable, Text(name)) }
+
+pub fn clear_edition() { @chosen_edition = none }
 
 pub fn shine_on(id: StarId?) { @spotlight = id }
 
@@ -37,8 +55,11 @@ pub fn clear_line() { @line = none }
 // The caret is on this line, so the light curve follows it.
 pub fn follow_line(number: Int) {
   @line = number
-  if state.reduced.curves.first_where(it => it.point_at(number) is not none) is some(found) {
-    @chosen_star = found.star
+  for it in state.reduced.curves {
+    found = it.point_at(number) else continue
+    @chosen_star = it.star
+    @chosen_edition = (it.star, found.row.sitting.notes[0].edition)
+    return
   }
 }
 

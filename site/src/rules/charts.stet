@@ -63,6 +63,11 @@ pub fn Charts.variables(self) -> List<Text> {
 
 pub fn Charts.editions_of(self, chart: Str) -> [Text] { @editions.get(chart) else [] }
 
+// Every label that a star has, on any edition.
+pub fn Charts.labels_of(self, source: StarId) -> List<StarId> {
+  @stars.filter(it => it.source() == source).map(it => it.id)
+}
+
 // A star counts once, however many editions have it.
 pub fn Charts.count_revised(self) -> Size {
   Set.of(@stars.filter(it => it.revised is not none).map(it => it.source())).size

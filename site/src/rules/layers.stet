@@ -19,12 +19,12 @@ pub data Layer { key look: Look, path: Text }
 
 fn pixels(length: F64) -> Text { "{(length * 10.0).round() / 10.0}" }
 
-// With a spotlight on a comparison star, the points that didn't use it are dimmed.
-pub fn layers_of(points: [Point], frame: Frame, spotlight: StarId?) -> List<Layer> {
+// With a spotlight on a comparison star's labels, the points that used none of them are dimmed.
+pub fn layers_of(points: [Point], frame: Frame, spotlight: [StarId]) -> List<Layer> {
   var paths = Map<Look, Text>()
   for point in points {
     row = point.row
-    is_dimmed = spotlight is some(id) and id.chart == row.star() and not row.uses(id)
+    is_dimmed = spotlight.any(id => id.chart == row.star()) and not row.uses_any(spotlight)
     x = pixels(frame.x(row.moment))
     for (shape, place) in marks_of(point, frame) {
       look = Look { shape, observer: row.observer(), is_dimmed }

@@ -72,7 +72,10 @@ pub fn Row.star(self) -> Str { @sitting.notes[0].star }
 pub fn Row.observer(self) -> Str { @sitting.notes[0].observer }
 pub fn Row.is_limit(self) -> Bool { @reading is :fainter_than(_) }
 pub fn Row.has_line(self, line: Int) -> Bool { @sitting.notes.any(note => note.line == line) }
-pub fn Row.uses(self, id: StarId) -> Bool { @sitting.notes.any(note => uses(note, id)) }
+
+pub fn Row.uses_any(self, ids: [StarId]) -> Bool {
+  @sitting.notes.any(note => ids.any(id => uses(note, id)))
+}
 
 // The line of its first note, by which a row is known.
 pub fn Row.line(self) -> Int { @sitting.notes[0].line }

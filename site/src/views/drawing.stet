@@ -86,7 +86,7 @@ pub view Drawing(curve: Curve) {
       on.keydown.right.prevent={step(1)}
       on.keydown.escape={if @drag.take() is none { attention.clear_line() }}
     >
-      <Axes frame={@frame} star={curve.star}/>
+      <Axes frame={@frame}/>
       <Marks frame={@frame} points={@shown}/>
       if @drag is some(held) and held.width() >= least_drag { <Band frame={@frame} drag={held}/> }
       if attention.point is some(point) and @span.holds(point) {

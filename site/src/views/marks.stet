@@ -5,6 +5,7 @@ import ../rules/plot { Frame, left, top }
 import ../rules/reduction { Point }
 import ../rules/submission { universal_text }
 import ../state
+import ../rules/charts { StarId }
 
 const colors: List<Literal> = ["#ffd98a", "#8ecbff", "#8fe6b9", "#d3b0ff", "#f4f1ea", "#ffab70"]
 
@@ -15,7 +16,7 @@ pub fn observer_color(observer: Str) -> Literal {
   colors[(@observers.find_where(it => it == observer) else 0) % colors.size]
 }
 
-pub view Axes(frame: Frame, star: Str) {
+pub view Axes(frame: Frame) {
   <g class="axes">
     for tick in frame.magnitude_ticks() {
       <text class="magnitude-tick" x={left - 10.0} y={tick.at}>{tick.label}</text>
@@ -29,7 +30,7 @@ pub view Axes(frame: Frame, star: Str) {
       <text class="date-tick" x={tick.at} y={top - 15.0}>{tick.label}</text>
     }
   </g>
-  for it in state.reduced.charts.stars if it.id.chart == star and frame.shows(it.current()) {
+  for it in attention.comparison_stars if frame.shows(it.current()) {
     y = frame.y(it.current())
     <g class="level" class.revised={it.revised is not none}>
       <path d="M{left} {y} H{frame.right()}"/>
@@ -39,7 +40,10 @@ pub view Axes(frame: Frame, star: Str) {
 }
 
 pub view Marks(frame: Frame, points: [Point]) {
-  for layer in layers_of(points, frame, attention.spotlight) {
+  live spotlight: List<StarId> =
+    attention.spotlight.map(id => state.reduced.charts.labels_of(id)) else []
+
+  for layer in layers_of(points, frame, @spotlight) {
     <path
       class="mark {layer.look.shape.name}"
       class.dimmed={layer.look.is_dimmed}

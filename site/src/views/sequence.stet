@@ -1,4 +1,4 @@
-// The comparison stars of the variable that's showing, each with a field to revise it in.
+// The comparison stars of the edition that's showing, each with a field to revise it in.
 import icons { Icon }
 import ../attention
 import ../rules/charts { ChartStar }
@@ -10,7 +10,18 @@ pub view Sequence(curve: Curve) {
   live stars = state.reduced.charts.stars.filter(it => it.id.chart == curve.star)
   live changed = curve.points.count(it => it.was is not none)
 
-  <h2>"Comparison stars"</h2>
+  <header>
+    <h2>"Comparison stars"</h2>
+    if not attention.editions.is_empty() {
+      <select
+        aria-label="Edition of the chart"
+        value={attention.edition}
+        on.change={attention.choose_edition(value)}
+      >
+        for name in attention.editions { <option value={name}>"Edition {name}"</option> }
+      </select>
+    }
+  </header>
   <p class="outcome" role="status">
     if @stars.all(it => it.revised is none) {
       "Revise one to redo its rows."
@@ -19,8 +30,9 @@ pub view Sequence(curve: Curve) {
     }
   </p>
   <ul class="sequence">
-    for star in @stars key star.id {
-      <StarField star={star} rows={curve.points.count(it => it.row.uses(star.id))}/>
+    for star in attention.comparison_stars key star.id {
+      labels = state.reduced.charts.labels_of(star.source())
+      <StarField star={star} rows={curve.points.count(it => it.row.uses_any(labels))}/>
     }
   </ul>
 }
@@ -37,9 +49,9 @@ view StarField(star: ChartStar, rows: Size) {
 
   <li
     class.revised={star.revised is not none}
-    on.pointerenter={attention.shine_on(star.id)}
+    on.pointerenter={attention.shine_on(star.source())}
     on.pointerleave={attention.shine_on(none)}
-    on.focusin={attention.shine_on(star.id)}
+    on.focusin={attention.shine_on(star.source())}
     on.focusout={attention.shine_on(none)}
   >
     <strong>{label}</strong>
@@ -59,5 +71,6 @@ view StarField(star: ChartStar, rows: Size) {
         <Icon name={icons.rotate_ccw}/>"{star.charted}"
       </button>
     }
+    if star.link is some(link) { <span class="same-as">{link.text()}</span> }
   </li>
 }

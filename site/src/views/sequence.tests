@@ -1,6 +1,9 @@
 import csv
 import test_tabs { BrowserTab, css, role, wait }
-import ../helpers { drawn_magnitudes, magnitudes, open_with, small_charts, table_rows }
+import ../helpers {
+  click_dot, drawn_magnitudes, editions_charts, editions_log, places, magnitudes, open_with,
+  small_charts, small_log, table_rows,
+}
 
 with test_tabs
 
@@ -118,4 +121,86 @@ test "a field takes a whole number, and writes it into the chart with its point"
   revise(tab, "C", "9")
   expect tab.value("Text of the charts") == small_charts.replace("C 8.0", "C 8.00 -> 9.00")
   expect magnitudes(tab) == "6.58 6.50 8.00 6.50 <6.00 6.60 4.00"
+}
+
+const chooser = "Edition of the chart"
+
+fn showing(tab: BrowserTab) -> Text {
+  "{tab.value(chooser)}: {tab.value("Magnitude of A")} {tab.value("Magnitude of B")}"
+}
+
+test "the stars and their lines show one edition at a time, starting with the last" {
+  charts =
+    "chart R Leo\nedition 2011\nA 6.2\nB 7.5\nedition 1972\nA 6.0\nB 7.0\nC 7.9\nchart Mira\nB 4.0"
+  tab = open_with(notes: small_log.replace("R Leo", "R Leo\nedition 1972"), charts: charts)
+  expect showing(tab) == "1972: 6.00 7.00" and tab.texts(css(".level")) == ["A", "B", "C"]
+  expect drawn_magnitudes(tab, ".axes + .level path") == "6.00"
+
+  tab.type(chooser, "Edition 2011")
+  expect showing(tab) == "2011: 6.20 7.50" and tab.texts(css(".level")) == ["A", "B"]
+  expect drawn_magnitudes(tab, ".axes + .level path") == "6.20"
+  expect tab.texts(css(".sequence small")) == ["0 rows", "0 rows"]
+
+  tab.click("Mira")
+  expect not tab.is_visible(chooser) and tab.texts(css(".level")) == ["B"]
+}
+
+test "choosing a point shows its first note's edition, and another can still be chosen" {
+  tab = open_with(notes: "{editions_log}\nedition 1972\n20:55 =B", charts: editions_charts)
+  expect showing(tab) == "2011: 6.80 7.80"
+  click_dot(tab, 2)
+  expect showing(tab) == "1972: 6.00 7.00"
+  tab.type(chooser, "Edition 2011")
+  expect showing(tab) == "2011: 6.80 7.80" and tab.is_visible("Close the working")
+  tab.click("2460380.3733")
+  expect showing(tab) == "1972: 6.00 7.00"
+}
+
+test "if the chosen edition is taken off the chart, the last one shows" {
+  tab = open_with(notes: editions_log, charts: editions_charts)
+  tab.type(chooser, "Edition 1972")
+  tab.click(role(:tab, "Charts"))
+  tab.type("Text of the charts", editions_charts.replace("1972", "1973"))
+  expect showing(tab) == "2011: 6.80 7.80"
+}
+
+test "a link is downloaded as a revision, is accepted, and then revises the star that it names" {
+  tab = open_with(
+    notes: editions_log,
+    charts: editions_charts.replace("B 7.0", "B 7.0 -> same as 2011 A"),
+  )
+  expect tab.is_visible("Revised: 2 of 4 rows changed.")
+  tab.click("Download only those")
+  expect csv.rows(tab.downloads()[0].text(), ',').map(cells => "{cells[3]} {cells[4]} {cells[9]}")
+    == ["Magnitude Was Edition", "6.32 6.40 1972", "<6.80 <7.00 1972"]
+
+  tab.click(role(:tab, "Charts"))
+  tab.click("Accept revisions")
+  accepted = editions_charts.replace("B 7.0", "B same as 2011 A")
+  expect tab.value("Text of the charts") == accepted
+  expect magnitudes(tab) == "6.32 <6.80 6.00 7.20" and tab.count(css(".former")) == 0
+  expect tab.texts(css(".sequence small")) == ["3 rows", "1 row"]
+  tab.type(chooser, "Edition 1972")
+  expect tab.texts(css(".sequence small")) == ["2 rows", "3 rows"]
+  expect tab.texts(css(".same-as")) == ["same as 2011 A"]
+
+  revise(tab, "B", "7.3")
+  expect tab.value("Text of the charts") == accepted.replace("A 6.8", "A 6.80 -> 7.30")
+  expect table_rows(tab).map(it => it.words().list()[5..7].join(" "))
+    == ["6.52 6.32", "<7.30 <6.80", "6.00 Estimate", "7.50 7.20"]
+  expect tab.is_visible("Revising 1 comparison star changed 3 of the 4 rows.")
+  expect places(tab, ".dot:not(.dimmed)").size == 2 and places(tab, ".dimmed.dot").size == 1
+
+  tab.click("Put B back to 6.80")
+  expect tab.value("Text of the charts") == accepted.replace("A 6.8", "A 6.80")
+}
+
+test "a link that was made as a revision can be taken back" {
+  tab = open_with(
+    notes: editions_log,
+    charts: editions_charts.replace("B 7.0", "B 7.0 -> same as 2011 A"),
+  )
+  tab.type(chooser, "Edition 1972")
+  tab.click("Put B back to 7.00")
+  expect magnitudes(tab) == "6.40 <7.00 6.00 7.20" and tab.count(css(".same-as")) == 0
 }
