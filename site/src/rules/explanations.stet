@@ -1,11 +1,11 @@
 // Each stage's working for one note, as someone would write it out to check it.
 import zone
-import ./charts { Catalog }
+import ./charts { Catalog, Charts }
 import ./julian { julian_date }
 import ./magnitudes { Magnitude }
 import ./nights { is_next_day, time_text }
 import ./notes { Note }
-import ./rows { magnitude_of, reading_of }
+import ./rows { magnitude_of, reading_of, uses }
 import ./timing { Timing }
 
 pub fn day_and_time(moment: Moment) -> Text { zone.format("%-d %b %Y %H:%M", moment) }
@@ -21,6 +21,18 @@ pub fn time_steps(timing: Timing) -> List<Text> {
 
   if wall != timing.moment { steps.push("{day_and_time(wall)} {timing.clock}") }
   steps + ["{day_and_time(timing.moment)} UT", "JD {julian_date(timing.moment)}"]
+}
+
+// The note's edition, and each link that it used.
+pub fn edition_and_links(note: Note, charts: Charts) -> Text {
+  var text = "On edition {note.edition}."
+  for star in charts.stars {
+    if star.link is some(link) and uses(note, star.id) {
+      text.add(" {star.id.label} is the {link.text()}.")
+    }
+  }
+
+  text
 }
 
 pub fn arithmetic(note: Note, catalog: Catalog) -> Text {

@@ -1,7 +1,7 @@
 // The way back from a point to its notes, with each stage written out.
 import icons { Icon }
 import ../attention
-import ../rules/explanations { arithmetic, time_steps }
+import ../rules/explanations { arithmetic, edition_and_links, time_steps }
 import ../rules/julian { julian_date }
 import ../rules/notes { Note }
 import ../rules/reduction { Point }
@@ -70,6 +70,9 @@ view NoteWorking(note: Note) {
     <ol class="time-steps" aria-label="From the time to the Julian date">
       for step in time_steps(note.timing) { <li>{step}</li> }
     </ol>
+    if not note.edition.is_empty() {
+      <p class="edition">{edition_and_links(note, state.reduced.charts)}</p>
+    }
     <div class="row">
       if note.comparison is :between(it) {
         <Ruler

@@ -1,5 +1,7 @@
 import test_tabs { css, in_row, open_tab, role, wait }
-import ../helpers { click_dot, drawn_magnitudes, magnitudes, open_with, small_log }
+import ../helpers {
+  click_dot, drawn_magnitudes, editions_charts, editions_log, magnitudes, open_with, small_log,
+}
 
 with test_tabs
 
@@ -11,6 +13,7 @@ test "a mean shows the working for each of its notes" {
   expect tab.texts(css(".arithmetic")) == ["6.00 + 2/5 × 1.00 = 6.40", "6.00 + 1/4 × 2.00 = 6.50"]
   expect tab.texts(css(".ruler text"))[..6].join(" ") == "A 6.00 B 7.00 V 6.40"
   expect tab.attribute(css("article:first-of-type .variable circle"), "cx") == "92"
+  expect tab.count(css(".edition")) == 0
 
   click_dot(tab, 1)
   expect tab.texts(css(".time-steps li")).join(", ")
@@ -77,4 +80,16 @@ test "a time that goes backward is listed to check, with both lines" {
   expect magnitudes(tab) == "7.00 6.00" and tab.texts(css(".magnitude:has(.flag)")) == ["7.00"]
   tab.click(css(".checks button"))
   expect tab.texts(css(".doubt-text")) == [flag]
+}
+
+test "the working names each note's edition, and any link that it used" {
+  tab = open_with(
+    notes: "{editions_log}\nedition 1972\n21:05 A1V1B\n21:10 =A",
+    charts: editions_charts.replace("B 7.0", "B {each("", "7.0 -> ")}same as 2011 A"),
+  )
+  click_dot(tab, 2)
+  expect tab.texts(css(".edition"))
+    == ["On edition 2011.", "On edition 1972. B is the same as 2011 A.", "On edition 1972."]
+  expect tab.texts(css(".arithmetic"))
+    == ["6.80 + 2/5 × 1.00 = 7.20", "6.00 + 1/2 × 0.80 = 6.40", "As bright as A, which is 6.00"]
 }
