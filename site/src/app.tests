@@ -10,6 +10,9 @@ with test_tabs
 test "the first visit shows the sample, which has nothing to mend" {
   tab = open_tab("/")
   expect tab.is_visible("Download 268 rows") and tab.count(css(".problems")) == 0
+  expect not tab.screen().contains("to mend") and tab.value("Edition of the chart") == "2021"
+  tab.type("Edition of the chart", "Edition 1987")
+  expect tab.is_visible("same as 2021 A")
 }
 
 test "the table lists each row's Julian date and magnitude" {

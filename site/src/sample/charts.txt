@@ -1,6 +1,17 @@
 # Invented charts. Don't observe with them.
 
 chart Chi Cyg
+edition 1987
+A 3.1
+B same as 2021 A
+C same as 2021 B
+D 6.2 -> same as 2021 C
+E same as 2021 D
+F 8.5
+G 9.2
+H 10.3
+
+edition 2021
 A 4.2
 B 5.4
 C 6.4

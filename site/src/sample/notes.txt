@@ -5,6 +5,7 @@ clock Europe/London
 dates evening
 
 star Chi Cyg
+edition 2021
 2023-02-17 03:35 V = G
 2023-03-06 03:50 E 3 V 2 F
 2023-03-17 03:35 D 2 V 1 E
@@ -123,25 +124,27 @@ clock Asia/Tokyo
 dates evening
 
 star Chi Cyg
-2023 Feb 11 26:40 <G
-2023 Mar 27 27:00 C4V1D
-2023 Apr 17 27:05 B4V1C
-2023 May 09 23:05 A4V1B
-2023 May 30 26:15 A3V2B
-            26:21 A3V2B
-2023 Jun 17 22:15 A3V1B
-            22:19 A3V2B
-2023 Jul 05 22:20 V = B
-            22:23 B+1
-2023 Jul 19 25:25 C-2
-2023 Aug 08 23:45 C2V2D
-2023 Aug 26 23:15 D2V3E
-2023 Sep 12 22:05 E2V3F
-2023 Sep 22 21:40 F+1
-2023 Oct 09 22:20 F2V1G
-2023 Oct 25 24:25 <G
-2023 Nov 26 23:05 <G
-2023 Dec 28 21:45 <G
+edition 1987
+2023 Feb 11 26:40 <H
+2023 Mar 27 27:00 D4V1E
+2023 Apr 17 27:05 C4V1D
+2023 May 09 23:05 B4V1C
+2023 May 30 26:15 B3V2C
+            26:21 B3V2C
+2023 Jun 17 22:15 B3V1C
+            22:19 B3V2C
+2023 Jul 05 22:20 V = C
+            22:23 C+1
+2023 Jul 19 25:25 D-2
+2023 Aug 08 23:45 D2V2E
+2023 Aug 26 23:15 E2V3F
+2023 Sep 12 22:05 F2V3G
+2023 Sep 22 21:40 G+1
+2023 Oct 09 22:20 G2V1H
+2023 Oct 25 24:25 <H
+2023 Nov 26 23:05 <H
+2023 Dec 28 21:45 <H
+edition 2021
 2024 Feb 08 26:55 <G
 2024 Mar 03 26:15 <G
 2024 Mar 24 26:35 <G
@@ -224,6 +227,7 @@ clock UT
 dates calendar
 
 star Chi Cyg
+edition 2021
 2023-02-18 09:15 F 3 V 1 G
 2023-03-14 09:35 V = E
 2023-04-05 11:25 C 2 V 1 D

@@ -18,6 +18,10 @@ pub const heading_examples: List<(Str, Str)> = [
   ),
   ("star R Leo", "The variable, spelled as on its chart."),
   (
+    "edition 2011",
+    "The edition of that variable's chart that this observer uses, from here down and in their later logs. It's needed if there are several.",
+  ),
+  (
     "2024-03-09",
     "The date, which can also begin a note's line. 9 Mar 2024 works too, and 2024-03-09/10 always means a whole night.",
   ),
@@ -34,8 +38,18 @@ pub const note_examples: List<(Str, Str)> = [
 
 pub const chart_examples: List<(Str, Str)> = [
   ("chart R Leo", "The variable whose comparison stars follow."),
+  (
+    "edition 2011",
+    "Begins an edition, whose name is one word. A chart that has only one needn't name it.",
+  ),
   ("A 5.6", "A label, of letters or of digits, and its magnitude, which needs its point."),
   ("B 6.4 -> 6.55", "A revision. The page uses the new magnitude, and shows what that changed."),
+  ("edition 1972", "Another edition, with labels of its own."),
+  ("B same as 2011 A", "A link. This B is star A on edition 2011, and has its magnitudes."),
+  (
+    "C 6.5 -> same as 2011 B",
+    "A link that's made as a revision, so the page shows what it changed.",
+  ),
 ]
 
 pub view Guide(on.close) {

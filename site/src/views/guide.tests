@@ -11,6 +11,7 @@ test "the guide's own examples make a notebook with nothing to mend" with test_t
   tab.click("Guide")
   expect tab.is_visible("One estimate to a line")
   expect tab.has_text(css("dialog"), "to change your own, put another observer line above it")
+  expect tab.is_visible("edition 1972") and tab.is_visible("B same as 2011 A")
   tab.press("escape")
   expect not tab.is_visible("One estimate to a line")
 }

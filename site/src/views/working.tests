@@ -66,9 +66,9 @@ test "a row of the table leads to its point" {
 
 test "the notebook scrolls to a note that's far down" {
   tab = open_tab("/")
-  tab.click(css(".checks button", showing: "Line 257"))
+  tab.click(css(".checks button", showing: "Line 261"))
   wait(100ms)
-  expect 100.0 < tab.bounding_box(css(".code-line[data-line='257']")).y < 700.0
+  expect 100.0 < tab.bounding_box(css(".code-line[data-line='261']")).y < 700.0
 }
 
 test "a time that goes backward is listed to check, with both lines" {
