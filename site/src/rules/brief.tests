@@ -22,6 +22,8 @@ table Observer | clock: Str | minutes_ahead: Int | is_by_evening: Bool {
 
 type Estimate = between(Label, Few, Few) | fainter(Label, Few) | brighter(Label, Few) | limit(Label)
 
+type Edition = older | newer
+
 data Jotting {
   observer: Observer,
   is_mira: Bool,
@@ -30,9 +32,14 @@ data Jotting {
   nearby: Nearby,
   estimate: Estimate,
   is_set_aside: Bool,
+  // What its log states for R Leo, whichever variable the note is of.
+  edition: Edition?,
 }
 
 data Level { charted: Hundredths, revised: Hundredths? }
+
+// A star on the older edition. A link names the next label on the newer one.
+type OlderStar = own(Level) | linked | relinked(charted: Hundredths)
 
 const labels = ["A", "B", "C"]
 
@@ -58,13 +65,19 @@ fn Jotting.text(self) -> Text {
 
   time = "{@written() / 60}:{(@written() % 60).zero_pad(2)}"
   date = if @is_second_night { "2024-02-29" } else { "2024-02-28" }
-  "observer {@observer.name}\nstar {@star()}\n{date}\n{if @is_set_aside { "x " } else { "" }}{time} {estimate}\n"
+  stated = if @edition is some(it) { "star R Leo\nedition {it.name}\n" } else { "" }
+  "observer {@observer.name}\n{stated}star {@star()}\n{date}\n{if @is_set_aside { "x " } else { "" }}{time} {estimate}\n"
 }
 
 fn decimal(hundredths: Int) -> Text { "{hundredths / 100}.{(hundredths % 100).zero_pad(2)}" }
 
-// The first three levels are R Leo's, and the rest are Mira's.
-fn notebook_of(jottings: [Jotting], levels: [Level]) -> Notebook {
+fn Level.text(self) -> Text {
+  if @revised is some(it) { "{decimal(@charted)} -> {decimal(it)}" } else { decimal(@charted) }
+}
+
+// The first three levels are R Leo's, and the rest are Mira's. With no older stars, there are no
+// editions.
+fn notebook_of(jottings: [Jotting], levels: [Level], older: [OlderStar]) -> Notebook {
   var notes = "", charts = ""
   for it in Observer.all {
     keeping = if it.is_by_evening { "evening" } else { "calendar" }
@@ -77,8 +90,18 @@ fn notebook_of(jottings: [Jotting], levels: [Level]) -> Notebook {
       charts.add(if at == 0 { "\nchart R Leo" } else { "\nchart Mira" })
     }
 
-    charts.add("\n{labels[at % 3]} {decimal(level.charted)}")
-    if level.revised is some(revised) { charts.add(" -> {decimal(revised)}") }
+    if at == 0 and not older.is_empty() { charts.add("\nedition newer") }
+    charts.add("\n{labels[at % 3]} {level.text()}")
+  }
+
+  for at, star in older {
+    link = "same as newer {labels[(at + 1) % 3]}"
+    charts.add("\nchart R Leo\nedition older\n{labels[at]} ")
+    charts.add(match star {
+      :own(level) => level.text()
+      :linked => link
+      :relinked(charted) => "{decimal(charted)} -> {link}"
+    })
   }
 
   Notebook { notes, charts }
@@ -88,22 +111,49 @@ fn rounded(total: Int, count: Int) -> Int {
   (F64(total) / F64(count) + 0.5).floor().to_int() else panic("that's a number")
 }
 
+// The older edition's levels come after Mira's.
+fn Jotting.level(self, label: Int, levels: [Int]) -> Int {
+  levels[label + if @is_mira { 3 } else if @edition == :older { 6 } else { 0 }]
+}
+
+fn older_level(star: OlderStar, named: Level) -> Level {
+  match star {
+    :own(level) => level
+    :linked => named
+    :relinked(charted) => Level { charted, revised: named.revised else named.charted }
+  }
+}
+
+// Gives each note of R Leo the last edition that its observer stated.
+fn looked_up(jottings: [Jotting]) -> List<Jotting> {
+  List.filled_by(jottings.size, at => {
+    own = jottings[..at + 1].filter(it => it.observer == jottings[at].observer)
+    stated = own.filter_map(it => it.edition)
+    Jotting { ..jottings[at], edition: if jottings[at].is_mira { none } else { stated.last() } }
+  })
+}
+
 fn magnitude_text(group: [Jotting], levels: [Int]) -> Text {
-  chart = if group[0].is_mira { levels[3..] } else { levels[..3] }
-  if group[0].estimate is :limit(at) { return "<{decimal(chart[at])}" }
+  if group[0].estimate is :limit(at) { return "<{decimal(group[0].level(at, levels))}" }
   total = group.sum(it => match it.estimate {
-    :between(at, before, after) =>
-      rounded(chart[at] * after + chart[(at + 1) % 3] * before, before + after)
-    :fainter(at, tenths) => chart[at] + 10 * tenths
-    :brighter(at, tenths) => chart[at] - 10 * tenths
+    :between(at, before, after) => rounded(
+      it.level(at, levels) * after + it.level((at + 1) % 3, levels) * before,
+      before + after,
+    )
+    :fainter(at, tenths) => it.level(at, levels) + 10 * tenths
+    :brighter(at, tenths) => it.level(at, levels) - 10 * tenths
     :limit(_) => panic("a limit is never in a group")
   })
 
   decimal(rounded(total, group.size))
 }
 
-fn slow_model(jottings: [Jotting], levels: [Level]) -> List<Text> {
-  var left = jottings.filter(it => not it.is_set_aside).sorted_by(it => it.minute())
+// Returns the rows, and how many notes are listed.
+fn slow_model(jottings: [Jotting], newer: [Level], older: [OlderStar]) -> (List<Text>, Int) {
+  levels = newer + List.filled_by(older.size, at => older_level(older[at], newer[(at + 1) % 3]))
+  kept = looked_up(jottings).filter(it => not it.is_set_aside).sorted_by(it => it.minute())
+  var left = kept.filter(it => older.is_empty() or it.is_mira or it.edition is not none)
+  listed = kept.size - left.size
   var rows = List<Text>()
   while not left.is_empty() {
     first = left.remove(0)
@@ -120,6 +170,11 @@ fn slow_model(jottings: [Jotting], levels: [Level]) -> List<Text> {
     day = 24_603_685_000 + rounded(group.sum(it => it.minute()) * 10_000, group.size * 1440)
     was = magnitude_text(group, levels.map(it => it.charted))
     now = magnitude_text(group, levels.map(it => it.revised else it.charted))
+    var editions = List<Text>()
+    for it in group {
+      if it.edition is some(used) and not editions.has(used.name) { editions.push(used.name) }
+    }
+
     rows.push(
       [
         first.star(),
@@ -128,23 +183,38 @@ fn slow_model(jottings: [Jotting], levels: [Level]) -> List<Text> {
         if was == now { "" } else { was },
         "{group.size}",
         first.observer.name.upper_ascii(),
+        editions.join(" / "),
       ].join("|")
     )
   }
 
-  rows
+  (rows, listed)
 }
 
 fn downloaded(entries: [Entry]) -> List<Text> {
-  csv.rows(csv_text(entries), ',')[1..].map(cells => (cells[..2] + cells[3..7]).join("|"))
+  csv.rows(csv_text(entries), ',')[1..]
+    .map(cells => (cells[..2] + cells[3..7] + cells[9..]).join("|"))
 }
 
-test "both downloads match a slow model" (jottings: List<Jotting>, levels: [Level; 6]) {
-  reduced = reduce(notebook_of(jottings, levels))
-  expect reduced.problems.is_empty() and reduced.charts.problems.is_empty()
+fn compare(jottings: [Jotting], levels: [Level], older: [OlderStar]) {
+  reduced = reduce(notebook_of(jottings, levels, older))
+  (expected, listed) = slow_model(jottings, levels, older)
+  expect reduced.problems.size == listed and reduced.charts.problems.is_empty()
 
-  (entries, expected) = (entries_of(reduced), slow_model(jottings, levels))
+  entries = entries_of(reduced)
   expect downloaded(entries).sorted() == expected.sorted()
   expect downloaded(changed_among(entries)).sorted()
     == expected.filter(row => not row.contains("||")).sorted()
+}
+
+test "both downloads match a slow model" (jottings: List<Jotting>, levels: [Level; 6]) {
+  compare(jottings.map(it => Jotting { ..it, edition: none }), levels, [])
+}
+
+test "so do those of a chart with editions and links" (
+  jottings: List<Jotting>,
+  levels: [Level; 6],
+  older: [OlderStar; 3],
+) {
+  compare(jottings, levels, older)
 }
