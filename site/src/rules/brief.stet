@@ -1,6 +1,7 @@
 // The brief's three rules, for the table that the page shows and downloads. Each holds for any
 // notebook, whatever its text is read as.
-import ./charts { Catalog, StarId }
+import ./charts { Catalog, Charts, StarId }
+import ./editions { with_only_editions }
 import ./julian { is_julian_date_of }
 import ./notebook { Notebook }
 import ./notes { Note, read_logbook }
@@ -115,11 +116,16 @@ spec fn is_redone(was: Entry, now: Entry, row: Row, before: Catalog, after: Cata
     and (now.magnitude == was.magnitude or used_a_revised_star(row, before, after))
 }
 
+spec fn have_the_same_labels(before: Charts, after: Charts) -> Bool {
+  before.stars.map(it => it.id) == after.stars.map(it => it.id)
+    and before.editions == after.editions
+}
+
 // Give any of the charts' stars any other magnitudes. The table keeps its rows and their order.
 pub proof fn revising_changes_only_rows_that_used_it(notebook: Notebook, charts: Text) {
   claim if reduce(notebook) returns before {
     if reduce(Notebook { ..notebook, charts }) returns after {
-      if before.charts.stars.map(it => it.id) == after.charts.stars.map(it => it.id) {
+      if have_the_same_labels(before.charts, after.charts) {
         if entries_of(before) returns was {
           if entries_of(after) returns now {
             now.size == was.size and every at, point in points_in(before.curves) {
@@ -133,9 +139,11 @@ pub proof fn revising_changes_only_rows_that_used_it(notebook: Notebook, charts:
 
   if reduce(notebook) returns before {
     if reduce(Notebook { ..notebook, charts }) returns after {
-      if before.charts.stars.map(it => it.id) == after.charts.stars.map(it => it.id) {
+      if have_the_same_labels(before.charts, after.charts) {
         same_stars(before, after)
-        same_rows(before, after, read_logbook(notebook.notes).notes, 1m * notebook.window_minutes)
+        notes = with_only_editions(read_logbook(notebook.notes), before.charts).notes
+        prove identical(notes, with_only_editions(read_logbook(notebook.notes), after.charts).notes)
+        same_rows(before, after, notes, 1m * notebook.window_minutes)
       }
     }
   }

@@ -37,6 +37,24 @@ pub type Charts {
 }
   // No star has two magnitudes.
   claim @stars.all_distinct(star => star.id)
+  // A variable that has named editions has no stars outside them.
+  claim every star in @stars {
+    not star.id.edition.is_empty() or not @editions.has(star.id.chart)
+  }
+  claim every star in @stars {
+    star.link is none or any named in @stars { is_linked_to(star, named) }
+  }
+
+// A link names an unlinked star on another edition of the same chart, and has its magnitudes.
+pub spec fn is_linked_to(star: ChartStar, named: ChartStar) -> Bool {
+  star.link is some(link)
+    and link.to == named.id
+    and named.link is none
+    and named.id.chart == star.id.chart
+    and named.id.edition != star.id.edition
+    and (star.revised else star.charted) == (named.revised else named.charted)
+    and (link.is_revision or star.charted == named.charted)
+}
 
 pub spec fn Charts.lists(self, id: StarId) -> Bool {
   any star in @stars { star.id == id }
@@ -104,8 +122,12 @@ fn spaced(content: Str) -> Text {
   content.replace("=", " ").replace(",", " ").replace("→", "->")
 }
 
+type EditionName = Text where not it.is_empty()
+
 // What a star's line says after its label.
-type Written = magnitudes(charted: Charted, revised: Charted?) | link(to: StarId, charted: Charted?)
+type Written =
+  | magnitudes(charted: Charted, revised: Charted?)
+  | link(edition: EditionName, label: Text, charted: Charted?)
 
 data StarLine { line: Int, written: Written }
 
@@ -115,15 +137,19 @@ fn read_magnitudes(text: Str) -> Written {
 }
 
 // Takes what's on each side of "same as". An edition's name is exact, and may have any sign in it.
-fn read_link(chart: Str, before: Str, after: Str) -> Written {
-  ["", edition, label] = after.split(' ').list() else fail mistake(how_to_link)
+fn read_link(before: Str, after: Str) -> Written {
+  ["", name, label] = after.split(' ').list() else fail mistake(how_to_link)
+  edition = EditionName.of(name) else fail mistake(how_to_link)
   if not is_label(label) { fail mistake(how_to_link) }
-  to = StarId { chart, edition, label }
-  if before.is_blank() { return :link(to, none) }
-  :link(to, magnitude_in(before.trim().strip_suffix("->") else fail mistake(how_to_link)))
+  if before.is_blank() { return :link(edition, label, none) }
+  :link(
+    edition,
+    label,
+    magnitude_in(before.trim().strip_suffix("->") else fail mistake(how_to_link)),
+  )
 }
 
-fn read_star(chart: Str, content: Str) -> (Text, Written) {
+fn read_star(content: Str) -> (Text, Written) {
   (start, named) = content.lower_ascii().cut_text("same as")
   (label, some(rest)) = spaced(content[..start.size]).cut(' ') else fail mistake(how_to_write)
 
@@ -133,7 +159,7 @@ fn read_star(chart: Str, content: Str) -> (Text, Written) {
   }
 
   after = named else return (Text(label), read_magnitudes(rest))
-  (Text(label), read_link(chart, rest, content[content.size - after.size..]))
+  (Text(label), read_link(rest, content[content.size - after.size..]))
 }
 
 // A label and a whole number may be a star that has lost its point, or a name such as M 31.
@@ -220,7 +246,7 @@ fn Draft.begin_edition(edit self, name: Str, line: Int) {
 
 fn Draft.add_star(edit self, content: Str, line: Int) {
   (chart, edition) = @heading.chart_and_edition()
-  (label, written) = read_star(chart, content) catch e {
+  (label, written) = read_star(content) catch e {
     if is_meant_as_star(content) { fail e }
     if not edition.is_empty() and is_meant_as_link(content) { fail e }
 
@@ -231,7 +257,7 @@ fn Draft.add_star(edit self, content: Str, line: Int) {
 
   id = StarId { chart, edition, label }
   if @stars.get(id) is some(first) {
-    if first.written is :link(_, _) {
+    if first.written is :link(_, _, _) {
       fail mistake("{label} is already linked, on line {first.line}.")
     }
 
@@ -253,14 +279,34 @@ fn Draft.read_line(edit self, content: Str, line: Int) {
 // The label that each edition has linked to each star.
 type Linked = Map<(Text, StarId), Text>
 
+spec fn Draft.can_be_named(self, id: StarId) -> Bool {
+  not id.edition.is_empty() and @stars.get(id)?.written is some(:magnitudes(_, _))
+}
+
+// The star has the magnitudes on its own line, or on the one that it's linked to.
+spec fn Draft.gives(self, star: ChartStar) -> Bool {
+  some(:magnitudes(charted, revised)) = @stars.get(star.source())?.written else return false
+  link = star.link else return star.charted == charted and star.revised == revised
+  @can_be_named(link.to)
+    and not @can_be_named(star.id)
+    and link.to.chart == star.id.chart
+    and link.to.edition != star.id.edition
+    and star.current() == (revised else charted)
+    and (link.is_revision or star.charted == charted)
+}
+
 fn Draft.star_of(self, id: StarId, it: StarLine, linked: Linked) -> ChartStar {
+  proved require @stars.get(id) == it
+  claim if succeeds { result.id == id and @gives(result) } else { not @can_be_named(id) }
+
   if id.edition.is_empty() and @editions.has(id.chart) {
     fail mistake("The chart for {id.chart} has editions, so put an “edition” line above this.")
   }
 
   match it.written {
     :magnitudes(charted, revised) => ChartStar { id, line: it.line, charted, revised, link: none }
-    :link(to, own) => {
+    :link(edition, label, own) => {
+      to = StarId { chart: id.chart, edition, label }
       (charted, revised) = @magnitudes_for_link(id, to, linked)
       ChartStar {
         id,
@@ -299,6 +345,12 @@ fn Draft.magnitudes_for_link(
 fn Draft.finish(self, unread: List<Problem>) -> Charts {
   var stars = List<ChartStar>(), problems = unread, linked = Linked()
   for id, it in @stars {
+    invariant stars.all_distinct(star => star.id)
+    invariant every star in stars { not _rest.has(star.id) and @gives(star) }
+    invariant every other, _ in @stars {
+      _rest.has(other) or not @can_be_named(other) or any star in stars { star.id == other }
+    }
+
     star = @star_of(id, it, linked) catch e {
       problems.push(Problem { line: it.line, message: e.message })
       continue

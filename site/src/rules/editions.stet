@@ -3,9 +3,22 @@ import ./charts { Catalog, Charts }
 import ./notes { Logbook, Note }
 import ./rows { id_of }
 
+// The note is as it was written, but for being given its variable's only edition.
+pub spec fn is_placed(note: Note, written: Note, charts: Charts) -> Bool {
+  names = charts.editions_of(written.star)
+  identical(note, Note { ..written, edition: note.edition })
+    and note.edition
+      == if written.edition.is_empty() and names.size == 1 { names[0] } else { written.edition }
+}
+
 // A note that states no edition is on its variable's only one. If there are several it's left on
 // none, where there are no stars to reduce it with.
 pub fn with_only_editions(take logbook: Logbook, charts: Charts) -> Logbook {
+  spec written = (old logbook).notes
+  claim identical(result.problems, (old logbook).problems)
+  claim result.notes.size == written.size
+  claim every at, note in result.notes { is_placed(note, written[at], charts) }
+
   for edit note in logbook.notes {
     if note.edition.is_empty() and charts.editions_of(note.star) is [only] { note.edition = only }
   }
