@@ -51,6 +51,58 @@ pub fn Context.edition_of(self, observer: Str, star: Str) -> Text? {
   Text(try (try @habits.get(observer)).editions.get(star))
 }
 
+// Headings may have been forgotten since, but none has been changed.
+pub spec fn Context.says_no_more_than(self, before: Context) -> Bool {
+  (@observer is none or @observer == before.observer)
+    and (@star is none or @star == before.star)
+    and @has_no_new_edition(before)
+}
+
+pub spec fn Context.has_no_new_edition(self, before: Context) -> Bool {
+  every observer: Text {
+    every star: Text {
+      @edition_of(observer, star) is none
+        or @edition_of(observer, star) == before.edition_of(observer, star)
+    }
+  }
+}
+
+// What's left of the editions is known to be someone else's.
+pub spec fn Context.has_ended_editions(self, before: Context) -> Bool {
+  every observer: Text {
+    every star: Text {
+      @edition_of(observer, star) is none or (before.observer is some(ended) and ended != observer)
+    }
+  }
+}
+
+// What one line can do to the observer, the star and the editions.
+pub spec fn Context.follows(self, before: Context, heading: Heading?, value: Str) -> Bool {
+  (@observer is none
+      or @observer
+        == if heading == :observer { some(unicode.upper(value)) } else { before.observer })
+    and (@star is none or (if heading == :star { @star == value } else { @star == before.star }))
+    and if heading != :edition {
+      @has_no_new_edition(before)
+    } else {
+      @has_stated(before, value) or (@has_no_new_edition(before) and @has_ended_editions(before))
+    }
+}
+
+// The edition is now the one for the observer and the star above, and nobody else's has changed.
+pub spec fn Context.has_stated(self, before: Context, edition: Str) -> Bool {
+  before.observer is not none and before.star is not none and every observer: Text {
+    every star: Text {
+      now = @edition_of(observer, star)
+      if before.observer == observer and before.star == star {
+        now == edition
+      } else {
+        now == before.edition_of(observer, star)
+      }
+    }
+  }
+}
+
 pub fn Context.known_observer(self) -> Text {
   if @observer is some(name) { return name }
   fail if @unread_line is some(line) { below_unread_line(line) } else { mistake(no_observer) }
@@ -86,6 +138,8 @@ fn Context.forget(edit self, heading: Heading) {
 // Nothing tells a mistyped heading from a stray remark, or says which heading it was meant to be.
 pub fn Context.forget_every_heading(edit self, unread_line: Int) {
   claim @observer is none and @is_below_note == old @is_below_note
+  claim @says_no_more_than(old self) and @star is none and @unread_line == unread_line
+  claim old @unread_line == unread_line or @has_ended_editions(old self)
 
   // A line may end a log for two reasons, and it's still only that observer's.
   if @unread_line != unread_line { @forget(:edition) }
@@ -110,6 +164,12 @@ fn Context.read_edition(edit self, name: Str, line: Int) {
 
 pub fn Context.read_heading(edit self, heading: Heading, value: Str, line: Int) {
   claim if old @is_below_note and heading != :observer { @is_bound_to(old @clock()) }
+  claim old @unread_line == line or @follows(old self, heading, value)
+  claim if fails and heading == :edition and old @unread_line != line {
+    @has_no_new_edition(old self) and @has_ended_editions(old self)
+  }
+
+  claim @unread_line is none or @unread_line == line or @unread_line == old @unread_line
 
   // This may be the start of another log, whose observer line was lost in a remark.
   if heading is :clock | :dates and @is_below_note {

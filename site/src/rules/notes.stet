@@ -1,4 +1,5 @@
 // Reads observers' logs. Each line is a heading, a date, a note or a problem, and none is skipped.
+import unicode
 import ./clocks { Pass, is_covered, is_the_one_meant }
 import ./headings { Context, Habits, Heading }
 import ./lines {
@@ -66,6 +67,9 @@ fn read_note(context: Context, words: [Str], line: Int) -> Note {
   claim if succeeds { result.line == line and result.observer == context.observer }
   claim if succeeds { result.timing.written == read_time(words[0]) }
   claim if succeeds { context.clock() == result.timing.clock }
+  claim if succeeds {
+    result.edition == (context.edition_of(result.observer, result.star) else "")
+  }
 
   // It's dated by the night above it, and by its own observer's clock and way of dating.
   claim if succeeds {
@@ -165,6 +169,20 @@ fn read_line(edit context: Context, content: Str, line: Int) -> Note? {
     context.is_bound_to((old context).clock())
   }
 
+  claim (old context).unread_line == line
+    or context.follows(old context, heading_of(content), split_heading(content).1)
+  claim if fails and heading_of(content) == :edition and (old context).unread_line != line {
+    context.has_no_new_edition(old context) and context.has_ended_editions(old context)
+  }
+
+  claim context.unread_line is none
+    or context.unread_line == line
+    or context.unread_line == (old context).unread_line
+  claim if succeeds and result is some(note) {
+    note.observer == (old context).observer
+      and note.edition == ((old context).edition_of(note.observer, note.star) else "")
+  }
+
   claim if succeeds { (result is not none) == has_time(content) }
   claim if succeeds and result is some(note) {
     note.line == line and context.is_below_note and context.clock() == note.timing.clock
@@ -233,11 +251,40 @@ spec fn skips_no_note(logbook: Logbook, lines: [Str]) -> Bool {
   }
 }
 
+// What follows the last such heading among the first `count` lines.
+spec fn last_heading(lines: [Str], count: Int, heading: Heading) -> Text? {
+  if count <= 0 { return none }
+  content = content_of(try lines.get(count - 1))
+  if heading_of(content) == heading { return split_heading(content).1 }
+  last_heading(lines, count - 1, heading)
+}
+
+spec fn is_under(lines: [Str], count: Int, observer: Str) -> Bool {
+  last_heading(lines, count, :observer) is some(name) and unicode.upper(name) == observer
+}
+
+// The name on the last edition line that's under this observer and this star.
+spec fn last_edition(lines: [Str], count: Int, observer: Str, star: Str) -> Text? {
+  if count <= 0 { return none }
+  content = content_of(try lines.get(count - 1))
+  is_theirs = is_under(lines, count - 1, observer) and last_heading(lines, count - 1, :star) == star
+  if heading_of(content) == :edition and is_theirs { return split_heading(content).1 }
+  last_edition(lines, count - 1, observer, star)
+}
+
+// If the note has an edition, it's the last that its own observer stated for its variable.
+pub spec fn has_its_own_edition(note: Note, lines: [Str]) -> Bool {
+  is_under(lines, note.line - 1, note.observer)
+    and (note.edition.is_empty()
+      or last_edition(lines, note.line - 1, note.observer, note.star) == note.edition)
+}
+
 pub fn read_logbook(text: Str) -> Logbook {
   spec lines = text.split('\n').list()
   claim keep_their_clocks(result.notes, lines)
   claim skips_no_note(result, lines)
   claim every note in result.notes { not note.timing.is_old_gmt() }
+  claim every note in result.notes { has_its_own_edition(note, lines) }
 
   var logbook = Logbook {}, context = Context {}
   spec var observer_at = -1  // The index of the last observer line.
@@ -248,6 +295,17 @@ pub fn read_logbook(text: Str) -> Logbook {
     invariant every note in logbook.notes {
       1 <= note.line <= index
         and (note.line <= observer_at or context.is_bound_to(note.timing.clock))
+    }
+
+    invariant every note in logbook.notes { has_its_own_edition(note, lines) }
+    invariant (context.unread_line else 0) <= index
+    invariant if context.observer is some(name) { is_under(lines, index, name) }
+    invariant context.star is none or context.star == last_heading(lines, index, :star)
+    invariant every observer: Text {
+      every star: Text {
+        context.edition_of(observer, star) is none
+          or context.edition_of(observer, star) == last_edition(lines, index, observer, star)
+      }
     }
 
     spec observer_at = if is_observer_line(written) { index } else { observer_at }
