@@ -1,15 +1,15 @@
-// The brief's three rules, for the table that the page shows and downloads. Each holds for any
-// notebook, whatever its text is read as.
+// The brief's three rules, and two about editions, for the table that the page shows and downloads.
+// Each holds for any notebook, whatever its text is read as.
 import ./charts { Catalog, Charts, StarId }
-import ./editions { with_only_editions }
+import ./editions { is_placed, with_only_editions }
 import ./julian { is_julian_date_of }
 import ./notebook { Notebook }
 import ./notes { Note, read_logbook }
 import ./reduction {
-  Curve, Point, Reduction, are_curves_of, is_curve_of, is_reduced, points_in, reduce,
+  Curve, Point, Reduction, are_curves_of, is_curve_of, is_reduced, notes_in, points_in, reduce,
 }
 import ./revising { a_total_is_unchanged, is_untouched, list_the_same_stars }
-import ./rows { Row, is_usable, mean_time, reads_as }
+import ./rows { Row, is_usable, mean_time, names, reads_as }
 import ./submission { Entry, describes, entries_of, spells }
 
 part proofs/brief
@@ -145,6 +145,87 @@ pub proof fn revising_changes_only_rows_that_used_it(notebook: Notebook, charts:
         prove identical(notes, with_only_editions(read_logbook(notebook.notes), after.charts).notes)
         same_rows(before, after, notes, 1m * notebook.window_minutes)
       }
+    }
+  }
+}
+
+// The charts have the same labels and links, and just this star may have been given a new
+// magnitude.
+spec fn revises_only(source: StarId, before: Charts, after: Charts) -> Bool {
+  have_the_same_labels(before, after)
+    and after.stars.size == before.stars.size
+    and every at, star in before.stars {
+      after.stars[at].link == star.link
+        and (star.link is not none
+          or star.id == source
+          or after.stars[at].current() == star.current())
+    }
+}
+
+spec fn used_under_any_label(row: Row, source: StarId, charts: Charts) -> Bool {
+  any note in row.sitting.notes {
+    any star in charts.stars { star.source() == source and names(note, star.id) }
+  }
+}
+
+pub proof fn revising_a_shared_star_changes_only_its_rows(
+  notebook: Notebook,
+  charts: Text,
+  source: StarId,
+) {
+  claim if reduce(notebook) returns before {
+    if reduce(Notebook { ..notebook, charts }) returns after {
+      if revises_only(source, before.charts, after.charts) {
+        if entries_of(before) returns was {
+          if entries_of(after) returns now {
+            now.size == was.size and every at, point in points_in(before.curves) {
+              now[at].magnitude == was[at].magnitude
+                or used_under_any_label(point.row, source, before.charts)
+            }
+          }
+        }
+      }
+    }
+  }
+
+  revising_changes_only_rows_that_used_it(notebook, charts)
+  if reduce(notebook) returns before {
+    if reduce(Notebook { ..notebook, charts }) returns after {
+      if revises_only(source, before.charts, after.charts) {
+        prove every point in points_in(before.curves) {
+          not used_a_revised_star(point.row, before.revised, after.revised)
+            or used_under_any_label(point.row, source, before.charts)
+        } by {
+          only_its_labels_are_revised(point.row, source, before, after)
+        }
+      }
+    }
+  }
+}
+
+// The note is on the edition that it was read with, or with none, on the only one. `read_logbook`
+// claims that the first is the one that its own observer stated.
+spec fn is_on_its_edition(note: Note, written: Note, charts: Charts) -> Bool {
+  is_placed(note, written, charts)
+    and (not written.edition.is_empty() or charts.editions_of(note.star).size <= 1)
+}
+
+pub proof fn a_note_is_reduced_only_on_its_own_edition(notebook: Notebook) {
+  claim if reduce(notebook) returns reduced {
+    every note in notes_in(points_in(reduced.curves)) {
+      any written in read_logbook(notebook.notes).notes {
+        is_on_its_edition(note, written, reduced.charts)
+      }
+    }
+  }
+
+  if reduce(notebook) returns reduced {
+    log = read_logbook(notebook.notes)
+    placed = with_only_editions(log, reduced.charts).notes
+    prove every note in notes_in(points_in(reduced.curves)) {
+      any written in log.notes { is_on_its_edition(note, written, reduced.charts) }
+    } by {
+      edition_of_one_note(note, placed, log.notes, reduced)
     }
   }
 }

@@ -273,7 +273,7 @@ spec fn last_edition(lines: [Str], count: Int, observer: Str, star: Str) -> Text
 }
 
 // If the note has an edition, it's the last that its own observer stated for its variable.
-pub spec fn has_its_own_edition(note: Note, lines: [Str]) -> Bool {
+spec fn has_its_own_edition(note: Note, lines: [Str]) -> Bool {
   is_under(lines, note.line - 1, note.observer)
     and (note.edition.is_empty()
       or last_edition(lines, note.line - 1, note.observer, note.star) == note.edition)

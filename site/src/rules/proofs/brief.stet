@@ -115,3 +115,40 @@ proof fn same_rows(before: Reduction, after: Reduction, notes: [Note], window: D
     )
   }
 }
+
+proof fn only_its_labels_are_revised(
+  row: Row,
+  source: StarId,
+  before: Reduction,
+  after: Reduction,
+) {
+  require revises_only(source, before.charts, after.charts)
+  require before.charts.are_listed_in(before.charted, before.revised)
+  require after.charts.are_listed_in(after.charted, after.revised)
+  claim not used_a_revised_star(row, before.revised, after.revised)
+    or used_under_any_label(row, source, before.charts)
+
+  same_stars(before, after)
+  prove every at, star in before.charts.stars { after.charts.stars[at].id == star.id }
+  prove every at, star in before.charts.stars {
+    star.source() == source or after.charts.stars[at].current() == star.current()
+  }
+
+  prove every star in before.charts.stars {
+    star.source() == source or after.revised.get(star.id) == before.revised.get(star.id)
+  }
+}
+
+proof fn edition_of_one_note(note: Note, placed: [Note], written: [Note], reduced: Reduction) {
+  require placed.has(note) and is_usable(note, reduced.revised)
+  require reduced.charts.are_listed_in(reduced.charted, reduced.revised)
+  require placed.size == written.size
+  require every at, it in placed { is_placed(it, written[at], reduced.charts) }
+  claim any it in written { is_on_its_edition(note, it, reduced.charts) }
+
+  prove reduced.charts.lists(StarId {
+    chart: note.star,
+    edition: note.edition,
+    label: note.comparison.labels()[0],
+  })
+}
