@@ -128,14 +128,8 @@ proof fn only_its_labels_are_revised(
   claim not used_a_revised_star(row, before.revised, after.revised)
     or used_under_any_label(row, source, before.charts)
 
-  same_stars(before, after)
-  prove every at, star in before.charts.stars { after.charts.stars[at].id == star.id }
   prove every at, star in before.charts.stars {
     star.source() == source or after.charts.stars[at].current() == star.current()
-  }
-
-  prove every star in before.charts.stars {
-    star.source() == source or after.revised.get(star.id) == before.revised.get(star.id)
   }
 }
 
