@@ -176,14 +176,20 @@ fn resembles_edition(word: Str) -> Bool {
 // Whether the line is plainly meant as a comparison star, and so not as a heading. It has a number
 // with a point after its label, as in "B 6.456", an arrow between numbers, as in "AB 6 -> 7", or
 // one letter and only short numbers, as in "B 6,4". It can't be a name, or run into a heading.
-fn is_meant_as_star(content: Str) -> Bool {
+// A mistyped link or edition line is only looked for within an edition, so older charts read as
+// before.
+fn is_meant_as_star(content: Str, is_in_edition: Bool) -> Bool {
   if may_be_name(content) or heading_words.any(it => runs_into_heading(content, it)) {
     return false
   }
 
   words = spaced(content).replace("->", " ").words().list().map(word => Text(word))
   label = words.first() else return false
-  if resembles_edition(label) { return false }
+  if label.lower_ascii() == "edition" or (is_in_edition and resembles_edition(label)) {
+    return false
+  }
+
+  if is_in_edition and is_meant_as_link(content) { return true }
   if words.get(1) is some(word) and word.has('.') and word.to_float() is not none { return true }
   is_revision = words.size == 3 and spaced(content).contains("->")
   if is_revision and words[1..].all(it => it.to_float() is not none) { return true }
@@ -247,8 +253,7 @@ fn Draft.begin_edition(edit self, name: Str, line: Int) {
 fn Draft.add_star(edit self, content: Str, line: Int) {
   (chart, edition) = @heading.chart_and_edition()
   (label, written) = read_star(content) catch e {
-    if is_meant_as_star(content) { fail e }
-    if not edition.is_empty() and is_meant_as_link(content) { fail e }
+    if is_meant_as_star(content, not edition.is_empty()) { fail e }
 
     // This may be a mistyped heading, and the stars under it mustn't join the chart above.
     @heading = :unread(line)

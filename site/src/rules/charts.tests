@@ -258,7 +258,8 @@ expect lines_refused(linking("B same as 2011 Aedition 1980")) == [4, 5, 6, 7]
 expect lines_refused(linking("B same as 2011 A\nB 7.0")) == [5]
 expect lines_refused("chart R Leo\nB same as 2011 A\nC 8.0") == [2]
 
-// Where there are no editions, this ends the chart as it always has.
+// Where there are no editions, these cost what they always have.
+expect lines_refused("chart R Leo\ndotted 6.456\nC 8.0") == [2]
 expect lines_refused("chart R Leo\nB same as A\nC 8.0") == [2, 3]
 
 test "two editions can link to one star, but not to each other's links" {
