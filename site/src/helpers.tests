@@ -20,6 +20,9 @@ pub const small_log = """
 
 pub const small_charts = "chart R Leo\nA 6.0\nB 7.0\nC 8.0\nchart Mira\nB 4.0"
 
+// These are lines 1 to 4.
+pub const headings = "observer ABC\nclock UT\ndates evening\nstar R Leo\n"
+
 pub const editions_log = """
   observer ABC
   clock UT

@@ -2,6 +2,7 @@
 import ./charts { Catalog, Charts }
 import ./notes { Logbook, Note }
 import ./rows { id_of }
+import ./shorthand { begins_with_estimate, late_name }
 
 // The note is as it was written, but for being given its variable's only edition.
 pub spec fn is_placed(note: Note, written: Note, charts: Charts) -> Bool {
@@ -33,6 +34,7 @@ pub fn why_uncharted(note: Note, charts: Charts, catalog: Catalog) -> Text {
   if editions.has(note.edition) {
     "Edition {note.edition} of the chart for {note.star} has no star {missing}."
   } else if editions.is_empty() and not charts.stars.any(star => star.id.chart == note.star) {
+    if begins_with_estimate(note.star) { return late_name }
     "There's no chart for {note.star}. Add one under Charts, spelled the same way."
   } else if not note.edition.is_empty() {
     "The chart for {note.star} has no edition {note.edition}. Add it under Charts, spelled the same way."

@@ -10,11 +10,16 @@ import ./nights {
   Keeping, begins_with_date, is_made_of_figures, is_meant_as_time, lacks_only_its_colon,
   may_have_year, read_date, read_time, resembles_time,
 }
-import ./shorthand { Comparison, read_comparison }
+import ./shorthand { Comparison, read_comparisons }
 import ./timing { Timing }
 
+// Which line an estimate is on, and how many come before it there.
+pub data NoteId { line: Int, place: Int }
+
+// One estimate. Those on one line differ only in their place and their comparison.
 pub data Note {
-  key line: Int,
+  line: Int,
+  place: Int,
   // The line of the last heading above it.
   heading_line: Int,
   observer: Text,
@@ -27,6 +32,7 @@ pub data Note {
   is_set_aside: Bool = false,
 }
 
+pub fn Note.id(self) -> NoteId { NoteId { line: @line, place: @place } }
 pub fn Note.is_limit(self) -> Bool { @comparison is :fainter_than(_) }
 
 pub data Logbook { notes: List<Note> = [], problems: List<Problem> = [] }
@@ -53,44 +59,58 @@ fn timing_of(context: Context, habits: Habits, time: Str, pass: Pass?) -> Timing
   Timing(night.date, written, keeping, clock, pass)
 }
 
-// After a note's time come perhaps "first" or "second", perhaps "R Leo:", and then the estimate.
-fn star_and_estimate(words: [Str]) -> (Text?, Text) {
+// After a note's time come perhaps "first" or "second", perhaps "R Leo:", and then the estimates.
+fn star_and_estimates(words: [Str]) -> (Text?, Text) {
   has_pass = Pass.from_name(words.first() else "") is not none
   rest = words[Int(has_pass)..].join(" ")
-  (star, some(estimate)) = rest.cut(':') else return (none, rest)
-  (Text(star.trim()), Text(estimate))
+  (star, some(estimates)) = rest.cut(':') else return (none, rest)
+  (Text(star.trim()), Text(estimates))
 }
 
 // The words begin with the time.
-fn read_note(context: Context, words: [Str], line: Int) -> Note {
+fn read_notes(context: Context, words: [Str], line: Int) -> List<Note> {
   spec written_pass = Pass.from_name(words.get(1) else "")
-  claim if succeeds { result.line == line and result.observer == context.observer }
-  claim if succeeds { result.timing.written == read_time(words[0]) }
-  claim if succeeds { context.clock() == result.timing.clock }
   claim if succeeds {
-    result.edition == (context.edition_of(result.observer, result.star) else "")
+    every note in result {
+      note.line == line
+        and note.observer == context.observer
+        and note.timing.written == read_time(words[0])
+        and context.clock() == note.timing.clock
+        and note.edition == (context.edition_of(note.observer, note.star) else "")
+    }
   }
 
-  // It's dated by the night above it, and by its own observer's clock and way of dating.
+  // Each is dated by the night above it, and by its own observer's clock and way of dating.
   claim if succeeds {
-    context.date is some(night)
-      and context.habits.get(result.observer) is some(habits)
-      and habits.clock is some(clock)
-      and result.timing.date == night.date
-      and result.timing.keeping == (if night.is_double { some(:evening) } else { habits.keeping })
-      and (not is_covered(result.timing.wall)
-        or is_the_one_meant(clock.zone, result.timing.moment, result.timing.wall, written_pass))
+    every note in result {
+      context.date is some(night)
+        and context.habits.get(note.observer) is some(habits)
+        and habits.clock is some(clock)
+        and note.timing.date == night.date
+        and note.timing.keeping == (if night.is_double { some(:evening) } else { habits.keeping })
+        and (not is_covered(note.timing.wall)
+          or is_the_one_meant(clock.zone, note.timing.moment, note.timing.wall, written_pass))
+    }
   }
 
   observer = context.known_observer()
   pass = Pass.from_name(words.get(1) else "")
   timing = timing_of(context, context.habits.get(observer) else Habits {}, words[0], pass)
 
-  (named, estimate) = star_and_estimate(words[1..])
+  (named, estimates) = star_and_estimates(words[1..])
   star = named else context.star else fail mistake(no_star)
-  comparison = read_comparison(estimate)
+  comparisons = read_comparisons(estimates)
   edition = context.edition_of(observer, star) else ""
-  Note { line, heading_line: context.heading_line, observer, star, edition, timing, comparison }
+  List.filled_by(comparisons.size, place => Note {
+    line,
+    place,
+    heading_line: context.heading_line,
+    observer,
+    star,
+    edition,
+    timing,
+    comparison: comparisons[place],
+  })
 }
 
 // Some variables are known by their place in the sky, such as 0214-03, 021403 or 2155-304.
@@ -106,8 +126,8 @@ fn leading_figures(words: [Str]) -> [Str] {
   words[..words.find_where(word => not is_made_of_figures(word)) else words.size]
 }
 
-fn is_estimate(text: Str) -> Bool {
-  _ = read_comparison(text) catch _ { return false }
+fn are_estimates(text: Str) -> Bool {
+  _ = read_comparisons(text) catch _ { return false }
   true
 }
 
@@ -116,7 +136,7 @@ fn is_note_without_colon(words: [Str]) -> Bool {
   [1, 2].any(
     size => size < words.size
       and lacks_only_its_colon(words[..size].join(" "))
-      and is_estimate(star_and_estimate(words[size..]).1)
+      and are_estimates(star_and_estimates(words[size..]).1)
   )
 }
 
@@ -126,7 +146,7 @@ fn is_meant_as_note(words: [Str]) -> Bool {
   figures = leading_figures(words)
   rest = words[figures.size..]
   figures.any(resembles_time)
-    or is_estimate(star_and_estimate(rest).1)
+    or are_estimates(star_and_estimates(rest).1)
     or is_note_without_colon(rest)
 }
 
@@ -137,7 +157,7 @@ fn is_date_or_note(words: [Str]) -> Bool {
   if not figures.any(word => word[0].is_digit()) or figures.any(is_designation) { return false }
   figures.size == words.size
     or figures.any(is_meant_as_time)
-    or is_estimate(words[figures.size..].join(" "))
+    or are_estimates(words[figures.size..].join(" "))
 }
 
 // Whether a line that can't be read belongs to one night, as "2021-04-01 cloudy" does, and so costs
@@ -162,9 +182,9 @@ spec fn has_time(content: Str) -> Bool {
   heading_of(content) is none and content.words().list().any(is_meant_as_time)
 }
 
-// Returns the line's note, if it has one. A date holds until the next, even on a note's own line.
+// Returns the line's notes, if it has any. A date holds until the next, even on a note's own line.
 // A line that can't be read ends whatever it may have been meant to replace.
-fn read_line(edit context: Context, content: Str, line: Int) -> Note? {
+fn read_line(edit context: Context, content: Str, line: Int) -> List<Note> {
   claim if (old context).is_below_note and heading_of(content) != :observer {
     context.is_bound_to((old context).clock())
   }
@@ -178,14 +198,18 @@ fn read_line(edit context: Context, content: Str, line: Int) -> Note? {
   claim context.unread_line is none
     or context.unread_line == line
     or context.unread_line == (old context).unread_line
-  claim if succeeds and result is some(note) {
-    note.observer == (old context).observer
-      and note.edition == ((old context).edition_of(note.observer, note.star) else "")
+  claim if succeeds {
+    every note in result {
+      note.observer == (old context).observer
+        and note.edition == ((old context).edition_of(note.observer, note.star) else "")
+    }
   }
 
-  claim if succeeds { (result is not none) == has_time(content) }
-  claim if succeeds and result is some(note) {
-    note.line == line and context.is_below_note and context.clock() == note.timing.clock
+  claim if succeeds { (result.size > 0) == has_time(content) }
+  claim if succeeds {
+    every note in result {
+      note.line == line and context.is_below_note and context.clock() == note.timing.clock
+    }
   }
 
   (first_word, value) = split_heading(content)
@@ -195,7 +219,7 @@ fn read_line(edit context: Context, content: Str, line: Int) -> Note? {
       fail e
     }
 
-    return none
+    return []
   }
 
   words = content.words().list()
@@ -209,8 +233,8 @@ fn read_line(edit context: Context, content: Str, line: Int) -> Note? {
     }
   }
 
-  if time_at == words.size { return none }
-  read_note(context, words[time_at..], line) catch e {
+  if time_at == words.size { return [] }
+  read_notes(context, words[time_at..], line) catch e {
     // It may have run into the next night's date.
     if words[time_at..].any(may_have_year) { context.date = none }
     fail e
@@ -321,11 +345,15 @@ pub fn read_logbook(text: Str) -> Logbook {
       continue
     }
 
-    if found is some(note) and note.timing.is_old_gmt() {
+    if found.any(note => note.timing.is_old_gmt()) {
       // The line itself was read, so it costs nothing below it.
       logbook.problems.push(Problem { line: index + 1, message: old_gmt })
-    } else if found is some(note) {
-      logbook.notes.push(Note { ..note, remark, is_set_aside: crossed is not none })
+    } else if not found.is_empty() {
+      logbook.notes.append(found.map(note => Note {
+        ..note,
+        remark,
+        is_set_aside: crossed is not none,
+      }))
     } else if crossed is not none {
       logbook.problems.push(Problem {
         line: index + 1,

@@ -170,9 +170,15 @@ test "a note that's set aside still dates the ones below it, and can be put back
   expect with_note_set_aside(crossed, 5, false) == text
 }
 
+// Those in a variable's name or in a remark part no estimates.
+fn separators_in(rest: Str) -> Int {
+  rest.cut('#').0.split(':').list().last()?.bytes.count(it => it is ',' | ';') else 0
+}
+
 test "any line that starts with a time is a note or a problem" (rest: Text) {
   logbook = read_logbook("{preamble}2024-03-09\n21:40 {rest.replace("\n", " ")}")
-  expect logbook.notes.size + logbook.problems.size == 1
+  expect logbook.notes.count(it => it.place == 0) + logbook.problems.size == 1
+  expect logbook.notes.size == 0 or logbook.notes.size == 1 + separators_in(rest)
 }
 
 expect read_logbook("{preamble}2024-03-09\nX 21:40 =A").notes.map(it => it.is_set_aside) == [true]
@@ -218,6 +224,9 @@ table Ending   | text: Str {
   french_time  | "2024-03-09 21h40 =A"
   named_only   | "2024-03-09 Mira: =A"
   no_colon     | "2140 =A"
+  several      | "21:40 =A, =B"
+  empty_part   | "21:40 =A,"
+  untimed_pair | "2024-03-09 =A; =B"
   no_time      | "2024-03-09 =A"
   bad_date     | "2024-02-30 21:40 =A"
 }
@@ -304,7 +313,7 @@ test "a line that begins with a whole date costs only the rest of its night" {
 
 test "a note whose time lacks its colon costs only the rest of its night" {
   time = "{each("9", "21", "25")}{each(".", "", ",", ";", "h", " ", "-")}05"
-  rest = each("Mira: A1V1B", "=A", "second R CrB: <E", "V1500 Cyg: B+2")
+  rest = each("Mira: A1V1B", "=A", "second R CrB: <E", "V1500 Cyg: B+2", "=A, B-5", "Mira: =A; <B")
   expect refused_around("{each("", "x ", "2024-03-10 ")}{time} {rest}") == [6, 7]
 }
 
@@ -327,6 +336,7 @@ test "so does a line with less than a whole date, or with more wrong than its co
     "21.70 Mira: =A",
     "21.0 Mira: =A",
     "21.00 Mira: A 2 V",
+    "21.00 =A, cloudy",
     "3C48 =A",
     "é1 Mira: =A",
   )
@@ -430,3 +440,24 @@ test "a note's edition is the one that someone would find by looking up its obse
 
   expect editions(text) == expected
 }
+
+test "a line's estimates share its time, variable, edition, remark and x" {
+  text = "{preamble}star Mira\nedition 1972\nstar R Leo\n"
+    + "x 2024-10-26 02:30 second Mira: A1V1B,A+4; <B # haze, low"
+  notes = read_logbook(text).notes
+  expect notes.map(it => (it.place, it.comparison.text()))
+    == [(0, "A 1 V 1 B"), (1, "A+4"), (2, "<B")]
+  expect listed(text) == List.filled(3, "ABC Mira 2024-10-27 01:30")
+  expect notes.all(it => (it.line, it.edition, it.remark) == (8, "1972", "haze, low"))
+  expect notes.all(it => it.is_set_aside)
+}
+
+test "a variable's name may still have a comma or a semicolon" {
+  name = each("Nova Cyg, 1975", "Mira; A", "M-1, nova")
+  expect listed("{preamble}2024-03-09 21:40 {name}: =A") == ["ABC {name} 2024-03-09 20:40"]
+}
+
+expect lines_refused("{preamble}clock GMT\n1924-12-31 23:00 =A, =B") == [6]
+expect refused_around(each("21:50 =A,", "21:50 =A, B", "21:50 Mira: =A, R Leo: =A")) == [6]
+expect refused_around("21:50 =A{each(",", ", =B")}2024-03-10") == [6, 7]
+expect refused_around("21:50 =A{each(",", ", =B")}star Mira") == [6, 7, 8]

@@ -7,7 +7,8 @@ import ./mistakes { Problem }
 import ./notebook { Notebook, Tolerance }
 import ./notes { Logbook, Note, read_logbook }
 import ./rows {
-  Row, comes_before, is_charted, is_usable, mean_time, reads_as, row_of, rows_of, sittings_in_order,
+  Row, comes_before, is_charted, is_usable, mean_time, on_charted_lines, reads_as, row_of, rows_of,
+  sittings_in_order,
 }
 import ./sittings { Sitting, fits }
 
@@ -66,8 +67,10 @@ fn problems_of(logbook: Logbook, charts: Charts, catalog: Catalog) -> List<Probl
   claim lists_what_is_left_out(result, logbook, catalog)
 
   var problems = logbook.problems
+  var listed = Set<Int>()
   for note in logbook.notes {
-    if not note.is_set_aside and not is_charted(note, catalog) {
+    if not note.is_set_aside and not is_charted(note, catalog) and not listed.has(note.line) {
+      listed.add(note.line)
       problems.push(Problem { line: note.line, message: why_uncharted(note, charts, catalog) })
     }
   }
@@ -216,14 +219,16 @@ pub fn reduce(notebook: Notebook) -> Reduction {
   logbook = with_only_editions(read_logbook(notebook.notes), charts)
   (charted, revised) = (charts.as_charted(), charts.as_revised())
   problems = problems_of(logbook, charts, revised)
+  backsteps = backsteps_in(logbook.notes)
+  dated = logbook.notes.size
   curves = curves_of(
-    logbook.notes,
+    on_charted_lines(take logbook.notes, revised),
     charts.variables(),
     charted,
     revised,
     1m * notebook.window_minutes,
     notebook.tolerance,
-    backsteps_in(logbook.notes),
+    backsteps,
   )
-  Reduction { charts, charted, revised, dated: logbook.notes.size, problems, curves }
+  Reduction { charts, charted, revised, dated, problems, curves }
 }

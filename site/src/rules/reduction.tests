@@ -1,3 +1,5 @@
+import ./notebook { WindowMinutes }
+import ./shorthand { late_name }
 import ./submission { entries_of }
 
 const preamble = "observer ABC\nclock UT\ndates evening\nstar Mira\n"
@@ -142,4 +144,70 @@ test "a weather line costs the rest of its night, unless it has a heading's word
   ended =
     reduced(["2024-03-09 21:40 =A", "2024-03-10 star Mira", "21:00 =A", "2024-03-11 21:00 =B"])
   expect ended.rows() == ["ABC R Leo 6.00 2024-03-09 21:40"] and ended.lines_listed() == [6, 7, 8]
+}
+
+fn pasted(lines: [Str], window_minutes: WindowMinutes = 15) -> Reduction {
+  charts = two_charts.replace("B 7.0", "B 7.0\nC 8.0")
+  reduce(Notebook { notes: "{r_leo_log}\n{lines.join("\n")}", charts, window_minutes })
+}
+
+fn Reduction.cells(self) -> List<Text> {
+  entries_of(self).map(
+    it => "{it.star}|{it.magnitude}|{it.julian_date}|{it.estimates}|{it.comparisons}|{it.remarks}"
+  )
+}
+
+test "a line's estimates are averaged into one row, which has its remark once" {
+  found = pasted(["2024-03-09 21:00 A2V3B{each(",", ";")} B-5 # haze"])
+  expect found.cells() == ["R Leo|6.45|2460379.3750|2|A 2 V 3 B / B-5|haze"]
+  expect found.lines_listed() == [] and found.flags() == [[]]
+}
+
+expect pasted(["2024-03-09 21:00 =A, A+2 # haze", "21:00 A+1 # haze"]).cells()
+  == ["R Leo|6.10|2460379.3750|3|V = A / A+2 / A+1|haze / haze"]
+
+test "each estimate counts once when lines combine, and no window parts a line" {
+  lines = ["2024-03-09 21:00 A2V3B, B-5", "21:12 A1V2C"]
+  expect pasted(lines).cells() == ["R Leo|6.52|2460379.3778|3|A 2 V 3 B / B-5 / A 1 V 2 C|"]
+  expect pasted(lines, window_minutes: 0).cells()
+    == ["R Leo|6.45|2460379.3750|2|A 2 V 3 B / B-5|", "R Leo|6.67|2460379.3833|1|A 1 V 2 C|"]
+}
+
+test "a name covers the whole line, whose estimates are flagged if they disagree" {
+  found = pasted(["2024-03-09 00:30 Mira: A1V1B,A+4,V = B"])
+  expect found.cells() == ["Mira|3.63|2460379.5208|3|A 1 V 1 B / A+4 / V = B|"]
+  expect found.flags() == [[:scattered(0.6)]]
+}
+
+test "a line with a part that can't be used is listed once, and none of it is used" {
+  found = pasted([
+    "2024-03-09 21:00 A2V3B, D+1",
+    "21:30 A2V3B,",
+    "22:00 A+2,5",
+    "22:30 =A, Mira: =A",
+    "23:00 =B",
+  ])
+  expect found.cells() == ["R Leo|7.00|2460379.4583|1|V = B|"]
+  expect found.lines_listed() == [5, 6, 7, 8]
+  expect found.problems[0].message == "The chart for R Leo has no star D."
+  expect found.problems[3].message == late_name
+}
+
+test "an uncharted star costs its whole line, wherever it stands, and no other" {
+  line = each("=D, =A", "=D, =E, =A", "=A, <D", "<A, =D", "<A, A1V1D, =B")
+  found = pasted(["2024-03-09 21:00 {line}", "21:00 =B"])
+  expect found.cells() == ["R Leo|7.00|2460379.3750|1|V = B|"] and found.lines_listed() == [5]
+}
+
+expect pasted(["2024-03-09 21:00 {each("Nova Cyg, 1975", "M-1")}: =A"]).problems[0].message
+  .starts_with("There's no chart for ")
+
+test "a limit on a line of several is a row of its own, and enters no average" {
+  found = pasted(["2024-03-09 21:00 <A, A2V3B, <B, B-5 # haze"])
+  expect found.cells() == [
+    "R Leo|<6.00|2460379.3750|1|<A|haze",
+    "R Leo|6.45|2460379.3750|2|A 2 V 3 B / B-5|haze",
+    "R Leo|<7.00|2460379.3750|1|<B|haze",
+  ]
+  expect found.lines_listed() == [] and found.flags() == [[], [], []]
 }

@@ -2,7 +2,7 @@
 import ./charts { Catalog, StarId }
 import ./lemmas { parts_reordered }
 import ./magnitudes { Charted, Magnitude, Reading, interpolate, mean, nearest, part_way }
-import ./notes { Note }
+import ./notes { Note, NoteId }
 import ./sittings { Sitting, could_not_join, fits, sittings_of }
 
 // Whether the note is written against this comparison star.
@@ -77,7 +77,8 @@ pub fn Row.uses_any(self, ids: [StarId]) -> Bool {
   @sitting.notes.any(note => ids.any(id => uses(note, id)))
 }
 
-// The line of its first note, by which a row is known.
+// A row is known by its first note. Its line won't do, since a limit may share that.
+pub fn Row.id(self) -> NoteId { @sitting.notes[0].id() }
 pub fn Row.line(self) -> Int { @sitting.notes[0].line }
 
 fn mean_moment(notes: [Note]) -> Moment {
@@ -146,6 +147,16 @@ pub fn row_of(sitting: Sitting, catalog: Catalog) -> Row {
   Row { sitting, moment: mean_moment(sitting.notes), reading }
 }
 
+// The notes on the lines that name no uncharted star, since a line is used whole or not at all.
+pub fn on_charted_lines(take notes: List<Note>, catalog: Catalog) -> List<Note> {
+  var uncharted = Set<Int>()
+  for note in notes {
+    if not is_charted(note, catalog) { uncharted.add(note.line) }
+  }
+
+  notes.into_filtered(note => not uncharted.has(note.line))
+}
+
 pub fn is_usable(note: Note, catalog: Catalog) -> Bool {
   claim result
     == (not note.is_set_aside and every id: StarId { not names(note, id) or catalog.has(id) })
@@ -169,7 +180,7 @@ pub fn sittings_in_order(notes: [Note], window: Duration) -> List<Sitting> {
 
   var sittings = sittings_of(notes, window)
   spec unsorted = sittings
-  sittings.sort_by(it => (mean_moment(it.notes), it.notes[0].line))
+  sittings.sort_by(it => (mean_moment(it.notes), it.notes[0].line, it.notes[0].place))
   prove every j in 0..sittings.size {
     every i in 0..j { mean_time(sittings[i]) <= mean_time(sittings[j]) }
   }

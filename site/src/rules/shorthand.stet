@@ -94,11 +94,38 @@ pub fn read_comparison(text: Str) -> Comparison {
   comparison
 }
 
+const separators = ascii_set(",;")
+
+pub fn parts_of(text: Str) -> List<Str> { text.split_in(separators) }
+
+pub const late_name = "A time, or a name such as “Mira:”, comes only before the first estimate."
+
+// A line's estimates, in the order written. If one can't be read, none is.
+pub fn read_comparisons(text: Str) -> List<Comparison> {
+  parts = parts_of(text)
+  var comparisons = List<Comparison>()
+  for at, part in parts {
+    if parts.size > 1 and part.is_blank() {
+      fail mistake("A comma or a semicolon needs an estimate on each side.")
+    }
+
+    if at > 0 and part.has(':') { fail mistake(late_name) }
+    comparisons.push(read_comparison(part))
+  }
+
+  comparisons
+}
+
+// Whether what was taken for a variable's name has an estimate before a comma, as "=A, Mira" has.
+pub fn begins_with_estimate(name: Str) -> Bool {
+  (first, some(_)) = name.cut_in(separators) else return false
+  _ = read_comparison(first) catch _ { return false }
+  true
+}
+
 fn advice(text: Str) -> Str {
   if text.has('>') {
     "“Brighter than” gives no magnitude. For a star too faint to see, write <E."
-  } else if text.has(',') or text.has(';') {
-    "Put each estimate on a line of its own, with its time."
   } else {
     "Write the estimate like A 2 V 3 B, V = C, B+2 or <E."
   }

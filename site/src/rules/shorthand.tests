@@ -1,5 +1,5 @@
 fn refusal(text: Str) -> Text {
-  _ = read_comparison(text) catch e { return e.message }
+  _ = read_comparisons(text) catch e { return e.message }
   "accepted"
 }
 
@@ -21,7 +21,18 @@ expect refusal("A 1 V 2 A") == "V has to lie between two different stars."
 expect refusal("A 100 V 2 B") == "A note can have at most 99 steps on each side."
 expect refusal("A x V 2 B") == "“x” should be a number of steps."
 expect refusal(">A").starts_with("“Brighter than”")
-expect refusal("A2V3B, B-1").starts_with("Put each estimate")
+
+expect read_comparisons(each("A2V3B, B-1, <C", "A(2)V(3)B;B-1;[C", "A 2 V 3 B ; B - 1 ,V < C"))
+    .map(it => it.text())
+  == ["A 2 V 3 B", "B-1", "<C"]
+
+expect refusal(each("=A,", ", =A", "=A,,=B", "=A; ,=B", ",")).starts_with("A comma or a semicolon")
+expect refusal(each("=A, Mira: =A", "=A; 21:50 =B")) == late_name
+expect refusal("=A, >B").starts_with("“Brighter than”")
+
+// Neither a decimal comma nor an open parenthesis is lost by parting the line.
+expect refusal(each("A+2,5", "A 1,5 V 2 B", "A(1,5)V(2)B", "=A, (B+2", "A+1), (B+2"))
+  .starts_with("Write the estimate")
 
 expect refusal(each("", "A", "(E", "<V", "<?", "A 1.5 V 2 B", "A 2 V 3", "A 2 V 3 B C"))
   .starts_with("Write the estimate")

@@ -23,6 +23,7 @@ pub data Entry {
   remarks: Text,
   editions: Text,
   line: Int,
+  place: Int,
   is_doubted: Bool,
 }
 
@@ -42,6 +43,7 @@ pub spec fn spells(text: Str, reading: Reading) -> Bool {
 pub spec fn describes(entry: Entry, point: Point) -> Bool {
   (row, first) = (point.row, point.row.sitting.notes[0])
   (entry.star, entry.observer, entry.line) == (first.star, first.observer, first.line)
+    and entry.place == first.place
     and is_julian_date_of(entry.julian_date, row.moment)
     and spells(entry.magnitude, row.reading)
     and entry.sorts_as == row.reading.magnitude()
@@ -57,6 +59,7 @@ fn entry_of(point: Point) -> Entry {
 
   row = point.row
   notes = row.sitting.notes
+  remarks = Map.of(notes, note => (note.line, note.remark))
   Entry {
     star: row.star(),
     julian_date: julian_date(row.moment),
@@ -68,9 +71,10 @@ fn entry_of(point: Point) -> Entry {
     estimates: notes.size,
     observer: row.observer(),
     comparisons: notes.map(note => note.comparison.text()).join(" / "),
-    remarks: notes.map(note => note.remark).filter(it => not it.is_empty()).join(" / "),
+    remarks: remarks.values().filter(it => not it.is_empty()).join(" / "),
     editions: Set.of(notes.map(note => note.edition)).keys().join(" / "),
     line: row.line(),
+    place: row.id().place,
     is_doubted: not point.doubts.is_empty(),
   }
 }

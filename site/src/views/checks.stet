@@ -25,7 +25,7 @@ pub view Checks() {
     }
   </h2>
   <ul class="checks">
-    for point in @doubted key point.row.line() row_height 48 {
+    for point in @doubted key point.row.id() row_height 48 {
       row = point.row
       <li>
         <button class="plain" on.click={attention.reveal_line(row.line())}>

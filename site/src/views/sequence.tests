@@ -1,8 +1,8 @@
 import csv
 import test_tabs { BrowserTab, css, role, wait }
 import ../helpers {
-  click_dot, drawn_magnitudes, editions_charts, editions_log, places, magnitudes, open_with,
-  small_charts, small_log, table_rows,
+  click_dot, drawn_magnitudes, editions_charts, editions_log, headings, places, magnitudes,
+  open_with, small_charts, small_log, table_rows,
 }
 
 with test_tabs
@@ -203,4 +203,16 @@ test "a link that was made as a revision can be taken back" {
   tab.type(chooser, "Edition 1972")
   tab.click("Put B back to 7.00")
   expect magnitudes(tab) == "6.40 <7.00 6.00 7.20" and tab.count(css(".same-as")) == 0
+}
+
+test "revising a star redoes a line that used it in any of its estimates" {
+  tab = open_with(notes: "{headings}2024-03-09 21:00 A+4, A1V3C\n22:00 A1V1B, B-3")
+  expect magnitudes(tab) == "6.45 6.60"
+  expect tab.texts(css(".sequence small")) == ["2 rows", "1 row", "1 row"]
+  revise(tab, "C", "8.4")
+  expect magnitudes(tab) == "6.50 6.60" and table_rows(tab)[0].contains("6.50 6.45")
+
+  tab.click("Download only those")
+  written = csv.rows(tab.downloads()[0].text(), ',').map(cells => "{cells[3]} {cells[4]}")
+  expect written == ["Magnitude Was", "6.50 6.45"]
 }

@@ -22,7 +22,7 @@ pub view SubmissionTable() {
     column("editions", "Edition", filter: true),
     column("remarks", "Remarks", sortable: false, hidden: true, cell_class: "wrap"),
   ]
-  live table = data_table.table(@entries, entry => "{entry.line}", @columns)
+  live table = data_table.table(@entries, entry => "{entry.line} {entry.place}", @columns)
 
   <section class="submission" aria-labelledby="submission-title">
     <header class="row">

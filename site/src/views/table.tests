@@ -1,6 +1,6 @@
 import csv
 import test_tabs { css, open_blank_tab, role }
-import ../helpers { editions_charts, editions_log, magnitudes, open_with, table_rows }
+import ../helpers { editions_charts, editions_log, headings, magnitudes, open_with, table_rows }
 
 with test_tabs
 
@@ -41,4 +41,15 @@ test "the table is filtered by edition" {
   expect magnitudes(tab) == "6.40 <7.00 6.00"
   tab.click(role(:checkbox, "2011 / 1972"))
   expect magnitudes(tab) == "6.40 <7.00 6.00 7.10"
+}
+
+test "a line's estimates are all on its edition" {
+  tab = open_with(
+    notes: "{headings}edition 1972\n2024-03-09 21:00 A2V3B, B-5",
+    charts: "chart R Leo\nedition 1972\nA 6.0\nB same as 2011 A\nedition 2011\nA 6.8",
+  )
+  expect table_rows(tab) == ["R Leo 2460379.3750 2024-03-09 21:00 6.31 Mean ABC A 2 V 3 B B-5 1972"]
+  tab.click("Download 1 row")
+  expect csv.rows(tab.downloads()[0].text(), ',')[1].join("|")
+    == "R Leo|2460379.3750|2024-03-09 21:00|6.31||2|ABC|A 2 V 3 B / B-5||1972"
 }

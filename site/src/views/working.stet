@@ -29,7 +29,7 @@ pub view Working(point: Point) {
   for at, doubt in point.doubts key at {
     <p class="doubt-text"><Icon name={icons.circle_alert}/>{doubt.text()}</p>
   }
-  for note in row.sitting.notes { <NoteWorking note={note}/> }
+  for note in row.sitting.notes key note.id() { <NoteWorking note={note}/> }
 }
 
 fn verdict(point: Point) -> Text {
