@@ -95,9 +95,8 @@ fn own_doubts(
     if backsteps.get(note.line) is some(above) { doubts.push(:backward(note.line, above)) }
 
     :between(it) = note.comparison else continue
-    doubt = Doubt.out_of_order(it.first, it.second)
     is_reversed = magnitude_of(it.first, note, catalog) > magnitude_of(it.second, note, catalog)
-    if is_reversed and not doubts.has(doubt) { doubts.push(doubt) }
+    if is_reversed { doubts.push(:out_of_order(it.first, it.second)) }
   }
 
   doubts
@@ -137,7 +136,9 @@ pub fn doubts_about(
 
     var doubts = own_doubts(row, catalog, tolerance, backsteps) + repeats(row, edit originals)
     if stray(row, near_before, near_after, tolerance) is some(doubt) { doubts.push(doubt) }
-    all.push(doubts)
+
+    // Several of a row's estimates can raise the same doubt, as those on one line do.
+    all.push(if doubts.size > 1 { Set.of(doubts).keys() } else { doubts })
   }
 
   all

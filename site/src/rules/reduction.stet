@@ -10,7 +10,7 @@ import ./rows {
   Row, comes_before, is_charted, is_usable, mean_time, on_charted_lines, reads_as, row_of, rows_of,
   sittings_in_order,
 }
-import ./sittings { Sitting, fits }
+import ./sittings { fits, is_one_line, sittings_by_line }
 
 part proofs/reduction
 
@@ -35,6 +35,7 @@ pub data Reduction {
   charts: Charts,
   charted: Catalog,
   revised: Catalog,
+  // How many lines have notes, whether or not they're used.
   dated: Size,
   problems: List<Problem>,
   curves: List<Curve>,
@@ -87,12 +88,11 @@ pub spec fn is_reduced(point: Point, charted: Catalog, revised: Catalog) -> Bool
     and point.was != row.reading
 }
 
-// There's one point for each charted note that's set aside.
+// Each charted note that's set aside is in exactly one point, with none from another line.
 spec fn are_crossed_points(points: [Point], notes: [Note], revised: Catalog) -> Bool {
   crossed = notes.filter(note => note.is_set_aside and is_charted(note, revised))
-  points.size == crossed.size and every i, point in points {
-    point.row.sitting.notes == [crossed[i]]
-      and reads_as(point.row.sitting, revised, point.row.reading)
+  is_permutation(notes_in(points), crossed) and every point in points {
+    is_one_line(point.row.sitting) and reads_as(point.row.sitting, revised, point.row.reading)
   }
 }
 
@@ -146,14 +146,8 @@ fn point_of(row: Row, charted: Catalog, doubts: List<Doubt>) -> Point {
 fn crossed_points(notes: [Note], revised: Catalog) -> List<Point> {
   claim are_crossed_points(result, notes, revised)
 
-  var points = List<Point>()
-  for note in notes {
-    if note.is_set_aside and is_charted(note, revised) {
-      points.push(Point { row: row_of(Sitting(note), revised) })
-    }
-  }
-
-  points
+  crossed = notes.filter(note => note.is_set_aside and is_charted(note, revised))
+  sittings_by_line(crossed).map(sitting => Point { row: row_of(sitting, revised) })
 }
 
 fn curve_of(
@@ -220,7 +214,7 @@ pub fn reduce(notebook: Notebook) -> Reduction {
   (charted, revised) = (charts.as_charted(), charts.as_revised())
   problems = problems_of(logbook, charts, revised)
   backsteps = backsteps_in(logbook.notes)
-  dated = logbook.notes.size
+  dated = logbook.notes.count(note => note.place == 0)
   curves = curves_of(
     on_charted_lines(take logbook.notes, revised),
     charts.variables(),

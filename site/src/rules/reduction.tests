@@ -211,3 +211,18 @@ test "a limit on a line of several is a row of its own, and enters no average" {
   ]
   expect found.lines_listed() == [] and found.flags() == [[], [], []]
 }
+
+test "a flag about a line is given once, however many estimates it has" {
+  expect pasted(["2024-03-09 9:40 =A, A+1"]).flags() == [[:in_daytime(5)]]
+  expect pasted(["2024-03-09 23:00 =A, A+1", "22:00 =A, A+1"]).flags() == [[:backward(6, 5)], []]
+  expect pasted(["2024-03-09 21:00 =A, A+1", "21:00 =A; A+1"]).flags() == [[:repeated(6, 5)]]
+  expect pasted(["2024-03-09 21:00 A+1", "21:00 =A, A+1"]).flags() == [[:repeated(6, 5)]]
+  expect pasted(["2024-03-09 21:00 =A, =A"]).flags() == [[]]
+}
+
+test "a line that's set aside is drawn at its own mean, with its limits apart" {
+  found = pasted(["x 2024-03-09 21:00 A2V3B, <A, B-5", "x 21:00 =C", "x 21:00 =A, =Z"])
+  expect found.cells() == [] and found.lines_listed() == []
+  expect found.curves[0].set_aside.map(it => (it.row.line(), it.row.reading))
+    == [(5, :measured(6.45)), (5, :fainter_than(6.0)), (6, :measured(8.0))]
+}

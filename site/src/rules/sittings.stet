@@ -89,3 +89,15 @@ pub fn sittings_of(notes: [Note], window: Duration) -> List<Sitting> {
 
   sittings
 }
+
+pub spec fn is_one_line(sitting: Sitting) -> Bool {
+  every note in sitting.notes { note.line == sitting.notes[0].line }
+}
+
+// What each line would give if there were no other.
+pub fn sittings_by_line(notes: [Note]) -> List<Sitting> {
+  claim is_permutation(result.flat_map(sitting => sitting.notes), notes)
+  claim every sitting in result { is_one_line(sitting) }
+
+  notes.chunks_by(note => note.line).flat_map(on_line => sittings_of(on_line, 0s))
+}

@@ -3,7 +3,8 @@
 import ../rules/notebook { Notebook, Tolerance, WindowMinutes }
 import ../state
 
-live notes_used = state.reduced.total(it => it.row.sitting.notes.size)
+live estimates = state.reduced.total(it => it.row.sitting.notes.size)
+live lines_used = state.reduced.total(it => it.row.sitting.notes.count(note => note.place == 0))
 live limits = state.reduced.count(it => it.row.is_limit())
 live rows = state.reduced.count(_ => true)
 live doubted = state.reduced.count(it => not it.doubts.is_empty())
@@ -22,11 +23,11 @@ pub view Stages() {
   <ol class="stages" aria-label="Stages">
     <li>
       <p>"Dated " <strong>{state.reduced.dated.with_noun("note", "notes")}</strong></p>
-      <small>"{state.reduced.dated - @notes_used} set aside or uncharted"</small>
+      <small>"{state.reduced.dated - @lines_used} set aside or uncharted"</small>
     </li>
     <li>
       <p>
-        "Found " <strong>{(@notes_used - @limits).with_noun("magnitude", "magnitudes")}</strong>
+        "Found " <strong>{(@estimates - @limits).with_noun("magnitude", "magnitudes")}</strong>
       </p>
       <small>"and {@limits.with_noun("limit", "limits")}"</small>
     </li>

@@ -1,5 +1,5 @@
 import test_tabs { css }
-import ../helpers { magnitudes, open_with, small_log }
+import ../helpers { headings, magnitudes, open_with, small_log }
 
 with test_tabs
 
@@ -35,4 +35,12 @@ test "Undo puts a setting back, in its field too" {
   tab.type(window_field, "9")
   tab.click("Undo")
   expect tab.value(window_field) == "15" and magnitudes(tab).starts_with("6.45")
+}
+
+test "a line is one note, and each of its estimates is a magnitude or a limit" {
+  tab = open_with(
+    notes: "{headings}2024-03-09 21:00 <A, =B, B+1, B+2\nx 22:00 =A, =B\n23:00 =A, =Z"
+  )
+  expect tab.texts(css(".stages strong")) == ["3 notes", "3 magnitudes", "2 rows", "0 to check"]
+  expect tab.texts(css(".stages small"))[..2] == ["2 set aside or uncharted", "and 1 limit"]
 }
