@@ -23,11 +23,11 @@ pub fn time_steps(timing: Timing) -> List<Text> {
   steps + ["{day_and_time(timing.moment)} UT", "JD {julian_date(timing.moment)}"]
 }
 
-// The note's edition, and each link that it used.
-pub fn edition_and_links(note: Note, charts: Charts) -> Text {
-  var text = "On edition {note.edition}."
+// The edition of one line's notes, and each link that they used.
+pub fn edition_and_links(notes: [Note], charts: Charts) -> Text {
+  var text = "On edition {notes[0].edition}."
   for star in charts.stars {
-    if star.link is some(link) and uses(note, star.id) {
+    if star.link is some(link) and notes.any(note => uses(note, star.id)) {
       text.add(" {star.id.label} is the {link.text()}.")
     }
   }

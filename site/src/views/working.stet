@@ -29,7 +29,9 @@ pub view Working(point: Point) {
   for at, doubt in point.doubts key at {
     <p class="doubt-text"><Icon name={icons.circle_alert}/>{doubt.text()}</p>
   }
-  for note in row.sitting.notes key note.id() { <NoteWorking note={note}/> }
+  for notes in row.sitting.notes.chunks_by(note => note.line) key notes[0].line {
+    <LineWorking notes={notes}/>
+  }
 }
 
 fn verdict(point: Point) -> Text {
@@ -53,12 +55,13 @@ fn toggle(note: Note) {
   attention.reveal_line(note.line)
 }
 
-view NoteWorking(note: Note) {
-  catalog = state.catalog
+// Takes the row's notes from one line.
+view LineWorking(notes: [Note]) {
+  note = notes[0]
 
   <article>
     <div class="row">
-      <code>{note.comparison.text()}</code>
+      <code>{notes.map(it => it.comparison.text()).join(", ")}</code>
       if not note.remark.is_empty() { <em class="muted">{note.remark}</em> }
       <button class="small ghost end" on.click={edit_line(:notes, note.line)}>
         "Edit line {note.line}"
@@ -71,17 +74,23 @@ view NoteWorking(note: Note) {
       for step in time_steps(note.timing) { <li>{step}</li> }
     </ol>
     if not note.edition.is_empty() {
-      <p class="edition">{edition_and_links(note, state.reduced.charts)}</p>
+      <p class="edition">{edition_and_links(notes, state.reduced.charts)}</p>
     }
-    <div class="row">
-      if note.comparison is :between(it) {
-        <Ruler
-          bracket={it}
-          first={magnitude_of(it.first, note, catalog)}
-          second={magnitude_of(it.second, note, catalog)}
-        />
-      }
-      <span class="arithmetic">{arithmetic(note, catalog)}</span>
-    </div>
+    for it in notes key it.place { <Arithmetic note={it}/> }
   </article>
+}
+
+view Arithmetic(note: Note) {
+  catalog = state.catalog
+
+  <div class="row">
+    if note.comparison is :between(it) {
+      <Ruler
+        bracket={it}
+        first={magnitude_of(it.first, note, catalog)}
+        second={magnitude_of(it.second, note, catalog)}
+      />
+    }
+    <span class="arithmetic">{arithmetic(note, catalog)}</span>
+  </div>
 }

@@ -1,6 +1,7 @@
 import test_tabs { css, in_row, open_tab, role, wait }
 import ../helpers {
-  click_dot, drawn_magnitudes, editions_charts, editions_log, magnitudes, open_with, small_log,
+  click_dot, drawn_magnitudes, editions_charts, editions_log, headings, magnitudes, open_with,
+  small_log, table_rows,
 }
 
 with test_tabs
@@ -92,4 +93,37 @@ test "the working names each note's edition, and any link that it used" {
     == ["On edition 2011.", "On edition 1972. B is the same as 2011 A.", "On edition 1972."]
   expect tab.texts(css(".arithmetic"))
     == ["6.80 + 2/5 × 1.00 = 7.20", "6.00 + 1/2 × 0.80 = 6.40", "As bright as A, which is 6.00"]
+}
+
+test "the working shows a line once, with each of its estimates' arithmetic" {
+  tab = open_with(notes: "{headings}2024-03-09 21:00 A2V3B{each(",", ";")} B-5 # haze")
+  expect tab.is_visible("Nothing looks out of place") and not tab.screen().contains("to mend")
+  tab.click("2460379.3750")
+  expect tab.texts(css(".inspector h2")) == ["6.45 at JD 2460379.3750, by ABC"]
+  expect tab.is_visible("The mean of 2 estimates that were made together.")
+  expect tab.texts(css(".arithmetic")) == ["6.00 + 2/5 × 1.00 = 6.40", "7.00 − 0.50 = 6.50"]
+  expect tab.texts(css("article code")) == ["A 2 V 3 B, B-5"]
+  expect tab.texts(css("article em")) == ["haze"] and tab.count(css(".time-steps")) == 1
+}
+
+test "a line is set aside whole, and put back whole" {
+  tab = open_with(notes: "{headings}2024-03-09 21:00 A2V3B, B-5\n21:12 A1V2C")
+  tab.click("2460379.3778")
+  tab.click(in_row("A 2 V 3 B, B-5", "Set aside"))
+  expect tab.value("Text of the notes") == "{headings}x 2024-03-09 21:00 A2V3B, B-5\n21:12 A1V2C"
+  expect table_rows(tab) == ["R Leo 2460379.3833 2024-03-09 21:12 6.67 Estimate ABC A 1 V 2 C"]
+  expect tab.texts(css(".inspector h2")) == ["6.45 at JD 2460379.3750, by ABC"]
+  expect tab.count(css(".arithmetic")) == 2
+
+  tab.click("Put back")
+  expect magnitudes(tab) == "6.52" and tab.count(css(".arithmetic")) == 3
+}
+
+test "the working names a link that only a line's later estimate used" {
+  tab = open_with(
+    notes: "{headings}edition 1972\n2024-03-09 21:00 A+4, B-5, B-4",
+    charts: editions_charts.replace("B 7.0", "B same as 2011 A"),
+  )
+  tab.click("2460379.3750")
+  expect tab.texts(css(".edition")) == ["On edition 1972. B is the same as 2011 A."]
 }
