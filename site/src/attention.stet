@@ -1,5 +1,6 @@
 // What the person is looking at: a variable, a line of the notes, and the point that it became.
 import ./rules/charts { ChartStar, StarId }
+import ./rules/notes { NoteId }
 import ./rules/reduction { Curve, Point }
 import ./state { Sheet }
 
@@ -8,7 +9,8 @@ var chosen_star: Text? = none
 // A variable, and an edition of its chart.
 var chosen_edition: (Text, Text)? = none
 
-pub var line: Int? = none
+var chosen_note: NoteId? = none
+pub live line: Int? = @chosen_note?.line
 pub var open_sheet = Sheet.notes
 
 // This goes up whenever the editor should scroll to the line, even if that's the same line again.
@@ -18,7 +20,7 @@ pub var reveals = 0
 pub var spotlight: StarId? = none
 
 pub live curve: Curve? = curve_named(@chosen_star)
-pub live point: Point? = if @line is some(number) { @curve?.point_at(number) } else { none }
+pub live point: Point? = if @chosen_note is some(id) { point_on(@curve, id) } else { none }
 
 live variable = @curve?.star else ""
 pub live editions: List<Text> = state.reduced.charts.editions_of(@variable)
@@ -35,11 +37,16 @@ fn curve_named(star: Str?) -> Curve? {
   curves.first_where(it => it.star == star) else (try curves.first())
 }
 
+// An edit may have taken the estimate off its line, which leaves the line's first.
+fn point_on(within: Curve?, id: NoteId) -> Point? {
+  within?.point_at(id) else (try within?.point_at(NoteId { ..id, place: 0 }))
+}
+
 pub fn choose_star(star: Str) {
   @chosen_star = star
   @chosen_edition = none
   @spotlight = none
-  @line = none
+  @chosen_note = none
 }
 
 pub fn choose_edition(name: Str) { @chosen_edition = (@variable, Text(name)) }
@@ -50,13 +57,14 @@ pub fn shine_on(id: StarId?) { @spotlight = id }
 
 pub fn open(sheet: Sheet) { @open_sheet = sheet }
 
-pub fn clear_line() { @line = none }
+pub fn clear_line() { @chosen_note = none }
 
-// The caret is on this line, so the light curve follows it.
+// The caret is on this line, so the light curve follows it. If one of the line's points is chosen
+// already, it stays so.
 pub fn follow_line(number: Int) {
-  @line = number
+  if @line != number { @chosen_note = NoteId { line: number, place: 0 } }
   for it in state.reduced.curves {
-    found = it.point_at(number) else continue
+    found = it.point_at(NoteId { line: number, place: 0 }) else continue
     @chosen_star = it.star
     @chosen_edition = (it.star, found.row.sitting.notes[0].edition)
     return
@@ -64,6 +72,11 @@ pub fn follow_line(number: Int) {
 }
 
 // A point or a row was chosen, so the notebook turns to its note.
+pub fn reveal_note(id: NoteId) {
+  @chosen_note = id
+  reveal_line(id.line)
+}
+
 pub fn reveal_line(number: Int) {
   follow_line(number)
   @open_sheet = :notes

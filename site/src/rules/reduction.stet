@@ -5,7 +5,7 @@ import ./editions { why_uncharted, with_only_editions }
 import ./magnitudes { Reading }
 import ./mistakes { Problem }
 import ./notebook { Notebook, Tolerance }
-import ./notes { Logbook, Note, read_logbook }
+import ./notes { Logbook, Note, NoteId, read_logbook }
 import ./rows {
   Row, comes_before, is_charted, is_usable, mean_time, on_charted_lines, reads_as, row_of, rows_of,
   sittings_in_order,
@@ -26,9 +26,14 @@ pub fn Curve.observers(self) -> List<Text> {
   Set.of(@points.map(it => Text(it.row.observer()))).keys().sorted()
 }
 
-pub fn Curve.point_at(self, line: Int) -> Point? {
-  @points.first_where(it => it.row.has_line(line))
-    else (try @set_aside.first_where(it => it.row.has_line(line)))
+pub fn Curve.point_at(self, id: NoteId) -> Point? {
+  @points.first_where(it => it.row.has_note(id))
+    else (try @set_aside.first_where(it => it.row.has_note(id)))
+}
+
+// Whether the line gave more than one point, as it does when it has a limit beside other estimates.
+pub fn Curve.is_parted(self, line: Int) -> Bool {
+  @points.count(it => it.row.has_line(line)) + @set_aside.count(it => it.row.has_line(line)) > 1
 }
 
 pub data Reduction {

@@ -72,6 +72,7 @@ pub fn Row.star(self) -> Str { @sitting.notes[0].star }
 pub fn Row.observer(self) -> Str { @sitting.notes[0].observer }
 pub fn Row.is_limit(self) -> Bool { @reading is :fainter_than(_) }
 pub fn Row.has_line(self, line: Int) -> Bool { @sitting.notes.any(note => note.line == line) }
+pub fn Row.has_note(self, id: NoteId) -> Bool { @sitting.notes.any(note => note.id() == id) }
 
 pub fn Row.uses_any(self, ids: [StarId]) -> Bool {
   @sitting.notes.any(note => ids.any(id => uses(note, id)))

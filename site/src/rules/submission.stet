@@ -4,6 +4,7 @@ import fields
 import zone
 import ./julian { JulianDate, is_julian_date_of, julian_date }
 import ./magnitudes { Magnitude, Reading }
+import ./notes { NoteId }
 import ./reduction { Point, Reduction, points_in }
 
 pub type Kind = estimate | mean | limit
@@ -28,6 +29,8 @@ pub data Entry {
 }
 
 pub Entry is fields.Fields
+
+pub fn Entry.id(self) -> NoteId { NoteId { line: @line, place: @place } }
 
 pub fn universal_text(moment: Moment) -> Text { zone.format("%F %H:%M", moment) }
 

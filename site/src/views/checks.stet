@@ -28,7 +28,7 @@ pub view Checks() {
     for point in @doubted key point.row.id() row_height 48 {
       row = point.row
       <li>
-        <button class="plain" on.click={attention.reveal_line(row.line())}>
+        <button class="plain" on.click={attention.reveal_note(row.id())}>
           <span>
             <strong>"{row.star()} {row.reading.text()}"</strong> " {point.doubts[0].text()}"
           </span>

@@ -57,16 +57,16 @@ pub view Drawing(curve: Curve) {
       (from, to) = (@frame.day_at(held.from), @frame.day_at(held.to))
       @zoomed = Span.around((from + to) / 2.0, (to - from).abs())
     } else if @frame.nearest(@shown, x, y) is some(point) {
-      attention.reveal_line(point.row.line())
+      attention.reveal_note(point.row.id())
     } else {
       attention.clear_line()
     }
   }
 
   fn step(by: Int) {
-    line = attention.point?.row.line()
-    at = @all.find_where(it => it.row.line() == line) else (if by > 0 { -1 } else { @all.size })
-    if @all.get(at + by) is some(next) { attention.reveal_line(next.row.line()) }
+    id = attention.point?.row.id()
+    at = @all.find_where(it => it.row.id() == id) else (if by > 0 { -1 } else { @all.size })
+    if @all.get(at + by) is some(next) { attention.reveal_note(next.row.id()) }
   }
 
   <div on.mount={measure(element)}>

@@ -50,7 +50,7 @@ pub view SubmissionTable() {
         match field {
           "julian_date" => <button
             class="link row-link"
-            aria-current={attention.point?.row.line() == entry.line}
+            aria-current={attention.point?.row.id() == entry.id()}
             on.click={show(entry)}
           >
             "{entry.julian_date}"
@@ -103,7 +103,7 @@ view Revision() {
 }
 
 fn show(entry: Entry) {
-  attention.reveal_line(entry.line)
+  attention.reveal_note(entry.id())
   Window.scroll_into_view("light-curve")
 }
 

@@ -52,7 +52,7 @@ fn verdict(point: Point) -> Text {
 // The working follows the note, so the button to put it back is right there.
 fn toggle(note: Note) {
   state.set_aside(note.line, not note.is_set_aside)
-  attention.reveal_line(note.line)
+  attention.reveal_note(note.id())
 }
 
 // Takes the row's notes from one line.
@@ -70,6 +70,11 @@ view LineWorking(notes: [Note]) {
         if note.is_set_aside { "Put back" } else { "Set aside" }
       </button>
     </div>
+    if attention.curve?.is_parted(note.line) == true {
+      <p class="muted">
+        "Line {note.line} gives more than one point, and is set aside as a whole."
+      </p>
+    }
     <ol class="time-steps" aria-label="From the time to the Julian date">
       for step in time_steps(note.timing) { <li>{step}</li> }
     </ol>

@@ -1,7 +1,7 @@
-import test_tabs { css, in_row, open_tab, role, wait }
+import test_tabs { BrowserTab, css, in_row, open_tab, role, wait }
 import ../helpers {
   click_dot, drawn_magnitudes, editions_charts, editions_log, headings, magnitudes, open_with,
-  small_log, table_rows,
+  places, small_log, table_rows,
 }
 
 with test_tabs
@@ -126,4 +126,59 @@ test "the working names a link that only a line's later estimate used" {
   )
   tab.click("2460379.3750")
   expect tab.texts(css(".edition")) == ["On edition 1972. B is the same as 2011 A."]
+}
+
+const parted_log = "{headings}2024-03-09 21:00 A2V3B, <A, B-5, <C"
+const several_points = "Line 5 gives more than one point, and is set aside as a whole."
+
+fn chosen(tab: BrowserTab) -> Text { tab.texts(css("article code")).join(" / ") }
+
+test "each of a line's rows leads to its own working" {
+  tab = open_with(notes: parted_log)
+  expect magnitudes(tab) == "6.45 <6.00 <8.00"
+  for (number, written) in [(2, "<A"), (1, "A 2 V 3 B, B-5"), (3, "<C")] {
+    link = ".submission tbody tr:nth-child({number}) .row-link"
+    tab.click(css(link))
+    expect chosen(tab) == written and tab.is_visible(several_points)
+    expect tab.count(css(".row-link[aria-current=true]")) == 1
+    expect tab.attribute(css(link), "aria-current") == "true"
+  }
+}
+
+test "the arrows step through a line's points, and a click finds its limit" {
+  tab = open_with(notes: "{parted_log}\n22:00 =B")
+  for written in ["A 2 V 3 B, B-5", "<A", "<C", "V = B"] {
+    tab.press_in(css(".drawing"), "right")
+    expect chosen(tab) == written
+  }
+
+  expect not tab.screen().contains("gives more than one point")
+  (x, y) = places(tab, ".limit")[1]
+  tab.point_at(css(".drawing"), x, y)
+  tab.pointer_down()
+  tab.pointer_up()
+  expect chosen(tab) == "<C"
+}
+
+test "two flagged rows of one line are each listed to check" {
+  tab = open_with(notes: "{headings}2024-03-09 9:40 =B, <A")
+  expect tab.texts(css(".checks strong")) == ["R Leo 7.00", "R Leo <6.00"]
+  tab.click(css(".checks button", showing: "<6.00"))
+  expect chosen(tab) == "<A"
+}
+
+test "a line's limit stays chosen while it's set aside or edited, until it's taken off the line" {
+  tab = open_with(notes: parted_log)
+  tab.click(css(".submission tbody tr:nth-child(3) .row-link"))
+  tab.click("Set aside")
+  expect magnitudes(tab) == "" and places(tab, ".cross").size == 3
+  expect chosen(tab) == "<C" and tab.is_visible(several_points)
+  tab.click("Put back")
+  expect magnitudes(tab) == "6.45 <6.00 <8.00"
+
+  tab.click("Edit line 5")
+  for key in ["backspace", "B"] { tab.press(key) }
+  expect chosen(tab) == "<B"
+  for _ in 0..4 { tab.press("backspace") }
+  expect chosen(tab) == "A 2 V 3 B, B-5"
 }
