@@ -31,9 +31,13 @@ pub const note_examples: List<(Str, Str)> = [
   ("21:40 A 2 V 3 B", "Two fifths of the way from A to B. So are A2V3B and A(2)V(3)B."),
   ("22:10 V = B", "As bright as B."),
   ("23:00 A+2 # haze", "Two tenths of a magnitude fainter than A. A remark follows #."),
+  (
+    "23:40 A3V1B, B-2",
+    "Any number of estimates, parted by commas or semicolons. They're averaged into one row, but a limit keeps a row of its own. If one can't be used, none is.",
+  ),
   ("25:30 <B", "Fainter than B. It stays a limit. 25:30 is 01:30 the next morning."),
-  ("02:15 R CrB: A-1", "Another variable, for this line only."),
-  ("x 02:30 V = A", "Set aside. It's drawn as a cross, and isn't submitted."),
+  ("02:15 R CrB: A-1", "Another variable, for this line only. It comes before the first estimate."),
+  ("x 02:30 V = A", "The whole line is set aside. It's drawn as a cross, and isn't submitted."),
 ]
 
 pub const chart_examples: List<(Str, Str)> = [
@@ -61,7 +65,7 @@ pub view Guide(on.close) {
       </button>
     </header>
     <Examples title="Above the notes" examples={heading_examples}/>
-    <Examples title="One estimate to a line" examples={note_examples}/>
+    <Examples title="A time, and its estimates" examples={note_examples}/>
     <Examples title="Under Charts" examples={chart_examples}/>
   </dialog.Dialog>
 }
