@@ -1,6 +1,8 @@
 // Compares the download with a slow model, from the notebook's text to the CSV's cells. The model
 // shares no code with the stages, so it covers the reading that the proofs take as given.
 import csv
+import ./lines { line_at }
+import ./notebook { WindowMinutes }
 import ./submission { changed_among, csv_text }
 
 type Label = Int where 0 <= it < 3
@@ -22,6 +24,15 @@ table Observer | clock: Str | minutes_ahead: Int | is_by_evening: Bool {
 
 type Estimate = between(Label, Few, Few) | fainter(Label, Few) | brighter(Label, Few) | limit(Label)
 
+type Flaw = empty | unreadable | uncharted | named
+
+// A part is written as an estimate unless it's one of the few that are drawn with a flaw.
+data Part { has_semicolon: Bool, estimate: Estimate, flaw: Flaw?, chance: Few }
+
+fn Part.drawn_flaw(self) -> Flaw? {
+  if @chance == 1 { @flaw } else { none }
+}
+
 type Edition = older | newer
 
 data Jotting {
@@ -31,6 +42,8 @@ data Jotting {
   around: Around,
   nearby: Nearby,
   estimate: Estimate,
+  // What follows the first estimate on its line.
+  more: [Part?; 2],
   is_set_aside: Bool,
   // What its log states for R Leo, whichever variable the note is of.
   edition: Edition?,
@@ -55,18 +68,49 @@ fn Jotting.minute(self) -> Int {
   days * 1440 + @written() - @observer.minutes_ahead
 }
 
-fn Jotting.text(self) -> Text {
-  estimate = match @estimate {
+fn Estimate.text(self) -> Text {
+  match self {
     :between(at, before, after) => "{labels[at]} {before} V {after} {labels[(at + 1) % 3]}"
     :fainter(at, tenths) => "{labels[at]}+{tenths}"
     :brighter(at, tenths) => "{labels[at]}-{tenths}"
     :limit(at) => "<{labels[at]}"
   }
+}
 
+fn Part.text(self) -> Text {
+  written: Text = match @drawn_flaw() {
+    none => @estimate.text()
+    some(:empty) => ""
+    some(:unreadable) => "5"
+    some(:uncharted) => "D+1"
+    some(:named) => "Mira: {@estimate.text()}"
+  }
+
+  if @has_semicolon { ";{written}" } else { ", {written}" }
+}
+
+fn Jotting.parts(self) -> List<Part> { @more.filter_map(it => it) }
+fn Jotting.flaws(self) -> List<Flaw> { @parts().filter_map(it => it.drawn_flaw()) }
+
+// All that's before the first colon is taken for a name, so only what follows that has to be read.
+fn Jotting.is_unreadable(self) -> Bool {
+  flaws = @flaws()
+  after_name = flaws[(flaws.find(:named) else -1) + 1..]
+  after_name.any(it => it != :uncharted)
+}
+
+// The line as someone would split it by hand, with one estimate to a line.
+fn Jotting.split(self) -> List<Jotting> {
+  estimates = [@estimate] + @parts().map(it => it.estimate)
+  estimates.map(estimate => Jotting { ..self, estimate, more: [none, none] })
+}
+
+fn Jotting.text(self) -> Text {
+  estimates = @estimate.text() + @parts().map(it => it.text()).join("")
   time = "{@written() / 60}:{(@written() % 60).zero_pad(2)}"
   date = if @is_second_night { "2024-02-29" } else { "2024-02-28" }
   stated = if @edition is some(it) { "star R Leo\nedition {it.name}\n" } else { "" }
-  "observer {@observer.name}\n{stated}star {@star()}\n{date}\n{if @is_set_aside { "x " } else { "" }}{time} {estimate}\n"
+  "observer {@observer.name}\n{stated}star {@star()}\n{date}\n{if @is_set_aside { "x " } else { "" }}{time} {estimates}\n"
 }
 
 fn decimal(hundredths: Int) -> Text { "{hundredths / 100}.{(hundredths % 100).zero_pad(2)}" }
@@ -148,12 +192,19 @@ fn magnitude_text(group: [Jotting], levels: [Int]) -> Text {
   decimal(rounded(total, group.size))
 }
 
-// Returns the rows, and how many notes are listed.
-fn slow_model(jottings: [Jotting], newer: [Level], older: [OlderStar]) -> (List<Text>, Int) {
+// Returns the rows, and how many lines are listed besides any that are set aside.
+fn slow_model(
+  jottings: [Jotting],
+  newer: [Level],
+  older: [OlderStar],
+  window_minutes: Int,
+) -> (List<Text>, Int) {
   levels = newer + List.filled_by(older.size, at => older_level(older[at], newer[(at + 1) % 3]))
   kept = looked_up(jottings).filter(it => not it.is_set_aside).sorted_by(it => it.minute())
-  var left = kept.filter(it => older.is_empty() or it.is_mira or it.edition is not none)
-  listed = kept.size - left.size
+  sound = kept.filter(it => it.flaws().is_empty())
+  placed = sound.filter(it => older.is_empty() or it.is_mira or it.edition is not none)
+  listed = kept.size - placed.size
+  var left = placed.flat_map(it => it.split())
   var rows = List<Text>()
   while not left.is_empty() {
     first = left.remove(0)
@@ -162,7 +213,7 @@ fn slow_model(jottings: [Jotting], newer: [Level], older: [OlderStar]) -> (List<
       joins = (it.observer, it.is_mira) == (first.observer, first.is_mira)
         and it.estimate is not :limit(_)
         and first.estimate is not :limit(_)
-        and it.minute() - first.minute() <= 15
+        and it.minute() - first.minute() <= window_minutes
       if joins { group.push(it) } else { others.push(it) }
     }
 
@@ -183,6 +234,7 @@ fn slow_model(jottings: [Jotting], newer: [Level], older: [OlderStar]) -> (List<
         if was == now { "" } else { was },
         "{group.size}",
         first.observer.name.upper_ascii(),
+        group.map(it => it.estimate.text()).join(" / "),
         editions.join(" / "),
       ].join("|")
     )
@@ -193,13 +245,23 @@ fn slow_model(jottings: [Jotting], newer: [Level], older: [OlderStar]) -> (List<
 
 fn downloaded(entries: [Entry]) -> List<Text> {
   csv.rows(csv_text(entries), ',')[1..]
-    .map(cells => (cells[..2] + cells[3..7] + cells[9..]).join("|"))
+    .map(cells => (cells[..2] + cells[3..8] + cells[9..]).join("|"))
 }
 
-fn compare(jottings: [Jotting], levels: [Level], older: [OlderStar]) {
-  reduced = reduce(notebook_of(jottings, levels, older))
-  (expected, listed) = slow_model(jottings, levels, older)
-  expect reduced.problems.size == listed and reduced.charts.problems.is_empty()
+fn compare(
+  jottings: [Jotting],
+  levels: [Level],
+  older: [OlderStar],
+  window_minutes: WindowMinutes = 15,
+) {
+  notebook = Notebook { ..notebook_of(jottings, levels, older), window_minutes }
+  reduced = reduce(notebook)
+  (expected, listed) = slow_model(jottings, levels, older, window_minutes)
+
+  // A line that's set aside is listed too, if it can't be read.
+  crossed = reduced.problems.count(it => line_at(notebook.notes, it.line).starts_with("x "))
+  expect reduced.problems.size - crossed == listed and reduced.charts.problems.is_empty()
+  expect crossed == jottings.count(it => it.is_set_aside and it.is_unreadable())
 
   entries = entries_of(reduced)
   expect downloaded(entries).sorted() == expected.sorted()
@@ -217,4 +279,8 @@ test "so do those of a chart with editions and links" (
   older: [OlderStar; 3],
 ) {
   compare(jottings, levels, older)
+}
+
+test "and so do those with a window of nothing" (jottings: List<Jotting>, levels: [Level; 6]) {
+  compare(jottings.map(it => Jotting { ..it, edition: none }), levels, [], window_minutes: 0)
 }
