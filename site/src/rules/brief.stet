@@ -1,15 +1,17 @@
-// The brief's three rules, and two about editions, for the table that the page shows and downloads.
-// Each holds for any notebook, whatever its text is read as.
+// The brief's three rules, two about editions and three about lines of several estimates, for the
+// table that the page shows and downloads. Each holds for any notebook, whatever its text is read
+// as.
 import ./charts { Catalog, Charts, StarId }
 import ./editions { is_placed, with_only_editions }
 import ./julian { is_julian_date_of }
 import ./notebook { Notebook }
-import ./notes { Note, read_logbook }
+import ./notes { Logbook, Note, lists_whole_lines, read_logbook, share_their_lines }
 import ./reduction {
-  Curve, Point, Reduction, are_curves_of, is_curve_of, is_reduced, notes_in, points_in, reduce,
+  Curve, Point, Reduction, are_curves_of, is_curve_of, is_reduced, lists_what_is_left_out, notes_in,
+  points_in, reduce,
 }
 import ./revising { a_total_is_unchanged, is_untouched, list_the_same_stars }
-import ./rows { Row, is_usable, mean_time, names, reads_as }
+import ./rows { Row, charted_lines, is_on_charted_line, is_usable, mean_time, names, reads_as }
 import ./submission { Entry, describes, entries_of, spells }
 
 part proofs/brief
@@ -143,7 +145,8 @@ pub proof fn revising_changes_only_rows_that_used_it(notebook: Notebook, charts:
         same_stars(before, after)
         notes = with_only_editions(read_logbook(notebook.notes), before.charts).notes
         prove identical(notes, with_only_editions(read_logbook(notebook.notes), after.charts).notes)
-        same_rows(before, after, notes, 1m * notebook.window_minutes)
+        same_lines(notes, before.revised, after.revised)
+        same_rows(before, after, charted_lines(notes, before.revised), 1m * notebook.window_minutes)
       }
     }
   }
@@ -222,10 +225,83 @@ pub proof fn a_note_is_reduced_only_on_its_own_edition(notebook: Notebook) {
   if reduce(notebook) returns reduced {
     log = read_logbook(notebook.notes)
     placed = with_only_editions(log, reduced.charts).notes
+    only_kept_notes_are_used(placed, reduced, 1m * notebook.window_minutes)
     prove every note in notes_in(points_in(reduced.curves)) {
       any written in log.notes { is_on_its_edition(note, written, reduced.charts) }
     } by {
       edition_of_one_note(note, placed, log.notes, reduced)
+    }
+  }
+}
+
+spec fn is_in_table(line: Int, place: Int, reduced: Reduction) -> Bool {
+  any note in notes_in(points_in(reduced.curves)) { note.line == line and note.place == place }
+}
+
+// Each estimate is in the table just if its line is neither listed nor set aside. `read_logbook`
+// claims that there's a note for every part of a line that it doesn't list.
+pub proof fn no_estimate_is_dropped_unnoticed(notebook: Notebook) {
+  claim if reduce(notebook) returns reduced {
+    every note in read_logbook(notebook.notes).notes {
+      is_in_table(note.line, note.place, reduced)
+        == not (note.is_set_aside or any it in reduced.problems { it.line == note.line })
+    }
+  }
+
+  if reduce(notebook) returns reduced {
+    written = read_logbook(notebook.notes).notes
+    log = with_only_editions(read_logbook(notebook.notes), reduced.charts)
+    prove every at, note in written {
+      is_in_table(note.line, note.place, reduced)
+        == not (note.is_set_aside or any it in reduced.problems { it.line == note.line })
+    } by {
+      fate_of_one_note(log.notes[at], log, reduced, 1m * notebook.window_minutes)
+    }
+  }
+}
+
+pub proof fn a_line_is_listed_once_and_none_of_it_is_used(notebook: Notebook) {
+  claim if reduce(notebook) returns reduced {
+    reduced.problems.all_distinct(it => it.line) and every problem in reduced.problems {
+      every note in notes_in(points_in(reduced.curves)) { note.line != problem.line }
+    }
+  }
+
+  if reduce(notebook) returns reduced {
+    notes = with_only_editions(read_logbook(notebook.notes), reduced.charts).notes
+    only_kept_notes_are_used(notes, reduced, 1m * notebook.window_minutes)
+  }
+}
+
+spec fn share_a_line(one: Row, other: Row) -> Bool {
+  any a in one.sitting.notes {
+    any b in other.sitting.notes { a.line == b.line }
+  }
+}
+
+// Whatever the window, only a limit is parted from the rest of its line.
+pub proof fn a_line_is_averaged_into_one_row(notebook: Notebook) {
+  claim if reduce(notebook) returns reduced {
+    every curve in reduced.curves {
+      every i, a in curve.points {
+        every j, b in curve.points {
+          j <= i or a.row.is_limit() or b.row.is_limit() or not share_a_line(a.row, b.row)
+        }
+      }
+    }
+  }
+
+  if reduce(notebook) returns reduced {
+    notes = with_only_editions(read_logbook(notebook.notes), reduced.charts).notes
+    prove every curve in reduced.curves {
+      every i, a in curve.points {
+        every j, b in curve.points {
+          j <= i or a.row.is_limit() or b.row.is_limit() or not share_a_line(a.row, b.row)
+        }
+      }
+    } by {
+      own = charted_lines(notes, reduced.revised).filter(note => note.star == curve.star)
+      lines_in_one_curve(curve, own, notes, reduced, 1m * notebook.window_minutes)
     }
   }
 }

@@ -10,8 +10,10 @@ import ./nights {
   Keeping, begins_with_date, is_made_of_figures, is_meant_as_time, lacks_only_its_colon,
   may_have_year, read_date, read_time, resembles_time,
 }
-import ./shorthand { Comparison, read_comparisons }
+import ./shorthand { Comparison, is_read_as, parts_of, read_comparisons }
 import ./timing { Timing }
+
+part proofs/notes
 
 // Which line an estimate is on, and how many come before it there.
 pub data NoteId { line: Int, place: Int }
@@ -28,14 +30,34 @@ pub data Note {
   edition: Text,
   timing: Timing,
   comparison: Comparison,
-  remark: Text = "",
-  is_set_aside: Bool = false,
+  remark: Text,
+  is_set_aside: Bool,
 }
 
 pub fn Note.id(self) -> NoteId { NoteId { line: @line, place: @place } }
 pub fn Note.is_limit(self) -> Bool { @comparison is :fainter_than(_) }
 
 pub data Logbook { notes: List<Note> = [], problems: List<Problem> = [] }
+
+// The estimates on one line share its observer, variable, edition, time, remark and x.
+pub spec fn share_their_lines(notes: [Note]) -> Bool {
+  opaque
+
+  every a in notes {
+    every b in notes {
+      a.line != b.line or identical(a, Note { ..b, place: a.place, comparison: a.comparison })
+    }
+  }
+}
+
+// No line is listed twice, or has notes as well as being listed.
+pub spec fn lists_whole_lines(problems: [Problem], notes: [Note]) -> Bool {
+  opaque
+
+  problems.all_distinct(it => it.line) and every problem in problems {
+    every note in notes { note.line != problem.line }
+  }
+}
 
 const not_understood = "This isn't a date like 2024-03-09, or a note like 21:40 A 2 V 3 B."
 const no_date = "No date that can be read comes before this note."
@@ -67,9 +89,30 @@ fn star_and_estimates(words: [Str]) -> (Text?, Text) {
   (Text(star.trim()), Text(estimates))
 }
 
+// There's a note for each part, in the order written.
+spec fn are_read_from(notes: [Note], estimates: Str) -> Bool {
+  opaque
+
+  notes.size == parts_of(estimates).size and every at, note in notes {
+    note.place == at and is_read_as(parts_of(estimates)[at], note.comparison)
+  }
+}
+
 // The words begin with the time.
-fn read_notes(context: Context, words: [Str], line: Int) -> List<Note> {
+fn read_notes(
+  context: Context,
+  words: [Str],
+  line: Int,
+  remark: Str,
+  is_set_aside: Bool,
+) -> List<Note> {
   spec written_pass = Pass.from_name(words.get(1) else "")
+  claim if succeeds {
+    result.size > 0
+      and are_read_from(result, star_and_estimates(words[1..]).1)
+      and share_their_lines(result)
+  }
+
   claim if succeeds {
     every note in result {
       note.line == line
@@ -110,6 +153,8 @@ fn read_notes(context: Context, words: [Str], line: Int) -> List<Note> {
     edition,
     timing,
     comparison: comparisons[place],
+    remark,
+    is_set_aside,
   })
 }
 
@@ -182,9 +227,27 @@ spec fn has_time(content: Str) -> Bool {
   heading_of(content) is none and content.words().list().any(is_meant_as_time)
 }
 
+// Where the time is, or the end if there's none.
+fn find_time(words: [Str]) -> Int { words.find_where(is_meant_as_time) else words.size }
+
+// The notes are all the estimates that follow the line's time and any name.
+spec fn are_all_of(notes: [Note], content: Str) -> Bool {
+  opaque
+
+  words = content.words().list()
+  time_at = find_time(words)
+  time_at < words.size and are_read_from(notes, star_and_estimates(words[time_at..][1..]).1)
+}
+
 // Returns the line's notes, if it has any. A date holds until the next, even on a note's own line.
 // A line that can't be read ends whatever it may have been meant to replace.
-fn read_line(edit context: Context, content: Str, line: Int) -> List<Note> {
+fn read_line(
+  edit context: Context,
+  content: Str,
+  line: Int,
+  remark: Str,
+  is_set_aside: Bool,
+) -> List<Note> {
   claim if (old context).is_below_note and heading_of(content) != :observer {
     context.is_bound_to((old context).clock())
   }
@@ -205,7 +268,11 @@ fn read_line(edit context: Context, content: Str, line: Int) -> List<Note> {
     }
   }
 
-  claim if succeeds { (result.size > 0) == has_time(content) }
+  claim if succeeds {
+    (result.size > 0) == has_time(content) and share_their_lines(result)
+  }
+
+  claim if succeeds and has_time(content) { are_all_of(result, content) }
   claim if succeeds {
     every note in result {
       note.line == line and context.is_below_note and context.clock() == note.timing.clock
@@ -224,7 +291,7 @@ fn read_line(edit context: Context, content: Str, line: Int) -> List<Note> {
 
   words = content.words().list()
   context.is_below_note = context.is_below_note or is_meant_as_note(words)
-  time_at = words.find_where(is_meant_as_time) else words.size
+  time_at = find_time(words)
   if time_at > 0 {
     context.date = read_date(words[..time_at].join(" "))
     if context.date is none {
@@ -234,7 +301,7 @@ fn read_line(edit context: Context, content: Str, line: Int) -> List<Note> {
   }
 
   if time_at == words.size { return [] }
-  read_notes(context, words[time_at..], line) catch e {
+  read_notes(context, words[time_at..], line, remark, is_set_aside) catch e {
     // It may have run into the next night's date.
     if words[time_at..].any(may_have_year) { context.date = none }
     fail e
@@ -257,6 +324,8 @@ spec fn is_observer_line(written: Str) -> Bool { heading_of(content_of(written))
 
 // All the notes under one observer line are read with the same clock.
 spec fn keep_their_clocks(notes: [Note], lines: [Str]) -> Bool {
+  opaque
+
   every above in notes {
     every below in notes {
       below.line <= above.line
@@ -266,11 +335,13 @@ spec fn keep_their_clocks(notes: [Note], lines: [Str]) -> Bool {
   }
 }
 
-// Each line with a time in it, unless it's a heading, is a note or is listed.
+// Each line with a time in it, unless it's a heading, has a note for every estimate or is listed.
 spec fn skips_no_note(logbook: Logbook, lines: [Str]) -> Bool {
+  opaque
+
   every at, written in lines {
     not has_time(content_of(written))
-      or logbook.notes.any(it => it.line == at + 1)
+      or are_all_of(logbook.notes.filter(it => it.line == at + 1), content_of(written))
       or logbook.problems.any(it => it.line == at + 1)
   }
 }
@@ -307,13 +378,14 @@ pub fn read_logbook(text: Str) -> Logbook {
   spec lines = text.split('\n').list()
   claim keep_their_clocks(result.notes, lines)
   claim skips_no_note(result, lines)
+  claim share_their_lines(result.notes) and lists_whole_lines(result.problems, result.notes)
   claim every note in result.notes { not note.timing.is_old_gmt() }
   claim every note in result.notes { has_its_own_edition(note, lines) }
 
   var logbook = Logbook {}, context = Context {}
   spec var observer_at = -1  // The index of the last observer line.
   for index, written in text.split('\n').list() {
-    invariant keep_their_clocks(logbook.notes, lines) and skips_no_note(logbook, lines[..index])
+    invariant keep_their_clocks(logbook.notes, lines) and accounts_for(logbook, lines, index)
     invariant observer_at == -1
       or (0 <= observer_at < index and is_observer_line(lines[observer_at]))
     invariant every note in logbook.notes {
@@ -333,35 +405,47 @@ pub fn read_logbook(text: Str) -> Logbook {
     }
 
     spec observer_at = if is_observer_line(written) { index } else { observer_at }
+    spec before = logbook
+    proof line_passed(logbook, lines, index)
     (content, remark) = split_remark(written)
     if content.is_empty() { continue }
     crossed = without_cross(content)
-    found = read_line(edit context, crossed else content, index + 1) catch e {
+    prove content_of(written) == (crossed else content)
+    found = read_line(
+      edit context,
+      crossed else content,
+      index + 1,
+      remark,
+      crossed is not none,
+    ) catch e {
       if Heading.all.any(it => runs_into_heading(crossed else content, it.name)) {
         context.forget_every_heading(index + 1)
       }
 
       logbook.problems.push(Problem { line: index + 1, message: e.message })
+      proof line_listed(before, logbook, lines, index)
       continue
     }
 
     if found.any(note => note.timing.is_old_gmt()) {
       // The line itself was read, so it costs nothing below it.
       logbook.problems.push(Problem { line: index + 1, message: old_gmt })
+      proof line_listed(before, logbook, lines, index)
     } else if not found.is_empty() {
-      logbook.notes.append(found.map(note => Note {
-        ..note,
-        remark,
-        is_set_aside: crossed is not none,
-      }))
+      proof clocks_kept(logbook.notes, found, lines, index, observer_at)
+      logbook.notes.extend(found)
+      proof line_noted(before, logbook, found, lines, index)
     } else if crossed is not none {
       logbook.problems.push(Problem {
         line: index + 1,
         message: "An x only sets aside the note on its own line.",
       })
+
+      proof line_listed(before, logbook, lines, index)
     }
   }
 
+  proof every_line_read(logbook, lines)
   logbook
 }
 

@@ -5,10 +5,10 @@ import ./editions { why_uncharted, with_only_editions }
 import ./magnitudes { Reading }
 import ./mistakes { Problem }
 import ./notebook { Notebook, Tolerance }
-import ./notes { Logbook, Note, NoteId, read_logbook }
+import ./notes { Logbook, Note, NoteId, lists_whole_lines, read_logbook, share_their_lines }
 import ./rows {
-  Row, comes_before, is_charted, is_usable, mean_time, on_charted_lines, reads_as, row_of, rows_of,
-  sittings_in_order,
+  Row, charted_lines, is_on_charted_line, comes_before, is_charted, is_usable, mean_time,
+  on_charted_lines, reads_as, row_of, rows_of, sittings_in_order,
 }
 import ./sittings { fits, is_one_line, sittings_by_line }
 
@@ -61,20 +61,43 @@ pub fn Reduction.count(self, is_counted: fn(Point) -> Bool) -> Int {
 }
 
 // A line that's in no row, and that nobody set aside, is listed as a problem.
-spec fn lists_what_is_left_out(problems: [Problem], logbook: Logbook, catalog: Catalog) -> Bool {
+pub spec fn lists_what_is_left_out(
+  problems: [Problem],
+  logbook: Logbook,
+  catalog: Catalog,
+) -> Bool {
   (every problem in logbook.problems { problems.has(problem) }) and every note in logbook.notes {
     note.is_set_aside
-      or is_usable(note, catalog)
+      or (is_usable(note, catalog) and is_on_charted_line(note, logbook.notes, catalog))
       or any problem in problems { problem.line == note.line }
   }
 }
 
 fn problems_of(logbook: Logbook, charts: Charts, catalog: Catalog) -> List<Problem> {
+  proved require share_their_lines(logbook.notes)
+  proved require lists_whole_lines(logbook.problems, logbook.notes)
   claim lists_what_is_left_out(result, logbook, catalog)
+  claim lists_whole_lines(result, charted_lines(logbook.notes, catalog))
 
   var problems = logbook.problems
   var listed = Set<Int>()
-  for note in logbook.notes {
+  for at, note in logbook.notes {
+    invariant every problem in logbook.problems { problems.has(problem) }
+    invariant problems.all_distinct(it => it.line)
+    invariant every problem in problems {
+      logbook.problems.has(problem) or listed.has(problem.line)
+    }
+
+    invariant every line: Int {
+      not listed.has(line)
+        or ((any problem in problems { problem.line == line })
+          and any it in logbook.notes { it.line == line and not is_charted(it, catalog) })
+    }
+
+    invariant every it in logbook.notes[..at] {
+      it.is_set_aside or is_charted(it, catalog) or listed.has(it.line)
+    }
+
     if not note.is_set_aside and not is_charted(note, catalog) and not listed.has(note.line) {
       listed.add(note.line)
       problems.push(Problem { line: note.line, message: why_uncharted(note, charts, catalog) })
@@ -152,7 +175,10 @@ fn crossed_points(notes: [Note], revised: Catalog) -> List<Point> {
   claim are_crossed_points(result, notes, revised)
 
   crossed = notes.filter(note => note.is_set_aside and is_charted(note, revised))
-  sittings_by_line(crossed).map(sitting => Point { row: row_of(sitting, revised) })
+  sittings = sittings_by_line(crossed)
+  points = sittings.map(sitting => Point { row: row_of(sitting, revised) })
+  proof flat_map_same(points, point => point.row.sitting.notes, sittings, sitting => sitting.notes)
+  points
 }
 
 fn curve_of(
@@ -211,7 +237,9 @@ pub fn reduce(notebook: Notebook) -> Reduction {
   claim identical(result.charts, read_charts(notebook.charts))
   claim result.charts.are_listed_in(result.charted, result.revised)
   claim result.curves.map(curve => curve.star) == result.charts.variables()
-  claim are_curves_of(result.curves, log.notes, result.charted, result.revised, window)
+  spec kept = charted_lines(log.notes, result.revised)
+  claim are_curves_of(result.curves, kept, result.charted, result.revised, window)
+  claim share_their_lines(log.notes) and lists_whole_lines(result.problems, kept)
   claim lists_what_is_left_out(result.problems, log, result.revised)
 
   charts = read_charts(notebook.charts)

@@ -148,14 +148,35 @@ pub fn row_of(sitting: Sitting, catalog: Catalog) -> Row {
   Row { sitting, moment: mean_moment(sitting.notes), reading }
 }
 
+pub spec fn is_on_charted_line(note: Note, notes: [Note], catalog: Catalog) -> Bool {
+  every other in notes { other.line != note.line or is_charted(other, catalog) }
+}
+
+pub spec fn charted_lines(notes: [Note], catalog: Catalog) -> [Note] {
+  notes.filter(note => is_on_charted_line(note, notes, catalog))
+}
+
 // The notes on the lines that name no uncharted star, since a line is used whole or not at all.
 pub fn on_charted_lines(take notes: List<Note>, catalog: Catalog) -> List<Note> {
+  claim identical(result, charted_lines(old notes, catalog))
+
   var uncharted = Set<Int>()
-  for note in notes {
+  for at, note in notes {
+    invariant every line: Int {
+      uncharted.has(line)
+        == any it in notes[..at] { it.line == line and not is_charted(it, catalog) }
+    }
+
     if not is_charted(note, catalog) { uncharted.add(note.line) }
   }
 
-  notes.into_filtered(note => not uncharted.has(note.line))
+  proof filter_same(
+    notes,
+    note => not uncharted.has(note.line),
+    note => is_on_charted_line(note, notes, catalog),
+  )
+  notes.retain(note => not uncharted.has(note.line))
+  notes
 }
 
 pub fn is_usable(note: Note, catalog: Catalog) -> Bool {

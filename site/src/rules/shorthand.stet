@@ -100,8 +100,17 @@ pub fn parts_of(text: Str) -> List<Str> { text.split_in(separators) }
 
 pub const late_name = "A time, or a name such as “Mira:”, comes only before the first estimate."
 
+pub spec fn is_read_as(part: Str, comparison: Comparison) -> Bool {
+  if read_comparison(part) returns found { found == comparison } else { false }
+}
+
 // A line's estimates, in the order written. If one can't be read, none is.
 pub fn read_comparisons(text: Str) -> List<Comparison> {
+  claim if succeeds {
+    result.size == parts_of(text).size
+      and every at, part in parts_of(text) { is_read_as(part, result[at]) }
+  }
+
   parts = parts_of(text)
   var comparisons = List<Comparison>()
   for at, part in parts {

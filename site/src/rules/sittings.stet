@@ -99,5 +99,15 @@ pub fn sittings_by_line(notes: [Note]) -> List<Sitting> {
   claim is_permutation(result.flat_map(sitting => sitting.notes), notes)
   claim every sitting in result { is_one_line(sitting) }
 
-  notes.chunks_by(note => note.line).flat_map(on_line => sittings_of(on_line, 0s))
+  lines = notes.chunks_by(note => note.line)
+  var sittings = List<Sitting>()
+  for at, on_line in lines {
+    invariant is_permutation(sittings.flat_map(it => it.notes), lines[..at].flat_map(it => it))
+    invariant every sitting in sittings { is_one_line(sitting) }
+
+    prove every note in on_line { note.line == on_line[0].line }
+    sittings.append(sittings_of(on_line, 0s))
+  }
+
+  sittings
 }

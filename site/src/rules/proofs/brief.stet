@@ -39,6 +39,17 @@ proof fn same_stars(before: Reduction, after: Reduction) {
   prove identical(was.map(star => star.id.chart), now.map(star => star.id.chart))
 }
 
+proof fn same_lines(notes: [Note], before: Catalog, after: Catalog) {
+  require list_the_same_stars(before, after)
+  claim identical(charted_lines(notes, before), charted_lines(notes, after))
+
+  filter_same(
+    notes,
+    note => is_on_charted_line(note, notes, before),
+    note => is_on_charted_line(note, notes, after),
+  )
+}
+
 spec fn sittings_in(points: [Point]) -> [Sitting] { points.map(point => point.row.sitting) }
 
 proof fn sittings_by_curve(curves: [Curve]) {
@@ -145,4 +156,55 @@ proof fn edition_of_one_note(note: Note, placed: [Note], written: [Note], reduce
     edition: note.edition,
     label: note.comparison.labels()[0],
   })
+}
+
+proof fn only_kept_notes_are_used(notes: [Note], reduced: Reduction, window: Duration) {
+  spec kept = charted_lines(notes, reduced.revised)
+
+  require are_curves_of(reduced.curves, kept, reduced.charted, reduced.revised, window)
+
+  claim every it in notes_in(points_in(reduced.curves)) {
+    kept.has(it) and notes.has(it) and is_usable(it, reduced.revised)
+  }
+
+  used = notes_in(points_in(reduced.curves))
+  prove is_permutation(used, kept.filter(it => is_usable(it, reduced.revised)))
+}
+
+proof fn fate_of_one_note(note: Note, log: Logbook, reduced: Reduction, window: Duration) {
+  spec kept = charted_lines(log.notes, reduced.revised)
+
+  require log.notes.has(note) and share_their_lines(log.notes)
+  require are_curves_of(reduced.curves, kept, reduced.charted, reduced.revised, window)
+  require lists_whole_lines(reduced.problems, kept)
+  require lists_what_is_left_out(reduced.problems, log, reduced.revised)
+
+  claim is_in_table(note.line, note.place, reduced)
+    == not (note.is_set_aside or any it in reduced.problems { it.line == note.line })
+
+  used = notes_in(points_in(reduced.curves))
+  prove is_permutation(used, kept.filter(it => is_usable(it, reduced.revised)))
+  only_kept_notes_are_used(log.notes, reduced, window)
+  prove not (kept.has(note) and is_usable(note, reduced.revised)) or used.has(note)
+}
+
+proof fn lines_in_one_curve(
+  curve: Curve,
+  own: [Note],
+  notes: [Note],
+  reduced: Reduction,
+  window: Duration,
+) {
+  require share_their_lines(notes) and every note in own { notes.has(note) }
+  require is_curve_of(curve, own, reduced.charted, reduced.revised, window)
+  claim every i, a in curve.points {
+    every j, b in curve.points {
+      j <= i or a.row.is_limit() or b.row.is_limit() or not share_a_line(a.row, b.row)
+    }
+  }
+
+  prove every note in notes_in(curve.points) { notes.has(note) }
+  prove every point in curve.points {
+    every note in point.row.sitting.notes { notes.has(note) }
+  }
 }
