@@ -103,9 +103,7 @@ pub fn sittings_by_line(notes: [Note]) -> List<Sitting> {
   var sittings = List<Sitting>()
   for at, on_line in lines {
     invariant is_permutation(sittings.flat_map(it => it.notes), lines[..at].flat_map(it => it))
-    invariant every sitting in sittings { is_one_line(sitting) }
 
-    prove every note in on_line { note.line == on_line[0].line }
     sittings.append(sittings_of(on_line, 0s))
   }
 

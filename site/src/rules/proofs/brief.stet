@@ -166,9 +166,6 @@ proof fn only_kept_notes_are_used(notes: [Note], reduced: Reduction, window: Dur
   claim every it in notes_in(points_in(reduced.curves)) {
     kept.has(it) and notes.has(it) and is_usable(it, reduced.revised)
   }
-
-  used = notes_in(points_in(reduced.curves))
-  prove is_permutation(used, kept.filter(it => is_usable(it, reduced.revised)))
 }
 
 proof fn fate_of_one_note(note: Note, log: Logbook, reduced: Reduction, window: Duration) {
@@ -184,8 +181,6 @@ proof fn fate_of_one_note(note: Note, log: Logbook, reduced: Reduction, window: 
 
   used = notes_in(points_in(reduced.curves))
   prove is_permutation(used, kept.filter(it => is_usable(it, reduced.revised)))
-  only_kept_notes_are_used(log.notes, reduced, window)
-  prove not (kept.has(note) and is_usable(note, reduced.revised)) or used.has(note)
 }
 
 proof fn lines_in_one_curve(

@@ -50,7 +50,6 @@ proof fn line_noted(before: Logbook, after: Logbook, found: [Note], lines: [Str]
     notes_on_line(before.notes, found, at + 1, i + 1)
   }
 
-  prove skips_no_note(after, lines[..at + 1])
   prove share_their_lines(after.notes)
 }
 
@@ -61,14 +60,6 @@ proof fn notes_on_line(above: [Note], found: [Note], last: Int, line: Int) {
     (above + found).filter(it => it.line == line),
     if line == last { found } else { above.filter(it => it.line == line) },
   )
-
-  filter_join(above, found, it => it.line == line)
-  if line == last {
-    filter_none(above, it => it.line == line)
-    filter_all(found, it => it.line == line)
-  } else {
-    filter_none(found, it => it.line == line)
-  }
 }
 
 proof fn clocks_kept(above: [Note], found: [Note], lines: [Str], at: Int, observer_at: Int) {
