@@ -1,0 +1,44 @@
+import ./notebook { Notebook }
+import ./reduction { Reduction, reduce }
+import ./submission { entries_of }
+
+const usual_charts = "chart R Leo\nA 6.0\nB 7.0\nC 8.0\nchart Mira\nA 3.0\nB 4.0"
+const opening = "observer ABC\nclock UT\ndates evening\nstar R Leo"
+
+// The opening is lines 1 to 4, so these lines count from 5.
+fn reduced(lines: [Str], charts: Str = usual_charts) -> Reduction {
+  reduce(Notebook { notes: "{opening}\n{lines.join("\n")}", charts })
+}
+
+fn rows(found: Reduction) -> List<Text> {
+  entries_of(found).map(it => "{it.observer} {it.star} {it.magnitude} {it.julian_date}")
+}
+
+fn lines_listed(found: Reduction) -> List<Int> { found.problems.map(it => it.line) }
+
+test "a star line with a time in it is listed, and ends the log" {
+  line = each("star Mira 22:00 A1V1B, B-5", "star Mira22:00 =A", "star Mira2024-03-09 22:00 A1V1B")
+  found = reduced(["2024-03-09 21:00 =A", line, "star R Leo", "23:00 =B"])
+  expect lines_listed(found) == [6, 7, 8] and rows(found) == ["ABC R Leo 6.00 2460379.3750"]
+}
+
+test "an observer line is listed if the name has a colon in it" {
+  found = reduced([
+    "2024-03-09 21:00 =A",
+    each("observer DEF 2024-03-09 22:00 A1V1B", "Observer location: Leeds"),
+    "observer: GHI\nclock UT\ndates evening\nstar R Leo\n2024-03-10 21:00 =B",
+  ])
+  expect lines_listed(found) == [6]
+  expect rows(found) == ["ABC R Leo 6.00 2460379.3750", "GHI R Leo 7.00 2460380.3750"]
+}
+
+test "a variable's name may have another colon, and a remark may hold anything" {
+  name = "CSS081231:071126+440405"
+  found = reduced(
+    ["star: {name}", "2024-03-09 21:00 =A", "star Mira # 2 nights, from 21:00", "22:00 =A #2"],
+    charts: "{usual_charts}\nchart {name}\nA 15.0",
+  )
+  expect found.problems.is_empty() and found.charts.problems.is_empty()
+  expect rows(found) == ["ABC Mira 3.00 2460379.4167", "ABC {name} 15.00 2460379.3750"]
+  expect entries_of(found).map(it => it.remarks) == ["2", ""]
+}
