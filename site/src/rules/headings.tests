@@ -42,3 +42,42 @@ test "a variable's name may have another colon, and a remark may hold anything" 
   expect rows(found) == ["ABC Mira 3.00 2460379.4167", "ABC {name} 15.00 2460379.3750"]
   expect entries_of(found).map(it => it.remarks) == ["2", ""]
 }
+
+type Hour = Int where 0 <= it < 36
+type Minute = Int where 0 <= it < 60
+
+table Pasted | before_time: Str | after_time: Str {
+  plain      | ""               | "=A"
+  several    | ""               | "A1V1B, B-5"
+  dated      | "2024-03-10 "    | "<B"
+  named      | ""               | "Mira: A+2"
+}
+
+const every_kind_of_line: List<Text> = [
+  "observer DEF",
+  "clock UT+1",
+  "Clock: Europe/London",
+  "dates evening",
+  "star: Mira",
+  "edition 1",
+  "star R Leo",
+  "2024-03-09",
+  "21:00 =A",
+  "x 21:30 =A",
+]
+
+test "a note that's pasted onto any line is in the table, or the line is listed" (
+  hour: Hour,
+  minute: Minute,
+  pasted: Pasted,
+) {
+  note = "{pasted.before_time}{hour}:{minute.zero_pad(2)} {pasted.after_time}"
+  for at, line in every_kind_of_line {
+    for joined in ["{line}{note}", "{line} {note}", "{line.cut(' ').0} {note}"] {
+      // This is the note alone, and it's set aside.
+      if joined == "x {note}" { continue }
+      found = reduced(every_kind_of_line[..at] + [joined])
+      expect lines_listed(found).has(at + 5) or entries_of(found).any(it => it.line == at + 5)
+    }
+  }
+}

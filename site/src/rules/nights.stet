@@ -56,6 +56,20 @@ pub fn is_meant_as_time(word: Str) -> Bool {
     and rest[2..].bytes.all(it => it is 'a'..='z' | 'A'..='Z')
 }
 
+// Whether the text has a digit, a colon and exactly two more digits anywhere in it, as
+// "Mira22:00 =A" has, and "CSS081231:071126" hasn't.
+pub fn mentions_time(text: Str) -> Bool {
+  for at, byte in text.bytes {
+    if byte == ':' and [at - 1, at + 1, at + 2].all(it => has_digit_at(text, it)) {
+      if not has_digit_at(text, at + 3) { return true }
+    }
+  }
+
+  false
+}
+
+fn has_digit_at(text: Str, at: Int) -> Bool { text.bytes.get(at) is some('0'..='9') }
+
 // Whether the word is a time but for a slip, as 21:4 and 21.40 are.
 pub fn resembles_time(word: Str) -> Bool {
   (hours, some(minutes)) = word.replace(".", ":").cut(':') else return false

@@ -8,7 +8,7 @@ import ./lines {
 import ./mistakes { Problem, mistake }
 import ./nights {
   Keeping, begins_with_date, is_made_of_figures, is_meant_as_time, lacks_only_its_colon,
-  may_have_year, read_date, read_time, resembles_time,
+  may_have_year, mentions_time, read_date, read_time, resembles_time,
 }
 import ./shorthand { Comparison, is_read_as, parts_of, read_comparisons }
 import ./timing { Timing }
@@ -223,8 +223,15 @@ fn advice(first_word: Str) -> Text {
 
 spec fn heading_of(content: Str) -> Heading? { Heading.from_name(split_heading(content).0) }
 
+// A clock may be UT+5:30, and an edition's name may be any one word.
 spec fn has_time(content: Str) -> Bool {
-  heading_of(content) is none and content.words().list().any(is_meant_as_time)
+  value = split_heading(content).1
+  match heading_of(content) {
+    none => content.words().list().any(is_meant_as_time)
+    some(:observer | :star | :dates) => mentions_time(value)
+    some(:edition) => mentions_time(value) and value.has(' ')
+    some(:clock) => false
+  }
 }
 
 // Where the time is, or the end if there's none.
@@ -335,7 +342,7 @@ spec fn keep_their_clocks(notes: [Note], lines: [Str]) -> Bool {
   }
 }
 
-// Each line with a time in it, unless it's a heading, has a note for every estimate or is listed.
+// Each line with a time in it, even a heading, has a note for every estimate or is listed.
 spec fn skips_no_note(logbook: Logbook, lines: [Str]) -> Bool {
   opaque
 
