@@ -5,7 +5,7 @@ import zone { Zone }
 import ./clocks { read_clock }
 import ./lines { is_one_word }
 import ./mistakes { below_unread_line, mistake, no_edition_name }
-import ./nights { Keeping, WrittenDate }
+import ./nights { Keeping, WrittenDate, mentions_time }
 
 pub type Heading = observer | clock | dates | star | edition
 
@@ -38,6 +38,8 @@ const no_variable = "Put a line such as “star R Leo” above this, to say whos
 
 const late_habit = "Put an “observer” line above this, even if it's the same observer, "
   + "since the notes before it may be someone else's."
+
+const own_line = "Put a note on its own line, and a remark after #."
 
 // The name of the clock that a note would be read with.
 pub spec fn Context.clock(self) -> Text? { (try (try @habits.get(try @observer)).clock).name }
@@ -113,6 +115,15 @@ pub fn Heading.resembles(self, word: Str) -> Bool {
   word.first_bytes(1) == @name.first_bytes(1)
     and (word.size - @name.size).abs() <= 1
     and word.bytes.count(letter => not @name.has(letter)) <= 1
+}
+
+// Almost any text could be a name, so this says if one looks as though a note has run into it.
+pub fn Heading.doubt_about(self, name: Str) -> Text? {
+  match self {
+    :observer if name.has(':') => "An observer's name can't have a colon in it. {own_line}"
+    :star if mentions_time(name) => "A variable's name can't have a time in it. {own_line}"
+    else => none
+  }
 }
 
 // After a heading that can't be read, the notes must not go on using the one before it. A clock, a

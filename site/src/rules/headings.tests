@@ -81,3 +81,15 @@ test "a note that's pasted onto any line is in the table, or the line is listed"
     }
   }
 }
+
+test "a name that's refused costs just what a mistyped heading does" {
+  line =
+    each("star Mira 22:00 =A", "star Mira22:00", "observer ABC 22:00 =A", "Observer: at: Leeds")
+  above = "observer DEF\nclock UT\ndates evening\nstar Mira{each("", "\n2024-03-09 21:00 =A")}"
+  next = each("22:30 Mira: =A", "clock UT", "dates evening")
+  below = "observer {each("ABC", "ABC\nclock UT", "DEF")}\nstar Mira\n2024-03-11 21:00 =A"
+  (refused, mistyped) =
+    (reduced([above, line, next, below]), reduced([above, line[1..], next, below]))
+  expect rows(refused) == rows(mistyped) and lines_listed(refused) == lines_listed(mistyped)
+  expect refused.problems[0].message.ends_with(own_line)
+}

@@ -287,7 +287,14 @@ fn read_line(
   }
 
   (first_word, value) = split_heading(content)
+  words = content.words().list()
   if Heading.from_name(first_word) is some(heading) {
+    if heading.doubt_about(value) is some(reason) {
+      context.is_below_note = context.is_below_note or is_meant_as_note(words)
+      context.forget_every_heading(line)
+      fail mistake(reason)
+    }
+
     context.read_heading(heading, value, line) catch e {
       context.date = none  // It may have been “dates 2024-03-10”.
       fail e
@@ -296,7 +303,6 @@ fn read_line(
     return []
   }
 
-  words = content.words().list()
   context.is_below_note = context.is_below_note or is_meant_as_note(words)
   time_at = find_time(words)
   if time_at > 0 {
