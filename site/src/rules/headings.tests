@@ -93,3 +93,28 @@ test "a name that's refused costs just what a mistyped heading does" {
   expect rows(refused) == rows(mistyped) and lines_listed(refused) == lines_listed(mistyped)
   expect refused.problems[0].message.ends_with(own_line)
 }
+
+fn two_novae(first: Str, second: Str) -> Reduction {
+  reduce(Notebook {
+    notes: "{opening.replace("R Leo", first)}\n2015-03-21 22:00 =95\nstar {second}\n23:00 =45",
+    charts: "chart {first}\n95 9.5\nchart {second}\n45 4.5",
+  })
+}
+
+test "two novae that are numbered with # are listed, on both sheets" {
+  found = two_novae("Nova Sgr 2015 #1", "Nova Sgr 2015 #2")
+  expect rows(found) == [] and lines_listed(found) == [4, 5, 6, 7]
+  expect found.charts.problems.map(it => it.line) == [1, 2, 3, 4]
+  for problems in [found.problems, found.charts.problems] {
+    for it in [problems[0], problems[2]] {
+      expect it.message.contains("No. 2") and it.message.contains("a space after the #")
+    }
+  }
+}
+
+test "two novae that are numbered with No. each have their own row" {
+  found = two_novae("Nova Sgr 2015 No. 1", "Nova Sgr 2015 No. 2")
+  expect found.problems.is_empty() and found.charts.problems.is_empty()
+  expect rows(found)
+    == ["ABC Nova Sgr 2015 No. 1 9.50 2457103.4167", "ABC Nova Sgr 2015 No. 2 4.50 2457103.4583"]
+}
