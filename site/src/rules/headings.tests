@@ -118,3 +118,33 @@ test "two novae that are numbered with No. each have their own row" {
   expect rows(found)
     == ["ABC Nova Sgr 2015 No. 1 9.50 2457103.4167", "ABC Nova Sgr 2015 No. 2 4.50 2457103.4583"]
 }
+
+table Numbering | mark: Str {
+  hash          | " #"
+  close_hash    | "#"
+  tabbed_hash   | "\t#"
+  spelled       | " No. "
+}
+
+// A variable with its own chart and one note. Either sheet may have its number in either way.
+data Nova { number: u8, charted: Numbering, logged: Numbering, heading: ChartHeading }
+type ChartHeading = chart | star
+
+test "a row is named with the whole of its variable's number, and uses only its own chart" (
+  novae: List<Nova>,
+) {
+  var notes = "", charts = "", meant = Map<Int, Text>()
+  for at, it in novae {
+    if novae[..at].any(other => other.number == it.number) { continue }
+    label = "{it.number}"
+    charts.add("{it.heading.name} Nova{it.charted.mark}{it.number}\n{label} 9.5\n")
+    notes.add("{opening}\nstar Nova{it.logged.mark}{it.number}\n2024-03-09 21:00 ={label}\n")
+    if it.charted == :spelled and it.logged == :spelled {
+      meant[notes.lines().size] = "Nova No. {it.number}"
+    }
+  }
+
+  found = reduce(Notebook { notes, charts })
+  expect Map.of(entries_of(found), it => (it.line, it.star)) == meant
+  expect found.charts.stars.all(it => it.id.chart == "Nova No. {it.id.label}")
+}
