@@ -1,10 +1,11 @@
 // A chart lists the comparison stars around one variable, and may have several editions. A revision
 // is written beside the old magnitude, as in "B 6.4 -> 6.55", so the page can show what it changes.
 import ./lines {
-  has_heading_word, is_one_word, line_at, runs_into_heading, split_heading, split_remark, with_line,
+  has_heading_word, is_cut_at_number, is_one_word, line_at, runs_into_heading, split_heading,
+  split_remark, with_line,
 }
 import ./magnitudes { Charted, read_magnitude }
-import ./mistakes { Problem, below_unread_line, mistake, no_edition_name }
+import ./mistakes { Problem, below_unread_line, mistake, no_edition_name, number_or_remark }
 import ./shorthand { is_label }
 
 // Every edition of every chart has its own A and B. An edition with no name is "".
@@ -229,9 +230,10 @@ fn Heading.chart_and_edition(self) -> (Text, Text) {
   }
 }
 
-fn Draft.begin_chart(edit self, name: Str, line: Int) {
+fn Draft.begin_chart(edit self, name: Str, is_numbered: Bool, line: Int) {
+  @heading = :unread(line)
+  if is_numbered { fail mistake(number_or_remark) }
   if name.is_empty() {
-    @heading = :unread(line)
     fail mistake("Name the chart's variable, like “chart R Leo”.")
   }
 
@@ -272,10 +274,10 @@ fn Draft.add_star(edit self, content: Str, line: Int) {
   @stars[id] = StarLine { line, written }
 }
 
-fn Draft.read_line(edit self, content: Str, line: Int) {
+fn Draft.read_line(edit self, content: Str, is_numbered: Bool, line: Int) {
   (first_word, name) = split_heading(content)
   match first_word {
-    "chart" | "star" => @begin_chart(name, line)
+    "chart" | "star" => @begin_chart(name, is_numbered, line)
     "edition" => @begin_edition(name, line)
     else => @add_star(content, line)
   }
@@ -373,7 +375,7 @@ pub fn read_charts(text: Str) -> Charts {
   for index, written in text.split('\n').list() {
     (content, _) = split_remark(written)
     if content.is_empty() { continue }
-    draft.read_line(content, index + 1) catch e {
+    draft.read_line(content, is_cut_at_number(written), index + 1) catch e {
       problems.push(Problem { line: index + 1, message: e.message })
     }
   }

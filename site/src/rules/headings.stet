@@ -4,7 +4,7 @@ import unicode
 import zone { Zone }
 import ./clocks { read_clock }
 import ./lines { is_one_word }
-import ./mistakes { below_unread_line, mistake, no_edition_name }
+import ./mistakes { below_unread_line, mistake, no_edition_name, number_or_remark }
 import ./nights { Keeping, WrittenDate, mentions_time }
 
 pub type Heading = observer | clock | dates | star | edition
@@ -117,11 +117,13 @@ pub fn Heading.resembles(self, word: Str) -> Bool {
     and word.bytes.count(letter => not @name.has(letter)) <= 1
 }
 
-// Almost any text could be a name, so this says if one looks as though a note has run into it.
-pub fn Heading.doubt_about(self, name: Str) -> Text? {
+// Almost any text could be a name, so this says if a note seems to have run into one, or a # to
+// have cut it short.
+pub fn Heading.doubt_about(self, name: Str, is_numbered: Bool) -> Text? {
   match self {
     :observer if name.has(':') => "An observer's name can't have a colon in it. {own_line}"
     :star if mentions_time(name) => "A variable's name can't have a time in it. {own_line}"
+    :star if is_numbered => number_or_remark
     else => none
   }
 }

@@ -83,15 +83,23 @@ test "a note that's pasted onto any line is in the table, or the line is listed"
 }
 
 test "a name that's refused costs just what a mistyped heading does" {
-  line =
-    each("star Mira 22:00 =A", "star Mira22:00", "observer ABC 22:00 =A", "Observer: at: Leeds")
+  line = each(
+    "star Mira 22:00 =A",
+    "star Mira22:00",
+    "star Mira #2",
+    "star #2",
+    "observer ABC 22:00 =A",
+    "Observer: at: Leeds",
+  )
   above = "observer DEF\nclock UT\ndates evening\nstar Mira{each("", "\n2024-03-09 21:00 =A")}"
   next = each("22:30 Mira: =A", "clock UT", "dates evening")
   below = "observer {each("ABC", "ABC\nclock UT", "DEF")}\nstar Mira\n2024-03-11 21:00 =A"
   (refused, mistyped) =
     (reduced([above, line, next, below]), reduced([above, line[1..], next, below]))
   expect rows(refused) == rows(mistyped) and lines_listed(refused) == lines_listed(mistyped)
-  expect refused.problems[0].message.ends_with(own_line)
+  expect refused.problems[0].message.ends_with(
+    if line.has('#') { number_or_remark } else { own_line }
+  )
 }
 
 fn two_novae(first: Str, second: Str) -> Reduction {
@@ -147,4 +155,14 @@ test "a row is named with the whole of its variable's number, and uses only its 
   found = reduce(Notebook { notes, charts })
   expect Map.of(entries_of(found), it => (it.line, it.star)) == meant
   expect found.charts.stars.all(it => it.id.chart == "Nova No. {it.id.label}")
+}
+
+test "any other # begins a remark, on both sheets" {
+  remark = each("#", "# 2", "#\t2", "#a2", "##2", "#-2", "# nova #2")
+  found = reduced(
+    ["observer ABC #2", "star Mira {remark}", "edition 1 #2", "2024-03-09 #2", "21:00 =A #2"],
+    charts: "chart Mira {remark}\nedition 1 #2\nA 3.0 #2",
+  )
+  expect found.problems.is_empty() and found.charts.problems.is_empty()
+  expect rows(found) == ["ABC Mira 3.00 2460379.3750"]
 }

@@ -18,6 +18,9 @@ pub fn split_remark(line: Str) -> (Text, Text) {
   (tidied.words().list().join(" "), Text(unicode.trim(remark else "")))
 }
 
+// Whether what split_remark takes for a remark may be the end of a name, as in "Nova Sgr 2015 #2".
+pub fn is_cut_at_number(line: Str) -> Bool { line.cut('#').1?.bytes.first() is some('0'..='9') }
+
 // Splits "Star: R Leo" into "star" and "R Leo".
 pub fn split_heading(content: Str) -> (Text, Text) {
   (first, rest) = content.cut(' ')

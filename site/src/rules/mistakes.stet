@@ -9,6 +9,9 @@ pub fn below_unread_line(line: Int) -> Mistake {
 
 pub const no_edition_name = "Write “edition” and a name of one word, like “edition 1972”."
 
+pub const number_or_remark =
+  "In a name, write a number like “No. 2”, and not “#2”. For a remark, put a space after the #."
+
 // A mistake, and the line that it's on. Lines count from 1.
 pub data Problem { line: Int, message: Text }
 

@@ -3,7 +3,8 @@ import unicode
 import ./clocks { Pass, is_covered, is_the_one_meant }
 import ./headings { Context, Habits, Heading }
 import ./lines {
-  has_heading_word, line_at, runs_into_heading, split_heading, split_remark, with_line,
+  has_heading_word, is_cut_at_number, line_at, runs_into_heading, split_heading, split_remark,
+  with_line,
 }
 import ./mistakes { Problem, mistake }
 import ./nights {
@@ -253,6 +254,7 @@ fn read_line(
   content: Str,
   line: Int,
   remark: Str,
+  is_numbered: Bool,
   is_set_aside: Bool,
 ) -> List<Note> {
   claim if (old context).is_below_note and heading_of(content) != :observer {
@@ -289,7 +291,7 @@ fn read_line(
   (first_word, value) = split_heading(content)
   words = content.words().list()
   if Heading.from_name(first_word) is some(heading) {
-    if heading.doubt_about(value) is some(reason) {
+    if heading.doubt_about(value, is_numbered) is some(reason) {
       context.is_below_note = context.is_below_note or is_meant_as_note(words)
       context.forget_every_heading(line)
       fail mistake(reason)
@@ -429,6 +431,7 @@ pub fn read_logbook(text: Str) -> Logbook {
       crossed else content,
       index + 1,
       remark,
+      is_cut_at_number(written),
       crossed is not none,
     ) catch e {
       if Heading.all.any(it => runs_into_heading(crossed else content, it.name)) {

@@ -16,7 +16,10 @@ pub const heading_examples: List<(Str, Str)> = [
     "dates evening",
     "One date for the whole night, so a time before noon is on the next day. Otherwise write “dates calendar”.",
   ),
-  ("star R Leo", "The variable, spelled as on its chart."),
+  (
+    "star R Leo",
+    "The variable, spelled as on its chart. Write a number in its name like No. 2, since # begins a remark.",
+  ),
   (
     "edition 2011",
     "The edition of that variable's chart that this observer uses, from here down and in their later logs. It's needed if there are several.",
