@@ -216,3 +216,28 @@ test "revising a star redoes a line that used it in any of its estimates" {
   written = csv.rows(tab.downloads()[0].text(), ',').map(cells => "{cells[3]} {cells[4]}")
   expect written == ["Magnitude Was", "6.50 6.45"]
 }
+
+const joined_across_editions =
+  "{headings}edition 1972\n2024-03-09 21:00 =B\nedition 2011\n21:05 =A, <B"
+
+test "a limit shows its own edition, though the rest of its line is in a row of another" {
+  tab = open_with(notes: joined_across_editions, charts: editions_charts)
+  expect magnitudes(tab) == "6.90 <7.80"
+  tab.type(chooser, "Edition 1972")
+  match each(0..3) {
+    0 => tab.click("2460379.3785")
+    1 => for _ in 0..2 { tab.press_in(css(".drawing"), "right") }
+    else => {
+      (x, y) = places(tab, ".limit")[0]
+      tab.point_at(css(".drawing"), x, y)
+      tab.pointer_down()
+      tab.pointer_up()
+    }
+  }
+
+  expect showing(tab) == "2011: 6.80 7.80"
+  revise(tab, "B", "7.9")
+  expect magnitudes(tab) == "6.90 <7.90" and table_rows(tab)[1].contains("<7.90 <7.80")
+  tab.click("2460379.3767")
+  expect showing(tab) == "1972: 6.00 7.00"
+}
