@@ -241,3 +241,60 @@ test "a limit shows its own edition, though the rest of its line is in a row of 
   tab.click("2460379.3767")
   expect showing(tab) == "1972: 6.00 7.00"
 }
+
+// The working begins with the point's first note.
+fn expect_the_chosen_points_edition(tab: BrowserTab) {
+  expect tab.texts(css(".edition"))[0] == "On edition {tab.value(chooser)}."
+}
+
+type Way = table_row | arrow_key | check | caret | edit_line | set_aside
+
+test "however any point is chosen, the stars are on its first note's edition" {
+  set_time_limit(120s)
+
+  // Each night's second line is on the other edition. An evening's 09:00 is listed to check.
+  var notes = Text(headings)
+  for night, second_line in ["=A, <B", "<B, =A", "<A, <B, =A", "=B, <A, =A"] {
+    (first, second) = if night % 2 == 0 { ("1972", "2011") } else { ("2011", "1972") }
+    notes.add("edition {first}\n2024-03-0{night + 1} 09:00 =B\n")
+    notes.add("edition {second}\n09:05 {second_line}\n")
+  }
+
+  tab = open_with(notes: notes, charts: editions_charts)
+  way = Way.all[each(0..Way.all.size)]
+  expect table_rows(tab).size == 9
+  for number in 1..=9 {
+    row = css(".submission tbody tr:nth-child({number}) .row-link")
+    match way {
+      :table_row => tab.click(row)
+      :arrow_key => tab.press_in(css(".drawing"), "right")
+      :check => tab.click(css(".checks li:nth-child({number}) button"))
+      :caret => {
+        // Every other line from the sixth is one of the eight that have notes.
+        tab.press_in("Text of the notes", "ctrl+home")
+        for _ in 0..5 + 2 * (number % 8) { tab.press("down") }
+      }
+      :edit_line => {
+        tab.click(row)
+        tab.click(css("article:last-of-type button", showing: "Edit line"))
+      }
+      :set_aside => {
+        tab.click(row)
+        tab.click(css("article:last-of-type button", text: "Set aside"))
+        expect_the_chosen_points_edition(tab)
+        tab.click("Put back")
+      }
+    }
+
+    expect_the_chosen_points_edition(tab)
+    if way == :check { tab.click("Close the working") }
+  }
+}
+
+test "that holds too when the results are waiting for a pause in a long notebook" {
+  tab = open_with(notes: "# {"haze ".repeat(7000)}\n{editions_log}", charts: editions_charts)
+  tab.press_in("Text of the notes", "ctrl+end")
+  tab.paste("Text of the notes", "\nedition 1972\n23:00 =A")
+  wait(1s)
+  expect tab.texts(css(".edition")) == ["On edition 1972."] and tab.value(chooser) == "1972"
+}
