@@ -6,8 +6,11 @@ import ./state { Sheet }
 
 var chosen_star: Text? = none
 
-// A variable, and an edition of its chart.
+// A variable, and the edition of its chart that was last chosen, by itself or with a point.
 var chosen_edition: (Text, Text)? = none
+
+// An edition that's chosen by itself shows in place of the point's, until a point is chosen again.
+var is_point_overruled = false
 
 var chosen_note: NoteId? = none
 pub live line: Int? = @chosen_note?.line
@@ -25,9 +28,11 @@ pub live point: Point? = if @chosen_note is some(id) { point_on(@curve, id) } el
 live variable = @curve?.star else ""
 pub live editions: List<Text> = state.reduced.charts.editions_of(@variable)
 
-pub live edition: Text = @editions.first_where(it => @chosen_edition == some((@variable, it)))
-  else @editions.last()
-  else ""
+pub live edition: Text = if @point is some(point) and not @is_point_overruled {
+  point.row.sitting.notes[0].edition
+} else {
+  @editions.first_where(it => @chosen_edition == some((@variable, it))) else @editions.last() else ""
+}
 
 pub live comparison_stars: List<ChartStar> =
   state.reduced.charts.stars.filter(it => it.id.chart == @variable and it.id.edition == @edition)
@@ -49,7 +54,10 @@ pub fn choose_star(star: Str) {
   @chosen_note = none
 }
 
-pub fn choose_edition(name: Str) { @chosen_edition = (@variable, Text(name)) }
+pub fn choose_edition(name: Str) {
+  @chosen_edition = (@variable, Text(name))
+  @is_point_overruled = true
+}
 
 pub fn clear_edition() { @chosen_edition = none }
 
@@ -62,13 +70,14 @@ pub fn clear_line() { @chosen_note = none }
 // The caret is on this line, so the light curve follows it. If one of the line's points is chosen
 // already, it stays so.
 pub fn follow_line(number: Int) {
-  if @line != number { @chosen_note = NoteId { line: number, place: 0 } }
-  for it in state.reduced.curves {
-    found = it.point_at(NoteId { line: number, place: 0 }) else continue
-    @chosen_star = it.star
-    @chosen_edition = (it.star, found.row.sitting.notes[0].edition)
-    return
-  }
+  first = NoteId { line: number, place: 0 }
+  if @line != number { @chosen_note = first }
+  @is_point_overruled = false
+  found = state.reduced.curves.first_where(it => it.point_at(first) is not none) else return
+  @chosen_star = found.star
+
+  // The point's edition stays when its working is closed.
+  @chosen_edition = (@variable, @edition)
 }
 
 // A point or a row was chosen, so the notebook turns to its note.

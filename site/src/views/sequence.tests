@@ -240,6 +240,8 @@ test "a limit shows its own edition, though the rest of its line is in a row of 
   expect magnitudes(tab) == "6.90 <7.90" and table_rows(tab)[1].contains("<7.90 <7.80")
   tab.click("2460379.3767")
   expect showing(tab) == "1972: 6.00 7.00"
+  tab.click("Close the working")
+  expect showing(tab) == "1972: 6.00 7.00"
 }
 
 // The working begins with the point's first note.
@@ -268,7 +270,7 @@ test "however any point is chosen, the stars are on its first note's edition" {
     match way {
       :table_row => tab.click(row)
       :arrow_key => tab.press_in(css(".drawing"), "right")
-      :check => tab.click(css(".checks li:nth-child({number}) button"))
+      :check => tab.click(css(".checks button", text: tab.texts(css(".checks button"))[number - 1]))
       :caret => {
         // Every other line from the sixth is one of the eight that have notes.
         tab.press_in("Text of the notes", "ctrl+home")
