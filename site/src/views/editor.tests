@@ -1,6 +1,6 @@
 import json
-import test_tabs { css, open_tab, role }
-import ../helpers { click_dot, open_with, small_charts }
+import test_tabs { BrowserTab, css, open_tab, role }
+import ../helpers { click_dot, headings, magnitudes, open_with, small_charts }
 import ../rules/notebook { Notebook }
 
 with test_tabs
@@ -41,4 +41,40 @@ test "the caret goes to the end of the line named, however the lines end, in bot
   tab.click(css(".problems button"))
   tab.press("z")
   expect tab.value("Text of the {sheet.lower_ascii()}") == expected
+}
+
+const notes_field = "Text of the notes"
+
+fn type_keys(tab: BrowserTab, text: Str) {
+  for char in text.chars {
+    tab.press(match char {
+      ' ' => "space"
+      '\n' => "enter"
+      else => "{char}"
+    })
+  }
+}
+
+test "the keys for undo and redo don't garble notes that a button has changed" {
+  tab = open_with(notes: "{headings}2024-03-09 21:00 =A")
+  tab.press_in(notes_field, "ctrl+end")
+  type_keys(tab, "\n22:00 =B")
+  tab.click("2460379.3750")
+  tab.click("Set aside")
+  tab.click(notes_field)
+  for key in ["ctrl+z", "ctrl+z", "ctrl+shift+z"] {
+    tab.press(key)
+    expect tab.value(notes_field) == "{headings}x 2024-03-09 21:00 =A\n22:00 =B"
+    expect magnitudes(tab) == "7.00"
+  }
+}
+
+test "those keys undo and redo ordinary typing" {
+  tab = open_with(notes: "{headings}2024-03-09 21:00 =A\n22:00 A+")
+  tab.press_in(notes_field, "ctrl+end")
+  tab.press("1")
+  tab.press("ctrl+z")
+  expect tab.value(notes_field).ends_with("\n22:00 A+") and magnitudes(tab) == "6.00"
+  tab.press(each("ctrl+shift+z", "ctrl+y"))
+  expect tab.value(notes_field).ends_with("\n22:00 A+1") and magnitudes(tab) == "6.00 6.10"
 }
