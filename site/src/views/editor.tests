@@ -1,4 +1,5 @@
 import json
+import random
 import test_tabs { BrowserTab, css, open_tab, role }
 import ../helpers { click_dot, headings, magnitudes, open_with, small_charts }
 import ../rules/notebook { Notebook }
@@ -77,4 +78,78 @@ test "those keys undo and redo ordinary typing" {
   expect tab.value(notes_field).ends_with("\n22:00 A+") and magnitudes(tab) == "6.00"
   tab.press(each("ctrl+shift+z", "ctrl+y"))
   expect tab.value(notes_field).ends_with("\n22:00 A+1") and magnitudes(tab) == "6.00 6.10"
+}
+
+fn stored(tab: BrowserTab) -> Notebook {
+  json.decode<Notebook>(tab.stored(:local, "notebook") else panic("a notebook was stored"))
+}
+
+type Deed =
+  | type_here
+  | paste_here
+  | other_sheet
+  | set_aside
+  | revise
+  | revision_button
+  | toolbar
+  | other_tab
+
+// Does what comes before the deed's keys, and returns them.
+fn begin(tab: BrowserTab, deed: Deed, choice: Int) -> List<Str> {
+  match deed {
+    :type_here => {
+      tab.press_in(css("#editor"), "ctrl+end")
+      return ["enter", "#", "a", "space", "b", "backspace", "tab"][..choice + 4]
+    }
+    :revise => {
+      tab.press_in("Magnitude of B", "ctrl+a")
+      return [["1"], ["8"], ["7"], ["9"]][choice] + [".", "5"]
+    }
+    :paste_here => tab.paste(css("#editor"), "\n")
+    :other_sheet => tab.click(css("[role=tab][aria-selected=false]"))
+    :set_aside => {
+      tab.press_in(css(".drawing"), "right")
+      click_any(tab, "article:first-of-type button:last-child")
+    }
+    :revision_button =>
+      click_any(tab, [".sequence button", ".revision button:last-child"][choice % 2])
+    :toolbar => click_any(tab, "button[aria-label={["Undo", "Redo"][choice / 3]}]:enabled")
+    :other_tab => {
+      was = stored(tab)
+      other = Notebook { notes: "{was.notes}\n# {choice}", charts: "{was.charts}\n# {choice}" }
+      tab.store(:local, "notebook", json.encode(other))
+    }
+  }
+
+  []
+}
+
+fn click_any(tab: BrowserTab, selector: Str) {
+  if tab.count(css(selector)) > 0 { tab.click(css(selector)) }
+}
+
+test "whatever came before, undo and redo leave each sheet with a text that it has had" {
+  set_time_limit(120s)
+  var rng = random.new(each(0..4))
+  tab = open_with(notes: "{headings}2024-03-09 21:00 =A\n22:00 =B")
+  var had: List<Notebook> = [stored(tab)]
+  for _ in 0..20 {
+    for _ in 0..2 {
+      keys = begin(tab, Deed.all[rng.below(Deed.all.size)], rng.below(4))
+      had.push(stored(tab))
+      for key in keys {
+        tab.press(key)
+        had.push(stored(tab))
+      }
+    }
+
+    // The browser hears these keys wherever the focus is.
+    if rng.chance(0.5) { tab.focus(css("#editor")) }
+    for key in ["ctrl+z", "ctrl+z", "ctrl+shift+z", "ctrl+y", "ctrl+z"][..rng.between(1, 5)] {
+      tab.press(key)
+      now = stored(tab)
+      expect had.map(it => it.notes).has(now.notes) and had.map(it => it.charts).has(now.charts)
+      expect [now.notes, now.charts].has(tab.value(css("#editor")))
+    }
+  }
 }
