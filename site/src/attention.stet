@@ -31,7 +31,9 @@ pub live editions: List<Text> = state.reduced.charts.editions_of(@variable)
 pub live edition: Text = if @point is some(point) and not @is_point_overruled {
   point.row.sitting.notes[0].edition
 } else {
-  @editions.first_where(it => @chosen_edition == some((@variable, it))) else @editions.last() else ""
+  @editions.first_where(it => @chosen_edition == some((@variable, it)))
+    else @editions.last()
+    else ""
 }
 
 pub live comparison_stars: List<ChartStar> =

@@ -54,10 +54,13 @@ pub fn with_line(text: Str, number: Int, replacement: Str) -> Text {
   lines.join("\n")
 }
 
-// What a text field holds up to the end of this line. A field turns each CRLF, or lone CR, into LF.
+// A text field turns each CRLF, or lone CR, into LF.
+pub fn field_text(text: Str) -> Text { text.replace("\r\n", "\n").replace("\r", "\n") }
+
+// What a text field holds up to the end of this line.
 pub fn field_text_through(text: Str, number: Int) -> Text {
   before = text.split('\n').list()[..number].join("\n")
-  before.trim_end_chars(ascii_set("\r")).replace("\r\n", "\n").replace("\r", "\n")
+  field_text(before.trim_end_chars(ascii_set("\r")))
 }
 
 // How much of the text an edit took out, whatever it put in its place.

@@ -2,9 +2,11 @@
 import browser
 import extra/code_view { CodeField, Mark }
 import ../attention
-import ../rules/lines { field_text_through }
+import ../rules/lines { field_text, field_text_through }
 import ../rules/mistakes { Problem }
+import ../rules/typing { Step, Typing }
 import ../state { Sheet }
+import ./undo_keys { step_for_edit, step_for_key }
 
 const notes_example = """
   # Paste or type notes, like these.
@@ -28,6 +30,7 @@ const charts_example = """
 pub view Editor(sheet: Sheet, problems: [Problem]) {
   live saved = state.text_of(sheet)
   var draft = @saved
+  var typing = Typing()
 
   // A button or another tab can change the text too.
   task follow_saved {
@@ -47,20 +50,50 @@ pub view Editor(sheet: Sheet, problems: [Problem]) {
     if sheet == :notes { follow_caret() }
   }
 
+  // A word is undone as one step, and so is a paste or a new line.
+  fn save_edit(event: TextEvent) {
+    caret = event.selection?.1 else @draft.size
+    if not is_one_key(event) { @typing.end_step() }
+    @typing.record(@saved, @draft, tail: @draft.size - caret)
+    if not is_one_key(event) { @typing.end_step() }
+    state.type_text(sheet, @draft)
+    notice_caret()
+  }
+
+  fn take_step(step: Step) {
+    version = @typing.step(step, @saved) else return
+    state.type_text(sheet, version.text)
+    show_caret(field_text(version.text), version.tail)
+  }
+
   <CodeField
     id="editor"
     aria-label="Text of the {sheet.name}"
     placeholder={if sheet == :notes { notes_example } else { charts_example }}
     value={edit @draft}
     marks={whole_lines(@saved, problems.map(it => it.line))}
-    on.input={
-      state.type_text(sheet, @draft)
-      notice_caret()
+    on.input={save_edit(event)}
+    on.beforeinput={if step_for_edit(event) is some(step) { take_step(step) }}
+    on.keydown={
+      if step_for_key(event) is some(step) { take_step(step) }
+      if not continues_word(event) { @typing.end_step() }
     }
+    on.pointerdown={@typing.end_step()}
     on.pointerup={notice_caret()}
     on.blur={state.catch_up()}
     on.keyup={notice_caret()}
   />
+}
+
+fn continues_word(event: KeyEvent) -> Bool {
+  if event.ctrl or event.meta or event.key == " " { return false }
+  event.key.char_count() == 1 or event.key is "Backspace" | "Delete" | "Shift"
+}
+
+fn is_one_key(event: TextEvent) -> Bool {
+  event.is_composing
+    or event.input_type.starts_with("deleteContent")
+    or (event.input_type == "insertText" and event.text.char_count() == 1 and event.text != "\n")
 }
 
 fn whole_lines(text: Str, numbers: [Int]) -> List<Mark> {
@@ -82,6 +115,16 @@ fn scroll_to_line(line: Int) {
   if not (2.0 * line_height < y - box.scroll_top < room - 2.0 * line_height) {
     box.scroll_top = y - room / 2.0
   }
+}
+
+action show_caret(text: Text, tail: Int) {
+  restart if running
+
+  before = text.first_bytes((text.size - tail).clamp(0, text.size))
+  Window.focus("editor")
+  Window.place_caret("editor", before)
+  await next_draw()
+  scroll_to_line(before.bytes.count(it => it == '\n') + 1)
 }
 
 fn follow_caret() {

@@ -153,3 +153,47 @@ test "whatever came before, undo and redo leave each sheet with a text that it h
     }
   }
 }
+
+test "the keys go back and forth a word at a time, and leave the caret at the edit, in both sheets" {
+  tab = open_with(notes: "χ\r\n# end", charts: "χ\r\n# end")
+  tab.click(role(:tab, "{each("Notes", "Charts")} 1 to mend"))
+  tab.press_in(css("#editor"), "ctrl+home")
+  tab.press("end")
+  type_keys(tab, "\n22:00 A+")
+  tab.press("end")
+  tab.press("1")
+  tab.paste(css("#editor"), ", B")
+  tab.press("?")
+  typed = ["", "\n", "\n22:00", "\n22:00 A+", "\n22:00 A+1", "\n22:00 A+1, B", "\n22:00 A+1, B?"]
+  for (key, at) in [5, 4, 3, 2, 1, 0, 0].map(it => ("ctrl+z", it))
+      + [1, 2].map(it => ("ctrl+y", it)) {
+    tab.press(key)
+    expect tab.value(css("#editor")) == "χ{typed[at]}\n# end"
+  }
+
+  tab.press("!")
+  tab.press("ctrl+y")
+  expect tab.value(css("#editor")) == "χ\n22:00!\n# end"
+}
+
+test "typing can be undone after a button has changed the text, and after a star was revised" {
+  tab = open_with(notes: "{headings}2024-03-09 21:00 =A\n22:00 B+1")
+  tab.click("2460379.3750")
+  tab.click("Set aside")
+  tab.press_in(notes_field, "ctrl+end")
+  tab.press("0")
+  tab.type("Magnitude of B", "7.5")
+  expect magnitudes(tab) == "8.50"
+  for _ in 0..2 { tab.press_in(notes_field, "ctrl+z") }
+  expect magnitudes(tab) == "7.60" and tab.is_focused(notes_field)
+}
+
+test "undo scrolls to what it changed" {
+  tab = open_with(notes: "#")
+  tab.press_in(notes_field, "ctrl+end")
+  tab.paste(notes_field, "\n#".repeat(200))
+  for key in ["ctrl+z", "ctrl+y"] { tab.press(key) }
+  expect 0.0 < tab.bounding_box(css(".code-line[data-line='201']")).y < 800.0
+  for key in ["!", "ctrl+home", "ctrl+z"] { tab.press(key) }
+  expect 0.0 < tab.bounding_box(css(".code-line[data-line='201']")).y < 800.0
+}

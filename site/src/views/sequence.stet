@@ -4,7 +4,9 @@ import ../attention
 import ../rules/charts { ChartStar }
 import ../rules/magnitudes { Charted }
 import ../rules/reduction { Curve }
+import ../rules/typing { Step, Typing }
 import ../state
+import ./undo_keys { step_for_edit, step_for_key }
 
 pub view Sequence(curve: Curve) {
   live stars = state.reduced.charts.stars.filter(it => it.id.chart == curve.star)
@@ -40,11 +42,27 @@ pub view Sequence(curve: Curve) {
 view StarField(star: ChartStar, rows: Size) {
   label = star.id.label
   var magnitude: Charted = star.current()
+  var typing = Typing()
+
+  // The field is made afresh after each, or it would keep text that isn't a magnitude.
+  var steps_taken = 0
 
   task follow_chart {
     restart on star.current()
 
     @magnitude = star.current()
+  }
+
+  fn revise() {
+    before = state.text_of(:charts)
+    state.revise(star.id, @magnitude)
+    @typing.record(before, state.text_of(:charts))
+  }
+
+  fn take_step(step: Step) {
+    version = @typing.step(step, state.text_of(:charts)) else return
+    state.type_text(:charts, version.text)
+    @steps_taken += 1
   }
 
   <li
@@ -56,10 +74,15 @@ view StarField(star: ChartStar, rows: Size) {
   >
     <strong>{label}</strong>
     <input
+      key={@steps_taken}
+      autofocus={@steps_taken > 0}
       inputmode="decimal"
       aria-label="Magnitude of {label}"
       value={edit @magnitude}
-      on.input={state.revise(star.id, @magnitude)}
+      on.input={revise()}
+      on.beforeinput={if step_for_edit(event) is some(step) { take_step(step) }}
+      on.keydown={if step_for_key(event) is some(step) { take_step(step) }}
+      on.blur={@typing.end_step()}
     />
     <small class="muted">{rows.with_noun("row", "rows")}</small>
     if star.revised is not none {

@@ -300,3 +300,25 @@ test "that holds too when the results are waiting for a pause in a long notebook
   wait(1s)
   expect tab.texts(css(".edition")) == ["On edition 1972."] and tab.value(chooser) == "1972"
 }
+
+test "the keys for undo and redo take a typed revision back to the very text that was there" {
+  tab = open_with()
+  tab.click(role(:tab, "Charts"))
+  tab.press_in("Magnitude of B", "ctrl+a")
+  for key in ["8", ".", "5", "ctrl+z"] { tab.press(key) }
+  expect tab.value("Text of the charts") == small_charts and tab.value("Magnitude of B") == "7.00"
+  tab.press("ctrl+shift+z")
+  expect tab.value("Text of the charts") == small_charts.replace("B 7.0", "B 7.00 -> 8.50")
+  expect tab.value("Magnitude of B") == "8.50"
+}
+
+test "they bring back a magnitude that was wiped out" {
+  tab = open_with()
+  tab.type("Magnitude of B", "7.4")
+  tab.focus("Magnitude of A")
+  tab.press_in("Magnitude of B", "ctrl+a")
+  for key in [each("backspace", "x"), "ctrl+z"] { tab.press(key) }
+  expect tab.value("Magnitude of B") == "7.40" and tab.is_focused("Magnitude of B")
+  tab.press("ctrl+z")
+  expect tab.value("Magnitude of B") == "7.00" and magnitudes(tab) == unrevised
+}
