@@ -166,3 +166,26 @@ test "any other # begins a remark, on both sheets" {
   expect found.problems.is_empty() and found.charts.problems.is_empty()
   expect rows(found) == ["ABC Mira 3.00 2460379.3750"]
 }
+
+test "a note that runs into a heading with no space after its colon ends the log" {
+  found = reduced(["2024-03-09 21:00 =A{each("star:Mira", "observer:DEF")}", "22:00 =B"])
+  expect lines_listed(found) == [5, 6] and rows(found) == []
+}
+
+test "so does one that runs into such an edition line" {
+  found = reduced(
+    ["edition 1972", "2024-03-09 22:00 =B edition:2011", "2024-03-10 21:00 =A"],
+    charts: "chart R Leo\nedition 1972\nA 6.0\nB 7.0\nedition 2011\nA 6.8\nB 7.8",
+  )
+  expect lines_listed(found) == [6, 7] and rows(found) == []
+}
+
+test "a line that runs into a heading ends only its own observer's log" {
+  found = reduced([
+    "2024-03-09 21:00 =A\nobserver DEF\nclock UT\ndates evening",
+    each("see next page", "2024-03-10 star Mira"),
+    "observer ABC\nstar R Leo\n2024-03-11 21:00 =B",
+  ])
+  expect lines_listed(found) == [9]
+  expect rows(found) == ["ABC R Leo 6.00 2460379.3750", "ABC R Leo 7.00 2460381.3750"]
+}
