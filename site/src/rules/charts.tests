@@ -71,7 +71,8 @@ test "no slip in a heading puts its stars on the chart above" {
 
 test "no heading that's run on from a star's line puts its stars on the chart above" {
   last = each("B 6.4", "B 6", "64 6.4", "B 6.4 -> 6.55", "B,6.4,", "B 6.4 Tycho", "B")
-  text = "chart R Leo\nA 5.6\n{last}\n{each("chart", "Chart:", "star")} Mira\nD 12.0"
+  heading = each("chart ", "Chart: ", "star ", "chart:", "STAR:", "edition:")
+  text = "chart R Leo\nA 5.6\n{last}\n{heading}Mira\nD 12.0"
   expect listed(run_together(text, 3, each("", " "))) == ["R Leo A 5.60 5.60"]
 }
 

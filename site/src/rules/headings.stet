@@ -154,6 +154,13 @@ pub fn Context.forget_every_heading(edit self, unread_line: Int) {
   claim @says_no_more_than(old self) and @star is none and @unread_line == unread_line
   claim old @unread_line == unread_line or @has_ended_editions(old self)
 
+  // Another observer loses nothing, however often the line is found to end the log.
+  claim every name, habits in old @habits {
+    if old @unread_line == unread_line or (old @observer is some(ended) and ended != name) {
+      identical(@habits.get(name), some(habits))
+    }
+  }
+
   // A line may end a log for two reasons, and it's still only that observer's.
   if @unread_line != unread_line { @forget(:edition) }
   for heading in [Heading.clock, :dates, :star, :observer] { @forget(heading) }

@@ -189,3 +189,32 @@ test "a line that runs into a heading ends only its own observer's log" {
   expect lines_listed(found) == [9]
   expect rows(found) == ["ABC R Leo 6.00 2460379.3750", "ABC R Leo 7.00 2460381.3750"]
 }
+
+// Some of these could be read as an estimate, as Mira's designation could.
+const heading_values = ["Mira", "UT+1", "evening", "2011", "0214-03", "M-31"]
+
+test "any line that runs into any heading ends its own observer's log, and nobody else's" {
+  start = each(
+    "2024-03-10",
+    "2024-03-10 cloudy",
+    "21:00",
+    "21:00 =A",
+    "x 21:00 A2V3B, B-5",
+    "21:00 second Mira: =A",
+    "21.00 =A",
+    "see next page",
+    "clock UT",
+    "dates evening",
+    "star Mira 22:00 =A",
+  )
+  (gap, heading, mark) =
+    (each("", " "), Heading.all[each(0..Heading.all.size)], each(" ", ":", ": "))
+  above = "edition 1\nobserver DEF\nclock UT\ndates evening\nstar R Leo\n2024-03-09"
+  below =
+    "22:00 =B\nobserver DEF\n2024-03-11 21:00 Mira: =A\nobserver ABC\n2024-03-11 21:00 R Leo: =B"
+  charts = "chart R Leo\nedition 1\nB 7.0\nedition 2\nB 7.8\nchart Mira\nA 3.0"
+  for value in heading_values {
+    found = reduced([above, "{start}{gap}{heading.name}{mark}{value}", below], charts: charts)
+    expect lines_listed(found) == [11, 12, 14] and rows(found) == ["ABC R Leo 7.00 2460381.3750"]
+  }
+}
