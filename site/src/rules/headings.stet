@@ -162,8 +162,11 @@ pub fn Context.forget_every_heading(edit self, unread_line: Int) {
   }
 
   // A line may end a log for two reasons, and it's still only that observer's.
-  if @unread_line != unread_line { @forget(:edition) }
-  for heading in [Heading.clock, :dates, :star, :observer] { @forget(heading) }
+  if @unread_line != unread_line {
+    for heading in [Heading.edition, :clock, :dates] { @forget(heading) }
+  }
+
+  for heading in [Heading.star, :observer] { @forget(heading) }
   @unread_line = unread_line
 }
 

@@ -218,3 +218,9 @@ test "any line that runs into any heading ends its own observer's log, and nobod
     expect lines_listed(found) == [11, 12, 14] and rows(found) == ["ABC R Leo 7.00 2460381.3750"]
   }
 }
+
+test "a note can still name a variable that ends in a heading's word" {
+  name = each("Pole star", "Barnard's Star", "Lodestar")
+  found = reduced(["2024-03-09 21:00 {name}:{each("", " ")}A-1"], charts: "chart {name}\nA 2.0")
+  expect rows(found) == ["ABC {name} 1.90 2460379.3750"]
+}

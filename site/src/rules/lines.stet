@@ -33,7 +33,7 @@ pub fn is_one_word(text: Str) -> Bool { not text.is_empty() and not text.has(' '
 // Text that's pasted at the end of a line runs on from it, as in "21:40 <Bobserver DEF".
 pub fn runs_into_heading(content: Str, heading: Str) -> Bool {
   rest = content.bytes[min(1, content.size)..].lower_ascii()
-  rest.contains("{heading} ") or rest.contains("{heading}: ")
+  rest.contains("{heading} ") or rest.contains("{heading}:")
 }
 
 // It's in "star:Mira" and in "hazestar", but not in "starry".

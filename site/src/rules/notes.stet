@@ -66,6 +66,8 @@ const no_clock = "Say which clock the observer used, with a line such as “cloc
 const no_keeping = "Say how the nights are dated, with “dates evening” or “dates calendar”."
 const no_star = "Name the variable, with a line such as “star R Leo” below the observer's."
 
+const run_on_heading = "This note seems to run into a heading. Put that on a line of its own."
+
 const old_gmt =
   "Before 1925, astronomers' GMT began at noon. Write UT if the hours count from midnight."
 
@@ -88,6 +90,14 @@ fn star_and_estimates(words: [Str]) -> (Text?, Text) {
   rest = words[Int(has_pass)..].join(" ")
   (star, some(estimates)) = rest.cut(':') else return (none, rest)
   (Text(star.trim()), Text(estimates))
+}
+
+// "21:00 =Astar:0214-03" could pass for an estimate of a variable that's called "=Astar".
+fn is_run_on_heading(name: Str) -> Bool {
+  Heading.all.any(
+    it => name.lower_ascii().strip_suffix(it.name) is some(before)
+      and (before.is_empty() or are_estimates(name[..before.size]))
+  )
 }
 
 // There's a note for each part, in the order written.
@@ -144,6 +154,7 @@ fn read_notes(
   (named, estimates) = star_and_estimates(words[1..])
   star = named else context.star else fail mistake(no_star)
   comparisons = read_comparisons(estimates)
+  if named is some(name) and is_run_on_heading(name) { fail mistake(run_on_heading) }
   edition = context.edition_of(observer, star) else ""
   List.filled_by(comparisons.size, place => Note {
     line,
