@@ -65,7 +65,11 @@ test "accepting a revision keeps the new magnitudes, and writes them into the ch
 
 test "the keyboard too can find out what accepting a revision does" {
   tab = open_with(charts: small_charts.replace("C 8.0", "C 8.0 -> 8.2"))
-  tab.press_in("Download only those", "tab")
+
+  // Focusing this scrolls the page, and a scroll that's reported after Tab would hide the tooltip.
+  tab.focus("Download only those")
+  wait(1s)
+  tab.press("tab")
   wait(1s)
   expect tab.is_focused("Accept revisions")
   expect tab.screen().contains("stops comparing with the old ones")
