@@ -1,5 +1,6 @@
 // What the keys for undo and redo step through in one field. The browser keeps a record of edits,
-// and replays them on whatever text is there by then. This keeps whole texts, so it can't make one.
+// and replays them on whatever text is there by then. This keeps whole texts, so a step can only
+// give one that the sheet has had.
 import extra/undo
 
 pub type Step = undo | redo
