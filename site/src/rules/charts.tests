@@ -1,36 +1,35 @@
+import ./fixtures { listed_in_charts }
 import ./slips { run_together, slips_of }
 
-fn listed(text: Str) -> List<Text> {
+fn stars_read(text: Str) -> List<Text> {
   read_charts(text).stars.map(it => "{it.id.chart} {it.id.label} {it.charted} {it.current()}")
 }
-
-fn lines_refused(text: Str) -> List<Int> { read_charts(text).problems.map(it => it.line) }
 
 const two_charts = "chart R Leo\nA 5.6\nB 6.4 -> 6.55 # Tycho\n\nchart  R CrB\nB 7.2"
 const r_leo_a = StarId { chart: "R Leo", edition: "", label: "A" }
 const r_leo_b = StarId { chart: "R Leo", edition: "", label: "B" }
 
-expect listed(two_charts) == ["R Leo A 5.60 5.60", "R Leo B 6.40 6.55", "R CrB B 7.20 7.20"]
+expect stars_read(two_charts) == ["R Leo A 5.60 5.60", "R Leo B 6.40 6.55", "R CrB B 7.20 7.20"]
 expect read_charts(two_charts).as_charted().get(r_leo_b) == 6.4
 expect read_charts(two_charts).as_revised().get(r_leo_b) == 6.55
 
 test "a chart can be pasted from a spreadsheet or a letter" {
   line = each("A\t-1.4\r", "A,-1.4", "A = −1.4", "\u{a0}A -1.4")
-  expect listed("Chart: Mira\n{line}") == ["Mira A -1.40 -1.40"]
+  expect stars_read("Chart: Mira\n{line}") == ["Mira A -1.40 -1.40"]
 }
 
-expect listed("chart R Leo\nA 5.6\nstar Mira\nA 3.0 → 3.1")
+expect stars_read("chart R Leo\nA 5.6\nstar Mira\nA 3.0 → 3.1")
   == ["R Leo A 5.60 5.60", "Mira A 3.00 3.10"]
 
-expect lines_refused("A 5.6") == [1]
-expect lines_refused("chart\nA 5.6") == [1, 2]
-expect lines_refused("chart Mira\nA\nB 64.0\nV 6.4\nC 6.4 ->\nD 6,4\nE 7.0") == [2, 3, 4, 5, 6]
-expect listed("chart Mira\nA 5.6\nA 5.9") == ["Mira A 5.60 5.60"]
-expect lines_refused("chart Mira\nA 5.6\nA 5.9") == [3]
+expect listed_in_charts("A 5.6") == [1]
+expect listed_in_charts("chart\nA 5.6") == [1, 2]
+expect listed_in_charts("chart Mira\nA\nB 64.0\nV 6.4\nC 6.4 ->\nD 6,4\nE 7.0") == [2, 3, 4, 5, 6]
+expect stars_read("chart Mira\nA 5.6\nA 5.9") == ["Mira A 5.60 5.60"]
+expect listed_in_charts("chart Mira\nA 5.6\nA 5.9") == [3]
 
 test "the stars under a misspelled heading don't join the chart above" {
   heading = each("chrt R Leo", "chrt Algol", "R Leo")
-  expect listed("chart Mira\nA 5.6\n{heading}\nB 6.4") == ["Mira A 5.60 5.60"]
+  expect stars_read("chart Mira\nA 5.6\n{heading}\nB 6.4") == ["Mira A 5.60 5.60"]
 }
 
 test "a chart ends at any line that may be another's heading" {
@@ -50,15 +49,16 @@ test "a chart ends at any line that may be another's heading" {
     "RX J0527.8",
   )
   text = "chart R Leo\nA 5.6\n{heading}\nD 12.0\nchart Z Cam\nA 10.0"
-  expect listed(text) == ["R Leo A 5.60 5.60", "Z Cam A 10.00 10.00"]
-  expect lines_refused(text) == [3, 4]
+  expect stars_read(text) == ["R Leo A 5.60 5.60", "Z Cam A 10.00 10.00"]
+  expect listed_in_charts(text) == [3, 4]
   expect read_charts(text).problems[1].message.starts_with("This is left out until line 3 ")
 }
 
 test "one bad star doesn't spoil the chart" {
   slip = each("B", "B 64.0", "B 6,4", "B 6.456", "B 6.4 Tycho", "B1 6.4", "64 6.4->", "A 5.7")
   text = "chart Mira\nA 5.6\n{slip}\nD 12.0"
-  expect listed(text) == ["Mira A 5.60 5.60", "Mira D 12.00 12.00"] and lines_refused(text) == [3]
+  expect stars_read(text) == ["Mira A 5.60 5.60", "Mira D 12.00 12.00"]
+    and listed_in_charts(text) == [3]
 }
 
 test "no slip in a heading puts its stars on the chart above" {
@@ -73,7 +73,7 @@ test "no heading that's run on from a star's line puts its stars on the chart ab
   last = each("B 6.4", "B 6", "64 6.4", "B 6.4 -> 6.55", "B,6.4,", "B 6.4 Tycho", "B")
   heading = each("chart ", "Chart: ", "star ", "chart:", "STAR:", "edition:")
   text = "chart R Leo\nA 5.6\n{last}\n{heading}Mira\nD 12.0"
-  expect listed(run_together(text, 3, each("", " "))) == ["R Leo A 5.60 5.60"]
+  expect stars_read(run_together(text, 3, each("", " "))) == ["R Leo A 5.60 5.60"]
 }
 
 test "a revision rewrites one line, and keeps its remark" {
@@ -82,7 +82,7 @@ test "a revision rewrites one line, and keeps its remark" {
   expect with_revision(two_charts, r_leo_b, each(none, 6.4)) == undone
 }
 
-expect listed(with_revisions_settled(two_charts))[1] == "R Leo B 6.55 6.55"
+expect stars_read(with_revisions_settled(two_charts))[1] == "R Leo B 6.55 6.55"
 
 test "accepting settles every revised star, on every chart" {
   text = "chart R Leo\nA 5.6 -> 5.7\nB 6.4 -> 6.55 # Tycho\nC 7.0\nchart Mira\nA 3.0 -> 2.9"
@@ -130,20 +130,21 @@ test "a revision changes one star in the catalog" (magnitude: Charted) {
 }
 
 test "a chart that's pasted onto the end of another's last line doesn't join it" {
-  expect listed("chart R Leo\nA 5.6\nB 6.4 -> 6.5chart Mira\nD 12.0") == ["R Leo A 5.60 5.60"]
+  expect stars_read("chart R Leo\nA 5.6\nB 6.4 -> 6.5chart Mira\nD 12.0") == ["R Leo A 5.60 5.60"]
 }
 
 test "a whole number isn't a magnitude, and may be part of a variable's name" {
   text = "chart R Leo\nA 6.0\n{each("M 31", "K 21")}\nB 3.0"
-  expect listed(text) == ["R Leo A 6.00 6.00"] and lines_refused(text) == [3, 4]
+  expect stars_read(text) == ["R Leo A 6.00 6.00"] and listed_in_charts(text) == [3, 4]
   expect read_charts(text).problems[0].message.starts_with("A magnitude needs its point")
 }
 
-expect lines_refused("chart R Leo\nA 6.0\nK 12.0\nB 3.0") == []
+expect listed_in_charts("chart R Leo\nA 6.0\nK 12.0\nB 3.0") == []
 
 test "a revision needs its point too" {
   text = "chart R Leo\nA 6.0\nK 12.0 -> 13\nB 3.0"
-  expect listed(text) == ["R Leo A 6.00 6.00", "R Leo B 3.00 3.00"] and lines_refused(text) == [3]
+  expect stars_read(text) == ["R Leo A 6.00 6.00", "R Leo B 3.00 3.00"]
+    and listed_in_charts(text) == [3]
 }
 
 type Tenths = Int where -270 <= it <= 350
@@ -153,13 +154,13 @@ fn with_point(tenths: Tenths) -> Text { (F64(tenths) / 10.0).to_fixed(1) }
 test "a star that loses any point is listed, and never read" (charted: Tenths, revised: Tenths?) {
   var sound = "{each("K", "AB", "64", "χ")}{each(" ", "\t", " = ", ",")}{with_point(charted)}"
   if revised is some(it) { sound.add("{each(" -> ", "→")}{with_point(it)}") }
-  expect lines_refused("chart R Leo\nA 6.0\n{sound}\nB 3.0") == []
+  expect listed_in_charts("chart R Leo\nA 6.0\n{sound}\nB 3.0") == []
 
   // With no arrow, what's left may be a name, so the star below may be another chart's.
   (first, last) = (sound.cut('.'), sound.cut_last('.'))
   slip = each(first.0 + (first.1 else ""), last.0 + (last.1 else ""), sound.replace(".", ""))
   text = "chart R Leo\nA 6.0\n{slip}\nB 3.0"
-  expect lines_refused(text) == if revised is none { [3, 4] } else { [3] }
+  expect listed_in_charts(text) == if revised is none { [3, 4] } else { [3] }
   expect read_charts(text).stars.map(it => it.line) == if revised is none { [2] } else { [2, 4] }
 }
 
@@ -173,12 +174,12 @@ test "each edition has its own labels, and naming it again continues it" {
   expect by_edition(text)
     == ["026.04 A 6.00 6.00", "X2811b A 6.80 6.80", " A 3.00 3.00", "026.04 B 7.00 7.00"]
   expect read_charts(text).editions_of("R Leo") == ["026.04", "X2811b", "x2811B"]
-  expect read_charts(text).editions_of("Mira").is_empty() and lines_refused(text) == [12]
+  expect read_charts(text).editions_of("Mira").is_empty() and listed_in_charts(text) == [12]
 }
 
 test "stars outside a variable's editions are listed, above them or below" {
   text = "chart R Leo\nA 5.0\nedition 1972\nA 6.0\nB\nchart R Leo\nC 8.0"
-  expect by_edition(text) == ["1972 A 6.00 6.00"] and lines_refused(text) == [2, 5, 7]
+  expect by_edition(text) == ["1972 A 6.00 6.00"] and listed_in_charts(text) == [2, 5, 7]
 }
 
 test "an edition line that can't be read ends the chart, with its later editions" {
@@ -194,10 +195,10 @@ test "an edition line that can't be read ends the chart, with its later editions
   )
   text = "chart R Leo\nedition 1972\nA 6.0\n{line}\nC 8.0\nedition 2020\nD 9.0\nchart Mira\nA 3.0"
   expect by_edition(text) == ["1972 A 6.00 6.00", " A 3.00 3.00"]
-  expect lines_refused(text) == [4, 5, 6, 7]
+  expect listed_in_charts(text) == [4, 5, 6, 7]
 }
 
-expect lines_refused("edition 1972\nA 6.0\nchart R Leo\nA 6.0") == [1, 2]
+expect listed_in_charts("edition 1972\nA 6.0\nchart R Leo\nA 6.0") == [1, 2]
 
 test "no slip in an edition line that's listed puts its stars on the edition above" {
   misleading = slips_of("edition {each("2011", "026.04", "2011.5", "X2811b")}").filter(slip => {
@@ -219,13 +220,13 @@ fn linking(line: Str) -> Text {
 
 test "a linked star has both magnitudes of the star that it names" {
   text = linking(each("B same as 2011 A", "B = Same As 2011 A", "B\tsame as\t2011\tA\r"))
-  expect by_edition(text)[1] == "1972 B 6.80 6.90" and lines_refused(text) == []
+  expect by_edition(text)[1] == "1972 B 6.80 6.90" and listed_in_charts(text) == []
   expect read_charts(text).count_revised() == 1
 }
 
 test "a link that's made as a revision keeps its own charted magnitude" {
   text = linking(each("B 7.0 -> same as 2011 A", "B,7.0→same as 2011 A"))
-  expect by_edition(text)[1] == "1972 B 7.00 6.90" and lines_refused(text) == []
+  expect by_edition(text)[1] == "1972 B 7.00 6.90" and listed_in_charts(text) == []
 }
 
 test "a link can name an edition above, whatever signs its name has" {
@@ -252,20 +253,21 @@ test "a link that can't be used costs only its label" {
       "V same as 2011 A",
     )
   )
-  expect by_edition(text).size == 4 and lines_refused(text) == [4]
+  expect by_edition(text).size == 4 and listed_in_charts(text) == [4]
 }
 
-expect lines_refused(linking("B same as 2011 Aedition 1980")) == [4, 5, 6, 7]
-expect lines_refused(linking("B same as 2011 A\nB 7.0")) == [5]
-expect lines_refused("chart R Leo\nB same as 2011 A\nC 8.0") == [2]
+expect listed_in_charts(linking("B same as 2011 Aedition 1980")) == [4, 5, 6, 7]
+expect listed_in_charts(linking("B same as 2011 A\nB 7.0")) == [5]
+expect listed_in_charts("chart R Leo\nB same as 2011 A\nC 8.0") == [2]
 
 // Where there are no editions, these cost what they always have.
-expect lines_refused("chart R Leo\ndotted 6.456\nC 8.0") == [2]
-expect lines_refused("chart R Leo\nB same as A\nC 8.0") == [2, 3]
+expect listed_in_charts("chart R Leo\ndotted 6.456\nC 8.0") == [2]
+expect listed_in_charts("chart R Leo\nB same as A\nC 8.0") == [2, 3]
 
 test "two editions can link to one star, but not to each other's links" {
   link = each("B same as 2011 A", "B 7.0 -> same as 2011 A")
-  expect lines_refused(linking("{link}\nedition 1980\nD same as 2011 A\nE same as 1972 B")) == [7]
+  expect listed_in_charts(linking("{link}\nedition 1980\nD same as 2011 A\nE same as 1972 B"))
+    == [7]
 }
 
 test "any run of revisions keeps linked labels together" (steps: List<Step>) {

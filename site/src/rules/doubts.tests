@@ -1,13 +1,12 @@
 import time
 import ./charts { read_charts }
+import ./fixtures { opening_with }
 import ./notes { read_logbook }
 import ./rows { rows_of }
 
-const preamble = "observer ABC\nclock UT\ndates evening\nstar Mira\n"
-
 // Takes one night's estimates in each text, a day apart, and returns the doubts by night.
 fn doubted(nights: [Str], days_apart: Int = 1, at_time: Str = "21:00") -> List<(Int, Doubt)> {
-  var text = Text(preamble)
+  var text = opening_with(star: "Mira")
   for at, night in nights {
     date = time.Date.from_day_number(20_000 + at * days_apart)
     for estimate in night.split(',') { text.add("{date} {at_time} {estimate}\n") }
@@ -55,7 +54,7 @@ type Hour = Int where 0 <= it <= 2
 type Line = heading | note(is_tenth: Bool, hour: Hour, is_r_leo: Bool, is_set_aside: Bool)
 
 test "backward times are those that someone would find by looking up the page" (lines: List<Line>) {
-  var text = preamble.replace("evening", "calendar"), expected = Backsteps()
+  var text = opening_with(dates: "calendar", star: "Mira"), expected = Backsteps()
   for at, line in lines {
     :note(is_tenth, hour, is_r_leo, is_set_aside) = line else {
       text.add("star Mira\n")

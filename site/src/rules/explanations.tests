@@ -1,8 +1,9 @@
 import ./charts { read_charts }
+import ./fixtures { opening_with }
 import ./notes { read_logbook }
 
 fn note_of(line: Str, clock: Str = "UT") -> Note {
-  read_logbook("observer ABC\nclock {clock}\ndates evening\nstar Mira\n2024-12-31 {line}").notes[0]
+  read_logbook(opening_with(clock: clock, star: "Mira") + "2024-12-31 {line}").notes[0]
 }
 
 fn worked(estimate: Str) -> Text {

@@ -1,25 +1,13 @@
+import ./fixtures { lines_listed, opening, opening_with, reduced, rows, usual_charts }
 import ./notebook { Notebook }
 import ./reduction { Reduction, reduce }
 import ./submission { entries_of }
 
-const usual_charts = "chart R Leo\nA 6.0\nB 7.0\nC 8.0\nchart Mira\nA 3.0\nB 4.0"
-const opening = "observer ABC\nclock UT\ndates evening\nstar R Leo"
-
-// The opening is lines 1 to 4, so these lines count from 5.
-fn reduced(lines: [Str], charts: Str = usual_charts) -> Reduction {
-  reduce(Notebook { notes: "{opening}\n{lines.join("\n")}", charts })
-}
-
-fn rows(found: Reduction) -> List<Text> {
-  entries_of(found).map(it => "{it.observer} {it.star} {it.magnitude} {it.julian_date}")
-}
-
-fn lines_listed(found: Reduction) -> List<Int> { found.problems.map(it => it.line) }
-
 test "a star line with a time in it is listed, and ends the log" {
   line = each("star Mira 22:00 A1V1B, B-5", "star Mira22:00 =A", "star Mira2024-03-09 22:00 A1V1B")
   found = reduced(["2024-03-09 21:00 =A", line, "star R Leo", "23:00 =B"])
-  expect lines_listed(found) == [6, 7, 8] and rows(found) == ["ABC R Leo 6.00 2460379.3750"]
+  expect lines_listed(found.problems) == [6, 7, 8]
+    and rows(found) == ["ABC R Leo 6.00 2460379.3750"]
 }
 
 test "an observer line is listed if the name has a colon in it" {
@@ -28,7 +16,7 @@ test "an observer line is listed if the name has a colon in it" {
     each("observer DEF 2024-03-09 22:00 A1V1B", "Observer location: Leeds"),
     "observer: GHI\nclock UT\ndates evening\nstar R Leo\n2024-03-10 21:00 =B",
   ])
-  expect lines_listed(found) == [6]
+  expect lines_listed(found.problems) == [6]
   expect rows(found) == ["ABC R Leo 6.00 2460379.3750", "GHI R Leo 7.00 2460380.3750"]
 }
 
@@ -77,7 +65,8 @@ test "a note that's pasted onto any line is in the table, or the line is listed"
       // This is the note alone, and it's set aside.
       if joined == "x {note}" { continue }
       found = reduced(every_kind_of_line[..at] + [joined])
-      expect lines_listed(found).has(at + 5) or entries_of(found).any(it => it.line == at + 5)
+      expect lines_listed(found.problems).has(at + 5)
+        or entries_of(found).any(it => it.line == at + 5)
     }
   }
 }
@@ -96,23 +85,25 @@ test "a name that's refused costs just what a mistyped heading does" {
   below = "observer {each("ABC", "ABC\nclock UT", "DEF")}\nstar Mira\n2024-03-11 21:00 =A"
   (refused, mistyped) =
     (reduced([above, line, next, below]), reduced([above, line[1..], next, below]))
-  expect rows(refused) == rows(mistyped) and lines_listed(refused) == lines_listed(mistyped)
+  expect rows(refused) == rows(mistyped)
+    and lines_listed(refused.problems) == lines_listed(mistyped.problems)
   expect refused.problems[0].message.ends_with(
     if line.has('#') { number_or_remark } else { own_line }
   )
 }
 
 fn two_novae(first: Str, second: Str) -> Reduction {
-  reduce(Notebook {
-    notes: "{opening.replace("R Leo", first)}\n2015-03-21 22:00 =95\nstar {second}\n23:00 =45",
+  reduced(
+    ["2015-03-21 22:00 =95", "star {second}", "23:00 =45"],
     charts: "chart {first}\n95 9.5\nchart {second}\n45 4.5",
-  })
+    headings: opening_with(star: first),
+  )
 }
 
 test "two novae that are numbered with # are listed, on both sheets" {
   found = two_novae("Nova Sgr 2015 #1", "Nova Sgr 2015 #2")
-  expect rows(found) == [] and lines_listed(found) == [4, 5, 6, 7]
-  expect found.charts.problems.map(it => it.line) == [1, 2, 3, 4]
+  expect rows(found) == [] and lines_listed(found.problems) == [4, 5, 6, 7]
+  expect lines_listed(found.charts.problems) == [1, 2, 3, 4]
   for problems in [found.problems, found.charts.problems] {
     for it in [problems[0], problems[2]] {
       expect it.message.contains("No. 2") and it.message.contains("a space after the #")
@@ -146,7 +137,7 @@ test "a row is named with the whole of its variable's number, and uses only its 
     if novae[..at].any(other => other.number == it.number) { continue }
     label = "{it.number}"
     charts.add("{it.heading.name} Nova{it.charted.mark}{it.number}\n{label} 9.5\n")
-    notes.add("{opening}\nstar Nova{it.logged.mark}{it.number}\n2024-03-09 21:00 ={label}\n")
+    notes.add("{opening}star Nova{it.logged.mark}{it.number}\n2024-03-09 21:00 ={label}\n")
     if it.charted == :spelled and it.logged == :spelled {
       meant[notes.lines().size] = "Nova No. {it.number}"
     }
@@ -169,7 +160,7 @@ test "any other # begins a remark, on both sheets" {
 
 test "a note that runs into a heading with no space after its colon ends the log" {
   found = reduced(["2024-03-09 21:00 =A{each("star:Mira", "observer:DEF")}", "22:00 =B"])
-  expect lines_listed(found) == [5, 6] and rows(found) == []
+  expect lines_listed(found.problems) == [5, 6] and rows(found) == []
 }
 
 test "so does one that runs into such an edition line" {
@@ -177,7 +168,7 @@ test "so does one that runs into such an edition line" {
     ["edition 1972", "2024-03-09 22:00 =B edition:2011", "2024-03-10 21:00 =A"],
     charts: "chart R Leo\nedition 1972\nA 6.0\nB 7.0\nedition 2011\nA 6.8\nB 7.8",
   )
-  expect lines_listed(found) == [6, 7] and rows(found) == []
+  expect lines_listed(found.problems) == [6, 7] and rows(found) == []
 }
 
 test "a line that runs into a heading ends only its own observer's log" {
@@ -186,7 +177,7 @@ test "a line that runs into a heading ends only its own observer's log" {
     each("see next page", "2024-03-10 star Mira"),
     "observer ABC\nstar R Leo\n2024-03-11 21:00 =B",
   ])
-  expect lines_listed(found) == [9]
+  expect lines_listed(found.problems) == [9]
   expect rows(found) == ["ABC R Leo 6.00 2460379.3750", "ABC R Leo 7.00 2460381.3750"]
 }
 
@@ -215,7 +206,8 @@ test "any line that runs into any heading ends its own observer's log, and nobod
   charts = "chart R Leo\nedition 1\nB 7.0\nedition 2\nB 7.8\nchart Mira\nA 3.0"
   for value in heading_values {
     found = reduced([above, "{start}{gap}{heading.name}{mark}{value}", below], charts: charts)
-    expect lines_listed(found) == [11, 12, 14] and rows(found) == ["ABC R Leo 7.00 2460381.3750"]
+    expect lines_listed(found.problems) == [11, 12, 14]
+      and rows(found) == ["ABC R Leo 7.00 2460381.3750"]
   }
 }
 

@@ -1,61 +1,60 @@
 import zone
+import ./fixtures { listed_in_notes, opening_with }
 import ./slips { run_together, slips_of }
 
-const preamble = "observer abc\nclock Europe/Paris\ndates evening\nstar R Leo\n"
+const in_paris = opening_with(observer: "abc", clock: "Europe/Paris")
 
-fn listed(text: Str) -> List<Text> {
+fn notes_read(text: Str) -> List<Text> {
   read_logbook(text).notes.map(note => {
     "{note.observer} {note.star} {zone.format("%F %H:%M", note.timing.moment)}"
   })
 }
 
-fn lines_refused(text: Str) -> List<Int> { read_logbook(text).problems.map(it => it.line) }
-
 test "a night's notes are dated by its evening" {
-  text = "{preamble}2024-03-09\n21:40 A2V3B\n\n02:30 R CrB: <E  # moon\n23:00 B+1\r\n"
-  expect listed(text)
+  text = "{in_paris}2024-03-09\n21:40 A2V3B\n\n02:30 R CrB: <E  # moon\n23:00 B+1\r\n"
+  expect notes_read(text)
     == ["ABC R Leo 2024-03-09 20:40", "ABC R CrB 2024-03-10 01:30", "ABC R Leo 2024-03-09 22:00"]
   expect read_logbook(text).notes.map(it => (it.line, it.remark)) == [(6, ""), (8, "moon"), (9, "")]
-  expect lines_refused(text) == []
+  expect listed_in_notes(text) == []
 }
 
-expect listed("{preamble}9 Mar 2024\t21:40\tA2V3B\n02:00 =A")
+expect notes_read("{in_paris}9 Mar 2024\t21:40\tA2V3B\n02:00 =A")
   == ["ABC R Leo 2024-03-09 20:40", "ABC R Leo 2024-03-10 01:00"]
 
-expect listed("{preamble}dates calendar\n2024-03-09 02:00 =A\n2024-03-09/10 02:00 =A")
+expect notes_read("{in_paris}dates calendar\n2024-03-09 02:00 =A\n2024-03-09/10 02:00 =A")
   == ["ABC R Leo 2024-03-09 01:00", "ABC R Leo 2024-03-10 01:00"]
 
 // Paris changed its clocks in the morning after these evenings.
-expect listed("{preamble}2024-03-30 03:30 =A") == ["ABC R Leo 2024-03-31 01:30"]
+expect notes_read("{in_paris}2024-03-30 03:30 =A") == ["ABC R Leo 2024-03-31 01:30"]
 
-expect listed("{preamble}2024-10-26 02:30 first =A\n02:30 second =A")
+expect notes_read("{in_paris}2024-10-26 02:30 first =A\n02:30 second =A")
   == ["ABC R Leo 2024-10-27 00:30", "ABC R Leo 2024-10-27 01:30"]
 
-expect lines_refused("{preamble}2024-10-26 02:30 =A") == [5]
+expect listed_in_notes("{in_paris}2024-10-26 02:30 =A") == [5]
 
 test "no heading is guessed at" {
   missing = each("observer abc\n", "clock Europe/Paris\n", "dates evening\n", "star R Leo\n")
-  text = "{preamble.replace(missing, "")}2024-03-09 21:40 =A"
-  expect listed(text) == [] and lines_refused(text).has(4)
+  text = "{in_paris.replace(missing, "")}2024-03-09 21:40 =A"
+  expect notes_read(text) == [] and listed_in_notes(text).has(4)
 }
 
 test "observers keep their own clocks, and inherit nothing" {
-  text = "{preamble}2024-03-09\nobserver DEF\nstar Mira\n2024-03-09 21:40 =A\n"
+  text = "{in_paris}2024-03-09\nobserver DEF\nstar Mira\n2024-03-09 21:40 =A\n"
     + "observer ABC\nstar Mira\n21:40 =A\n2024-03-09 21:40 =A"
-  expect lines_refused(text) == [8, 11]
-  expect listed(text) == ["ABC Mira 2024-03-09 20:40"]
+  expect listed_in_notes(text) == [8, 11]
+  expect notes_read(text) == ["ABC Mira 2024-03-09 20:40"]
 }
 
 test "notes under a mistyped date or heading don't take the one before it" {
   slip = each("2024-02-30", "Mar 10", "clock Paris", "dates night", "str Mira", "obsrver DEF")
-  text = "{preamble}2024-03-09\n{slip}\n21:40 =A"
-  expect listed(text) == [] and lines_refused(text) == [6, 7]
+  text = "{in_paris}2024-03-09\n{slip}\n21:40 =A"
+  expect notes_read(text) == [] and listed_in_notes(text) == [6, 7]
 }
 
 test "notes under a star's mistyped heading aren't the star's above" {
   slip = each("star:Mira", "tsar Mira", "Mira", "30 Her", "3C 273", "X Cyg", "Mira 21:00 =A")
-  text = "{preamble}2024-03-09 21:40 =A\n{slip}\n2024-03-10 21:00 A2V3B"
-  expect listed(text) == ["ABC R Leo 2024-03-09 20:40"] and lines_refused(text) == [6, 7]
+  text = "{in_paris}2024-03-09 21:40 =A\n{slip}\n2024-03-10 21:00 A2V3B"
+  expect notes_read(text) == ["ABC R Leo 2024-03-09 20:40"] and listed_in_notes(text) == [6, 7]
   expect read_logbook(text).problems[1].message.starts_with("This is left out until line 6 ")
 }
 
@@ -63,42 +62,43 @@ test "notes under any bare designation aren't the star's above" (ra: u16, declin
   degrees = each((declination % 90).zero_pad(2), (declination % 900).zero_pad(3))
   name = "{(ra % 24).zero_pad(2)}{(ra / 24 % 60).zero_pad(2)}{each("", "-", "−", "+")}{degrees}"
   line = "{name}{each("", ":", " 21:00 =A", " A2V3B")}"
-  expect listed("{preamble}2024-03-09\n{line}\n2024-03-10 21:00 =B") == []
+  expect notes_read("{in_paris}2024-03-09\n{line}\n2024-03-10 21:00 =B") == []
 }
 
 test "notes under an observer's mistyped heading aren't the observer's above" {
   slip = each("observer:DEF", "bserver DEF", "0bserver: DEF", "DEF", "Stan Walker")
-  expect listed("{preamble}{slip}\nclock UT\ndates evening\nstar Mira\n2024-03-10 21:00 =A") == []
+  expect notes_read("{in_paris}{slip}\nclock UT\ndates evening\nstar Mira\n2024-03-10 21:00 =A")
+    == []
 }
 
 test "a mistyped clock or way of dating isn't forgotten when the observer comes back" {
   slip = each("lock UT", "UT+5", "clock:UT", "sates calendar", "calendar")
   restated = each("", "clock UT", "dates calendar")
-  text = "{preamble}{slip}\nobserver ABC\n{restated}\nstar Mira\n2024-03-10 01:00 =A"
-  expect listed(text) == []
+  text = "{in_paris}{slip}\nobserver ABC\n{restated}\nstar Mira\n2024-03-10 01:00 =A"
+  expect notes_read(text) == []
 }
 
 test "an observer whose name was mistyped doesn't go back to an old clock" {
   slip = each("bserver ABC", "observer")
-  text = "{preamble}observer DEF\n{slip}\n{each("clock UT", "dates calendar")}\n"
-  expect listed("{text}observer ABC\nstar Mira\n2024-03-10 01:00 =A") == []
+  text = "{in_paris}observer DEF\n{slip}\n{each("clock UT", "dates calendar")}\n"
+  expect notes_read("{text}observer ABC\nstar Mira\n2024-03-10 01:00 =A") == []
 }
 
 test "a mistyped date isn't taken for a time, or for a heading" {
   slip = each("2024-03-10:", "2024:03:10", "10:03:24", "2024-03-1021:00 =A", "dates 2024-03-10/11")
-  text = "{preamble}2024-03-09/10\n{slip}\n21:40 =A"
-  expect listed(text) == [] and lines_refused(text) == [6, 7]
+  text = "{in_paris}2024-03-09/10\n{slip}\n21:40 =A"
+  expect notes_read(text) == [] and listed_in_notes(text) == [6, 7]
 }
 
 test "a mistyped date or time costs only the rest of its night" {
   slip = each("2024-02-30", "Mar 10", "10.3.2024", "2024-02-30 21:00 R CrB: <E", "21.40 A 2 V 3 B")
-  text = "{preamble}2024-03-09\n{slip}\n22:00 =A\n2024-03-11 21:40 =A"
-  expect listed(text) == ["ABC R Leo 2024-03-11 20:40"] and lines_refused(text) == [6, 7]
+  text = "{in_paris}2024-03-09\n{slip}\n22:00 =A\n2024-03-11 21:40 =A"
+  expect notes_read(text) == ["ABC R Leo 2024-03-11 20:40"] and listed_in_notes(text) == [6, 7]
 }
 
 test "after a line that can't be read, another observer's log is read as usual" {
-  text = "{preamble}observer DEF\nclouded out\nobserver ABC\nstar Mira\n2024-03-10 21:40 =A"
-  expect listed(text) == ["ABC Mira 2024-03-10 20:40"] and lines_refused(text) == [6]
+  text = "{in_paris}observer DEF\nclouded out\nobserver ABC\nstar Mira\n2024-03-10 21:40 =A"
+  expect notes_read(text) == ["ABC Mira 2024-03-10 20:40"] and listed_in_notes(text) == [6]
 }
 
 // Each heading and date here changes the notes below it, so none can be passed over unnoticed.
@@ -157,16 +157,16 @@ test "no two lines that are run together, and listed as a problem, mislead the n
 }
 
 test "one bad note doesn't spoil the night" {
-  text = "{preamble}2024-03-09\n{each("21:70 =A", "21:40", "21:40 A 2 V", "9:40 pm =A")}\n22:00 =A"
-  expect listed(text) == ["ABC R Leo 2024-03-09 21:00"] and lines_refused(text) == [6]
+  text = "{in_paris}2024-03-09\n{each("21:70 =A", "21:40", "21:40 A 2 V", "9:40 pm =A")}\n22:00 =A"
+  expect notes_read(text) == ["ABC R Leo 2024-03-09 21:00"] and listed_in_notes(text) == [6]
 }
 
 test "a note that's set aside still dates the ones below it, and can be put back" {
-  text = "{preamble}2024-03-09 21:40 =A  # haze\n22:00 =B"
+  text = "{in_paris}2024-03-09 21:40 =A  # haze\n22:00 =B"
   crossed = with_note_set_aside(with_note_set_aside(text, 5, true), 5, true)
   expect line_at(crossed, 5) == "x 2024-03-09 21:40 =A  # haze"
   expect read_logbook(crossed).notes.map(it => it.is_set_aside) == [true, false]
-  expect listed(crossed) == listed(text)
+  expect notes_read(crossed) == notes_read(text)
   expect with_note_set_aside(crossed, 5, false) == text
 }
 
@@ -176,40 +176,40 @@ fn separators_in(rest: Str) -> Int {
 }
 
 test "any line that starts with a time is a note or a problem" (rest: Text) {
-  logbook = read_logbook("{preamble}2024-03-09\n21:40 {rest.replace("\n", " ")}")
+  logbook = read_logbook("{in_paris}2024-03-09\n21:40 {rest.replace("\n", " ")}")
   expect logbook.notes.count(it => it.place == 0) + logbook.problems.size == 1
   expect logbook.notes.size == 0 or logbook.notes.size == 1 + separators_in(rest)
 }
 
-expect read_logbook("{preamble}2024-03-09\nX 21:40 =A").notes.map(it => it.is_set_aside) == [true]
-expect read_logbook("{preamble}str Mira").problems[0].message.starts_with("Did you mean “star”?")
+expect read_logbook("{in_paris}2024-03-09\nX 21:40 =A").notes.map(it => it.is_set_aside) == [true]
+expect read_logbook("{in_paris}str Mira").problems[0].message.starts_with("Did you mean “star”?")
 
 test "an observer doesn't take the star of the log above" {
-  expect listed("{preamble}observer DEF\nclock UT\ndates evening\n2024-03-09 21:40 =A") == []
+  expect notes_read("{in_paris}observer DEF\nclock UT\ndates evening\n2024-03-09 21:40 =A") == []
 }
 
 // Someone may hope that this sets a whole night aside.
-expect lines_refused("{preamble}x 2024-03-09\n21:40 =A") == [5]
+expect listed_in_notes("{in_paris}x 2024-03-09\n21:40 =A") == [5]
 
 test "a log that's pasted onto the end of another's last line isn't the first observer's" {
-  text = "{preamble}2024-03-09 21:40 =A{preamble.replace("abc", "def")}2024-03-10 21:00 =B"
-  expect listed(text) == []
+  text = "{in_paris}2024-03-09 21:40 =A{in_paris.replace("abc", "def")}2024-03-10 21:00 =B"
+  expect notes_read(text) == []
 }
 
 test "a night that's pasted onto the end of another's last line isn't given the night before" {
-  expect listed("{preamble}2024-03-09\n21:40 =A2024-03-10\n21:00 =B") == []
+  expect notes_read("{in_paris}2024-03-09\n21:40 =A2024-03-10\n21:00 =B") == []
 }
 
 test "notes under Mira's designation aren't the star's above" {
-  text = "{preamble}2024-03-09 21:40 =A\n0214-03\n2024-03-10 21:00 =B"
-  expect listed(text) == ["ABC R Leo 2024-03-09 20:40"]
+  text = "{in_paris}2024-03-09 21:40 =A\n0214-03\n2024-03-10 21:00 =B"
+  expect notes_read(text) == ["ABC R Leo 2024-03-09 20:40"]
 }
 
 test "an observer's name is put in capitals in any alphabet, and is one observer in either case" {
   (first, again) = each(("Müller", "MÜLLER"), ("Иванов", "ИВАНОВ"))
-  text = "{preamble.replace("abc", first)}2024-03-09 21:40 =A\n"
+  text = "{in_paris.replace("abc", first)}2024-03-09 21:40 =A\n"
     + "observer {again}\nstar Mira\n2024-03-10 21:40 =A"
-  expect listed(text) == ["{again} R Leo 2024-03-09 20:40", "{again} Mira 2024-03-10 20:40"]
+  expect notes_read(text) == ["{again} R Leo 2024-03-09 20:40", "{again} Mira 2024-03-10 20:40"]
 }
 
 table Ending   | text: Str {
@@ -259,12 +259,13 @@ test "however logs are pasted, a note is its own observer's, on their clock" (pa
 }
 
 test "a clock or a way of dating under any note costs just what a mistyped heading does" {
-  above = "{preamble}observer DEF\nclock UT\ndates evening\nstar Mira\n2024-03-09\n"
+  above = "{in_paris}observer DEF\nclock UT\ndates evening\nstar Mira\n2024-03-09\n"
     + "{Ending.all[each(0..Ending.all.size)].text}\n{each("", "star Z Cam\n2024-03-10\n")}"
   below = "\n{each("", "observer ABC", "observer DEF")}\nstar Mira\n2024-03-11 21:00 =A"
   (stated, mistyped) =
     ("{above}{each("clock UT", "Dates: evening")}{below}", "{above}clck UT{below}")
-  expect listed(stated) == listed(mistyped) and lines_refused(stated) == lines_refused(mistyped)
+  expect notes_read(stated) == notes_read(mistyped)
+    and listed_in_notes(stated) == listed_in_notes(mistyped)
 }
 
 test "a clock or a way of dating can follow any line but a note" {
@@ -277,51 +278,52 @@ test "a clock or a way of dating can follow any line but a note" {
     "# 21:40 =A",
     "clock UT+3",
   )
-  text = "{preamble}{above}\nclock UT\ndates calendar\nstar Mira\n2024-03-10 01:00 =A"
-  expect listed(text) == ["ABC Mira 2024-03-10 01:00"]
+  text = "{in_paris}{above}\nclock UT\ndates calendar\nstar Mira\n2024-03-10 01:00 =A"
+  expect notes_read(text) == ["ABC Mira 2024-03-10 01:00"]
 }
 
 test "a clock that's refused leaves another observer with the one that they last stated" {
-  text = "{preamble}observer DEF\n21:40 =A # hazeobserver ABC\nclock UT\n"
+  text = "{in_paris}observer DEF\n21:40 =A # hazeobserver ABC\nclock UT\n"
     + "observer ABC\nstar Mira\n2024-03-10 21:00 =A"
-  expect listed(text) == ["ABC Mira 2024-03-10 20:00"] and lines_refused(text) == [6, 7]
+  expect notes_read(text) == ["ABC Mira 2024-03-10 20:00"] and listed_in_notes(text) == [6, 7]
 }
 
 test "an old note is listed however GMT is written, and costs no other note" {
   clock = each("GMT", "gmt", "GMT+1", "GMT - 5:30", "G M T", "Etc/GMT", "Etc/GMT+5")
   first = each("23:00 =A", "x 23:00 =A", "23:00 V1500 Cyg: =A", "23:00 Pole star : =A")
-  text = "{preamble}clock {clock}\n{each("1924-12-31", "1924-12-31/01", "1890-01-01")}\n"
+  text = "{in_paris}clock {clock}\n{each("1924-12-31", "1924-12-31/01", "1890-01-01")}\n"
     + "{first}\n01:00 =A\n1925-01-01 12:00 =A"
   logbook = read_logbook(text)
   expect logbook.problems.map(it => (it.line, it.message)) == [(7, old_gmt), (8, old_gmt)]
   expect logbook.notes.map(it => it.line) == [9]
 }
 
-expect lines_refused("{preamble}clock {each("UTC", "UT+1", "Europe/London")}\n1924-12-31 23:00 =A")
-  == []
+expect listed_in_notes(
+  "{in_paris}clock {each("UTC", "UT+1", "Europe/London")}\n1924-12-31 23:00 =A"
+) == []
 
 // Line 6 is the one given. Line 7 is the rest of its night, and line 8 is another night.
-fn refused_around(line: Str) -> List<Int> {
-  lines_refused("{preamble}2024-03-09 21:40 =A\n{line}\n22:00 =A\n2024-03-11 21:40 =A")
+fn listed_around(line: Str) -> List<Int> {
+  listed_in_notes("{in_paris}2024-03-09 21:40 =A\n{line}\n22:00 =A\n2024-03-11 21:40 =A")
 }
 
 test "a line that begins with a whole date costs only the rest of its night" {
   date = each("2024-03-10", "2024-03-10/11", "2024 Mar 10", "10 March 2024", "10/11-Mar-2024")
   weather = each("cloudy", "no stars", "starry, 5°", "fog until 23:00", "Mira 21:00 =A", "☁")
-  expect refused_around("{each("", "x ")}{date}{each(" ", ": ", ",", "—")}{weather}") == [6, 7]
+  expect listed_around("{each("", "x ")}{date}{each(" ", ": ", ",", "—")}{weather}") == [6, 7]
 }
 
 test "a note whose time lacks its colon costs only the rest of its night" {
   time = "{each("9", "21", "25")}{each(".", "", ",", ";", "h", " ", "-")}05"
   rest = each("Mira: A1V1B", "=A", "second R CrB: <E", "V1500 Cyg: B+2", "=A, B-5", "Mira: =A; <B")
-  expect refused_around("{each("", "x ", "2024-03-10 ")}{time} {rest}") == [6, 7]
+  expect listed_around("{each("", "x ", "2024-03-10 ")}{time} {rest}") == [6, 7]
 }
 
 test "such a line still ends the log if it has a heading's word" {
   word = each("observer", "Clock", "DATES", "star", "Edition")
   start = each("2024-03-10 ", "2024-03-10 haze", "2024-03-10")
-  expect refused_around("{start}{word}{each(" Mira", ": Mira", ":Mira", "=Mira", "")}") == [6, 7, 8]
-  expect refused_around("21.00 {word}{each(" Mira", "")}: =A") == [6, 7, 8]
+  expect listed_around("{start}{word}{each(" Mira", ": Mira", ":Mira", "=Mira", "")}") == [6, 7, 8]
+  expect listed_around("21.00 {word}{each(" Mira", "")}: =A") == [6, 7, 8]
 }
 
 test "so does a line with less than a whole date, or with more wrong than its colon" {
@@ -340,29 +342,29 @@ test "so does a line with less than a whole date, or with more wrong than its co
     "3C48 =A",
     "é1 Mira: =A",
   )
-  expect refused_around(line) == [6, 7, 8]
+  expect listed_around(line) == [6, 7, 8]
 }
 
-expect refused_around(each("21:4", "21:4 =A")) == [6, 7]
+expect listed_around(each("21:4", "21:4 =A")) == [6, 7]
 
 test "any line at all is read without a panic, and the note below it is used or listed" (
   line: Text,
 ) {
-  logbook = read_logbook("{preamble}2024-03-09\n{line.replace("\n", " ")}\n22:00 =A")
+  logbook = read_logbook("{in_paris}2024-03-09\n{line.replace("\n", " ")}\n22:00 =A")
   expect logbook.notes.count(it => it.line == 7) + logbook.problems.count(it => it.line == 7) == 1
 }
 
 fn editions(text: Str) -> List<Text> { read_logbook(text).notes.map(it => it.edition) }
 
 test "an edition line with no variable above it ends the log" {
-  text = "{preamble}edition 1972\nobserver ABC\n2024-03-09 21:00 R Leo: =A\nedition 2011\n"
-    + "2024-03-10 21:00 R Leo: =A\n{preamble}2024-03-11 21:00 =A"
-  expect lines_refused(text) == [8, 9] and editions(text) == ["1972", ""]
+  text = "{in_paris}edition 1972\nobserver ABC\n2024-03-09 21:00 R Leo: =A\nedition 2011\n"
+    + "2024-03-10 21:00 R Leo: =A\n{in_paris}2024-03-11 21:00 =A"
+  expect listed_in_notes(text) == [8, 9] and editions(text) == ["1972", ""]
 }
 
 test "an observer whose name was mistyped doesn't go back to an old edition" {
-  text = "{preamble}edition 1972\nobserver DEF\n{each("bserver ABC", "observer")}\nstar R Leo\n"
-    + "{each("edition", "editon")} 2011\n{preamble}2024-03-10 21:00 =A"
+  text = "{in_paris}edition 1972\nobserver DEF\n{each("bserver ABC", "observer")}\nstar R Leo\n"
+    + "{each("edition", "editon")} 2011\n{in_paris}2024-03-10 21:00 =A"
   expect editions(text) == [""]
 }
 
@@ -442,22 +444,22 @@ test "a note's edition is the one that someone would find by looking up its obse
 }
 
 test "a line's estimates share its time, variable, edition, remark and x" {
-  text = "{preamble}star Mira\nedition 1972\nstar R Leo\n"
+  text = "{in_paris}star Mira\nedition 1972\nstar R Leo\n"
     + "x 2024-10-26 02:30 second Mira: A1V1B,A+4; <B # haze, low"
   notes = read_logbook(text).notes
   expect notes.map(it => (it.place, it.comparison.text()))
     == [(0, "A 1 V 1 B"), (1, "A+4"), (2, "<B")]
-  expect listed(text) == List.filled(3, "ABC Mira 2024-10-27 01:30")
+  expect notes_read(text) == List.filled(3, "ABC Mira 2024-10-27 01:30")
   expect notes.all(it => (it.line, it.edition, it.remark) == (8, "1972", "haze, low"))
   expect notes.all(it => it.is_set_aside)
 }
 
 test "a variable's name may still have a comma or a semicolon" {
   name = each("Nova Cyg, 1975", "Mira; A", "M-1, nova")
-  expect listed("{preamble}2024-03-09 21:40 {name}: =A") == ["ABC {name} 2024-03-09 20:40"]
+  expect notes_read("{in_paris}2024-03-09 21:40 {name}: =A") == ["ABC {name} 2024-03-09 20:40"]
 }
 
-expect lines_refused("{preamble}clock GMT\n1924-12-31 23:00 =A, =B") == [6]
-expect refused_around(each("21:50 =A,", "21:50 =A, B", "21:50 Mira: =A, R Leo: =A")) == [6]
-expect refused_around("21:50 =A{each(",", ", =B")}2024-03-10") == [6, 7]
-expect refused_around("21:50 =A{each(",", ", =B")}star Mira") == [6, 7, 8]
+expect listed_in_notes("{in_paris}clock GMT\n1924-12-31 23:00 =A, =B") == [6]
+expect listed_around(each("21:50 =A,", "21:50 =A, B", "21:50 Mira: =A, R Leo: =A")) == [6]
+expect listed_around("21:50 =A{each(",", ", =B")}2024-03-10") == [6, 7]
+expect listed_around("21:50 =A{each(",", ", =B")}star Mira") == [6, 7, 8]

@@ -1,12 +1,8 @@
-import ./notebook { WindowMinutes }
+import ./fixtures { lines_listed, opening_with, reduced, rows_in_ut }
 import ./shorthand { late_name }
 import ./submission { entries_of }
 
-const preamble = "observer ABC\nclock UT\ndates evening\nstar Mira\n"
-
-fn curve(log: Str, stars: Str) -> Curve {
-  reduce(Notebook { notes: preamble + log, charts: "chart Mira\n{stars}" }).curves[0]
-}
+fn curve(log: Str, stars: Str) -> Curve { reduced([log], charts: "chart R Leo\n{stars}").curves[0] }
 
 fn doubts(log: Str, stars: Str) -> List<Doubt> {
   curve(log, stars).points.flat_map(it => it.doubts)
@@ -53,31 +49,17 @@ test "a fainter-than note that's written with an open parenthesis stays out of t
   expect points.map(it => it.row.reading) == [:measured(6.0)]
 }
 
-const r_leo_log = "observer ABC\nclock UT\ndates evening\nstar R Leo"
-const two_charts = "chart R Leo\nA 6.0\nB 7.0\nchart Mira\nA 3.0\nB 4.0"
-
-// The headings are lines 1 to 4, so these lines count from 5.
-fn reduced(lines: [Str], headings: Str = r_leo_log) -> Reduction {
-  reduce(Notebook { notes: "{headings}\n{lines.join("\n")}", charts: two_charts })
-}
-
-fn Reduction.rows(self) -> List<Text> {
-  entries_of(self).map(it => "{it.observer} {it.star} {it.magnitude} {it.universal_time}")
-}
-
-fn Reduction.lines_listed(self) -> List<Int> { @problems.map(it => it.line) }
-
 test "a log that's pasted onto the end of a remark isn't credited to the observer above" {
   rest = "clock Asia/Tokyo\ndates evening\nstar Mira\n2024-03-10\n21:00 =A"
   pasted = reduced(["2024-03-09", "21:40 =A # hazeobserver DEF", rest])
-  expect pasted.rows() == ["ABC R Leo 6.00 2024-03-09 21:40"]
-  expect pasted.lines_listed() == [7, 8, 9, 11]
+  expect rows_in_ut(pasted) == ["ABC R Leo 6.00 2024-03-09 21:40"]
+  expect lines_listed(pasted.problems) == [7, 8, 9, 11]
   expect pasted.problems[0].message.starts_with("Put an “observer” line above this")
   expect pasted.problems[3].message.starts_with("This is left out until line 7 ")
 
   mended = reduced(["2024-03-09", "21:40 =A # haze", "observer DEF", rest])
-  expect mended.rows() == ["ABC R Leo 6.00 2024-03-09 21:40", "DEF Mira 3.00 2024-03-10 12:00"]
-  expect mended.lines_listed() == []
+  expect rows_in_ut(mended) == ["ABC R Leo 6.00 2024-03-09 21:40", "DEF Mira 3.00 2024-03-10 12:00"]
+  expect lines_listed(mended.problems) == []
 }
 
 test "an observer changes their own clock under a new observer line" {
@@ -88,26 +70,27 @@ test "an observer changes their own clock under a new observer line" {
     "star R Leo",
     "2024-03-10 21:00 =B",
   ])
-  expect moved.rows() == ["ABC R Leo 6.00 2024-03-09 21:40", "ABC R Leo 7.00 2024-03-10 19:00"]
-  expect moved.lines_listed() == []
+  expect rows_in_ut(moved) == ["ABC R Leo 6.00 2024-03-09 21:40", "ABC R Leo 7.00 2024-03-10 19:00"]
+  expect lines_listed(moved.problems) == []
 }
 
 fn Reduction.flags(self) -> List<List<Doubt>> {
   @curves.flat_map(curve => curve.points.map(it => it.doubts))
 }
 
-const calendar_log = r_leo_log.replace("evening", "calendar")
+const calendar_log = opening_with(dates: "calendar")
 
 test "a time that goes backward flags its own row, and changes none" {
   found = reduced(["2024-03-09", "23:50 =A", "00:05 =A"], headings: calendar_log)
-  expect found.rows() == ["ABC R Leo 6.00 2024-03-09 00:05", "ABC R Leo 6.00 2024-03-09 23:50"]
+  expect rows_in_ut(found) == ["ABC R Leo 6.00 2024-03-09 00:05", "ABC R Leo 6.00 2024-03-09 23:50"]
   expect found.flags() == [[:backward(7, 6)], []]
 }
 
 test "a time doesn't go backward from above a heading, or from a note that's set aside" {
   above = each("23:50 =A\nstar Mira", "23:50 =A\nstar R Leo", "x 23:50 =A")
   found = reduced(["2024-03-09", above, "00:05 =A"], headings: calendar_log)
-  expect found.rows().any(it => it.ends_with("00:05")) and found.flags().all(it => it.is_empty())
+  expect rows_in_ut(found).any(it => it.ends_with("00:05"))
+    and found.flags().all(it => it.is_empty())
 }
 
 expect reduced(["2024-03-09", "23:50 =A", "00:05 =A"]).flags() == [[]]
@@ -118,7 +101,7 @@ test "a time can go backward from a note that's in no row, or past a line that c
 }
 
 test "it's the moment that goes backward, and not the clock" {
-  london = r_leo_log.replace("UT", "Europe/London")
+  london = opening_with(clock: "Europe/London")
   expect reduced(["2024-10-26 01:50 first =A", "01:10 second =A"], headings: london).flags()
     == [[], []]
   expect reduced(["2024-10-26 01:10 second =A", "01:50 first =A"], headings: london).flags()
@@ -127,28 +110,25 @@ test "it's the moment that goes backward, and not the clock" {
 
 test "GMT is refused before 1925, and UT isn't" {
   lines = ["1924-12-31 01:00 =A", "1925-01-01 21:00 =B"]
-  found = reduced(lines, headings: r_leo_log.replace("UT", "GMT"))
-  expect found.rows() == ["ABC R Leo 7.00 1925-01-01 21:00"] and found.lines_listed() == [5]
+  found = reduced(lines, headings: opening_with(clock: "GMT"))
+  expect rows_in_ut(found) == ["ABC R Leo 7.00 1925-01-01 21:00"]
+    and lines_listed(found.problems) == [5]
   expect found.problems[0].message
     == "Before 1925, astronomers' GMT began at noon. Write UT if the hours count from midnight."
-  expect reduced(lines).rows()
+  expect rows_in_ut(reduced(lines))
     == ["ABC R Leo 6.00 1925-01-01 01:00", "ABC R Leo 7.00 1925-01-01 21:00"]
 }
 
 test "a weather line costs the rest of its night, unless it has a heading's word" {
   line = each("2024-03-10 cloudy", "21.00 Mira: A1V1B")
   found = reduced(["2024-03-09 21:40 =A", line, "21:00 =A", "2024-03-11 21:00 =B"])
-  expect found.rows() == ["ABC R Leo 6.00 2024-03-09 21:40", "ABC R Leo 7.00 2024-03-11 21:00"]
-  expect found.lines_listed() == [6, 7]
+  expect rows_in_ut(found) == ["ABC R Leo 6.00 2024-03-09 21:40", "ABC R Leo 7.00 2024-03-11 21:00"]
+  expect lines_listed(found.problems) == [6, 7]
 
   ended =
     reduced(["2024-03-09 21:40 =A", "2024-03-10 star Mira", "21:00 =A", "2024-03-11 21:00 =B"])
-  expect ended.rows() == ["ABC R Leo 6.00 2024-03-09 21:40"] and ended.lines_listed() == [6, 7, 8]
-}
-
-fn pasted(lines: [Str], window_minutes: WindowMinutes = 15) -> Reduction {
-  charts = two_charts.replace("B 7.0", "B 7.0\nC 8.0")
-  reduce(Notebook { notes: "{r_leo_log}\n{lines.join("\n")}", charts, window_minutes })
+  expect rows_in_ut(ended) == ["ABC R Leo 6.00 2024-03-09 21:40"]
+    and lines_listed(ended.problems) == [6, 7, 8]
 }
 
 fn Reduction.cells(self) -> List<Text> {
@@ -158,29 +138,29 @@ fn Reduction.cells(self) -> List<Text> {
 }
 
 test "a line's estimates are averaged into one row, which has its remark once" {
-  found = pasted(["2024-03-09 21:00 A2V3B{each(",", ";")} B-5 # haze"])
+  found = reduced(["2024-03-09 21:00 A2V3B{each(",", ";")} B-5 # haze"])
   expect found.cells() == ["R Leo|6.45|2460379.3750|2|A 2 V 3 B / B-5|haze"]
-  expect found.lines_listed() == [] and found.flags() == [[]]
+  expect lines_listed(found.problems) == [] and found.flags() == [[]]
 }
 
-expect pasted(["2024-03-09 21:00 =A, A+2 # haze", "21:00 A+1 # haze"]).cells()
+expect reduced(["2024-03-09 21:00 =A, A+2 # haze", "21:00 A+1 # haze"]).cells()
   == ["R Leo|6.10|2460379.3750|3|V = A / A+2 / A+1|haze / haze"]
 
 test "each estimate counts once when lines combine, and no window parts a line" {
   lines = ["2024-03-09 21:00 A2V3B, B-5", "21:12 A1V2C"]
-  expect pasted(lines).cells() == ["R Leo|6.52|2460379.3778|3|A 2 V 3 B / B-5 / A 1 V 2 C|"]
-  expect pasted(lines, window_minutes: 0).cells()
+  expect reduced(lines).cells() == ["R Leo|6.52|2460379.3778|3|A 2 V 3 B / B-5 / A 1 V 2 C|"]
+  expect reduced(lines, window_minutes: 0).cells()
     == ["R Leo|6.45|2460379.3750|2|A 2 V 3 B / B-5|", "R Leo|6.67|2460379.3833|1|A 1 V 2 C|"]
 }
 
 test "a name covers the whole line, whose estimates are flagged if they disagree" {
-  found = pasted(["2024-03-09 00:30 Mira: A1V1B,A+4,V = B"])
+  found = reduced(["2024-03-09 00:30 Mira: A1V1B,A+4,V = B"])
   expect found.cells() == ["Mira|3.63|2460379.5208|3|A 1 V 1 B / A+4 / V = B|"]
   expect found.flags() == [[:scattered(0.6)]]
 }
 
 test "a line with a part that can't be used is listed once, and none of it is used" {
-  found = pasted([
+  found = reduced([
     "2024-03-09 21:00 A2V3B, D+1",
     "21:30 A2V3B,",
     "22:00 A+2,5",
@@ -188,41 +168,42 @@ test "a line with a part that can't be used is listed once, and none of it is us
     "23:00 =B",
   ])
   expect found.cells() == ["R Leo|7.00|2460379.4583|1|V = B|"]
-  expect found.lines_listed() == [5, 6, 7, 8]
+  expect lines_listed(found.problems) == [5, 6, 7, 8]
   expect found.problems[0].message == "The chart for R Leo has no star D."
   expect found.problems[3].message == late_name
 }
 
 test "an uncharted star costs its whole line, wherever it stands, and no other" {
   line = each("=D, =A", "=D, =E, =A", "=A, <D", "<A, =D", "<A, A1V1D, =B")
-  found = pasted(["2024-03-09 21:00 {line}", "21:00 =B"])
-  expect found.cells() == ["R Leo|7.00|2460379.3750|1|V = B|"] and found.lines_listed() == [5]
+  found = reduced(["2024-03-09 21:00 {line}", "21:00 =B"])
+  expect found.cells() == ["R Leo|7.00|2460379.3750|1|V = B|"]
+    and lines_listed(found.problems) == [5]
 }
 
-expect pasted(["2024-03-09 21:00 {each("Nova Cyg, 1975", "M-1")}: =A"]).problems[0].message
+expect reduced(["2024-03-09 21:00 {each("Nova Cyg, 1975", "M-1")}: =A"]).problems[0].message
   .starts_with("There's no chart for ")
 
 test "a limit on a line of several is a row of its own, and enters no average" {
-  found = pasted(["2024-03-09 21:00 <A, A2V3B, <B, B-5 # haze"])
+  found = reduced(["2024-03-09 21:00 <A, A2V3B, <B, B-5 # haze"])
   expect found.cells() == [
     "R Leo|<6.00|2460379.3750|1|<A|haze",
     "R Leo|6.45|2460379.3750|2|A 2 V 3 B / B-5|haze",
     "R Leo|<7.00|2460379.3750|1|<B|haze",
   ]
-  expect found.lines_listed() == [] and found.flags() == [[], [], []]
+  expect lines_listed(found.problems) == [] and found.flags() == [[], [], []]
 }
 
 test "a flag about a line is given once, however many estimates it has" {
-  expect pasted(["2024-03-09 9:40 =A, A+1"]).flags() == [[:in_daytime(5)]]
-  expect pasted(["2024-03-09 23:00 =A, A+1", "22:00 =A, A+1"]).flags() == [[:backward(6, 5)], []]
-  expect pasted(["2024-03-09 21:00 =A, A+1", "21:00 =A; A+1"]).flags() == [[:repeated(6, 5)]]
-  expect pasted(["2024-03-09 21:00 A+1", "21:00 =A, A+1"]).flags() == [[:repeated(6, 5)]]
-  expect pasted(["2024-03-09 21:00 =A, =A"]).flags() == [[]]
+  expect reduced(["2024-03-09 9:40 =A, A+1"]).flags() == [[:in_daytime(5)]]
+  expect reduced(["2024-03-09 23:00 =A, A+1", "22:00 =A, A+1"]).flags() == [[:backward(6, 5)], []]
+  expect reduced(["2024-03-09 21:00 =A, A+1", "21:00 =A; A+1"]).flags() == [[:repeated(6, 5)]]
+  expect reduced(["2024-03-09 21:00 A+1", "21:00 =A, A+1"]).flags() == [[:repeated(6, 5)]]
+  expect reduced(["2024-03-09 21:00 =A, =A"]).flags() == [[]]
 }
 
 test "a line that's set aside is drawn at its own mean, with its limits apart" {
-  found = pasted(["x 2024-03-09 21:00 A2V3B, <A, B-5", "x 21:00 =C", "x 21:00 =A, =Z"])
-  expect found.cells() == [] and found.lines_listed() == []
+  found = reduced(["x 2024-03-09 21:00 A2V3B, <A, B-5", "x 21:00 =C", "x 21:00 =A, =Z"])
+  expect found.cells() == [] and lines_listed(found.problems) == []
   expect found.curves[0].set_aside.map(it => (it.row.line(), it.row.reading))
     == [(5, :measured(6.45)), (5, :fainter_than(6.0)), (6, :measured(8.0))]
 }
