@@ -82,24 +82,6 @@ test "an edition is remembered for its observer and variable, and nobody inherit
   expect entries_of(found).map(it => it.editions) == ["2011", "1972", ""]
 }
 
-test "whatever ends a log ends its observer's editions" {
-  line = each(
-    "editon 2011",
-    "2024-03-10 edition 2011",
-    "edition",
-    "edition 2011 b",
-    "21:10 =Aedition 2011",
-    "clock UT",
-    "clouded out",
-  )
-  found = reduced(
-    ["edition 1972", "2024-03-09 21:00 =A", line, "{opening}2024-03-10 21:00 =A"],
-    charts: two_editions,
-  )
-  expect table_of(found) == "6.00" and lines_listed(found.problems) == [7, 12]
-  expect entries_of(found)[0].universal_time == "2024-03-09 21:00"
-}
-
 test "an edition line keeps the date, and estimates combine across it" {
   found = reduced(
     ["edition 1972", "2024-03-09 21:00 =B", "edition 2011", "21:08 <B", "21:10 =A"],

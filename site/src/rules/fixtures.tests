@@ -1,4 +1,5 @@
 // The notebook that most tests start from, and ways to read back what it gives.
+import zone
 import ./charts { read_charts }
 import ./mistakes { Problem }
 import ./notebook { Notebook, WindowMinutes }
@@ -17,6 +18,9 @@ pub fn opening_with(
 }
 
 pub const opening = opening_with()
+
+// This clock isn't UT, and changes in summer, and this name has to be put in capitals.
+pub const in_paris = opening_with(observer: "abc", clock: "Europe/Paris")
 
 pub const usual_charts = "chart R Leo\nA 6.0\nB 7.0\nC 8.0\nchart Mira\nA 3.0\nB 4.0"
 
@@ -40,6 +44,13 @@ pub fn rows(found: Reduction) -> List<Text> {
 // The same, dated in Universal Time.
 pub fn rows_in_ut(found: Reduction) -> List<Text> {
   entries_of(found).map(it => "{it.observer} {it.star} {it.magnitude} {it.universal_time}")
+}
+
+// The notes that were read, whether or not they're charted.
+pub fn notes_read(text: Str) -> List<Text> {
+  read_logbook(text).notes.map(note => {
+    "{note.observer} {note.star} {zone.format("%F %H:%M", note.timing.moment)}"
+  })
 }
 
 // A listed line is one that the page refuses, and lists with its reason.

@@ -39,7 +39,7 @@ const no_variable = "Put a line such as “star R Leo” above this, to say whos
 const late_habit = "Put an “observer” line above this, even if it's the same observer, "
   + "since the notes before it may be someone else's."
 
-const own_line = "Put a note on its own line, and a remark after #."
+pub const own_line = "Put a note on its own line, and a remark after #."
 
 // The name of the clock that a note would be read with.
 pub spec fn Context.clock(self) -> Text? { (try (try @habits.get(try @observer)).clock).name }

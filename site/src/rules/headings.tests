@@ -3,23 +3,6 @@ import ./notebook { Notebook }
 import ./reduction { Reduction, reduce }
 import ./submission { entries_of }
 
-test "a star line with a time in it is listed, and ends the log" {
-  line = each("star Mira 22:00 A1V1B, B-5", "star Mira22:00 =A", "star Mira2024-03-09 22:00 A1V1B")
-  found = reduced(["2024-03-09 21:00 =A", line, "star R Leo", "23:00 =B"])
-  expect lines_listed(found.problems) == [6, 7, 8]
-    and rows(found) == ["ABC R Leo 6.00 2460379.3750"]
-}
-
-test "an observer line is listed if the name has a colon in it" {
-  found = reduced([
-    "2024-03-09 21:00 =A",
-    each("observer DEF 2024-03-09 22:00 A1V1B", "Observer location: Leeds"),
-    "observer: GHI\nclock UT\ndates evening\nstar R Leo\n2024-03-10 21:00 =B",
-  ])
-  expect lines_listed(found.problems) == [6]
-  expect rows(found) == ["ABC R Leo 6.00 2460379.3750", "GHI R Leo 7.00 2460380.3750"]
-}
-
 test "a variable's name may have another colon, and a remark may hold anything" {
   name = "CSS081231:071126+440405"
   found = reduced(
@@ -69,27 +52,6 @@ test "a note that's pasted onto any line is in the table, or the line is listed"
         or entries_of(found).any(it => it.line == at + 5)
     }
   }
-}
-
-test "a name that's refused costs just what a mistyped heading does" {
-  line = each(
-    "star Mira 22:00 =A",
-    "star Mira22:00",
-    "star Mira #2",
-    "star #2",
-    "observer ABC 22:00 =A",
-    "Observer: at: Leeds",
-  )
-  above = "observer DEF\nclock UT\ndates evening\nstar Mira{each("", "\n2024-03-09 21:00 =A")}"
-  next = each("22:30 Mira: =A", "clock UT", "dates evening")
-  below = "observer {each("ABC", "ABC\nclock UT", "DEF")}\nstar Mira\n2024-03-11 21:00 =A"
-  (refused, mistyped) =
-    (reduced([above, line, next, below]), reduced([above, line[1..], next, below]))
-  expect rows(refused) == rows(mistyped)
-    and lines_listed(refused.problems) == lines_listed(mistyped.problems)
-  expect refused.problems[0].message.ends_with(
-    if line.has('#') { number_or_remark } else { own_line }
-  )
 }
 
 fn two_novae(first: Str, second: Str) -> Reduction {
@@ -156,59 +118,6 @@ test "any other # begins a remark, on both sheets" {
   )
   expect found.problems.is_empty() and found.charts.problems.is_empty()
   expect rows(found) == ["ABC Mira 3.00 2460379.3750"]
-}
-
-test "a note that runs into a heading with no space after its colon ends the log" {
-  found = reduced(["2024-03-09 21:00 =A{each("star:Mira", "observer:DEF")}", "22:00 =B"])
-  expect lines_listed(found.problems) == [5, 6] and rows(found) == []
-}
-
-test "so does one that runs into such an edition line" {
-  found = reduced(
-    ["edition 1972", "2024-03-09 22:00 =B edition:2011", "2024-03-10 21:00 =A"],
-    charts: "chart R Leo\nedition 1972\nA 6.0\nB 7.0\nedition 2011\nA 6.8\nB 7.8",
-  )
-  expect lines_listed(found.problems) == [6, 7] and rows(found) == []
-}
-
-test "a line that runs into a heading ends only its own observer's log" {
-  found = reduced([
-    "2024-03-09 21:00 =A\nobserver DEF\nclock UT\ndates evening",
-    each("see next page", "2024-03-10 star Mira"),
-    "observer ABC\nstar R Leo\n2024-03-11 21:00 =B",
-  ])
-  expect lines_listed(found.problems) == [9]
-  expect rows(found) == ["ABC R Leo 6.00 2460379.3750", "ABC R Leo 7.00 2460381.3750"]
-}
-
-// Some of these could be read as an estimate, as Mira's designation could.
-const heading_values = ["Mira", "UT+1", "evening", "2011", "0214-03", "M-31"]
-
-test "any line that runs into any heading ends its own observer's log, and nobody else's" {
-  start = each(
-    "2024-03-10",
-    "2024-03-10 cloudy",
-    "21:00",
-    "21:00 =A",
-    "x 21:00 A2V3B, B-5",
-    "21:00 second Mira: =A",
-    "21.00 =A",
-    "see next page",
-    "clock UT",
-    "dates evening",
-    "star Mira 22:00 =A",
-  )
-  (gap, heading, mark) =
-    (each("", " "), Heading.all[each(0..Heading.all.size)], each(" ", ":", ": "))
-  above = "edition 1\nobserver DEF\nclock UT\ndates evening\nstar R Leo\n2024-03-09"
-  below =
-    "22:00 =B\nobserver DEF\n2024-03-11 21:00 Mira: =A\nobserver ABC\n2024-03-11 21:00 R Leo: =B"
-  charts = "chart R Leo\nedition 1\nB 7.0\nedition 2\nB 7.8\nchart Mira\nA 3.0"
-  for value in heading_values {
-    found = reduced([above, "{start}{gap}{heading.name}{mark}{value}", below], charts: charts)
-    expect lines_listed(found.problems) == [11, 12, 14]
-      and rows(found) == ["ABC R Leo 7.00 2460381.3750"]
-  }
 }
 
 test "a note can still name a variable that ends in a heading's word" {

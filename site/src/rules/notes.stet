@@ -68,7 +68,7 @@ const no_star = "Name the variable, with a line such as “star R Leo” below t
 
 const run_on_heading = "This note seems to run into a heading. Put that on a line of its own."
 
-const old_gmt =
+pub const old_gmt =
   "Before 1925, astronomers' GMT began at noon. Write UT if the hours count from midnight."
 
 fn timing_of(context: Context, habits: Habits, time: Str, pass: Pass?) -> Timing {

@@ -49,19 +49,6 @@ test "a fainter-than note that's written with an open parenthesis stays out of t
   expect points.map(it => it.row.reading) == [:measured(6.0)]
 }
 
-test "a log that's pasted onto the end of a remark isn't credited to the observer above" {
-  rest = "clock Asia/Tokyo\ndates evening\nstar Mira\n2024-03-10\n21:00 =A"
-  pasted = reduced(["2024-03-09", "21:40 =A # hazeobserver DEF", rest])
-  expect rows_in_ut(pasted) == ["ABC R Leo 6.00 2024-03-09 21:40"]
-  expect lines_listed(pasted.problems) == [7, 8, 9, 11]
-  expect pasted.problems[0].message.starts_with("Put an “observer” line above this")
-  expect pasted.problems[3].message.starts_with("This is left out until line 7 ")
-
-  mended = reduced(["2024-03-09", "21:40 =A # haze", "observer DEF", rest])
-  expect rows_in_ut(mended) == ["ABC R Leo 6.00 2024-03-09 21:40", "DEF Mira 3.00 2024-03-10 12:00"]
-  expect lines_listed(mended.problems) == []
-}
-
 test "an observer changes their own clock under a new observer line" {
   moved = reduced([
     "2024-03-09 21:40 =A",
@@ -117,18 +104,6 @@ test "GMT is refused before 1925, and UT isn't" {
     == "Before 1925, astronomers' GMT began at noon. Write UT if the hours count from midnight."
   expect rows_in_ut(reduced(lines))
     == ["ABC R Leo 6.00 1925-01-01 01:00", "ABC R Leo 7.00 1925-01-01 21:00"]
-}
-
-test "a weather line costs the rest of its night, unless it has a heading's word" {
-  line = each("2024-03-10 cloudy", "21.00 Mira: A1V1B")
-  found = reduced(["2024-03-09 21:40 =A", line, "21:00 =A", "2024-03-11 21:00 =B"])
-  expect rows_in_ut(found) == ["ABC R Leo 6.00 2024-03-09 21:40", "ABC R Leo 7.00 2024-03-11 21:00"]
-  expect lines_listed(found.problems) == [6, 7]
-
-  ended =
-    reduced(["2024-03-09 21:40 =A", "2024-03-10 star Mira", "21:00 =A", "2024-03-11 21:00 =B"])
-  expect rows_in_ut(ended) == ["ABC R Leo 6.00 2024-03-09 21:40"]
-    and lines_listed(ended.problems) == [6, 7, 8]
 }
 
 fn Reduction.cells(self) -> List<Text> {
