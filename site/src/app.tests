@@ -1,9 +1,7 @@
-import csv
 import test_tabs { css, open_tab, role, wait }
 import time
-import ./helpers {
-  click_dot, drawn_magnitudes, magnitudes, open_with, paste_over, places, small_log, table_rows,
-}
+import ./helpers { downloaded_cells, magnitudes, open_with, paste_over, small_log, table_rows }
+import ./rules/fixtures { opening_with }
 
 with test_tabs
 
@@ -63,16 +61,14 @@ test "what's under a mistyped heading stays out of the download, and the page sa
     "Line 15 This is left out until line 14 is mended, since that may be a mistyped heading.",
   ]
   expect tab.has_text(css(".submission"), "5 lines of the notes and charts couldn't be used")
-  tab.click("Download 7 rows")
-  expect csv.rows(tab.downloads()[0].text(), ',').map(cells => cells[3]).join(" ")
+  expect downloaded_cells(tab, "Download 7 rows").map(cells => cells[3]).join(" ")
     == "Magnitude 4.00 6.45 6.50 7.50 6.50 <6.00 6.60"
 }
 
 test "the download has every row, whatever the table is searched for" {
   tab = open_with()
   tab.type("Search", "Mira")
-  tab.click("Download 7 rows")
-  lines = csv.rows(tab.downloads()[0].text(), ',').map(cells => cells.join(","))
+  lines = downloaded_cells(tab, "Download 7 rows").map(cells => cells.join(","))
   expect lines.size == 8 and lines[5] == "R Leo,2460379.3750,2024-03-09 21:00,<6.00,,1,ABC,<A,,"
 }
 
@@ -101,12 +97,12 @@ test "nothing that someone does at random breaks the page" {
 
 test "years of notes are reduced, and catch up when the typing pauses" {
   set_time_limit(120s)
-  var notes = "observer ABC\nclock Europe/London\ndates evening\nstar R Leo"
+  var notes = opening_with(clock: "Europe/London")
   for night in 0..5000 {
-    notes.add("\n{time.Date.from_day_number(10_000 + night)} 22:00 A 2 V 3 B")
+    notes.add("{time.Date.from_day_number(10_000 + night)} 22:00 A 2 V 3 B\n")
   }
 
-  tab = open_with(notes: notes)
+  tab = open_with(notes: notes.trim())
   expect tab.is_visible("Download 5,000 rows")
 
   tab.press_in("Text of the notes", "ctrl+end")

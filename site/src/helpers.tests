@@ -1,6 +1,8 @@
 // A notebook that's small enough to work out by hand, for the page's tests.
+import csv
 import json
 import test_tabs { BrowserTab, css, open_blank_tab }
+import ./rules/fixtures { opening }
 import ./rules/notebook { Notebook }
 
 pub const small_log = """
@@ -19,15 +21,9 @@ pub const small_log = """
   """
 
 pub const small_charts = "chart R Leo\nA 6.0\nB 7.0\nC 8.0\nchart Mira\nB 4.0"
+pub const small_magnitudes = "6.45 6.50 7.50 6.50 <6.00 6.60 4.00"
 
-// These are lines 1 to 4.
-pub const headings = "observer ABC\nclock UT\ndates evening\nstar R Leo\n"
-
-pub const editions_log = """
-  observer ABC
-  clock UT
-  dates evening
-  star R Leo
+pub const editions_log = opening + """
   edition 1972
   2024-03-09 21:00 A2V3B
   22:00 <B
@@ -35,9 +31,6 @@ pub const editions_log = """
   edition 2011
   2024-03-10 21:00 A2V3B
   """
-
-pub const editions_charts =
-  "chart R Leo\nedition 1972\nA 6.0\nB 7.0\nedition 2011\nA 6.8\nB 7.8\nchart Mira\nA 3.0\nB 4.0"
 
 pub fn open_with(notes: Str = small_log, charts: Str = small_charts) -> BrowserTab {
   tab = open_blank_tab()
@@ -50,6 +43,12 @@ pub fn table_rows(tab: BrowserTab) -> List<Text> { tab.texts(css(".submission tb
 
 pub fn magnitudes(tab: BrowserTab) -> Text { tab.texts(css(".submission .magnitude")).join(" ") }
 
+// Presses the button, and returns the cells of the tab's first download, with its row of titles.
+pub fn downloaded_cells(tab: BrowserTab, button: Str) -> List<List<Text>> {
+  tab.click(button)
+  csv.rows(tab.downloads()[0].text(), ',')
+}
+
 // Where each of a path's marks begins, in the light curve's own pixels.
 pub fn places(tab: BrowserTab, selector: Str) -> List<(F64, F64)> {
   if tab.count(css(selector)) == 0 { return [] }
@@ -60,11 +59,20 @@ pub fn places(tab: BrowserTab, selector: Str) -> List<(F64, F64)> {
   })
 }
 
-pub fn click_dot(tab: BrowserTab, index: Int) {
-  (x, y) = places(tab, ".dot")[index]
-  tab.point_at(css(".drawing"), x + 3.0, y - 3.0)
+fn click_curve(tab: BrowserTab, x: F64, y: F64) {
+  tab.point_at(css(".drawing"), x, y)
   tab.pointer_down()
   tab.pointer_up()
+}
+
+pub fn click_dot(tab: BrowserTab, index: Int) {
+  (x, y) = places(tab, ".dot")[index]
+  click_curve(tab, x + 3.0, y - 3.0)
+}
+
+pub fn click_limit(tab: BrowserTab, index: Int) {
+  (x, y) = places(tab, ".limit")[index]
+  click_curve(tab, x, y)
 }
 
 // The small log's curve runs from magnitude 5.5, at 28 pixels, to 8.0, at 292.

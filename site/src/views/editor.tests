@@ -1,14 +1,14 @@
 import json
 import random
 import test_tabs { BrowserTab, css, open_tab, role }
-import ../helpers { click_dot, headings, magnitudes, open_with, small_charts }
+import ../helpers { click_dot, magnitudes, open_with, small_charts }
+import ../rules/fixtures { opening }
 import ../rules/notebook { Notebook }
 
 with test_tabs
 
 test "Edit line finds its line in a file whose lines end with CRLF" {
-  notes = "observer ABC\nclock UT\ndates evening\nstar R Leo\n"
-    + "2024-03-09\n21:00 =A\n22:00 =A\n23:00 =B\n23:30 =A"
+  notes = "{opening}2024-03-09\n21:00 =A\n22:00 =A\n23:00 =B\n23:30 =A"
   file = json.encode(Notebook { notes: notes.replace("\n", "\r\n"), charts: small_charts })
   tab = open_tab("/")
   tab.add_file("windows.json", "application/json", file.bytes)
@@ -57,7 +57,7 @@ fn type_keys(tab: BrowserTab, text: Str) {
 }
 
 test "the keys for undo and redo don't garble notes that a button has changed" {
-  tab = open_with(notes: "{headings}2024-03-09 21:00 =A")
+  tab = open_with(notes: "{opening}2024-03-09 21:00 =A")
   tab.press_in(notes_field, "ctrl+end")
   type_keys(tab, "\n22:00 =B")
   tab.click("2460379.3750")
@@ -65,13 +65,13 @@ test "the keys for undo and redo don't garble notes that a button has changed" {
   tab.click(notes_field)
   for key in ["ctrl+z", "ctrl+z", "ctrl+shift+z"] {
     tab.press(key)
-    expect tab.value(notes_field) == "{headings}x 2024-03-09 21:00 =A\n22:00 =B"
+    expect tab.value(notes_field) == "{opening}x 2024-03-09 21:00 =A\n22:00 =B"
     expect magnitudes(tab) == "7.00"
   }
 }
 
 test "those keys undo and redo ordinary typing" {
-  tab = open_with(notes: "{headings}2024-03-09 21:00 =A\n22:00 A+")
+  tab = open_with(notes: "{opening}2024-03-09 21:00 =A\n22:00 A+")
   tab.press_in(notes_field, "ctrl+end")
   tab.press("1")
   tab.press("ctrl+z")
@@ -131,7 +131,7 @@ fn click_any(tab: BrowserTab, selector: Str) {
 test "whatever came before, undo and redo leave each sheet with a text that it has had" {
   set_time_limit(120s)
   var rng = random.new(each(0..4))
-  tab = open_with(notes: "{headings}2024-03-09 21:00 =A\n22:00 =B")
+  tab = open_with(notes: "{opening}2024-03-09 21:00 =A\n22:00 =B")
   var had: List<Notebook> = [stored(tab)]
   for _ in 0..20 {
     for _ in 0..2 {
@@ -177,7 +177,7 @@ test "the keys go back and forth a word at a time, and leave the caret at the ed
 }
 
 test "typing can be undone after a button has changed the text, and after a star was revised" {
-  tab = open_with(notes: "{headings}2024-03-09 21:00 =A\n22:00 B+1")
+  tab = open_with(notes: "{opening}2024-03-09 21:00 =A\n22:00 B+1")
   tab.click("2460379.3750")
   tab.click("Set aside")
   tab.press_in(notes_field, "ctrl+end")

@@ -1,13 +1,11 @@
-import csv
 import test_tabs { BrowserTab, css, role, wait }
 import ../helpers {
-  click_dot, drawn_magnitudes, editions_charts, editions_log, headings, places, magnitudes,
-  open_with, small_charts, small_log, table_rows,
+  click_dot, click_limit, downloaded_cells, drawn_magnitudes, editions_log, magnitudes, open_with,
+  places, small_charts, small_log, small_magnitudes, table_rows,
 }
+import ../rules/fixtures { opening, two_editions }
 
 with test_tabs
-
-const unrevised = "6.45 6.50 7.50 6.50 <6.00 6.60 4.00"
 
 fn revise(tab: BrowserTab, label: Str, magnitude: Str) {
   tab.type("Magnitude of {label}", magnitude)
@@ -27,8 +25,7 @@ test "revising a star redoes the rows that used it, and shows where they were" {
   expect tab.is_visible("Revised: 3 of 6 rows changed.")
   expect tab.is_visible("Revising 1 comparison star changed 3 of the 7 rows.")
 
-  tab.click("Download only those")
-  written = csv.rows(tab.downloads()[0].text(), ',').map(cells => "{cells[3]} {cells[4]}")
+  written = downloaded_cells(tab, "Download only those").map(cells => "{cells[3]} {cells[4]}")
   expect written == ["Magnitude Was", "6.53 6.45", "7.70 7.50", "6.70 6.50"]
 }
 
@@ -42,7 +39,7 @@ test "a revision is taken back by its button, by Undo or by the old magnitude" {
     else => revise(tab, "A", "6")
   }
 
-  expect magnitudes(tab) == unrevised and tab.count(css(".former")) == 0
+  expect magnitudes(tab) == small_magnitudes and tab.count(css(".former")) == 0
   expect tab.value("Magnitude of A").to_float() == 6.0
 }
 
@@ -50,7 +47,7 @@ test "a magnitude that can't be one revises nothing" {
   tab = open_with()
   revise(tab, "B", each("54", "8.x", ""))
   tab.click("Mira")
-  expect magnitudes(tab) == unrevised and tab.value("Magnitude of B") == "4.00"
+  expect magnitudes(tab) == small_magnitudes and tab.value("Magnitude of B") == "4.00"
 }
 
 test "accepting a revision keeps the new magnitudes, and writes them into the chart" {
@@ -83,8 +80,7 @@ test "two revised stars are downloaded with the limit that they moved, and accep
   expect magnitudes(tab) == revised
   expect tab.is_visible("Revising 2 comparison stars changed 6 of the 7 rows.")
 
-  tab.click("Download only those")
-  written = csv.rows(tab.downloads()[0].text(), ',').map(cells => "{cells[3]} {cells[4]}")
+  written = downloaded_cells(tab, "Download only those").map(cells => "{cells[3]} {cells[4]}")
   expect written[1..]
     == ["6.61 6.45", "6.70 6.50", "7.60 7.50", "6.60 6.50", "<6.20 <6.00", "6.80 6.60"]
 
@@ -150,7 +146,7 @@ test "the stars and their lines show one edition at a time, starting with the la
 }
 
 test "choosing a point shows its first note's edition, and another can still be chosen" {
-  tab = open_with(notes: "{editions_log}\nedition 1972\n20:55 =B", charts: editions_charts)
+  tab = open_with(notes: "{editions_log}\nedition 1972\n20:55 =B", charts: two_editions)
   expect showing(tab) == "2011: 6.80 7.80"
   click_dot(tab, 2)
   expect showing(tab) == "1972: 6.00 7.00"
@@ -161,26 +157,26 @@ test "choosing a point shows its first note's edition, and another can still be 
 }
 
 test "if the chosen edition is taken off the chart, the last one shows" {
-  tab = open_with(notes: editions_log, charts: editions_charts)
+  tab = open_with(notes: editions_log, charts: two_editions)
   tab.type(chooser, "Edition 1972")
   tab.click(role(:tab, "Charts"))
-  tab.type("Text of the charts", editions_charts.replace("1972", "1973"))
+  tab.type("Text of the charts", two_editions.replace("1972", "1973"))
   expect showing(tab) == "2011: 6.80 7.80"
 }
 
 test "a link is downloaded as a revision, is accepted, and then revises the star that it names" {
   tab = open_with(
     notes: editions_log,
-    charts: editions_charts.replace("B 7.0", "B 7.0 -> same as 2011 A"),
+    charts: two_editions.replace("B 7.0", "B 7.0 -> same as 2011 A"),
   )
   expect tab.is_visible("Revised: 2 of 4 rows changed.")
-  tab.click("Download only those")
-  expect csv.rows(tab.downloads()[0].text(), ',').map(cells => "{cells[3]} {cells[4]} {cells[9]}")
+  expect downloaded_cells(tab, "Download only those")
+      .map(cells => "{cells[3]} {cells[4]} {cells[9]}")
     == ["Magnitude Was Edition", "6.32 6.40 1972", "<6.80 <7.00 1972"]
 
   tab.click(role(:tab, "Charts"))
   tab.click("Accept revisions")
-  accepted = editions_charts.replace("B 7.0", "B same as 2011 A")
+  accepted = two_editions.replace("B 7.0", "B same as 2011 A")
   expect tab.value("Text of the charts") == accepted
   expect magnitudes(tab) == "6.32 <6.80 6.00 7.20" and tab.count(css(".former")) == 0
   expect tab.texts(css(".sequence small")) == ["3 rows", "1 row"]
@@ -202,7 +198,7 @@ test "a link is downloaded as a revision, is accepted, and then revises the star
 test "a link that was made as a revision can be taken back" {
   tab = open_with(
     notes: editions_log,
-    charts: editions_charts.replace("B 7.0", "B 7.0 -> same as 2011 A"),
+    charts: two_editions.replace("B 7.0", "B 7.0 -> same as 2011 A"),
   )
   tab.type(chooser, "Edition 1972")
   tab.click("Put B back to 7.00")
@@ -210,33 +206,27 @@ test "a link that was made as a revision can be taken back" {
 }
 
 test "revising a star redoes a line that used it in any of its estimates" {
-  tab = open_with(notes: "{headings}2024-03-09 21:00 A+4, A1V3C\n22:00 A1V1B, B-3")
+  tab = open_with(notes: "{opening}2024-03-09 21:00 A+4, A1V3C\n22:00 A1V1B, B-3")
   expect magnitudes(tab) == "6.45 6.60"
   expect tab.texts(css(".sequence small")) == ["2 rows", "1 row", "1 row"]
   revise(tab, "C", "8.4")
   expect magnitudes(tab) == "6.50 6.60" and table_rows(tab)[0].contains("6.50 6.45")
 
-  tab.click("Download only those")
-  written = csv.rows(tab.downloads()[0].text(), ',').map(cells => "{cells[3]} {cells[4]}")
+  written = downloaded_cells(tab, "Download only those").map(cells => "{cells[3]} {cells[4]}")
   expect written == ["Magnitude Was", "6.50 6.45"]
 }
 
 const joined_across_editions =
-  "{headings}edition 1972\n2024-03-09 21:00 =B\nedition 2011\n21:05 =A, <B"
+  "{opening}edition 1972\n2024-03-09 21:00 =B\nedition 2011\n21:05 =A, <B"
 
 test "a limit shows its own edition, though the rest of its line is in a row of another" {
-  tab = open_with(notes: joined_across_editions, charts: editions_charts)
+  tab = open_with(notes: joined_across_editions, charts: two_editions)
   expect magnitudes(tab) == "6.90 <7.80"
   tab.type(chooser, "Edition 1972")
   match each(0..3) {
     0 => tab.click("2460379.3785")
     1 => for _ in 0..2 { tab.press_in(css(".drawing"), "right") }
-    else => {
-      (x, y) = places(tab, ".limit")[0]
-      tab.point_at(css(".drawing"), x, y)
-      tab.pointer_down()
-      tab.pointer_up()
-    }
+    else => click_limit(tab, 0)
   }
 
   expect showing(tab) == "2011: 6.80 7.80"
@@ -259,14 +249,14 @@ test "however any point is chosen, the stars are on its first note's edition" {
   set_time_limit(120s)
 
   // Each night's second line is on the other edition. An evening's 09:00 is listed to check.
-  var notes = Text(headings)
+  var notes = Text(opening)
   for night, second_line in ["=A, <B", "<B, =A", "<A, <B, =A", "=B, <A, =A"] {
     (first, second) = if night % 2 == 0 { ("1972", "2011") } else { ("2011", "1972") }
     notes.add("edition {first}\n2024-03-0{night + 1} 09:00 =B\n")
     notes.add("edition {second}\n09:05 {second_line}\n")
   }
 
-  tab = open_with(notes: notes, charts: editions_charts)
+  tab = open_with(notes: notes, charts: two_editions)
   way = Way.all[each(0..Way.all.size)]
   expect table_rows(tab).size == 9
   for number in 1..=9 {
@@ -298,7 +288,7 @@ test "however any point is chosen, the stars are on its first note's edition" {
 }
 
 test "that holds too when the results are waiting for a pause in a long notebook" {
-  tab = open_with(notes: "# {"haze ".repeat(7000)}\n{editions_log}", charts: editions_charts)
+  tab = open_with(notes: "# {"haze ".repeat(7000)}\n{editions_log}", charts: two_editions)
   tab.press_in("Text of the notes", "ctrl+end")
   tab.paste("Text of the notes", "\nedition 1972\n23:00 =A")
   wait(1s)
@@ -324,5 +314,5 @@ test "they bring back a magnitude that was wiped out" {
   for key in [each("backspace", "x"), "ctrl+z"] { tab.press(key) }
   expect tab.value("Magnitude of B") == "7.40" and tab.is_focused("Magnitude of B")
   tab.press("ctrl+z")
-  expect tab.value("Magnitude of B") == "7.00" and magnitudes(tab) == unrevised
+  expect tab.value("Magnitude of B") == "7.00" and magnitudes(tab) == small_magnitudes
 }

@@ -1,5 +1,6 @@
 import test_tabs { css }
-import ../helpers { headings, magnitudes, open_with, small_log }
+import ../helpers { magnitudes, open_with, small_log, small_magnitudes }
+import ../rules/fixtures { opening }
 
 with test_tabs
 
@@ -27,7 +28,7 @@ test "a wider tolerance clears a stray, and changes no row" {
   tab.type("Magnitudes by which a point may stray", "1")
   tab.press("enter")
   expect tab.is_visible("Nothing looks out of place") and tab.count(css(".doubt")) == 0
-  expect magnitudes(tab) == "6.45 6.50 7.50 6.50 <6.00 6.60 4.00"
+  expect magnitudes(tab) == small_magnitudes
 }
 
 test "Undo puts a setting back, in its field too" {
@@ -38,9 +39,7 @@ test "Undo puts a setting back, in its field too" {
 }
 
 test "a line is one note, and each of its estimates is a magnitude or a limit" {
-  tab = open_with(
-    notes: "{headings}2024-03-09 21:00 <A, =B, B+1, B+2\nx 22:00 =A, =B\n23:00 =A, =Z"
-  )
+  tab = open_with(notes: "{opening}2024-03-09 21:00 <A, =B, B+1, B+2\nx 22:00 =A, =B\n23:00 =A, =Z")
   expect tab.texts(css(".stages strong")) == ["3 notes", "3 magnitudes", "2 rows", "0 to check"]
   expect tab.texts(css(".stages small"))[..2] == ["2 set aside or uncharted", "and 1 limit"]
 }

@@ -1,19 +1,18 @@
-import csv
 import test_tabs { css, open_blank_tab, role }
-import ../helpers { editions_charts, editions_log, headings, magnitudes, open_with, table_rows }
+import ../helpers { downloaded_cells, editions_log, magnitudes, open_with, table_rows }
+import ../rules/fixtures { opening, two_editions }
 
 with test_tabs
 
 test "the table and the download name each row's editions" {
   notes = "{editions_log}\nedition 1972\n21:10 =B\n22:00 Mira: =A"
-  tab = open_with(notes: notes, charts: editions_charts)
+  tab = open_with(notes: notes, charts: two_editions)
   expect table_rows(tab)[2..] == [
     "R Leo 2460379.4583 2024-03-09 23:00 6.00 Estimate ABC V = A 1972",
     "R Leo 2460380.3785 2024-03-10 21:05 7.10 Mean ABC A 2 V 3 B V = B 2011 / 1972",
     "Mira 2460380.4167 2024-03-10 22:00 3.00 Estimate ABC V = A",
   ]
-  tab.click("Download 5 rows")
-  expect csv.rows(tab.downloads()[0].text(), ',').map(cells => cells[9..].join("|"))
+  expect downloaded_cells(tab, "Download 5 rows").map(cells => cells[9..].join("|"))
     == ["Edition", "1972", "1972", "1972", "2011 / 1972", ""]
 }
 
@@ -34,7 +33,7 @@ test "a notebook from before there were editions opens, as does one that names i
 test "the table is filtered by edition" {
   tab = open_with(
     notes: "{editions_log}\nedition 1972\n21:10 =B\n22:00 Mira: =A",
-    charts: editions_charts,
+    charts: two_editions,
   )
   tab.click("Filter by Edition")
   tab.click(role(:checkbox, "1972"))
@@ -45,11 +44,10 @@ test "the table is filtered by edition" {
 
 test "a line's estimates are all on its edition" {
   tab = open_with(
-    notes: "{headings}edition 1972\n2024-03-09 21:00 A2V3B, B-5",
+    notes: "{opening}edition 1972\n2024-03-09 21:00 A2V3B, B-5",
     charts: "chart R Leo\nedition 1972\nA 6.0\nB same as 2011 A\nedition 2011\nA 6.8",
   )
   expect table_rows(tab) == ["R Leo 2460379.3750 2024-03-09 21:00 6.31 Mean ABC A 2 V 3 B B-5 1972"]
-  tab.click("Download 1 row")
-  expect csv.rows(tab.downloads()[0].text(), ',')[1].join("|")
+  expect downloaded_cells(tab, "Download 1 row")[1].join("|")
     == "R Leo|2460379.3750|2024-03-09 21:00|6.31||2|ABC|A 2 V 3 B / B-5||1972"
 }

@@ -1,9 +1,7 @@
 import test_tabs { BrowserTab, css, open_tab, role, wait }
-import ../helpers { click_dot, magnitudes, open_with, paste_over, small_log }
+import ../helpers { click_dot, magnitudes, open_with, paste_over, small_log, small_magnitudes }
 
 with test_tabs
-
-const as_opened = "6.45 6.50 7.50 6.50 <6.00 6.60 4.00"
 
 fn start_new(tab: BrowserTab, which: Str) {
   tab.click("New")
@@ -22,7 +20,7 @@ test "Undo takes back a burst of typing, and then the step before it" {
   tab.click("Undo")
   expect tab.value("Text of the notes") == crossed
   tab.click("Undo")
-  expect magnitudes(tab) == as_opened and tab.is_disabled("Undo")
+  expect magnitudes(tab) == small_magnitudes and tab.is_disabled("Undo")
   tab.click("Redo")
   expect tab.value("Text of the notes") == crossed
 }
@@ -69,7 +67,7 @@ test "someone's own notebook is only replaced if they say so" {
   tab = open_with()
   start_new(tab, "Empty notebook")
   tab.click("Cancel")
-  expect magnitudes(tab) == as_opened
+  expect magnitudes(tab) == small_magnitudes
 
   start_new(tab, "Empty notebook")
   tab.click("Replace")
@@ -89,7 +87,7 @@ test "a saved notebook opens in another browser, and any other file is refused" 
   expect second.has_text(css(".toast"), "That isn't a notebook")
   expect second.is_visible("Download 268 rows")
   second.type(css("input[type=file]"), "saved.json")
-  expect magnitudes(second) == as_opened
+  expect magnitudes(second) == small_magnitudes
 }
 
 test "the page goes on working when the browser can't save" {

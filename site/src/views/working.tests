@@ -1,8 +1,9 @@
 import test_tabs { BrowserTab, css, in_row, open_tab, role, wait }
 import ../helpers {
-  click_dot, drawn_magnitudes, editions_charts, editions_log, headings, magnitudes, open_with,
-  places, small_log, table_rows,
+  click_dot, click_limit, drawn_magnitudes, editions_log, magnitudes, open_with, places, small_log,
+  small_magnitudes, table_rows,
 }
+import ../rules/fixtures { opening, opening_with, two_editions }
 
 with test_tabs
 
@@ -32,7 +33,7 @@ test "a stray leads to its note, which can be set aside and put back" {
   expect drawn_magnitudes(tab, ".cross") == "7.50"
 
   tab.click("Put back")
-  expect magnitudes(tab) == "6.45 6.50 7.50 6.50 <6.00 6.60 4.00"
+  expect magnitudes(tab) == small_magnitudes
   tab.click("Close the working")
   expect tab.is_visible("1 point to check")
 }
@@ -73,9 +74,7 @@ test "the notebook scrolls to a note that's far down" {
 }
 
 test "a time that goes backward is listed to check, with both lines" {
-  tab = open_with(
-    notes: "observer ABC\nclock UT\ndates calendar\nstar R Leo\n2024-03-09\n23:50 =A\n00:05 =B"
-  )
+  tab = open_with(notes: opening_with(dates: "calendar") + "2024-03-09\n23:50 =A\n00:05 =B")
   flag = "Line 7 is earlier than line 6. Was it made on a later date?"
   expect tab.texts(css(".checks li")) == ["R Leo 7.00 {flag} Line 7 · ABC · 9 Mar 2024 00:05 UT"]
   expect magnitudes(tab) == "7.00 6.00" and tab.texts(css(".magnitude:has(.flag)")) == ["7.00"]
@@ -86,7 +85,7 @@ test "a time that goes backward is listed to check, with both lines" {
 test "the working names each note's edition, and any link that it used" {
   tab = open_with(
     notes: "{editions_log}\nedition 1972\n21:05 A1V1B\n21:10 =A",
-    charts: editions_charts.replace("B 7.0", "B {each("", "7.0 -> ")}same as 2011 A"),
+    charts: two_editions.replace("B 7.0", "B {each("", "7.0 -> ")}same as 2011 A"),
   )
   click_dot(tab, 2)
   expect tab.texts(css(".edition"))
@@ -96,7 +95,7 @@ test "the working names each note's edition, and any link that it used" {
 }
 
 test "the working shows a line once, with each of its estimates' arithmetic" {
-  tab = open_with(notes: "{headings}2024-03-09 21:00 A2V3B{each(",", ";")} B-5 # haze")
+  tab = open_with(notes: "{opening}2024-03-09 21:00 A2V3B{each(",", ";")} B-5 # haze")
   expect tab.is_visible("Nothing looks out of place") and not tab.screen().contains("to mend")
   tab.click("2460379.3750")
   expect tab.texts(css(".inspector h2")) == ["6.45 at JD 2460379.3750, by ABC"]
@@ -107,10 +106,10 @@ test "the working shows a line once, with each of its estimates' arithmetic" {
 }
 
 test "a line is set aside whole, and put back whole" {
-  tab = open_with(notes: "{headings}2024-03-09 21:00 A2V3B, B-5\n21:12 A1V2C")
+  tab = open_with(notes: "{opening}2024-03-09 21:00 A2V3B, B-5\n21:12 A1V2C")
   tab.click("2460379.3778")
   tab.click(in_row("A 2 V 3 B, B-5", "Set aside"))
-  expect tab.value("Text of the notes") == "{headings}x 2024-03-09 21:00 A2V3B, B-5\n21:12 A1V2C"
+  expect tab.value("Text of the notes") == "{opening}x 2024-03-09 21:00 A2V3B, B-5\n21:12 A1V2C"
   expect table_rows(tab) == ["R Leo 2460379.3833 2024-03-09 21:12 6.67 Estimate ABC A 1 V 2 C"]
   expect tab.texts(css(".inspector h2")) == ["6.45 at JD 2460379.3750, by ABC"]
   expect tab.count(css(".arithmetic")) == 2
@@ -121,14 +120,14 @@ test "a line is set aside whole, and put back whole" {
 
 test "the working names a link that only a line's later estimate used" {
   tab = open_with(
-    notes: "{headings}edition 1972\n2024-03-09 21:00 A+4, B-5, B-4",
-    charts: editions_charts.replace("B 7.0", "B same as 2011 A"),
+    notes: "{opening}edition 1972\n2024-03-09 21:00 A+4, B-5, B-4",
+    charts: two_editions.replace("B 7.0", "B same as 2011 A"),
   )
   tab.click("2460379.3750")
   expect tab.texts(css(".edition")) == ["On edition 1972. B is the same as 2011 A."]
 }
 
-const parted_log = "{headings}2024-03-09 21:00 A2V3B, <A, B-5, <C"
+const parted_log = "{opening}2024-03-09 21:00 A2V3B, <A, B-5, <C"
 const several_points = "Line 5 gives more than one point, and is set aside as a whole."
 
 fn chosen(tab: BrowserTab) -> Text { tab.texts(css("article code")).join(" / ") }
@@ -153,15 +152,12 @@ test "the arrows step through a line's points, and a click finds its limit" {
   }
 
   expect not tab.screen().contains("gives more than one point")
-  (x, y) = places(tab, ".limit")[1]
-  tab.point_at(css(".drawing"), x, y)
-  tab.pointer_down()
-  tab.pointer_up()
+  click_limit(tab, 1)
   expect chosen(tab) == "<C"
 }
 
 test "two flagged rows of one line are each listed to check" {
-  tab = open_with(notes: "{headings}2024-03-09 9:40 =B, <A")
+  tab = open_with(notes: "{opening}2024-03-09 9:40 =B, <A")
   expect tab.texts(css(".checks strong")) == ["R Leo 7.00", "R Leo <6.00"]
   tab.click(css(".checks button", showing: "<6.00"))
   expect chosen(tab) == "<A"
