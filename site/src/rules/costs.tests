@@ -7,6 +7,7 @@ import ./headings { Heading, own_line }
 import ./lines { line_at, with_line }
 import ./mistakes { number_or_remark }
 import ./notes { old_gmt, read_logbook }
+import ./reduction { Reduction }
 import ./slips { run_together, slips_of }
 import ./submission { entries_of }
 
@@ -16,6 +17,17 @@ fn listed_around(line: Str) -> List<Int> {
 }
 
 fn editions(text: Str) -> List<Text> { read_logbook(text).notes.map(it => it.edition) }
+
+test "one bad note costs itself, its night or its log, by the name that it has" {
+  (name, listed, kept) = each(
+    ("Mira", "6", "6.00 7.00 8.00"),
+    ("V1500 Cyg", "6 7", "6.00 8.00"),
+    ("Pole star", "6 7 8", "6.00"),
+  )
+  found = reduced(["2024-03-09 21:00 =A", "21:30 {name}: A 2 V", "22:00 =B", "2024-03-10 21:00 =C"])
+  expect lines_listed(found.problems).map(it => "{it}").join(" ") == listed
+  expect entries_of(found).map(it => it.magnitude).join(" ") == kept
+}
 
 // Lines that cost only themselves.
 
@@ -86,6 +98,30 @@ test "a night that's pasted onto the end of another's last line isn't given the 
 }
 
 expect listed_around("21:50 =A{each(",", ", =B")}2024-03-10") == [6, 7]
+
+// Headings that cost the night, and what they were to replace.
+
+test "a star line with no name costs the star and the date, and one with an x costs nothing" {
+  found = reduced([
+    "2024-03-09 21:00 =A",
+    "star",
+    "2024-03-10 21:00 =B",
+    "star Mira",
+    "22:00 =A",
+    "x star R Leo",
+    "23:00 =C",
+  ])
+  expect lines_listed(found.problems) == [6, 7, 10]
+  expect rows(found)
+    == ["ABC R Leo 6.00 2460379.3750", "ABC R Leo 8.00 2460380.4583", "ABC Mira 3.00 2460380.4167"]
+}
+
+test "a clock or a way of dating that can't be read costs only that and the date" {
+  (bad, mended) = each(("clock Paris", "clock UT"), ("dates night", "dates evening"))
+  expect listed_in_notes("{opening}{bad}\n2024-03-09 21:00 =A") == [5, 6]
+  expect listed_in_notes("{opening}2024-03-09\n{bad}\n{mended}\n21:00 =A\n2024-03-09 22:00 =A")
+    == [6, 8]
+}
 
 // Lines that end the log, since they may be mistyped headings.
 
@@ -287,6 +323,32 @@ test "any line that runs into any heading ends its own observer's log, and nobod
 }
 
 // What the end of a log takes from its observer, and from others.
+
+fn reason_for(line: Int, found: Reduction) -> Text {
+  found.problems.first_where(it => it.line == line)?.message else panic("that line isn't listed")
+}
+
+test "a note waits for the last line that may be a mistyped heading, and not for a late clock" {
+  found = reduced([
+    "2024-03-09 21:00 =A",
+    "see next page",
+    "clock UT",
+    "22:00 =B",
+    "tsar Mira",
+    "23:00 =B",
+  ])
+  expect lines_listed(found.problems) == [6, 7, 8, 9, 10]
+  expect rows(found) == ["ABC R Leo 6.00 2460379.3750"]
+  expect reason_for(7, found).starts_with("Put an “observer” line above this")
+  expect reason_for(8, found).starts_with("This is left out until line 6 ")
+  expect reason_for(10, found).starts_with("This is left out until line 9 ")
+}
+
+test "it waits for a heading that's out of place only if that runs into another" {
+  (heading, (more, awaited)) = (each("clock UT", "edition 1"), each(("", 6), ("star Mira", 7)))
+  found = reduced(["2024-03-09 21:00 =A", "see next page", heading + more, "22:00 =B"])
+  expect reason_for(8, found).starts_with("This is left out until line {awaited} ")
+}
 
 test "a mistyped clock or way of dating isn't forgotten when the observer comes back" {
   slip = each("lock UT", "UT+5", "clock:UT", "sates calendar", "calendar")

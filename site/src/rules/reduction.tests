@@ -1,4 +1,4 @@
-import ./fixtures { lines_listed, opening_with, reduced, rows_in_ut }
+import ./fixtures { lines_listed, opening_with, reduced, rows, rows_in_ut }
 import ./shorthand { late_name }
 import ./submission { entries_of }
 
@@ -6,6 +6,27 @@ fn curve(log: Str, stars: Str) -> Curve { reduced([log], charts: "chart R Leo\n{
 
 fn doubts(log: Str, stars: Str) -> List<Doubt> {
   curve(log, stars).points.flat_map(it => it.doubts)
+}
+
+test "the README's example gives the rows that it shows" {
+  found = reduced(
+    ["2024-03-09", "21:40 A 2 V 3 B", "23:10 A1V1B, B-3", "00:30 <B"],
+    charts: "chart R Leo\nA 5.6\nB 6.4 -> 6.55",
+    headings: opening_with(clock: "Europe/London"),
+  )
+  expect entries_of(found).map(it => "{it.julian_date} {it.universal_time} {it.magnitude} {it.was}")
+    == [
+      "2460379.4028 2024-03-09 21:40 5.98 5.92",
+      "2460379.4653 2024-03-09 23:10 6.17 6.05",
+      "2460379.5208 2024-03-10 00:30 <6.55 <6.40",
+    ]
+}
+
+test "a double date's month is its evening's, and Etc/GMT+5 is behind UT though GMT+5 is ahead" {
+  (clock, day) =
+    each(("UT", "2460707.5417"), ("Etc/GMT+5", "2460707.7500"), ("GMT+5", "2460707.3333"))
+  expect rows(reduced(["31/1 Jan 2025 01:00 =B"], headings: opening_with(clock: clock)))
+    == ["ABC R Leo 7.00 {day}"]
 }
 
 test "a revised limit says what it was, and is still a limit" {

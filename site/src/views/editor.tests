@@ -80,6 +80,22 @@ test "those keys undo and redo ordinary typing" {
   expect tab.value(notes_field).ends_with("\n22:00 A+1") and magnitudes(tab) == "6.00 6.10"
 }
 
+test "they don't go back to before the sheet was opened, though the toolbar's Undo does" {
+  tab = open_with(notes: "{opening}2024-03-09 21:00 =A\n22:00 A+")
+  tab.press_in(notes_field, "ctrl+end")
+  tab.press("1")
+  expect magnitudes(tab) == "6.00 6.10"
+  for sheet in ["Charts", "Notes"] { tab.click(role(:tab, sheet)) }
+  tab.press_in(notes_field, "ctrl+z")
+  expect magnitudes(tab) == "6.00 6.10"
+  tab.click("Undo")
+  expect tab.value(notes_field).ends_with("\n22:00 A+") and magnitudes(tab) == "6.00"
+  tab.press_in(notes_field, "ctrl+shift+z")
+  expect magnitudes(tab) == "6.00"
+  tab.click("Redo")
+  expect magnitudes(tab) == "6.00 6.10"
+}
+
 fn stored(tab: BrowserTab) -> Notebook {
   json.decode<Notebook>(tab.stored(:local, "notebook") else panic("a notebook was stored"))
 }

@@ -1,9 +1,11 @@
+import json
 import test_tabs { BrowserTab, css, role, wait }
 import ../helpers {
   click_dot, click_limit, downloaded_cells, drawn_magnitudes, editions_log, magnitudes, open_with,
   places, small_charts, small_log, small_magnitudes, table_rows,
 }
 import ../rules/fixtures { opening, two_editions }
+import ../rules/notebook { Notebook }
 
 with test_tabs
 
@@ -156,6 +158,33 @@ test "choosing a point shows its first note's edition, and another can still be 
   expect showing(tab) == "1972: 6.00 7.00"
 }
 
+test "the edition that was chosen last, by itself or with a point, shows until a variable is" {
+  tab = open_with(notes: "{opening}edition 1972\n2024-03-09 21:00 =B", charts: two_editions)
+  expect tab.value(chooser) == "2011"
+  tab.click("2460379.3750")
+  expect tab.value(chooser) == "1972"
+  tab.type(chooser, "Edition 2011")
+  tab.click("Close the working")
+  expect tab.value(chooser) == "2011"
+  tab.click("2460379.3750")
+  expect tab.value(chooser) == "1972"
+  for variable in ["Mira", "R Leo"] { tab.click(variable) }
+  expect tab.value(chooser) == "2011"
+}
+
+test "it stays while the caret is on a line with no point, but not for another notebook" {
+  tab = open_with(notes: "{opening}edition 1972\n2024-03-09 21:00 =B", charts: two_editions)
+  if each(true, false) { tab.click("2460379.3750") } else { tab.type(chooser, "Edition 1972") }
+  tab.press_in("Text of the notes", "ctrl+home")
+  expect tab.value(chooser) == "1972" and not tab.is_visible("Close the working")
+
+  other = json.encode(Notebook { notes: "", charts: two_editions })
+  tab.add_file("other.json", "application/json", other.bytes)
+  tab.type(css("input[type=file]"), "other.json")
+  tab.click("Replace")
+  expect tab.value(chooser) == "2011"
+}
+
 test "if the chosen edition is taken off the chart, the last one shows" {
   tab = open_with(notes: editions_log, charts: two_editions)
   tab.type(chooser, "Edition 1972")
@@ -203,6 +232,24 @@ test "a link that was made as a revision can be taken back" {
   tab.type(chooser, "Edition 1972")
   tab.click("Put B back to 7.00")
   expect magnitudes(tab) == "6.40 <7.00 6.00 7.20" and tab.count(css(".same-as")) == 0
+}
+
+test "taking back a link leaves what was typed as a revision of the star that it named" {
+  tab = open_with(
+    notes: "{opening}edition 1972\n2024-03-09 21:00 =B\nedition 2011\n2024-03-10 21:00 =A",
+    charts: two_editions.replace("B 7.0", "B 7.0 -> same as 2011 A"),
+  )
+  expect magnitudes(tab) == "6.80 6.80"
+  tab.type(chooser, "Edition 1972")
+  revise(tab, "B", "7.2")
+  expect magnitudes(tab) == "7.20 7.20"
+
+  tab.click("Put B back to 7.00")
+  expect table_rows(tab).map(it => it.words().list()[5..7].join(" "))
+    == ["7.00 Estimate", "7.20 6.80"]
+  tab.click(role(:tab, "Charts"))
+  expect tab.value("Text of the charts")
+    == two_editions.replace("B 7.0", "B 7.00").replace("A 6.8", "A 6.80 -> 7.20")
 }
 
 test "revising a star redoes a line that used it in any of its estimates" {
