@@ -1,8 +1,8 @@
 // A chart lists the comparison stars around one variable, and may have several editions. A revision
 // is written beside the old magnitude, as in "B 6.4 -> 6.55", so the page can show what it changes.
+import ./guesses/chart_lines { is_meant_as_star, may_be_name, resembles_edition }
 import ./lines {
-  has_heading_word, is_cut_at_number, is_one_word, line_at, runs_into_heading, split_heading,
-  split_remark, with_line,
+  is_cut_at_number, is_one_word, line_at, spaced, split_heading, split_remark, with_line,
 }
 import ./magnitudes { Charted, read_magnitude }
 import ./mistakes { Problem, below_unread_line, mistake, no_edition_name, number_or_remark }
@@ -106,7 +106,6 @@ pub fn Charts.as_revised(self) -> Catalog {
   Map.of(@stars, star => (star.id, star.current()))
 }
 
-const heading_words: List<Text> = ["chart", "star", "edition"]
 const how_to_write = "Write a label and its magnitude, like B 6.4 or B 6.4 -> 6.55."
 
 const how_to_link = "Write a link like “B same as 2011 A” or “B 7.0 -> same as 2011 A”."
@@ -117,10 +116,6 @@ const no_point =
 fn magnitude_in(text: Str) -> Charted {
   read_magnitude(text.trim())
     else fail mistake("Write a magnitude with its point and up to two decimals, like 6.4.")
-}
-
-fn spaced(content: Str) -> Text {
-  content.replace("=", " ").replace(",", " ").replace("→", "->")
 }
 
 type EditionName = Text where not it.is_empty()
@@ -163,45 +158,6 @@ fn read_star(content: Str) -> (Text, Written) {
   (Text(label), read_link(rest, content[content.size - after.size..]))
 }
 
-// A label and a whole number may be a star that has lost its point, or a name such as M 31.
-fn may_be_name(content: Str) -> Bool {
-  [label, number] = spaced(content).words().list() else return false
-  (is_label(label) or label.char_count() == 1) and number.to_int() is not none
-}
-
-// An edition's name may have a point, so "editon 2011.5" isn't plainly a star.
-fn resembles_edition(word: Str) -> Bool {
-  word.size is 6..=8 and word.lower_ascii().bytes.count(letter => not "edition".has(letter)) <= 1
-}
-
-// Whether the line is plainly meant as a comparison star, and so not as a heading. It has a number
-// with a point after its label, as in "B 6.456", an arrow between numbers, as in "AB 6 -> 7", or
-// one letter and only short numbers, as in "B 6,4". It can't be a name, or run into a heading.
-// A mistyped link or edition line is only looked for within an edition, so older charts read as
-// before.
-fn is_meant_as_star(content: Str, is_in_edition: Bool) -> Bool {
-  if may_be_name(content) or heading_words.any(it => runs_into_heading(content, it)) {
-    return false
-  }
-
-  words = spaced(content).replace("->", " ").words().list().map(word => Text(word))
-  label = words.first() else return false
-  if label.lower_ascii() == "edition" or (is_in_edition and resembles_edition(label)) {
-    return false
-  }
-
-  if is_in_edition and is_meant_as_link(content) { return true }
-  if words.get(1) is some(word) and word.has('.') and word.to_float() is not none { return true }
-  is_revision = words.size == 3 and spaced(content).contains("->")
-  if is_revision and words[1..].all(it => it.to_float() is not none) { return true }
-  label.char_count() == 1 and words[1..].all(it => it.size <= 3 and it.to_int() is not none)
-}
-
-fn is_meant_as_link(content: Str) -> Bool {
-  content.lower_ascii().contains("same as")
-    and not heading_words.any(it => has_heading_word(content, it))
-}
-
 fn advice(content: Str) -> Str {
   if resembles_edition(spaced(content).cut(' ').0) {
     no_edition_name
@@ -212,17 +168,17 @@ fn advice(content: Str) -> Str {
   }
 }
 
-// What the lines so far have said about whose stars follow.
-type Heading = missing | chart(name: Text, edition: Text) | unread(line: Int)
+// Whose stars follow. After a line that can't be read, that isn't known.
+type Section = missing | chart(name: Text, edition: Text) | unread(line: Int)
 
 // The lines that have been read. Whether a star can be used depends on those below it too.
 data Draft {
-  heading: Heading = :missing,
+  section: Section = :missing,
   editions: Editions = Map(),
   stars: Map<StarId, StarLine> = Map(),
 }
 
-fn Heading.chart_and_edition(self) -> (Text, Text) {
+fn Section.chart_and_edition(self) -> (Text, Text) {
   match self {
     :chart(name, edition) => (name, edition)
     :unread(at) => fail below_unread_line(at)
@@ -231,34 +187,34 @@ fn Heading.chart_and_edition(self) -> (Text, Text) {
 }
 
 fn Draft.begin_chart(edit self, name: Str, is_numbered: Bool, line: Int) {
-  @heading = :unread(line)
+  @section = :unread(line)
   if is_numbered { fail mistake(number_or_remark) }
   if name.is_empty() {
     fail mistake("Name the chart's variable, like “chart R Leo”.")
   }
 
-  @heading = :chart(name, "")
+  @section = :chart(name, "")
 }
 
 fn Draft.begin_edition(edit self, name: Str, line: Int) {
-  (chart, _) = @heading.chart_and_edition()
+  (chart, _) = @section.chart_and_edition()
   if not is_one_word(name) {
-    @heading = :unread(line)
+    @section = :unread(line)
     fail mistake(no_edition_name)
   }
 
-  @heading = :chart(chart, name)
+  @section = :chart(chart, name)
   edit names = @editions.get_or_insert(chart, [])
   if not names.has(name) { names.push(name) }
 }
 
 fn Draft.add_star(edit self, content: Str, line: Int) {
-  (chart, edition) = @heading.chart_and_edition()
+  (chart, edition) = @section.chart_and_edition()
   (label, written) = read_star(content) catch e {
     if is_meant_as_star(content, not edition.is_empty()) { fail e }
 
     // This may be a mistyped heading, and the stars under it mustn't join the chart above.
-    @heading = :unread(line)
+    @section = :unread(line)
     fail mistake(advice(content))
   }
 

@@ -260,7 +260,7 @@ expect listed_in_charts(linking("B same as 2011 Aedition 1980")) == [4, 5, 6, 7]
 expect listed_in_charts(linking("B same as 2011 A\nB 7.0")) == [5]
 expect listed_in_charts("chart R Leo\nB same as 2011 A\nC 8.0") == [2]
 
-// Where there are no editions, these cost what they always have.
+// Where there are no editions, a line isn't taken for a mistyped edition line or link.
 expect listed_in_charts("chart R Leo\ndotted 6.456\nC 8.0") == [2]
 expect listed_in_charts("chart R Leo\nB same as A\nC 8.0") == [2, 3]
 

@@ -3,9 +3,10 @@
 import unicode
 import zone { Zone }
 import ./clocks { read_clock }
+import ./guesses/times { has_time_inside }
 import ./lines { is_one_word }
 import ./mistakes { below_unread_line, mistake, no_edition_name, number_or_remark }
-import ./nights { Keeping, WrittenDate, mentions_time }
+import ./nights { Keeping, WrittenDate }
 
 pub type Heading = observer | clock | dates | star | edition
 
@@ -110,19 +111,12 @@ pub fn Context.known_observer(self) -> Text {
   fail if @unread_line is some(line) { below_unread_line(line) } else { mistake(no_observer) }
 }
 
-// Whether the word is about one slip of the fingers away from the heading.
-pub fn Heading.resembles(self, word: Str) -> Bool {
-  word.first_bytes(1) == @name.first_bytes(1)
-    and (word.size - @name.size).abs() <= 1
-    and word.bytes.count(letter => not @name.has(letter)) <= 1
-}
-
 // Almost any text could be a name, so this says if a note seems to have run into one, or a # to
 // have cut it short.
 pub fn Heading.doubt_about(self, name: Str, is_numbered: Bool) -> Text? {
   match self {
     :observer if name.has(':') => "An observer's name can't have a colon in it. {own_line}"
-    :star if mentions_time(name) => "A variable's name can't have a time in it. {own_line}"
+    :star if has_time_inside(name) => "A variable's name can't have a time in it. {own_line}"
     :star if is_numbered => number_or_remark
     else => none
   }

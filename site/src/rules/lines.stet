@@ -27,22 +27,13 @@ pub fn split_heading(content: Str) -> (Text, Text) {
   ((first.strip_suffix(":") else first).lower_ascii(), Text(rest else ""))
 }
 
+// A chart may part a label from its magnitude with = or a comma, and may have a real arrow.
+pub fn spaced(content: Str) -> Text {
+  content.replace("=", " ").replace(",", " ").replace("→", "->")
+}
+
 // The text has single spaces, as split_remark leaves it.
 pub fn is_one_word(text: Str) -> Bool { not text.is_empty() and not text.has(' ') }
-
-// Text that's pasted at the end of a line runs on from it, as in "21:40 <Bobserver DEF".
-pub fn runs_into_heading(content: Str, heading: Str) -> Bool {
-  rest = content.bytes[min(1, content.size)..].lower_ascii()
-  rest.contains("{heading} ") or rest.contains("{heading}:")
-}
-
-// It's in "star:Mira" and in "hazestar", but not in "starry".
-pub fn has_heading_word(content: Str, heading: Str) -> Bool {
-  content.lower_ascii()
-    .split_text(heading)
-    .list()[1..]
-    .any(after => after.bytes.first() is not some('a'..='z'))
-}
 
 pub fn line_at(text: Str, number: Int) -> Text {
   Text(text.split('\n').list().get(number - 1) else "")

@@ -44,38 +44,6 @@ pub fn time_text(written: WrittenTime) -> Text {
   "{(written / 60).zero_pad(2)}:{(written % 60).zero_pad(2)}"
 }
 
-// Whether the word is meant as a time, though perhaps a wrong one such as 21:70 or 9:40pm. A date
-// with a colon in it isn't.
-pub fn is_meant_as_time(word: Str) -> Bool {
-  (hours, some(rest)) = word.cut(':') else return false
-  minutes = rest.first_bytes(2)
-  hours.size <= 2
-    and hours.parse_digits(10) is not none
-    and minutes.size == 2
-    and minutes.parse_digits(10) is not none
-    and rest[2..].bytes.all(it => it is 'a'..='z' | 'A'..='Z')
-}
-
-// Whether the text has a digit, a colon and exactly two more digits anywhere in it, as
-// "Mira22:00 =A" has, and "CSS081231:071126" hasn't.
-pub fn mentions_time(text: Str) -> Bool {
-  for at, byte in text.bytes {
-    if byte == ':' and [at - 1, at + 1, at + 2].all(it => has_digit_at(text, it)) {
-      if not has_digit_at(text, at + 3) { return true }
-    }
-  }
-
-  false
-}
-
-fn has_digit_at(text: Str, at: Int) -> Bool { text.bytes.get(at) is some('0'..='9') }
-
-// Whether the word is a time but for a slip, as 21:4 and 21.40 are.
-pub fn resembles_time(word: Str) -> Bool {
-  (hours, some(minutes)) = word.replace(".", ":").cut(':') else return false
-  hours.size <= 2 and hours.parse_digits(10) is not none and minutes.parse_digits(10) is not none
-}
-
 pub fn read_time(word: Str) -> WrittenTime? {
   (hours, some(minutes)) = word.cut(':') else return none
   if hours.size > 2 or minutes.size != 2 { return none }
@@ -84,40 +52,13 @@ pub fn read_time(word: Str) -> WrittenTime? {
   WrittenTime.of((try hours.parse_digits(10)) * 60 + minute)
 }
 
-// Whether the text would be a time if it had a colon, as 21.00, 21h00 and 2100 would.
-pub fn lacks_only_its_colon(text: Str) -> Bool {
-  if text.size < 3 { return false }
-  before = text.first_bytes(text.size - 2)
-  ["", ".", ",", ";", "-", "h", " "].any(mark => {
-    read_time("{before.trim_suffix(mark)}:{text[before.size..]}") is not none
-  })
-}
-
 // A date such as 2024-03-09/10 names a whole night, however the rest of the log is kept.
 pub data WrittenDate { date: LogDate, is_double: Bool = false }
 
-fn read_month(word: Str) -> Int? {
+pub fn read_month(word: Str) -> Int? {
   name = word.lower_ascii()
   if name.size < 3 { return none }
   (try time.month_names.find_where(month => month.lower_ascii().starts_with(name))) + 1
-}
-
-// Whether the word has only what dates and times are made of, as 10.3.2024, 21.40 and Mar do.
-pub fn is_made_of_figures(word: Str) -> Bool {
-  word.split('-').list().all(part => {
-    part.bytes.all(it => it is '0'..='9' | '/' | '.' | ',' | ':') or read_month(part) is not none
-  })
-}
-
-// Every date that can be read has four digits in a row, which few notes do.
-pub fn may_have_year(word: Str) -> Bool {
-  var digits = 0
-  for byte in word.bytes {
-    digits = if byte.is_digit() { digits + 1 } else { 0 }
-    if digits == 4 { return true }
-  }
-
-  false
 }
 
 fn date_of(year: Str, month: Int, days: Str) -> WrittenDate? {
@@ -138,17 +79,4 @@ pub fn read_date(text: Str) -> WrittenDate? {
   } else {
     date_of(last, try read_month(month), first)
   }
-}
-
-// A date has at most three numbers, if 09/10 counts as one, and it ends where one of them does.
-pub fn begins_with_date(text: Str) -> Bool {
-  var numbers = 0
-  for at, byte in text.bytes {
-    if not byte.is_digit() or text.bytes.get(at + 1) is some('0'..='9' | '/') { continue }
-    if read_date(text[..at + 1]) is not none { return true }
-    numbers += 1
-    if numbers == 3 { break }
-  }
-
-  false
 }

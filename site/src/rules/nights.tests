@@ -28,6 +28,3 @@ test "a double date names its evening" {
 }
 
 expect read_date(each("2023-02-29", "09-03-2024", "24-03-09", "2024-03-09/11", "2024 Ma 9")) is none
-
-expect mentions_time(each("22:00", "Mira 9:05 =A", "Mira22:00=A", "a:b 1:234 2024-03-0922:00:0"))
-expect not mentions_time(each("", ":", ":00", "22:", "22:0", "22:000", "A:22", "22 :00", "22: 00"))

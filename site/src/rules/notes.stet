@@ -1,17 +1,16 @@
 // Reads observers' logs. Each line is a heading, a date, a note or a problem, and none is skipped.
 import unicode
 import ./clocks { Pass, is_covered, is_the_one_meant }
+import ./guesses/heading_words {
+  heading_mistyped_as, log_words, name_hides_heading, runs_into_heading,
+}
+import ./guesses/log_lines { is_about_one_night, is_meant_as_note, may_have_year }
+import ./guesses/times { find_time, has_time_inside, is_shaped_as_time }
 import ./headings { Context, Habits, Heading }
-import ./lines {
-  has_heading_word, is_cut_at_number, line_at, runs_into_heading, split_heading, split_remark,
-  with_line,
-}
+import ./lines { is_cut_at_number, line_at, split_heading, split_remark, with_line }
 import ./mistakes { Problem, mistake }
-import ./nights {
-  Keeping, begins_with_date, is_made_of_figures, is_meant_as_time, lacks_only_its_colon,
-  may_have_year, mentions_time, read_date, read_time, resembles_time,
-}
-import ./shorthand { Comparison, is_read_as, parts_of, read_comparisons }
+import ./nights { Keeping, read_date, read_time }
+import ./shorthand { Comparison, is_read_as, parts_of, read_comparisons, star_and_estimates }
 import ./timing { Timing }
 
 part proofs/notes
@@ -84,22 +83,6 @@ fn timing_of(context: Context, habits: Habits, time: Str, pass: Pass?) -> Timing
   Timing(night.date, written, keeping, clock, pass)
 }
 
-// After a note's time come perhaps "first" or "second", perhaps "R Leo:", and then the estimates.
-fn star_and_estimates(words: [Str]) -> (Text?, Text) {
-  has_pass = Pass.from_name(words.first() else "") is not none
-  rest = words[Int(has_pass)..].join(" ")
-  (star, some(estimates)) = rest.cut(':') else return (none, rest)
-  (Text(star.trim()), Text(estimates))
-}
-
-// "21:00 =Astar:0214-03" could pass for an estimate of a variable that's called "=Astar".
-fn is_run_on_heading(name: Str) -> Bool {
-  Heading.all.any(
-    it => name.lower_ascii().strip_suffix(it.name) is some(before)
-      and (before.is_empty() or are_estimates(name[..before.size]))
-  )
-}
-
 // There's a note for each part, in the order written.
 spec fn are_read_from(notes: [Note], estimates: Str) -> Bool {
   opaque
@@ -154,7 +137,7 @@ fn read_notes(
   (named, estimates) = star_and_estimates(words[1..])
   star = named else context.star else fail mistake(no_star)
   comparisons = read_comparisons(estimates)
-  if named is some(name) and is_run_on_heading(name) { fail mistake(run_on_heading) }
+  if named is some(name) and name_hides_heading(name) { fail mistake(run_on_heading) }
   edition = context.edition_of(observer, star) else ""
   List.filled_by(comparisons.size, place => Note {
     line,
@@ -170,66 +153,8 @@ fn read_notes(
   })
 }
 
-// Some variables are known by their place in the sky, such as 0214-03, 021403 or 2155-304.
-fn is_designation(word: Str) -> Bool {
-  (before, after) = (word.strip_suffix(":") else word).cut('-')
-  digits = "{before}{after else ""}"
-  (after is none or before.size == 4)
-    and digits.size is 6..=7
-    and digits.bytes.all(it => it.is_digit())
-}
-
-fn leading_figures(words: [Str]) -> [Str] {
-  words[..words.find_where(word => not is_made_of_figures(word)) else words.size]
-}
-
-fn are_estimates(text: Str) -> Bool {
-  _ = read_comparisons(text) catch _ { return false }
-  true
-}
-
-// Whether the words would be a sound note if their time had a colon. It may be two words, as 21 00.
-fn is_note_without_colon(words: [Str]) -> Bool {
-  [1, 2].any(
-    size => size < words.size
-      and lacks_only_its_colon(words[..size].join(" "))
-      and are_estimates(star_and_estimates(words[size..]).1)
-  )
-}
-
-// Whether the words were meant as a note, even one that can't be used.
-fn is_meant_as_note(words: [Str]) -> Bool {
-  if words.any(is_meant_as_time) { return true }
-  figures = leading_figures(words)
-  rest = words[figures.size..]
-  figures.any(resembles_time)
-    or are_estimates(star_and_estimates(rest).1)
-    or is_note_without_colon(rest)
-}
-
-// Whether words that can't be read were plainly meant as a date or a note, and so not as a heading.
-// They begin with figures, which are all there is, or have a time among them or an estimate after.
-fn is_date_or_note(words: [Str]) -> Bool {
-  figures = leading_figures(words)
-  if not figures.any(word => word[0].is_digit()) or figures.any(is_designation) { return false }
-  figures.size == words.size
-    or figures.any(is_meant_as_time)
-    or are_estimates(words[figures.size..].join(" "))
-}
-
-// Whether a line that can't be read belongs to one night, as "2021-04-01 cloudy" does, and so costs
-// only the rest of that night.
-fn is_about_one_night(content: Str, words: [Str]) -> Bool {
-  if is_date_or_note(words) { return true }
-  if is_designation(words[0]) or Heading.all.any(it => has_heading_word(content, it.name)) {
-    return false
-  }
-
-  begins_with_date(content) or is_note_without_colon(words)
-}
-
 fn advice(first_word: Str) -> Text {
-  meant = Heading.all.first_where(it => it.resembles(first_word)) else return not_understood
+  meant = heading_mistyped_as(first_word) else return not_understood
   "Did you mean “{meant.name}”? For a remark, begin the line with #."
 }
 
@@ -239,15 +164,12 @@ spec fn heading_of(content: Str) -> Heading? { Heading.from_name(split_heading(c
 spec fn has_time(content: Str) -> Bool {
   value = split_heading(content).1
   match heading_of(content) {
-    none => content.words().list().any(is_meant_as_time)
-    some(:observer | :star | :dates) => mentions_time(value)
-    some(:edition) => mentions_time(value) and value.has(' ')
+    none => content.words().list().any(is_shaped_as_time)
+    some(:observer | :star | :dates) => has_time_inside(value)
+    some(:edition) => has_time_inside(value) and value.has(' ')
     some(:clock) => false
   }
 }
-
-// Where the time is, or the end if there's none.
-fn find_time(words: [Str]) -> Int { words.find_where(is_meant_as_time) else words.size }
 
 // The notes are all the estimates that follow the line's time and any name.
 spec fn are_all_of(notes: [Note], content: Str) -> Bool {
@@ -445,7 +367,7 @@ pub fn read_logbook(text: Str) -> Logbook {
       is_cut_at_number(written),
       crossed is not none,
     ) catch e {
-      if Heading.all.any(it => runs_into_heading(crossed else content, it.name)) {
+      if runs_into_heading(crossed else content, log_words) {
         context.forget_every_heading(index + 1)
       }
 

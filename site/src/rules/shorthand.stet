@@ -1,4 +1,5 @@
 // The shorthand in which an observer compares the variable, V, with the stars on a chart.
+import ./clocks { Pass }
 import ./magnitudes { Steps }
 import ./mistakes { mistake }
 
@@ -123,6 +124,19 @@ pub fn read_comparisons(text: Str) -> List<Comparison> {
   }
 
   comparisons
+}
+
+pub fn are_estimates(text: Str) -> Bool {
+  _ = read_comparisons(text) catch _ { return false }
+  true
+}
+
+// After a note's time come perhaps "first" or "second", perhaps "R Leo:", and then the estimates.
+pub fn star_and_estimates(words: [Str]) -> (Text?, Text) {
+  has_pass = Pass.from_name(words.first() else "") is not none
+  rest = words[Int(has_pass)..].join(" ")
+  (star, some(estimates)) = rest.cut(':') else return (none, rest)
+  (Text(star.trim()), Text(estimates))
 }
 
 // Whether what was taken for a variable's name has an estimate before a comma, as "=A, Mira" has.
