@@ -26,7 +26,7 @@ pub data Context {
   habits: Map<Text, Habits> = Map(),
   star: Text? = none,
   date: WrittenDate? = none,
-  // The last line that couldn't be read, and that may have been any heading.
+  // The line that ended the log, which the notes below it wait for.
   unread_line: Int? = none,
   heading_line: Int = 0,
   // Whether a note, usable or not, has come since the last observer line.
@@ -79,6 +79,13 @@ pub spec fn Context.has_ended_editions(self, before: Context) -> Bool {
   }
 }
 
+// If an observer was known, nobody else has lost a clock, a way of dating or an edition.
+pub spec fn Context.has_spared_others(self, before: Context) -> Bool {
+  every name, habits in before.habits {
+    if before.observer is some(own) and own != name { identical(@habits.get(name), some(habits)) }
+  }
+}
+
 // What one line can do to the observer, the star and the editions.
 pub spec fn Context.follows(self, before: Context, heading: Heading?, value: Str) -> Bool {
   (@observer is none
@@ -122,100 +129,57 @@ pub fn Heading.doubt_about(self, name: Str, is_numbered: Bool) -> Text? {
   }
 }
 
-// After a heading that can't be read, the notes must not go on using the one before it. A clock, a
-// way of dating or an edition with no known observer above it could be anyone's.
-fn Context.forget(edit self, heading: Heading) {
-  match heading {
-    :observer => self = Context {
-      habits: replace(edit @habits, Map()),
-      is_below_note: @is_below_note,
-    }
-    :star => @star = none
-    :clock | :dates | :edition => for name, edit habits in @habits {
-      if @observer is some(current) and name != current { continue }
-      match heading {
-        :clock => habits.clock = none
-        :dates => habits.keeping = none
-        else => habits.editions = Map()
-      }
-    }
-  }
+// A clock or dates line below a note may begin another log, whose observer line was lost in a
+// remark.
+pub fn Context.is_too_late_for(self, heading: Heading) -> Bool {
+  heading is :clock | :dates and @is_below_note
 }
 
-// Nothing tells a mistyped heading from a stray remark, or says which heading it was meant to be.
-pub fn Context.forget_every_heading(edit self, unread_line: Int) {
-  claim @observer is none and @is_below_note == old @is_below_note
-  claim @says_no_more_than(old self) and @star is none and @unread_line == unread_line
-  claim old @unread_line == unread_line or @has_ended_editions(old self)
-
-  // Another observer loses nothing, however often the line is found to end the log.
-  claim every name, habits in old @habits {
-    if old @unread_line == unread_line or (old @observer is some(ended) and ended != name) {
-      identical(@habits.get(name), some(habits))
-    }
-  }
-
-  // A line may end a log for two reasons, and it's still only that observer's.
-  if @unread_line != unread_line {
-    for heading in [Heading.edition, :clock, :dates] { @forget(heading) }
-  }
-
-  for heading in [Heading.star, :observer] { @forget(heading) }
-  @unread_line = unread_line
+// Only the observers' habits outlast a log.
+pub fn Context.begin_log(edit self, observer: Text?) {
+  self = Context { observer, habits: replace(edit @habits, Map()) }
 }
 
-// Ends the log. If an earlier line has done so, that's still the one to mend.
-fn Context.refuse(edit self, line: Int) {
-  first = @unread_line else line
-  @forget_every_heading(line)
-  @unread_line = first
+fn Context.habits_of(edit self, observer: Str) -> edit Habits {
+  @habits.get_or_insert(observer, Habits {})
 }
 
-fn Context.read_edition(edit self, name: Str, line: Int) {
-  observer = @known_observer()
-  star = @star else fail mistake(no_variable)
-  if not is_one_word(name) { fail mistake(no_edition_name) }
-  @habits.get_or_insert(observer, Habits {}).editions[star] = name
-  @heading_line = line
-}
-
+// A heading that's refused changes nothing here. costs.stet says what it then costs.
 pub fn Context.read_heading(edit self, heading: Heading, value: Str, line: Int) {
   claim if old @is_below_note and heading != :observer { @is_bound_to(old @clock()) }
-  claim old @unread_line == line or @follows(old self, heading, value)
-  claim if fails and heading == :edition and old @unread_line != line {
-    @has_no_new_edition(old self) and @has_ended_editions(old self)
+  claim if fails { identical(self, old self) } else { @follows(old self, heading, value) }
+  claim @unread_line is none or @unread_line == old @unread_line
+
+  if @is_too_late_for(heading) { fail mistake(late_habit) }
+  if value.is_empty() and heading != :edition {
+    fail mistake("Something has to follow “{heading.name}”.")
   }
 
-  claim @unread_line is none or @unread_line == line or @unread_line == old @unread_line
-
-  // This may be the start of another log, whose observer line was lost in a remark.
-  if heading is :clock | :dates and @is_below_note {
-    @refuse(line)
-    fail mistake(late_habit)
-  }
-
-  if heading == :edition {
-    @read_edition(value, line) catch e {
-      @refuse(line)
-      fail e
-    }
-
-    return
-  }
-
-  @forget(heading)
-  @heading_line = line
-  if heading == :observer { @is_below_note = false }
-  if value.is_empty() { fail mistake("Something has to follow “{heading.name}”.") }
   if heading == :observer {
-    @observer = unicode.upper(value)
-    return
+    @begin_log(unicode.upper(value))
+  } else {
+    @read_for(@known_observer(), heading, value)
   }
 
-  edit habits = @habits.get_or_insert(@known_observer(), Habits {})
+  @heading_line = line
+}
+
+// The headings that belong to the observer above them.
+fn Context.read_for(edit self, observer: Str, heading: Heading, value: Str) {
   match heading {
-    :clock => habits.clock = clock_named(value)
-    :dates => habits.keeping = keeping_named(value)
+    :clock => {
+      clock = clock_named(value)
+      @habits_of(observer).clock = clock
+    }
+    :dates => {
+      keeping = keeping_named(value)
+      @habits_of(observer).keeping = keeping
+    }
+    :edition => {
+      star = @star else fail mistake(no_variable)
+      if not is_one_word(value) { fail mistake(no_edition_name) }
+      @habits_of(observer).editions[star] = value
+    }
     else => @star = value
   }
 }

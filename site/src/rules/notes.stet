@@ -1,10 +1,9 @@
 // Reads observers' logs. Each line is a heading, a date, a note or a problem, and none is skipped.
 import unicode
 import ./clocks { Pass, is_covered, is_the_one_meant }
-import ./guesses/heading_words {
-  heading_mistyped_as, log_words, name_hides_heading, runs_into_heading,
-}
-import ./guesses/log_lines { is_about_one_night, is_meant_as_note, may_have_year }
+import ./costs { Fault, cost_of, pay }
+import ./guesses/heading_words { heading_mistyped_as, name_hides_heading }
+import ./guesses/log_lines { is_meant_as_note }
 import ./guesses/times { find_time, has_time_inside, is_shaped_as_time }
 import ./headings { Context, Habits, Heading }
 import ./lines { is_cut_at_number, line_at, split_heading, split_remark, with_line }
@@ -59,6 +58,11 @@ pub spec fn lists_whole_lines(problems: [Problem], notes: [Note]) -> Bool {
   }
 }
 
+// A line that isn't blank. Its content is what's left without its remark or its x.
+data Line { number: Int, content: Str, remark: Str, is_cut_at_number: Bool, is_set_aside: Bool }
+
+data Refusal { fault: Fault, message: Text }
+
 const not_understood = "This isn't a date like 2024-03-09, or a note like 21:40 A 2 V 3 B."
 const no_date = "No date that can be read comes before this note."
 const no_clock = "Say which clock the observer used, with a line such as “clock Europe/London”."
@@ -66,6 +70,8 @@ const no_keeping = "Say how the nights are dated, with “dates evening” or �
 const no_star = "Name the variable, with a line such as “star R Leo” below the observer's."
 
 const run_on_heading = "This note seems to run into a heading. Put that on a line of its own."
+
+const stray_cross = "An x only sets aside the note on its own line."
 
 pub const old_gmt =
   "Before 1925, astronomers' GMT began at noon. Write UT if the hours count from midnight."
@@ -93,13 +99,7 @@ spec fn are_read_from(notes: [Note], estimates: Str) -> Bool {
 }
 
 // The words begin with the time.
-fn read_notes(
-  context: Context,
-  words: [Str],
-  line: Int,
-  remark: Str,
-  is_set_aside: Bool,
-) -> List<Note> {
+fn read_notes(context: Context, words: [Str], line: Line) -> List<Note> {
   spec written_pass = Pass.from_name(words.get(1) else "")
   claim if succeeds {
     result.size > 0
@@ -109,7 +109,7 @@ fn read_notes(
 
   claim if succeeds {
     every note in result {
-      note.line == line
+      note.line == line.number
         and note.observer == context.observer
         and note.timing.written == read_time(words[0])
         and context.clock() == note.timing.clock
@@ -140,7 +140,7 @@ fn read_notes(
   if named is some(name) and name_hides_heading(name) { fail mistake(run_on_heading) }
   edition = context.edition_of(observer, star) else ""
   List.filled_by(comparisons.size, place => Note {
-    line,
+    line: line.number,
     place,
     heading_line: context.heading_line,
     observer,
@@ -148,8 +148,8 @@ fn read_notes(
     edition,
     timing,
     comparison: comparisons[place],
-    remark,
-    is_set_aside,
+    remark: line.remark,
+    is_set_aside: line.is_set_aside,
   })
 }
 
@@ -181,27 +181,50 @@ spec fn are_all_of(notes: [Note], content: Str) -> Bool {
 }
 
 // Returns the line's notes, if it has any. A date holds until the next, even on a note's own line.
-// A line that can't be read ends whatever it may have been meant to replace.
-fn read_line(
-  edit context: Context,
-  content: Str,
-  line: Int,
-  remark: Str,
-  is_numbered: Bool,
-  is_set_aside: Bool,
-) -> List<Note> {
+fn read_line(edit context: Context, line: Line) -> List<Note> {
+  (first_word, value) = split_heading(line.content)
+  heading = Heading.from_name(first_word)
+  doubt = heading?.doubt_about(value, line.is_cut_at_number)
+  if heading is some(it) and doubt is none {
+    context.read_heading(it, value, line.number) catch e {
+      fail Refusal { fault: :bad_heading(it), message: e.message }
+    }
+
+    return []
+  }
+
+  // Any other line may be a note, even a name that one has run into.
+  words = line.content.words().list()
+  context.is_below_note = context.is_below_note or is_meant_as_note(words)
+  if doubt is some(message) { fail Refusal { fault: :doubtful_name, message } }
+
+  time_at = find_time(words)
+  if time_at > 0 {
+    context.date = read_date(words[..time_at].join(" "))
+      else fail Refusal { fault: :not_understood, message: advice(first_word) }
+  }
+
+  if time_at == words.size { return [] }
+  read_notes(context, words[time_at..], line) catch e {
+    fail Refusal { fault: :bad_note, message: e.message }
+  }
+}
+
+// All that one line does to the context, with its cost if it can't be read.
+fn read_or_pay(edit context: Context, line: Line) -> List<Note> {
+  spec content = line.content
   claim if (old context).is_below_note and heading_of(content) != :observer {
     context.is_bound_to((old context).clock())
   }
 
-  claim (old context).unread_line == line
-    or context.follows(old context, heading_of(content), split_heading(content).1)
-  claim if fails and heading_of(content) == :edition and (old context).unread_line != line {
+  claim context.follows(old context, heading_of(content), split_heading(content).1)
+  claim context.has_spared_others(old context)
+  claim if fails and heading_of(content) == :edition {
     context.has_no_new_edition(old context) and context.has_ended_editions(old context)
   }
 
   claim context.unread_line is none
-    or context.unread_line == line
+    or context.unread_line == line.number
     or context.unread_line == (old context).unread_line
   claim if succeeds {
     every note in result {
@@ -217,42 +240,13 @@ fn read_line(
   claim if succeeds and has_time(content) { are_all_of(result, content) }
   claim if succeeds {
     every note in result {
-      note.line == line and context.is_below_note and context.clock() == note.timing.clock
+      note.line == line.number and context.is_below_note and context.clock() == note.timing.clock
     }
   }
 
-  (first_word, value) = split_heading(content)
-  words = content.words().list()
-  if Heading.from_name(first_word) is some(heading) {
-    if heading.doubt_about(value, is_numbered) is some(reason) {
-      context.is_below_note = context.is_below_note or is_meant_as_note(words)
-      context.forget_every_heading(line)
-      fail mistake(reason)
-    }
-
-    context.read_heading(heading, value, line) catch e {
-      context.date = none  // It may have been “dates 2024-03-10”.
-      fail e
-    }
-
-    return []
-  }
-
-  context.is_below_note = context.is_below_note or is_meant_as_note(words)
-  time_at = find_time(words)
-  if time_at > 0 {
-    context.date = read_date(words[..time_at].join(" "))
-    if context.date is none {
-      if not is_about_one_night(content, words) { context.forget_every_heading(line) }
-      fail mistake(advice(first_word))
-    }
-  }
-
-  if time_at == words.size { return [] }
-  read_notes(context, words[time_at..], line, remark, is_set_aside) catch e {
-    // It may have run into the next night's date.
-    if words[time_at..].any(may_have_year) { context.date = none }
-    fail e
+  read_line(edit context, line) catch e {
+    pay(edit context, cost_of(e.fault, line.content, line.number, context), line.number)
+    fail mistake(e.message)
   }
 }
 
@@ -342,7 +336,6 @@ pub fn read_logbook(text: Str) -> Logbook {
     }
 
     invariant every note in logbook.notes { has_its_own_edition(note, lines) }
-    invariant (context.unread_line else 0) <= index
     invariant if context.observer is some(name) { is_under(lines, index, name) }
     invariant context.star is none or context.star == last_heading(lines, index, :star)
     invariant every observer: Text {
@@ -358,38 +351,31 @@ pub fn read_logbook(text: Str) -> Logbook {
     (content, remark) = split_remark(written)
     if content.is_empty() { continue }
     crossed = without_cross(content)
-    prove content_of(written) == (crossed else content)
-    found = read_line(
-      edit context,
-      crossed else content,
-      index + 1,
+    line = Line {
+      number: index + 1,
+      content: crossed else content,
       remark,
-      is_cut_at_number(written),
-      crossed is not none,
-    ) catch e {
-      if runs_into_heading(crossed else content, log_words) {
-        context.forget_every_heading(index + 1)
-      }
+      is_cut_at_number: is_cut_at_number(written),
+      is_set_aside: crossed is not none,
+    }
 
-      logbook.problems.push(Problem { line: index + 1, message: e.message })
+    prove content_of(written) == line.content
+    found = read_or_pay(edit context, line) catch e {
+      logbook.problems.push(Problem { line: line.number, message: e.message })
       proof line_listed(before, logbook, lines, index)
       continue
     }
 
+    // The line was read, so even if it's listed here it costs nothing below it.
     if found.any(note => note.timing.is_old_gmt()) {
-      // The line itself was read, so it costs nothing below it.
-      logbook.problems.push(Problem { line: index + 1, message: old_gmt })
+      logbook.problems.push(Problem { line: line.number, message: old_gmt })
       proof line_listed(before, logbook, lines, index)
     } else if not found.is_empty() {
       proof clocks_kept(logbook.notes, found, lines, index, observer_at)
       logbook.notes.extend(found)
       proof line_noted(before, logbook, found, lines, index)
-    } else if crossed is not none {
-      logbook.problems.push(Problem {
-        line: index + 1,
-        message: "An x only sets aside the note on its own line.",
-      })
-
+    } else if line.is_set_aside {
+      logbook.problems.push(Problem { line: line.number, message: stray_cross })
       proof line_listed(before, logbook, lines, index)
     }
   }
