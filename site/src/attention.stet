@@ -4,14 +4,22 @@ import ./rules/notes { NoteId }
 import ./rules/reduction { Curve, Point }
 import ./state { Sheet }
 
+data Edition { variable: Text, name: Text }
+
+// Which edition's comparison stars show.
+type EditionChoice =
+  | by_itself(Edition)         // This one, even if the chosen point is on another.
+  | with_point(was: Edition?)  // The chosen point's, or while there's none, the last to be chosen.
+
+fn EditionChoice.last(self) -> Edition? {
+  match self {
+    :by_itself(edition) => edition
+    :with_point(was) => was
+  }
+}
+
 var chosen_star: Text? = none
-
-// A variable, and the edition of its chart that was last chosen, by itself or with a point.
-var chosen_edition: (Text, Text)? = none
-
-// An edition that's chosen by itself shows in place of the point's, until a point is chosen again.
-var is_point_overruled = false
-
+var edition_choice = EditionChoice.with_point(none)
 var chosen_note: NoteId? = none
 pub live line: Int? = @chosen_note?.line
 pub var open_sheet = Sheet.notes
@@ -28,10 +36,11 @@ pub live point: Point? = if @chosen_note is some(id) { point_on(@curve, id) } el
 live variable = @curve?.star else ""
 pub live editions: List<Text> = state.reduced.charts.editions_of(@variable)
 
-pub live edition: Text = if @point is some(point) and not @is_point_overruled {
-  point.row.sitting.notes[0].edition
+// With no choice that's on this variable's chart, it's the last edition to be begun there.
+pub live edition: Text = if @edition_choice is :with_point(_) and @point is some(point) {
+  edition_of(point).name
 } else {
-  @editions.first_where(it => @chosen_edition == some((@variable, it)))
+  @editions.first_where(name => @edition_choice.last() == Edition { variable: @variable, name })
     else @editions.last()
     else ""
 }
@@ -49,37 +58,50 @@ fn point_on(within: Curve?, id: NoteId) -> Point? {
   within?.point_at(id) else (try within?.point_at(NoteId { ..id, place: 0 }))
 }
 
+// A point may have notes on several editions, and goes by its first.
+fn edition_of(chosen: Point) -> Edition {
+  Edition { variable: chosen.row.star(), name: chosen.row.sitting.notes[0].edition }
+}
+
 pub fn choose_star(star: Str) {
   @chosen_star = star
-  @chosen_edition = none
   @spotlight = none
+  clear_note_and_edition()
+}
+
+// Another notebook has taken this one's place.
+pub fn start_over() {
+  @open_sheet = :notes
+  clear_note_and_edition()
+}
+
+fn clear_note_and_edition() {
   @chosen_note = none
+  @edition_choice = :with_point(none)
 }
 
 pub fn choose_edition(name: Str) {
-  @chosen_edition = (@variable, Text(name))
-  @is_point_overruled = true
+  @edition_choice = :by_itself(Edition { variable: @variable, name })
 }
-
-pub fn clear_edition() { @chosen_edition = none }
 
 pub fn shine_on(id: StarId?) { @spotlight = id }
 
 pub fn open(sheet: Sheet) { @open_sheet = sheet }
 
-pub fn clear_line() { @chosen_note = none }
+// This closes the working. The edition that was chosen with its point stays.
+pub fn clear_note() { @chosen_note = none }
 
 // The caret is on this line, so the light curve follows it. If one of the line's points is chosen
 // already, it stays so.
 pub fn follow_line(number: Int) {
   first = NoteId { line: number, place: 0 }
   if @line != number { @chosen_note = first }
-  @is_point_overruled = false
-  found = state.reduced.curves.first_where(it => it.point_at(first) is not none) else return
-  @chosen_star = found.star
+  if state.reduced.curves.first_where(it => it.point_at(first) is not none) is some(found) {
+    @chosen_star = found.star
+  }
 
-  // The point's edition stays when its working is closed.
-  @chosen_edition = (@variable, @edition)
+  @edition_choice =
+    :with_point(if @point is some(it) { edition_of(it) } else { @edition_choice.last() })
 }
 
 // A point or a row was chosen, so the notebook turns to its note.

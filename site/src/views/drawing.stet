@@ -59,7 +59,7 @@ pub view Drawing(curve: Curve) {
     } else if @frame.nearest(@shown, x, y) is some(point) {
       attention.reveal_note(point.row.id())
     } else {
-      attention.clear_line()
+      attention.clear_note()
     }
   }
 
@@ -84,7 +84,7 @@ pub view Drawing(curve: Curve) {
       on.pointerleave={@hovered = none}
       on.keydown.left.prevent={step(-1)}
       on.keydown.right.prevent={step(1)}
-      on.keydown.escape={if @drag.take() is none { attention.clear_line() }}
+      on.keydown.escape={if @drag.take() is none { attention.clear_note() }}
     >
       <Axes frame={@frame}/>
       <Marks frame={@frame} points={@shown}/>

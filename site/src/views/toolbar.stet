@@ -31,9 +31,7 @@ fn start_over_with(next: Notebook) {
   }
 
   state.replace_with(next)
-  attention.clear_line()
-  attention.clear_edition()
-  attention.open(:notes)
+  attention.start_over()
 }
 
 action start(next: Notebook) {

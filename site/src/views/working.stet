@@ -20,7 +20,7 @@ pub view Working(point: Point) {
     <button
       class="icon ghost small"
       aria-label="Close the working"
-      on.click={attention.clear_line()}
+      on.click={attention.clear_note()}
     >
       <Icon name={icons.x}/>
     </button>
