@@ -1,4 +1,10 @@
 // The notebook, which is saved in the browser, and what it reduces to.
+//
+// There are two records for undoing. The toolbar's Undo has the history here, of whole notebooks,
+// in which a step is a button's change or a burst of typing. Ctrl+Z has a FieldHistory in each
+// field, of one sheet's texts, in which a step is a word or a revision. Neither reads the other. To
+// this history a press of Ctrl+Z is just more typing, and to a field's, the toolbar's Undo is a
+// change from outside, which it won't go back past.
 import storage
 import extra/undo
 import ./rules/charts { StarId, with_revision, with_revisions_settled }
@@ -9,8 +15,10 @@ import ./rules/notes { with_note_set_aside }
 import ./rules/reduction { reduce }
 import ./sample/sample { sample }
 
-// Typing with no longer a pause than this is undone as one step.
-const typing_pause = 2s
+// Keys in one field, with no longer a pause than this, are one step for the toolbar's Undo.
+const burst_pause = 2s
+
+data Burst { field: Text, last_key_at: Moment }
 
 // Past this many bytes of notes, about a thousand lines, reducing at each key would slow the
 // typing.
@@ -20,7 +28,7 @@ pub const notebook_key = "notebook"
 
 live store = storage.slot(notebook_key, sample, on.outside_change: forget_history())
 var history = undo.History<Notebook>.new(max_steps: 100)
-var typing: (Text, Moment)? = none
+var burst: Burst? = none
 
 // The notebook whose results stay on the page while someone types in a long one.
 var held: Notebook? = none
@@ -46,7 +54,7 @@ pub fn text_of(sheet: Sheet) -> Text {
 pub fn replace_with(next: Notebook) {
   if next == @current { return }
   @history.record(@current)
-  @typing = none
+  @burst = none
   @store.set(next)
 }
 
@@ -54,13 +62,13 @@ pub fn replace_with(next: Notebook) {
 pub fn type_in(field: Str, next: Notebook) {
   if next == @current { return }
   now = Clock.now()
-  if @typing is some((typed_in, at)) and typed_in == field and now - at < typing_pause {
+  if @burst is some(it) and it.field == field and now - it.last_key_at < burst_pause {
     @store.set(next)
   } else {
     replace_with(next)
   }
 
-  @typing = (Text(field), now)
+  @burst = Burst { field, last_key_at: now }
 }
 
 action hold_results() {
@@ -78,7 +86,7 @@ pub fn type_text(sheet: Sheet, text: Str) {
   if @current.notes.size > long_notes { hold_results() }
 
   // Typing over a selection begins a new step, so that Undo can bring back what was just written.
-  if bytes_removed(text_of(sheet), text) > 1 { @typing = none }
+  if bytes_removed(text_of(sheet), text) > 1 { @burst = none }
   match sheet {
     :notes => type_in(sheet.name, Notebook { ..@current, notes: text })
     :charts => type_in(sheet.name, Notebook { ..@current, charts: text })
@@ -108,13 +116,13 @@ pub fn settle_revisions() {
 pub fn undo_step() {
   var earlier = copy @current
   if @history.undo(edit earlier) { @store.set(earlier) }
-  @typing = none
+  @burst = none
 }
 
 pub fn redo_step() {
   var later = copy @current
   if @history.redo(edit later) { @store.set(later) }
-  @typing = none
+  @burst = none
 }
 
 // The slot won't save over a text that it can't read unless there's room to copy that.
@@ -127,5 +135,5 @@ pub fn save_over_unreadable() {
 // Undo would otherwise erase what another tab has done.
 fn forget_history() {
   @history.clear()
-  @typing = none
+  @burst = none
 }

@@ -2,11 +2,11 @@
 import browser
 import extra/code_view { CodeField, Mark }
 import ../attention
+import ../rules/field_history { FieldHistory }
 import ../rules/lines { field_text, field_text_through }
 import ../rules/mistakes { Problem }
-import ../rules/typing { Step, Typing }
 import ../state { Sheet }
-import ./undo_keys { step_for_edit, step_for_key }
+import ./undo_keys { UndoKeys }
 
 const notes_example = """
   # Paste or type notes, like these.
@@ -30,7 +30,7 @@ const charts_example = """
 pub view Editor(sheet: Sheet, problems: [Problem]) {
   live saved = state.text_of(sheet)
   var draft = @saved
-  var typing = Typing()
+  var history = FieldHistory()
 
   // A button or another tab can change the text too.
   task follow_saved {
@@ -53,36 +53,30 @@ pub view Editor(sheet: Sheet, problems: [Problem]) {
   // A word is undone as one step, and so is a paste or a new line.
   fn save_edit(event: TextEvent) {
     caret = event.selection?.1 else @draft.size
-    if not is_one_key(event) { @typing.end_step() }
-    @typing.record(@saved, @draft, tail: @draft.size - caret)
-    if not is_one_key(event) { @typing.end_step() }
+    @history.record(@saved, @draft, tail: @draft.size - caret, is_whole_step: not is_one_key(event))
     state.type_text(sheet, @draft)
     notice_caret()
   }
 
-  fn take_step(step: Step) {
-    version = @typing.step(step, @saved) else return
-    state.type_text(sheet, version.text)
-    show_caret(field_text(version.text), version.tail)
-  }
-
-  <CodeField
-    id="editor"
-    aria-label="Text of the {sheet.name}"
-    placeholder={if sheet == :notes { notes_example } else { charts_example }}
-    value={edit @draft}
-    marks={whole_lines(@saved, problems.map(it => it.line))}
-    on.input={save_edit(event)}
-    on.beforeinput={if step_for_edit(event) is some(step) { take_step(step) }}
-    on.keydown={
-      if step_for_key(event) is some(step) { take_step(step) }
-      if not continues_word(event) { @typing.end_step() }
-    }
-    on.pointerdown={@typing.end_step()}
-    on.pointerup={notice_caret()}
-    on.blur={state.catch_up()}
-    on.keyup={notice_caret()}
-  />
+  <UndoKeys
+    sheet={sheet}
+    history={edit @history}
+    on.step={show_caret(field_text(value.text), value.tail)}
+  >
+    <CodeField
+      id="editor"
+      aria-label="Text of the {sheet.name}"
+      placeholder={if sheet == :notes { notes_example } else { charts_example }}
+      value={edit @draft}
+      marks={whole_lines(@saved, problems.map(it => it.line))}
+      on.input={save_edit(event)}
+      on.keydown={if not continues_word(event) { @history.end_step() }}
+      on.pointerdown={@history.end_step()}
+      on.pointerup={notice_caret()}
+      on.blur={state.catch_up()}
+      on.keyup={notice_caret()}
+    />
+  </UndoKeys>
 }
 
 fn continues_word(event: KeyEvent) -> Bool {

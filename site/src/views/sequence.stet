@@ -2,11 +2,11 @@
 import icons { Icon }
 import ../attention
 import ../rules/charts { ChartStar }
+import ../rules/field_history { FieldHistory }
 import ../rules/magnitudes { Charted }
 import ../rules/reduction { Curve }
-import ../rules/typing { Step, Typing }
 import ../state
-import ./undo_keys { step_for_edit, step_for_key }
+import ./undo_keys { UndoKeys }
 
 pub view Sequence(curve: Curve) {
   live stars = state.reduced.charts.stars.filter(it => it.id.chart == curve.star)
@@ -42,7 +42,7 @@ pub view Sequence(curve: Curve) {
 view StarField(star: ChartStar, rows: Size) {
   label = star.id.label
   var magnitude: Charted = star.current()
-  var typing = Typing()
+  var history = FieldHistory()
 
   // The field is made afresh after each, or it would keep text that isn't a magnitude.
   var steps_taken = 0
@@ -56,13 +56,7 @@ view StarField(star: ChartStar, rows: Size) {
   fn revise() {
     before = state.text_of(:charts)
     state.revise(star.id, @magnitude)
-    @typing.record(before, state.text_of(:charts))
-  }
-
-  fn take_step(step: Step) {
-    version = @typing.step(step, state.text_of(:charts)) else return
-    state.type_text(:charts, version.text)
-    @steps_taken += 1
+    @history.record(before, state.text_of(:charts))
   }
 
   <li
@@ -73,17 +67,17 @@ view StarField(star: ChartStar, rows: Size) {
     on.focusout={attention.shine_on(none)}
   >
     <strong>{label}</strong>
-    <input
-      key={@steps_taken}
-      autofocus={@steps_taken > 0}
-      inputmode="decimal"
-      aria-label="Magnitude of {label}"
-      value={edit @magnitude}
-      on.input={revise()}
-      on.beforeinput={if step_for_edit(event) is some(step) { take_step(step) }}
-      on.keydown={if step_for_key(event) is some(step) { take_step(step) }}
-      on.blur={@typing.end_step()}
-    />
+    <UndoKeys sheet={:charts} history={edit @history} on.step={@steps_taken += 1}>
+      <input
+        key={@steps_taken}
+        autofocus={@steps_taken > 0}
+        inputmode="decimal"
+        aria-label="Magnitude of {label}"
+        value={edit @magnitude}
+        on.input={revise()}
+        on.blur={@history.end_step()}
+      />
+    </UndoKeys>
     <small class="muted">{rows.with_noun("row", "rows")}</small>
     if star.revised is not none {
       <button

@@ -1,47 +1,0 @@
-// What the keys for undo and redo step through in one field. The browser keeps a record of edits,
-// and replays them on whatever text is there by then. This keeps whole texts, so a step can only
-// give one that the sheet has had.
-import extra/undo
-
-pub type Step = undo | redo
-
-// `tail` is how many bytes come after the caret.
-pub data Version { text: Text, tail: Int }
-
-pub type Typing {
-  // Each version has the tail of the edit that was then made to it.
-  history: undo.History<Version>,
-  // What the last edit or step left.
-  now: Version,
-  is_step_open: Bool,
-}
-
-pub fn Typing.new() -> Typing {
-  Typing {
-    history: undo.History<Version>.new(),
-    now: Version { text: "", tail: 0 },
-    is_step_open: false,
-  }
-}
-
-// The edit joins the step before it, unless that was ended. If something else has changed the text
-// since, the earlier steps are forgotten, since going back to them would erase that.
-pub fn Typing.record(edit self, before: Str, after: Str, tail: Int = 0) {
-  if before != @now.text { self = Typing() }
-  if not @is_step_open { @history.record(Version { text: before, tail }) }
-  @now = Version { text: after, tail }
-  @is_step_open = true
-}
-
-pub fn Typing.end_step(edit self) { @is_step_open = false }
-
-// What should replace `text`, with the caret where the edit was.
-pub fn Typing.step(edit self, step: Step, text: Str) -> Version? {
-  @end_step()
-  if text != @now.text { return none }
-  tail = @now.tail
-  match step {
-    :undo => if @history.undo(edit @now) { @now } else { none }
-    :redo => if @history.redo(edit @now) { Version { ..@now, tail } } else { none }
-  }
-}
