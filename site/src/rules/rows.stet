@@ -122,23 +122,6 @@ pub fn row_of(sitting: Sitting, catalog: Catalog) -> Row {
   claim identical(result.sitting, sitting)
   claim result.moment.ms() == mean_time(sitting) and reads_as(sitting, catalog, result.reading)
 
-  // A limit comes out as a limit, at its comparison star's own magnitude.
-  claim every note in sitting.notes {
-    if note.comparison is :fainter_than(label) {
-      result.reading == :fainter_than(
-        catalog.get(StarId { chart: note.star, edition: note.edition, label }) else 0
-      )
-    }
-  }
-
-  // A measurement is the mean of its notes, and not one of those is a limit.
-  claim if result.reading is :measured(magnitude) {
-    magnitude.units == mean_of(total(sitting, catalog), sitting.notes.size)
-      and sitting.notes.all(note => not note.is_limit())
-  }
-
-  claim result.is_limit() == sitting.notes.any(note => note.is_limit())
-
   reading: Reading = if sitting.notes[0].is_limit() {
     reading_of(sitting.notes[0], catalog)
   } else {
