@@ -192,6 +192,17 @@ test "the keys go back and forth a word at a time, and leave the caret at the ed
   expect tab.value(css("#editor")) == "χ\n22:00!\n# end"
 }
 
+// The code field answers Enter by itself, so it matters that the step has been ended before that.
+test "a word after an indented new line is one step, and the new line is the one before" {
+  tab = open_with(notes: "#\n ")
+  tab.press_in(notes_field, "ctrl+end")
+  type_keys(tab, "\n#")
+  for text in ["#\n \n ", "#\n "] {
+    tab.press("ctrl+z")
+    expect tab.value(notes_field) == text
+  }
+}
+
 test "typing can be undone after a button has changed the text, and after a star was revised" {
   tab = open_with(notes: "{opening}2024-03-09 21:00 =A\n22:00 B+1")
   tab.click("2460379.3750")
