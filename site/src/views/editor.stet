@@ -2,11 +2,11 @@
 import browser
 import extra/code_view { CodeField, Mark }
 import ../attention
-import ../rules/field_history { FieldHistory }
+import ../rules/field_history { FieldHistory, Version }
 import ../rules/lines { field_text, field_text_through }
 import ../rules/mistakes { Problem }
 import ../state { Sheet }
-import ./undo_keys { UndoKeys }
+import ./undo_keys { undo_by_key, undo_by_menu }
 
 const notes_example = """
   # Paste or type notes, like these.
@@ -58,25 +58,29 @@ pub view Editor(sheet: Sheet, problems: [Problem]) {
     notice_caret()
   }
 
-  <UndoKeys
-    sheet={sheet}
-    history={edit @history}
-    on.step={show_caret(field_text(value.text), value.tail)}
-  >
-    <CodeField
-      id="editor"
-      aria-label="Text of the {sheet.name}"
-      placeholder={if sheet == :notes { notes_example } else { charts_example }}
-      value={edit @draft}
-      marks={whole_lines(@saved, problems.map(it => it.line))}
-      on.input={save_edit(event)}
-      on.keydown={if not continues_word(event) { @history.end_step() }}
-      on.pointerdown={@history.end_step()}
-      on.pointerup={notice_caret()}
-      on.blur={state.catch_up()}
-      on.keyup={notice_caret()}
-    />
-  </UndoKeys>
+  fn return_to(found: Version?) {
+    version = found else return
+    state.type_text(sheet, version.text)
+    show_caret(field_text(version.text), version.tail)
+  }
+
+  <CodeField
+    id="editor"
+    aria-label="Text of the {sheet.name}"
+    placeholder={if sheet == :notes { notes_example } else { charts_example }}
+    value={edit @draft}
+    marks={whole_lines(@saved, problems.map(it => it.line))}
+    on.input={save_edit(event)}
+    on.beforeinput={return_to(undo_by_menu(edit @history, event, sheet))}
+    on.keydown={
+      return_to(undo_by_key(edit @history, event, sheet))
+      if not continues_word(event) { @history.end_step() }
+    }
+    on.pointerdown={@history.end_step()}
+    on.pointerup={notice_caret()}
+    on.blur={state.catch_up()}
+    on.keyup={notice_caret()}
+  />
 }
 
 fn continues_word(event: KeyEvent) -> Bool {

@@ -2,11 +2,11 @@
 import icons { Icon }
 import ../attention
 import ../rules/charts { ChartStar }
-import ../rules/field_history { FieldHistory }
+import ../rules/field_history { FieldHistory, Version }
 import ../rules/magnitudes { Charted }
 import ../rules/reduction { Curve }
 import ../state
-import ./undo_keys { UndoKeys }
+import ./undo_keys { undo_by_key, undo_by_menu }
 
 pub view Sequence(curve: Curve) {
   live stars = state.reduced.charts.stars.filter(it => it.id.chart == curve.star)
@@ -59,6 +59,11 @@ view StarField(star: ChartStar, rows: Size) {
     @history.record(before, state.text_of(:charts))
   }
 
+  fn return_to(found: Version?) {
+    state.type_text(:charts, found?.text else return)
+    @steps_taken += 1
+  }
+
   <li
     class.revised={star.revised is not none}
     on.pointerenter={attention.shine_on(star.source())}
@@ -67,17 +72,17 @@ view StarField(star: ChartStar, rows: Size) {
     on.focusout={attention.shine_on(none)}
   >
     <strong>{label}</strong>
-    <UndoKeys sheet={:charts} history={edit @history} on.step={@steps_taken += 1}>
-      <input
-        key={@steps_taken}
-        autofocus={@steps_taken > 0}
-        inputmode="decimal"
-        aria-label="Magnitude of {label}"
-        value={edit @magnitude}
-        on.input={revise()}
-        on.blur={@history.end_step()}
-      />
-    </UndoKeys>
+    <input
+      key={@steps_taken}
+      autofocus={@steps_taken > 0}
+      inputmode="decimal"
+      aria-label="Magnitude of {label}"
+      value={edit @magnitude}
+      on.input={revise()}
+      on.beforeinput={return_to(undo_by_menu(edit @history, event, :charts))}
+      on.keydown={return_to(undo_by_key(edit @history, event, :charts))}
+      on.blur={@history.end_step()}
+    />
     <small class="muted">{rows.with_noun("row", "rows")}</small>
     if star.revised is not none {
       <button
